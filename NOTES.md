@@ -1,0 +1,43 @@
+# Notes
+
+## Open questions
+The brief leaves these open. Each says what the app does until the owner decides otherwise.
+
+1. **Does "everything upstream of a stretch" close that stretch too?** Yes. To leave it open, close each stretch that flows into it.
+2. **Is a day with no permit a lost day?** No. Otherwise someone with no waters at all would get the most rice.
+3. **Who gets a kilogram that can't be split?** Each share is rounded down, and what's left goes, a kilogram each, to those who lost most by the rounding. In a tie, the lower roll number gets it. So two fishers who lost the same days can differ by 1 kg.
+4. **May a fisher see the size of the stock?** No, and nor the total of lost days. In a small cooperative, those would give away the others' shares.
+5. **May an officer enter a closure or a permit for days that have passed?** Yes, since news of a ban can reach the office late. It moves rice between fishers, so each such change is recorded under the officer's name.
+
+## Rules that must always hold
+
+### Who may see and do what
+| Person | Sees | Does |
+|-|-|-|
+| A visitor | The sign-in form | Joins, or signs in |
+| A member | The river and its closures | Changes their password |
+| A member whose account an officer has linked to a fisher | Also that fisher's permits, lost days and rice | The same |
+| An officer | Everything | Changes the river, closures, the roll, permits and seasons, hands out rice, and invites or disables members |
+| An admin | Everything | Also makes officers and admins |
+
+- Only officers change closures. The same goes for the river, the roll, permits, seasons and rice.
+- A fisher sees only their own permits, lost days and share.
+- An account belongs to at most one fisher, and a fisher has at most one account.
+
+### The river
+- Water never flows in a circle, or into a stretch that doesn't exist.
+- A closure or a permit never names a stretch that doesn't exist.
+- A fisher may fish a stretch on a day just when they have a permit for it that day, and no closure covers it.
+
+### Lost days and rice
+- A day is lost only when the fisher has a permit that day, and every stretch of their permits is closed.
+- A day counts as lost once, however many closures or permits cover it. Seasons never overlap, so it earns rice once too.
+- Shares are whole kilograms, and add up exactly to the stock whenever anyone lost a day.
+- Each share is less than a kilogram from its exact proportion, and someone who lost no day gets no rice.
+- Someone who lost more days never gets less rice.
+- Shares can't be made final until the season is over. Final shares don't change, and can't be reopened while any is marked as collected.
+- Nobody collects their rice twice.
+- The record of what officers did is never edited.
+
+## Other rules
+- Days are Bangladesh's (UTC+6), wherever the reader is. Dates from one day to another include both.
