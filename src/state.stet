@@ -3,6 +3,7 @@
 import server/members
 import server/saved_state
 import server/store
+import ../share/river { River, Stretch }
 import ./roles { Role }
 
 // A form shows the message that follows each `where`.
@@ -12,12 +13,12 @@ pub type UserName = Text
 pub type StretchName = Text
   where not it.is_blank() and it.char_count() <= 40, "Enter a name of up to 40 characters."
 
-pub data Stretch { name: StretchName }
+pub data SavedStretch { name: StretchName, flows_into: Text? }
 
 pub type State {
   // By account id. Show these to others, and not email addresses.
   pub names: store.Table<Text, UserName> = store.Table(),
-  pub stretches: store.Table<Text, Stretch> = store.Table(),
+  pub stretches: store.Table<Text, SavedStretch> = store.Table(),
 }
 
 pub State is store.Tables
@@ -53,4 +54,18 @@ pub State is saved_state.Stored {
     kept_by_officer = tx.keeps_rule("only officers change the board", by_officer)
     proved require kept_by_officer
   }
+
+  // These are tested after every change too, and on all the rows when a new release starts.
+  fn invariants(before: State, after: State, edit checks: saved_state.Checks) {
+    is_same_river = after.stretches.all_changes(before.stretches, (_, _, _) => false)
+    checks.guard_rule("the stretches make a river", is_same_river or after.as_river() is not none)
+  }
 }
+
+fn State.as_river(self) -> River? {
+  River.from_stretches(@stretches.all().to_list().map(((id, saved)) => {
+    Stretch { id, name: saved.name, flows_into: saved.flows_into }
+  }))
+}
+
+pub fn State.river(self) -> River { @as_river() else panic("an invariant keeps the river whole") }

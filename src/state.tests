@@ -1,9 +1,12 @@
 // These tests break each of State's rules on purpose. The mutations never do, so nothing else would
 // notice if a rule were weakened or removed.
 
+fn flowing_into(next: Text?) -> SavedStretch { SavedStretch { name: "Stretch", flows_into: next } }
+
 fn sample_state() -> State {
   var sample = State {}
-  sample.stretches.insert("mouth", Stretch { name: "Mouth" })
+  sample.stretches.insert("mouth", flowing_into(none))
+  sample.stretches.insert("branch", flowing_into("mouth"))
   sample
 }
 
@@ -28,5 +31,15 @@ test "only officers set someone else's name" {
 }
 
 test "only officers change the river" {
-  expect_only_officers(db => db.stretches.put(each("mouth", "new"), Stretch { name: "Titas" }))
+  expect_only_officers(db => db.stretches.put(each("mouth", "new"), SavedStretch {
+    name: "Titas",
+    flows_into: none,
+  }))
+}
+
+test "the stretches make a river" {
+  rule = "the stretches make a river"
+  expect broken_rule(:officer, db => db.stretches.put("mouth", flowing_into("branch"))) == rule
+  expect broken_rule(:officer, db => db.stretches.put("new", flowing_into("gone"))) == rule
+  expect broken_rule(:officer, db => db.stretches.remove("mouth")) == rule
 }

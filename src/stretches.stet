@@ -1,13 +1,58 @@
-// The named stretches that make up the river.
+// The named stretches that make up the river. Every member may see them.
+import calls { Edit, Seen }
+import unicode
 import server/backend { Staff, Tx, User }
-import ./state { State, Stretch }
+import ../share/river { River, Stretch }
+import ./state { SavedStretch, State }
 
-pub type StretchName = state.StretchName
+pub data StretchDetails { name: state.StretchName, flows_into: Text? }
 
-export query list(_user: User, db: State) -> List<Text> {
-  db.stretches.all().map(row => Text(row.value().name))
+export query whole_river(_user: User, db: State) -> River { db.river() }
+
+export mutation add(_: Staff, edit db: State, edit tx: Tx, details: StretchDetails) -> Text {
+  id = tx.new_id()
+  save(edit db, id, details)
+  id
 }
 
-export mutation add(_: Staff, edit db: State, edit tx: Tx, name: StretchName) {
-  db.stretches.insert(tx.new_id(), Stretch { name })
+export mutation update(
+  _: Staff,
+  edit db: State,
+  id: Text,
+  change: Edit<StretchDetails>,
+) -> StretchDetails {
+  SavedStretch { name, flows_into } = db.stretches.get(id) else fail removed()
+  details = change.over(StretchDetails { name, flows_into })
+  save(edit db, id, details)
+  details
 }
+
+export mutation remove(_: Staff, edit db: State, seen: Seen<Stretch>) {
+  (id, whole) = (seen.value.id, db.river())
+  stretch = whole.find(id) else return
+  seen.check_unchanged(stretch)
+  if whole.tributaries_of(id).first() is some(tributary) {
+    fail calls.invalid("{tributary.name} flows into {stretch.name}. Move or remove that first.")
+  }
+
+  db.stretches.remove(id)
+}
+
+fn save(edit db: State, id: Str, details: StretchDetails) {
+  StretchDetails { name, flows_into } = details
+  (whole, name_key) = (db.river(), unicode.name_key(name))
+  if whole.stretches.any(other => other.id != id and unicode.name_key(other.name) == name_key) {
+    fail calls.invalid("Another stretch has that name.", field: "name")
+  }
+
+  if flows_into is some(next) {
+    if not db.stretches.has(next) { fail removed() }
+    if whole.upstream_from(id).has(next) {
+      fail calls.invalid("The water would flow in a circle. Choose a stretch that isn't upstream.")
+    }
+  }
+
+  db.stretches.put(id, SavedStretch { name, flows_into })
+}
+
+fn removed() -> calls.CallError { calls.not_found("That stretch has been removed.") }

@@ -3,19 +3,26 @@ import ../../src/stretches
 import ./layout { Field, Shell }
 
 view StretchesScreen() at "/" in Shell {
-  live names = await Server.stretches.list()
+  live river = await Server.stretches.whole_river()
 
   <h1>"Stretches"</h1>
   <ul class="list">
-    for i, name in @names key i { <li>{name}</li> }
+    for stretch in @river.stretches { <li>{stretch.name}</li> }
   </ul>
   <form
     on.submit={
-      await Server.stretches.add(form)
+      _ = await Server.stretches.add(form)
       form.reset()
     }
   >
     <Field label="Name" name="name" required/>
+    <label>
+      "Flows into"
+      <select name="flows_into">
+        <option value="">"Nothing"</option>
+        for stretch in @river.stretches { <option value={stretch.id}>{stretch.name}</option> }
+      </select>
+    </label>
     <button class="primary">"Add stretch"</button>
   </form>
 }
