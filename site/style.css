@@ -3,6 +3,20 @@
 /* The build works out the page's colors from this one, a river blue. */
 @palette { color: #0b6e8a; gray: warm }
 
+:root {
+  --font-heading: ui-serif, Georgia, "Noto Serif Bengali", serif;
+  --river: light-dark(#2f9cc0, #3aa7cc);
+  --far-water: light-dark(#c9d3cd, #3a4543);
+  --closed: light-dark(#dd5a43, #e2705b);
+  --land: light-dark(#f2f4e6, #1b231e);
+}
+
+/* A diagram of the river, with what explains it at its side, or above it on a phone. */
+.with-map { display: grid; gap: 1.5rem; align-items: start }
+@media (min-width: 52rem) { .with-map { grid-template-columns: minmax(0, 5fr) minmax(0, 4fr) } }
+
+.outline { max-height: 24rem }
+
 .sign-in { width: 100%; max-width: 24rem; margin-inline: auto }
 .signed-out { visibility: hidden }
 .sign-in-again { width: 26rem; border: 0; background: none; box-shadow: none }

@@ -9,6 +9,9 @@ pub data StretchDetails { name: state.StretchName, flows_into: Text? }
 
 export query whole_river(_user: User, db: State) -> River { db.river() }
 
+// The same, for a screen that should turn away anyone who can't change it.
+export query for_editing(_: Staff, db: State) -> River { db.river() }
+
 export mutation add(_: Staff, edit db: State, edit tx: Tx, details: StretchDetails) -> Text {
   id = tx.new_id()
   save(edit db, id, details)

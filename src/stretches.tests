@@ -28,13 +28,43 @@ pub fn add_river(officer: TestClient) -> RiverIds {
   RiverIds { meghna, titas, gomti, khal: add_stretch(officer, "Khal", titas) }
 }
 
-test "an officer adds a stretch, and a member can't" with scenarios, test_tabs {
+test "an officer draws a river, and then moves, renames and removes a stretch"
+    with scenarios, test_tabs {
   play(() => {
-    tab = officer().open_tab("/")
-    tab.type("Name", "Titas")
-    tab.click("Add stretch")
-    expect tab.texts(css("main li")) == ["Titas"]
-    expect add_stretch(joined("ann"), "Gomti", none) fails e and e.kind is :forbidden
+    rina = officer()
+    tab = rina.open_tab("/stretches")
+    expect tab.is_visible("The river has no stretches yet.")
+    for name in ["Meghna", "Titas", "Gomti"] {
+      tab.click("Add a stretch")
+      tab.type("Name", name)
+      tab.click("Add")
+    }
+
+    expect tab.texts(css(".map li")) == ["Meghna", "Titas", "Gomti"]
+    tab.click(css(".map button", text: "Gomti"))
+    expect tab.texts(css("option")) == ["Nothing: it leaves our waters", "Meghna", "Titas"]
+    tab.type("Name", "Khal")
+    tab.type("Flows into", "Titas")
+    tab.click("Save")
+    whole = rina.send(Server.stretches.whole_river())
+    expect whole.stretches.map(it => "{it.name} > {whole.name_of(it.flows_into else it.id)}")
+      == ["Meghna > Meghna", "Titas > Meghna", "Khal > Titas"]
+
+    tab.click("Remove")
+    tab.click("Remove it")
+    expect tab.texts(css(".map li")) == ["Meghna", "Titas"]
+  })
+}
+
+test "a member sees the river, but can't change it" with scenarios, test_tabs {
+  play(() => {
+    (ids, ann) = (add_river(officer()), joined("ann"))
+    expect ann.open_tab("/").texts(css(".map li")) == ["Meghna", "Titas", "Gomti", "Khal"]
+    expect not ann.open_tab("/stretches").is_visible("Add a stretch")
+    expect add_stretch(ann, "Dakatia", none) fails e and e.kind is :forbidden
+    expect remove_stretch(ann, ids.khal) fails e and e.kind is :forbidden
+    expect ann.send(turning("Khal", ids.khal, from: ids.titas, to: ids.gomti)) fails e
+      and e.kind is :forbidden
   })
 }
 

@@ -37,6 +37,7 @@ pub view Shell(children: view()) in Layout {
       <nav>
         <NavLink section=""><Icon name={icons.waves}/>"River"</NavLink>
         if @is_officer {
+          <NavLink section="stretches"><Icon name={icons.git_fork}/>"Stretches"</NavLink>
           <NavLink section="people"><Icon name={icons.key_round}/>"People"</NavLink>
         }
       </nav>
@@ -60,3 +61,10 @@ view NavLink(section: Str, children: view()) {
 // An input and its label. If what's typed is refused, Stet puts the reason after the label, inside
 // the div.
 pub view Field(label: Str, ...input) {<div><label>{label} <input .../></label></div>}
+
+pub view FormButtons(label: Str, on.cancel) {
+  <footer>
+    <button type="button" on.click={on.cancel()}>"Cancel"</button>
+    <button class="primary">{label}</button>
+  </footer>
+}

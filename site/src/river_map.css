@@ -1,0 +1,53 @@
+.map-frame { border: 1px solid var(--border); border-radius: calc(var(--radius) * 1.5); background: var(--land); overflow: hidden }
+.map { position: relative; width: calc(var(--columns) * 7.5rem); max-width: 100%; margin-inline: auto; container-type: inline-size }
+svg { display: block; width: 100% }
+ul { margin: 0; padding: 0; list-style: none }
+
+[data-tone] { --water: var(--river); --ink: var(--foreground) }
+[data-tone=open] { --ink: var(--primary-text) }
+[data-tone=closed] { --water: var(--closed); --ink: var(--destructive) }
+[data-tone=faint] { --water: var(--far-water); --ink: var(--muted-foreground) }
+[data-tone=chosen] { --water: var(--primary); --ink: var(--primary-text) }
+
+path { fill: none; stroke: var(--water); stroke-linecap: round; transition: stroke 0.25s }
+.current { stroke: #fff; stroke-width: 2.2; stroke-dasharray: 0.1 7.9; opacity: 0.45 }
+[data-tone=closed] .current, [data-tone=faint] .current { display: none }
+
+@media (prefers-reduced-motion: no-preference) {
+  [data-tone=open] .current { animation: flow 1.6s linear infinite }
+}
+
+@keyframes flow { to { stroke-dashoffset: -16 } }
+
+li {
+  position: absolute;
+  display: flex;
+  justify-content: center;
+  width: calc(96cqw / var(--columns));
+  translate: -50% -50%;
+  font-size: min(0.8125rem, 13.5cqw / var(--columns));
+}
+
+.name {
+  display: inline-flex;
+  align-items: center;
+  gap: 0.3em;
+  width: auto;
+  max-width: 100%;
+  min-height: 0;
+  padding: 0.3em 0.55em;
+  border: 1.5px solid var(--water);
+  border-radius: 0.9em;
+  background: var(--card);
+  color: var(--ink);
+  font-size: inherit;
+  font-weight: 600;
+  line-height: 1.15;
+  text-align: center;
+  white-space: normal;
+  overflow-wrap: anywhere;
+}
+
+.name :global(svg) { flex: none; width: 1.1em; height: 1.1em }
+[data-tone=faint] .name { background: var(--land); font-weight: 400 }
+button.name:hover { background: var(--selected) }

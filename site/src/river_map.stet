@@ -1,0 +1,99 @@
+// The diagram of the river. The water is SVG, and the names are HTML, so that the browser wraps
+// them.
+import icons { Icon }
+import extra/zoomable { Zoomable }
+import ../../share/river { River }
+import ./map_layout { Place, lay_out }
+import ./words { say }
+
+// How a stretch is drawn. Each tone that means something has an icon too, so it isn't only a color.
+pub type Tone = plain | open | closed | faint | chosen
+
+const cell_width = 100.0
+const cell_height = 84.0
+
+// A small river is given this many columns, so that it isn't drawn huge.
+const least_columns = 4.0
+
+// With more than this many, the names are too small to read on a phone, so it can be zoomed.
+const most_legible_columns = 5.0
+
+// A stretch that isn't in `tones` is drawn plain.
+pub view RiverMap(river: River, tones: Map<Text, Tone>, is_pickable: Bool = false, on.pick: Text) {
+  live layout = lay_out(river)
+  live columns = max(@layout.columns, least_columns)
+  live width = @columns * cell_width
+  live height = (F64(@layout.rows) + 0.4) * cell_height
+
+  fn x_of(column: F64) -> F64 {
+    (column + 0.5 + (@columns - @layout.columns) / 2.0) * cell_width
+  }
+
+  fn top_of(place: Place) -> F64 { (F64(@layout.rows - 1 - place.row) + 0.2) * cell_height }
+
+  <Frame is_wide={@columns > most_legible_columns}>
+    <div class="map" style.--columns={@columns}>
+      <svg viewBox="0 0 {@width} {@height}" aria-hidden="true">
+        // Tributaries come first, so that the wider stretch below covers their ends.
+        for place in @layout.places.reversed() {
+          (x, end_x, top) = (x_of(place.column), x_of(place.end_column), top_of(place))
+          (bend, bottom) = (top + cell_height * 0.3, top + cell_height)
+          <g class="water" data-tone={(tones.get(place.id) else :plain).name}>
+            <path
+              d="M {x} {top} V {bend} C {x} {bottom - 8.0} {end_x} {bend + 24.0} {end_x} {bottom}"
+              stroke-width={stroke_width(place)}
+            />
+            <path
+              class="current"
+              d="M {x} {top} V {bend} C {x} {bottom - 8.0} {end_x} {bend + 24.0} {end_x} {bottom}"
+            />
+          </g>
+        }
+      </svg>
+      <ul>
+        for place in @layout.places {
+          tone = tones.get(place.id) else :plain
+          <li
+            data-tone={tone.name}
+            style.left="{x_of(place.column) / @width * 100.0}%"
+            style.top="{(top_of(place) + cell_height * 0.38) / @height * 100.0}%"
+          >
+            if is_pickable {
+              <button type="button" class="plain name" on.click={on.pick(place.id)}>
+                <ToneIcon tone={tone}/>
+                {place.name}
+              </button>
+            } else {
+              <span class="name"><ToneIcon tone={tone}/>{place.name}</span>
+            }
+          </li>
+        }
+      </ul>
+    </div>
+  </Frame>
+}
+
+view Frame(is_wide: Bool, children: view()) {
+  if is_wide {
+    <Zoomable label={say(:map)} class="map-frame">children()</Zoomable>
+  } else {
+    <div role="group" aria-label={say(:map)} class="map-frame">children()</div>
+  }
+}
+
+// The river widens as more water joins it.
+fn stroke_width(place: Place) -> F64 { min(24.0, 3.0 + 4.5 * F64(place.upstream_count).sqrt()) }
+
+view ToneIcon(tone: Tone) {
+  match tone {
+    :open => <Icon name={icons.fish}/>
+    :closed => <Icon name={icons.ban}/>
+    :chosen => <Icon name={icons.check}/>
+    :plain | :faint => {}
+  }
+}
+
+// Draws these stretches in one tone, and the rest in another.
+pub fn highlight(river: River, ids: Set<Text>, tone: Tone, others: Tone) -> Map<Text, Tone> {
+  Map.of(river.stretches, it => (it.id, if ids.has(it.id) { tone } else { others }))
+}
