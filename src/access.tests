@@ -13,6 +13,7 @@ test "each route keeps users apart" with scenarios {
     :shared("/_calls/account/join"),
     :shared("/_calls/reset/*"),
     :shared("/_calls/stretches/whole_river"),
+    :shared("/_calls/closures/list"),
   ])
 }
 
@@ -35,7 +36,7 @@ test "only staff can tell what a member's email address is" with scenarios {
 // List what a lower role may use after `except`, so that a route that's added later is refused too.
 const only_for_officers = """
   /_calls/* except /_calls/account/* /_calls/reset/* /_calls/session /_calls/sign_out
-  /_calls/stretches/whole_river
+  /_calls/stretches/whole_river /_calls/closures/list
   """
 
 const only_for_admins = """

@@ -3,6 +3,7 @@
 import server/members
 import server/saved_state
 import server/store
+import ../share/closing { Closure }
 import ../share/river { River, Stretch }
 import ./roles { Role }
 
@@ -15,10 +16,19 @@ pub type StretchName = Text
 
 pub data SavedStretch { name: StretchName, flows_into: Text? }
 
+pub data SavedClosure { closure: Closure }
+
+pub data ClosureIndexes { stretch: store.Index<Text> }
+
+pub ClosureIndexes is store.Indexes<Text, SavedClosure> {
+  fn add_keys(edit self, _id: Text, saved: SavedClosure) { @stretch.add(saved.closure.stretch_id) }
+}
+
 pub type State {
   // By account id. Show these to others, and not email addresses.
   pub names: store.Table<Text, UserName> = store.Table(),
   pub stretches: store.Table<Text, SavedStretch> = store.Table(),
+  pub closures: store.Table<Text, SavedClosure, store.InMemory, ClosureIndexes> = store.Table(),
 }
 
 pub State is store.Tables
@@ -44,21 +54,37 @@ pub State is saved_state.Stored {
   // This runs after every change, whichever mutation made it. If a rule is broken, nothing is
   // saved. Each `proved require` has the prover show that no mutation breaks that rule.
   fn rules(before: State, after: State, edit tx: saved_state.Tx) {
-    State { names, stretches } = after
+    State { names, stretches, closures } = after
     is_officer = tx.role >= Role.officer.rank()
 
     only_own_name = names.all_changes(before.names, (member_id, _, _) => member_id == tx.user_id)
     tx.guard_rule("only officers set someone else's name", only_own_name or is_officer)
 
     by_officer = stretches.all_changes(before.stretches, (_, _, _) => is_officer)
+      and closures.all_changes(before.closures, (_, _, _) => is_officer)
     kept_by_officer = tx.keeps_rule("only officers change the board", by_officer)
     proved require kept_by_officer
   }
 
   // These are tested after every change too, and on all the rows when a new release starts.
   fn invariants(before: State, after: State, edit checks: saved_state.Checks) {
-    is_same_river = after.stretches.all_changes(before.stretches, (_, _, _) => false)
+    State { stretches, closures, .. } = after
+
+    is_same_river = stretches.all_changes(before.stretches, (_, _, _) => false)
     checks.guard_rule("the stretches make a river", is_same_river or after.as_river() is not none)
+
+    closes_a_stretch = closures.all_new_values(
+      before.closures,
+      saved => saved.closure.stretch_id,
+      id => stretches.has(id),
+    )
+    checks.guard_rule("a closure's stretch exists", closes_a_stretch)
+
+    none_left_behind = stretches.all_changes(before.stretches, (id, _, _) => {
+      stretches.has(id) or closures.count_by(it => it.stretch, id) == 0
+    })
+
+    checks.guard_rule("a stretch that's in use isn't removed", none_left_behind)
   }
 }
 

@@ -1,5 +1,10 @@
 // These tests break each of State's rules on purpose. The mutations never do, so nothing else would
 // notice if a rule were weakened or removed.
+import ../share/closing { closure }
+
+fn closing_of(stretch_id: Str) -> SavedClosure {
+  SavedClosure { closure: closure(stretch_id, :upstream, 1, 2) }
+}
 
 fn flowing_into(next: Text?) -> SavedStretch { SavedStretch { name: "Stretch", flows_into: next } }
 
@@ -7,6 +12,7 @@ fn sample_state() -> State {
   var sample = State {}
   sample.stretches.insert("mouth", flowing_into(none))
   sample.stretches.insert("branch", flowing_into("mouth"))
+  sample.closures.insert("ban", closing_of("branch"))
   sample
 }
 
@@ -42,4 +48,16 @@ test "the stretches make a river" {
   expect broken_rule(:officer, db => db.stretches.put("mouth", flowing_into("branch"))) == rule
   expect broken_rule(:officer, db => db.stretches.put("new", flowing_into("gone"))) == rule
   expect broken_rule(:officer, db => db.stretches.remove("mouth")) == rule
+}
+
+test "only officers change closures" {
+  expect_only_officers(db => db.closures.put(each("ban", "new"), closing_of("mouth")))
+  expect_only_officers(db => db.closures.remove("ban"))
+}
+
+test "a closure never names a stretch that doesn't exist" {
+  expect broken_rule(:officer, db => db.closures.put("ban", closing_of("gone")))
+    == "a closure's stretch exists"
+  expect broken_rule(:officer, db => db.stretches.remove("branch"))
+    == "a stretch that's in use isn't removed"
 }

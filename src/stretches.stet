@@ -38,7 +38,15 @@ export mutation remove(_: Staff, edit db: State, seen: Seen<Stretch>) {
     fail calls.invalid("{tributary.name} flows into {stretch.name}. Move or remove that first.")
   }
 
+  if db.closures.count_by(it => it.stretch, id) > 0 {
+    fail calls.invalid("A closure names {stretch.name}, so it can't be removed.")
+  }
+
   db.stretches.remove(id)
+}
+
+pub fn check_exists(db: State, id: Str) {
+  if not db.stretches.has(id) { fail removed() }
 }
 
 fn save(edit db: State, id: Str, details: StretchDetails) {
@@ -49,7 +57,7 @@ fn save(edit db: State, id: Str, details: StretchDetails) {
   }
 
   if flows_into is some(next) {
-    if not db.stretches.has(next) { fail removed() }
+    check_exists(db, next)
     if whole.upstream_from(id).has(next) {
       fail calls.invalid("The water would flow in a circle. Choose a stretch that isn't upstream.")
     }

@@ -1,0 +1,28 @@
+// Days and runs of days.
+import time
+import time { Date }
+
+// It includes both its first day and its last.
+pub data Period { first: Date, last: Date }
+  where first <= last, "The last day can't be before the first.",
+    // A slip in the year would otherwise close a river for centuries.
+    2000 <= first.year and last.year <= 2099, "Check the years. They can be from 2000 to 2099."
+
+pub fn Period.has(self, day: Date) -> Bool { @first <= day <= @last }
+
+pub fn Period.overlaps(self, other: Period) -> Bool {
+  @first <= other.last and other.first <= @last
+}
+
+pub fn Period.day_count(self) -> Int { time.days_between(@first, @last) + 1 }
+
+pub fn Period.days(self) -> List<Date> { @first.through(@last) }
+
+pub type Timing = current | coming | past
+
+pub fn Period.timing(self, today: Date) -> Timing {
+  if today < @first { :coming } else if today <= @last { :current } else { :past }
+}
+
+// Bangladesh is six hours ahead of UTC all year.
+pub fn day_in_bangladesh(now: Moment) -> Date { time.date(now + 6h) }
