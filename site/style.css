@@ -15,6 +15,11 @@
 .with-map { display: grid; gap: 1.5rem; align-items: start }
 @media (min-width: 52rem) { .with-map { grid-template-columns: minmax(0, 5fr) minmax(0, 4fr) } }
 
+.verdict { font: 600 1.5rem/1.25 var(--font-heading) }
+.day-picker { --gap: 0.375rem; flex-wrap: nowrap }
+.day-picker input { width: auto }
+.closure { display: grid; gap: 0.125rem }
+.field-pair { display: grid; grid-template-columns: 1fr 1fr; gap: 0.75rem }
 .outline { max-height: 24rem }
 
 .sign-in { width: 100%; max-width: 24rem; margin-inline: auto }

@@ -36,7 +36,7 @@ test "only staff can tell what a member's email address is" with scenarios {
 // List what a lower role may use after `except`, so that a route that's added later is refused too.
 const only_for_officers = """
   /_calls/* except /_calls/account/* /_calls/reset/* /_calls/session /_calls/sign_out
-  /_calls/stretches/whole_river /_calls/closures/list
+  /_calls/stretches/whole_river /_calls/closures/list /_calls/closures/today
   """
 
 const only_for_admins = """

@@ -1,6 +1,8 @@
 // The closures that officers declare. Every member may see them.
 import calls { Edit, Seen }
-import server/backend { Staff, Tx, User }
+import time { Date }
+import server/backend { Now, Staff, Tx, User }
+import ../share/calendar { day_in_bangladesh }
 import ../share/closing { Closure }
 import ./state { SavedClosure, State }
 import ./stretches
@@ -13,13 +15,17 @@ export query list(_user: User, db: State) -> List<Notice> {
   notices.sorted_by(notice => notice.closure.days.first)
 }
 
+// A page asks for this, since a phone's own date may be wrong.
+export query today(_user: User, now: Now) -> Date { day_in_bangladesh(now) }
+
+export query for_editing(_: Staff, db: State, id: Text) -> Closure { find(db, id) }
+
 export mutation declare(_: Staff, edit db: State, edit tx: Tx, closure: Closure) {
   save(edit db, tx.new_id(), closure)
 }
 
 export mutation update(_: Staff, edit db: State, id: Text, change: Edit<Closure>) -> Closure {
-  saved = db.closures.get(id) else fail calls.not_found("That closure has been withdrawn.")
-  closure = change.over(saved.closure)
+  closure = change.over(find(db, id))
   save(edit db, id, closure)
   closure
 }
@@ -30,6 +36,10 @@ export mutation withdraw(_: Staff, edit db: State, seen: Seen<Notice>) {
   saved = db.closures.get(id) else return
   seen.check_unchanged(Notice { id, closure: saved.closure })
   db.closures.remove(id)
+}
+
+fn find(db: State, id: Str) -> Closure {
+  db.closures.get(id)?.closure else fail calls.not_found("That closure has been withdrawn.")
 }
 
 fn save(edit db: State, id: Str, closure: Closure) {

@@ -1,4 +1,5 @@
-import server/scenarios { TestClient, anonymous, kill, start }
+import test_tabs { BrowserTab, css }
+import server/scenarios { TestClient, anonymous, becomes_true, kill, start, wait }
 import ../share/calendar { in_march }
 import ../share/closing { closure }
 import ./account { joined, signed_in }
@@ -73,5 +74,95 @@ test "a closure's stretch has to exist, and can't then be removed" {
       and e.message == "That stretch has been removed."
     rina.send(Server.closures.declare(closure(ids.khal, :upstream, 1, 9)))
     expect remove_stretch(rina, ids.khal) fails e and e.message.contains("A closure names Khal")
+  })
+}
+
+// ## Through the page
+
+// The names that the diagram draws in this tone.
+pub fn drawn(tab: BrowserTab, tone: Str) -> List<Text> {
+  tab.texts(css(".map li[data-tone={tone}]"))
+}
+
+pub fn type_days(tab: BrowserTab, first: Str, last: Str) {
+  tab.type("First day", first)
+  tab.type("Last day", last)
+}
+
+test "an officer sees what a closure covers, declares it, ends it early and withdraws it"
+    with test_tabs {
+  play(() => {
+    rina = officer()
+    _ = add_river(rina)
+    tab = rina.open_tab("/closures")
+    expect tab.is_visible("No closures have been declared.")
+    tab.click("Declare a closure")
+    tab.click(css(".map button", text: "Titas"))
+    expect drawn(tab, "closed") == ["Titas"]
+    tab.click("This stretch and everything upstream")
+    expect drawn(tab, "closed") == ["Titas", "Khal"]
+    tab.type("Reason", "Spawning")
+    type_days(tab, "2027-03-01", "2027-03-22")
+    tab.click("Declare")
+    expect tab.texts(css(".closure > *")) == [
+      "Titas and everything upstream",
+      "Spawning",
+      "Mar 1 – Mar 22, 2027 · 22 days",
+      "Titas and Khal",
+    ]
+
+    tab.click("Change Spawning")
+    tab.type("Last day", "2027-03-01")
+    tab.click("Save")
+    expect tab.is_visible("Mar 1, 2027 · 1 day")
+    tab.click("Withdraw Spawning")
+    tab.click("Withdraw it")
+    expect tab.is_visible("No closures have been declared.")
+  })
+}
+
+test "dates that are backward or in a mistyped year are explained" with test_tabs {
+  play(() => {
+    rina = officer()
+    _ = add_river(rina)
+    tab = rina.open_tab("/closures/new")
+    tab.type("Stretch", "Titas")
+    tab.type("Reason", "Spawning")
+    type_days(tab, "2027-03-09", "2027-03-08")
+    tab.click("Declare")
+    expect tab.has_text(css("form"), "The last day can't be before the first.")
+    type_days(tab, "0027-03-01", "2027-03-08")
+    tab.click("Declare")
+    expect tab.has_text(css("form"), "Enter the year in full.")
+    type_days(tab, "2027-03-01", "2207-03-08")
+    tab.click("Declare")
+    expect tab.has_text(css("form"), "Check the years.")
+    expect rina.send(Server.closures.list()).is_empty()
+  })
+}
+
+test "a member's screens follow new closures, and move on at midnight in Bangladesh"
+    with test_tabs {
+  play(() => {
+    (rina, ann) = (officer(), joined("ann"))
+    ids = add_river(rina)
+    board = ann.open_tab("/")
+    expect board.is_visible("The whole river is open")
+    rina.send(Server.closures.declare(closure(ids.gomti, :one_stretch, 1, 1)))
+    rina.send(Server.closures.declare(closure(ids.titas, :upstream, 2, 3)))
+    rina.send(Server.closures.declare(closure(ids.meghna, :one_stretch, 3, 4)))
+    expect becomes_true(5s, () => drawn(board, "closed") == ["Gomti"])
+    board.close()
+
+    wait(9h)
+    tab = ann.open_tab("/")
+    expect drawn(tab, "closed") == ["Titas", "Khal"] and drawn(tab, "open") == ["Meghna", "Gomti"]
+    tab.click("The day after")
+    expect tab.is_visible("3 of 4 stretches closed") and tab.count(css(".closure")) == 2
+    tab.click("Closures")
+    expect tab.texts(css("[data-timing=past] strong")) == ["Gomti only"]
+    expect tab.texts(css("[data-timing=current] strong")) == ["Titas and everything upstream"]
+    expect tab.texts(css("[data-timing=coming] strong")) == ["Meghna only"]
+    expect not tab.is_visible("Declare a closure") and tab.count(css("main button")) == 0
   })
 }

@@ -5,6 +5,8 @@ import site
 import ./layout { Layout }
 import ./account_screen
 import ./board_screen
+import ./closure_forms
+import ./closures_screen
 import ./people_screen
 import ./reset_screens
 import ./stretches_screen

@@ -1,11 +1,14 @@
 // What the screens share.
 import avatar { Avatar }
+import editing { Draft }
 import icons { Icon }
 import router
 import widgets/dialog
 import widgets/toasts
+import ../../share/calendar { Period }
 import ../../src/account
 import ./sign_in { SignInAgain }
+import ./words { say }
 
 // Goes around every screen, including the sign-in form.
 pub view Layout(children: view()) {
@@ -35,15 +38,16 @@ pub view Shell(children: view()) in Layout {
     <header>
       <a class="brand" href="/"><Icon name={icons.fish}/>"River Permits"</a>
       <nav>
-        <NavLink section=""><Icon name={icons.waves}/>"River"</NavLink>
+        <NavLink section=""><Icon name={icons.waves}/>{say(:river)}</NavLink>
+        <NavLink section="closures"><Icon name={icons.ban}/>{say(:closures)}</NavLink>
         if @is_officer {
           <NavLink section="stretches"><Icon name={icons.git_fork}/>"Stretches"</NavLink>
           <NavLink section="people"><Icon name={icons.key_round}/>"People"</NavLink>
         }
       </nav>
       <div class="row">
-        <a href="/account" aria-label="Your account" title={@name}><Avatar name={@name}/></a>
-        <button class="ghost small" on.click={Server.sign_out("/")}>"Sign out"</button>
+        <a href="/account" aria-label={say(:your_account)} title={@name}><Avatar name={@name}/></a>
+        <button class="ghost small" on.click={Server.sign_out("/")}>{say(:sign_out)}</button>
       </div>
     </header>
     <main class="flow">children()</main>
@@ -67,4 +71,11 @@ pub view FormButtons(label: Str, on.cancel) {
     <button type="button" on.click={on.cancel()}>"Cancel"</button>
     <button class="primary">{label}</button>
   </footer>
+}
+
+pub view PeriodFields(edit days: Draft<Period>) {
+  <div class="field-pair">
+    <Field label="First day" type="date" value={edit @days.first} required/>
+    <Field label="Last day" type="date" value={edit @days.last} required/>
+  </div>
 }

@@ -48,6 +48,6 @@ li {
   overflow-wrap: anywhere;
 }
 
-.name :global(svg) { flex: none; width: 1.1em; height: 1.1em }
+.name :global(svg) { display: block; flex: none; width: 1.1em; height: 1.1em }
 [data-tone=faint] .name { background: var(--land); font-weight: 400 }
 button.name:hover { background: var(--selected) }

@@ -86,8 +86,8 @@ fn stroke_width(place: Place) -> F64 { min(24.0, 3.0 + 4.5 * F64(place.upstream_
 
 view ToneIcon(tone: Tone) {
   match tone {
-    :open => <Icon name={icons.fish}/>
-    :closed => <Icon name={icons.ban}/>
+    :open => <span role="img" aria-label={say(:open)}><Icon name={icons.fish}/></span>
+    :closed => <span role="img" aria-label={say(:closed)}><Icon name={icons.ban}/></span>
     :chosen => <Icon name={icons.check}/>
     :plain | :faint => {}
   }

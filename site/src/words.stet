@@ -1,8 +1,44 @@
 // The words on the screens that fishers use, which can be translated.
+import locale
 import messages
+import ../../share/calendar { Period }
 
-pub table Say | text: Literal? {
-  map         | `Diagram of the river`
+pub table Say                        | text: Literal? {
+  river                              | `River`
+  closures                           | `Closures`
+  sign_out                           | `Sign out`
+  your_account                       | `Your account`
+  map                                | `Diagram of the river`
+  no_river                           | `The officers haven't drawn the river yet.`
+  the_river                          | `The river`
+  day                                | `Day`
+  today                              | `Today`
+  day_before                         | `The day before`
+  day_after                          | `The day after`
+  open                               | `Open`
+  closed                             | `Closed`
+  all_open                           | `The whole river is open`
+  some_closed(closed: Int, all: Int) | `{closed, number} of {all, number} stretches closed`
+  closures_that_day                  | `Closures on this day`
+  one_stretch(name: Text)            | `{name} only`
+  upstream(name: Text)               | `{name} and everything upstream`
+  day_count(days: Int)               | `{days, plural, one {# day} other {# days}}`
+  closures_intro                     | `Nobody may fish a stretch while it's closed.`
+  no_closures                        | `No closures have been declared.`
+  current                            | `In force today`
+  coming                             | `Coming`
+  past                               | `Ended`
 }
 
 pub Say is translated
+
+pub fn period_text(days: Period) -> Text {
+  if days.first == days.last { return locale.date(days.first) }
+  style: messages.DateStyle = if days.first.year == days.last.year {
+    :month_and_day
+  } else {
+    :medium
+  }
+
+  "{locale.date(days.first, style)} – {locale.date(days.last)}"
+}
