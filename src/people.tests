@@ -14,15 +14,15 @@ pub fn invited(name: Str, role: Role = :member) -> (TestClient, Text) {
   (signed_in(name), id_of(admin, name))
 }
 
-fn id_of(staff: TestClient, name: Str) -> Text {
+pub fn id_of(staff: TestClient, name: Str) -> Text {
   everyone = staff.send(Server.people.list())
   copy (everyone.first_where(it => it.email == "{name}@example.com") else panic("not listed")).id
 }
 
 test "an admin invites an officer, demotes them, and disables them" with scenarios, test_tabs {
   play(() => {
-    (office, since) = (signed_in("admin").open_tab("/"), checkpoint())
-    office.click("People")
+    (office, since) = (signed_in("admin").open_tab("/fishers"), checkpoint())
+    office.click("Accounts")
     office.type("Their name", "ann")
     office.type("Their email", "ann@example.com")
     office.type("Their role", "officer")

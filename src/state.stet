@@ -24,11 +24,25 @@ pub ClosureIndexes is store.Indexes<Text, SavedClosure> {
   fn add_keys(edit self, _id: Text, saved: SavedClosure) { @stretch.add(saved.closure.stretch_id) }
 }
 
+pub type Village = Text where it.char_count() <= 60, "Keep the village to 60 characters."
+
+pub data SavedFisher { number: Int, name: UserName, village: Village, account_id: Text? }
+
+pub data FisherIndexes { account: store.Index<Text> }
+
+pub FisherIndexes is store.Indexes<Text, SavedFisher> {
+  fn add_keys(edit self, _id: Text, fisher: SavedFisher) {
+    if fisher.account_id is some(account_id) { @account.add_unique(account_id) }
+  }
+}
+
 pub type State {
   // By account id. Show these to others, and not email addresses.
   pub names: store.Table<Text, UserName> = store.Table(),
   pub stretches: store.Table<Text, SavedStretch> = store.Table(),
   pub closures: store.Table<Text, SavedClosure, store.InMemory, ClosureIndexes> = store.Table(),
+  pub fishers: store.Table<Text, SavedFisher, store.InMemory, FisherIndexes> = store.Table(),
+  pub last_roll_number: Int = 0,
 }
 
 pub State is store.Tables
@@ -54,7 +68,7 @@ pub State is saved_state.Stored {
   // This runs after every change, whichever mutation made it. If a rule is broken, nothing is
   // saved. Each `proved require` has the prover show that no mutation breaks that rule.
   fn rules(before: State, after: State, edit tx: saved_state.Tx) {
-    State { names, stretches, closures } = after
+    State { names, stretches, closures, fishers, last_roll_number } = after
     is_officer = tx.role >= Role.officer.rank()
 
     only_own_name = names.all_changes(before.names, (member_id, _, _) => member_id == tx.user_id)
@@ -62,6 +76,8 @@ pub State is saved_state.Stored {
 
     by_officer = stretches.all_changes(before.stretches, (_, _, _) => is_officer)
       and closures.all_changes(before.closures, (_, _, _) => is_officer)
+      and fishers.all_changes(before.fishers, (_, _, _) => is_officer)
+      and (last_roll_number == before.last_roll_number or is_officer)
     kept_by_officer = tx.keeps_rule("only officers change the board", by_officer)
     proved require kept_by_officer
   }

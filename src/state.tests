@@ -8,11 +8,14 @@ fn closing_of(stretch_id: Str) -> SavedClosure {
 
 fn flowing_into(next: Text?) -> SavedStretch { SavedStretch { name: "Stretch", flows_into: next } }
 
+const karim = SavedFisher { number: 1, name: "Karim", village: "", account_id: none }
+
 fn sample_state() -> State {
   var sample = State {}
   sample.stretches.insert("mouth", flowing_into(none))
   sample.stretches.insert("branch", flowing_into("mouth"))
   sample.closures.insert("ban", closing_of("branch"))
+  sample.fishers.insert("karim", karim)
   sample
 }
 
@@ -60,4 +63,13 @@ test "a closure never names a stretch that doesn't exist" {
     == "a closure's stretch exists"
   expect broken_rule(:officer, db => db.stretches.remove("branch"))
     == "a stretch that's in use isn't removed"
+}
+
+test "only officers change the roll, so nobody links their own account to a fisher" {
+  expect_only_officers(db => db.fishers.put(each("karim", "new"), SavedFisher {
+    ..karim,
+    account_id: "ann",
+  }))
+
+  expect_only_officers(db => db.last_roll_number += 1)
 }

@@ -7,8 +7,10 @@ import ./account_screen
 import ./board_screen
 import ./closure_forms
 import ./closures_screen
+import ./fisher_screen
 import ./people_screen
 import ./reset_screens
+import ./roll_screen
 import ./stretches_screen
 import ./sign_in { SignInForm }
 

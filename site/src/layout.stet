@@ -41,8 +41,8 @@ pub view Shell(children: view()) in Layout {
         <NavLink section=""><Icon name={icons.waves}/>{say(:river)}</NavLink>
         <NavLink section="closures"><Icon name={icons.ban}/>{say(:closures)}</NavLink>
         if @is_officer {
+          <NavLink section="fishers"><Icon name={icons.users}/>"Fishers"</NavLink>
           <NavLink section="stretches"><Icon name={icons.git_fork}/>"Stretches"</NavLink>
-          <NavLink section="people"><Icon name={icons.key_round}/>"People"</NavLink>
         }
       </nav>
       <div class="row">

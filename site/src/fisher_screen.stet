@@ -1,0 +1,54 @@
+// One fisher, as an officer sees them.
+import calls
+import router
+import widgets/dialog
+import ../../src/fishers { Fisher }
+import ./fisher_forms { EditFisherDialog }
+import ./layout { Shell }
+
+view FisherScreen(id: Text) at "/fishers/{id}" in Shell {
+  live fisher = await Server.fishers.one(id)
+  live accounts = await Server.fishers.accounts()
+  var is_editing = false
+  live account = @accounts.first_where(it => it.fisher_id == id)
+  live facts = [
+    "Roll no. {@fisher.number}",
+    @fisher.details.village,
+    @account?.label else "No account",
+  ]
+
+  <title>{@fisher.details.name}</title>
+  <header>
+    <hgroup>
+      <h1>{@fisher.details.name}</h1>
+      <p>{@facts.filter(fact => not fact.is_blank()).join(" · ")}</p>
+    </hgroup>
+    <RemoveButton fisher={@fisher}/>
+    <button on.click={@is_editing = true}>"Edit details"</button>
+  </header>
+  if @is_editing {
+    <EditFisherDialog
+      key={id}
+      fisher={@fisher}
+      accounts={@accounts}
+      on.close={@is_editing = false}
+    />
+  }
+}
+
+view RemoveButton(fisher: Fisher) {
+  live decision = calls.deciding_on(fisher)
+
+  <button
+    class="ghost danger"
+    on.click={
+      question = "Take {fisher.details.name} off the roll?"
+      if await dialog.confirm(question, accept: "Take them off", is_destructive: true) {
+        await Server.fishers.remove(@decision.seen)
+        router.push("/fishers")
+      }
+    }
+  >
+    "Remove"
+  </button>
+}

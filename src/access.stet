@@ -1,0 +1,22 @@
+// Who may see what. Queries get fishers' rows from these functions. One that takes `Staff` gives
+// any fisher's, and only an officer's call has one of those. One that takes `User` gives the
+// caller's own.
+import calls
+import server/backend { Staff, User }
+import ./state { SavedFisher, State }
+
+// The id of the fisher whose account this is, if an officer has linked it to one.
+pub fn own_fisher_id(db: State, user: User) -> Text? {
+  claim if result is some(id) {
+    db.fishers.row(id) is some(fisher) and fisher.account_id == user.id
+  }
+
+  db.fishers.find(it => it.account, user.id)?.0
+}
+
+pub fn fisher(db: State, _: Staff, id: Str) -> SavedFisher {
+  db.fishers.get(id) else fail calls.not_found("That fisher isn't on the roll.")
+}
+
+// Each fisher and their id.
+pub fn roll(db: State, _: Staff) -> List<(Text, SavedFisher)> { db.fishers.all().to_list() }

@@ -1,0 +1,81 @@
+// The roll of fishers. A fisher needs no account to be on it, since many have no email address.
+import calls { Edit, Seen }
+import server/backend { Staff, Tx }
+import ./access
+import ./account
+import ./roles { Role }
+import ./state { database, SavedFisher, State, UserName, Village }
+
+pub data FisherDetails { name: UserName, village: Village, account_id: Text? }
+pub data Fisher { key id: Text, number: Int, details: FisherDetails }
+
+// An account that a fisher could be given. `fisher_id` is whose it is now.
+pub data Account { id: Text, label: Text, is_officer: Bool, fisher_id: Text? }
+
+fn shown(id: Str, saved: SavedFisher) -> Fisher {
+  SavedFisher { number, name, village, account_id } = saved
+  Fisher { id, number, details: FisherDetails { name, village, account_id } }
+}
+
+export query list(staff: Staff, db: State) -> List<Fisher> {
+  access.roll(db, staff).map(((id, saved)) => shown(id, saved))
+}
+
+export query one(staff: Staff, db: State, id: Text) -> Fisher {
+  shown(id, access.fisher(db, staff, id))
+}
+
+// Anyone can join under any name, so the label has the address that they've confirmed too.
+export query accounts(_: Staff) -> List<Account> {
+  db = database.state()
+  database.members().list().items.map(member => Account {
+    id: member.id,
+    label: "{account.name_of(db, member.id)} ({member.name})",
+    is_officer: member.role >= Role.officer.rank(),
+    fisher_id: db.fishers.find(it => it.account, member.id)?.0,
+  })
+}
+
+export mutation add(_: Staff, edit db: State, edit tx: Tx, details: FisherDetails) -> Text {
+  id = tx.new_id()
+  db.last_roll_number += 1
+  save(edit db, id, db.last_roll_number, details)
+  id
+}
+
+export mutation update(
+  staff: Staff,
+  edit db: State,
+  id: Text,
+  change: Edit<FisherDetails>,
+) -> FisherDetails {
+  fisher = shown(id, access.fisher(db, staff, id))
+  details = change.over(fisher.details)
+  save(edit db, id, fisher.number, details)
+  details
+}
+
+export mutation remove(staff: Staff, edit db: State, seen: Seen<Fisher>) {
+  id = seen.value.id
+  if not db.fishers.has(id) { return }
+  seen.check_unchanged(shown(id, access.fisher(db, staff, id)))
+  db.fishers.remove(id)
+}
+
+fn save(edit db: State, id: Str, number: Int, details: FisherDetails) {
+  FisherDetails { name, village, account_id } = details
+  if account_id is some(wanted) {
+    if not db.names.has(wanted) { fail calls.invalid("That account has been deleted.") }
+    if db.fishers.find(it => it.account, wanted) is some((other_id, other)) and other_id != id {
+      fail calls.invalid("That account already belongs to {other.name}.")
+    }
+  }
+
+  db.fishers.put(id, SavedFisher { number, name, village, account_id })
+}
+
+// For an account that's being deleted. Its fisher stays on the roll.
+pub fn unlink(edit db: State, account_id: Str) {
+  (id, fisher) = db.fishers.find(it => it.account, account_id) else return
+  db.fishers.put(id, SavedFisher { ..fisher, account_id: none })
+}
