@@ -3,6 +3,8 @@
 // caller's own.
 import calls
 import server/backend { Staff, User }
+import server/private_rows { Private }
+import ../share/waters { Permit }
 import ./state { SavedFisher, State }
 
 // The id of the fisher whose account this is, if an officer has linked it to one.
@@ -20,3 +22,18 @@ pub fn fisher(db: State, _: Staff, id: Str) -> SavedFisher {
 
 // Each fisher and their id.
 pub fn roll(db: State, _: Staff) -> List<(Text, SavedFisher)> { db.fishers.all().to_list() }
+
+// Each of the fisher's permits, and its id.
+pub fn permits_of(db: State, staff: Staff, fisher_id: Str) -> List<(Text, Permit)> {
+  db.permits.all()
+    .under(fisher_id)
+    .map(row => (row.key().1, open_for_officer(staff, row.value()).permit))
+}
+
+pub fn permit(db: State, staff: Staff, fisher_id: Str, id: Str) -> Permit? {
+  open_for_officer(staff, try db.permits.get((fisher_id, id))).permit
+}
+
+pub fn open_for_officer<T: Copy + Owned>(_: Staff, stored: Private<T>) -> T {
+  stored.read(private_rows.read_as(stored.owner)) else panic("that's its owner's reader")
+}

@@ -59,6 +59,10 @@ export mutation remove(staff: Staff, edit db: State, seen: Seen<Fisher>) {
   id = seen.value.id
   if not db.fishers.has(id) { return }
   seen.check_unchanged(shown(id, access.fisher(db, staff, id)))
+  if db.permits.count_under(id) > 0 {
+    fail calls.invalid("{seen.value.details.name} has a permit, so they have to stay on the roll.")
+  }
+
   db.fishers.remove(id)
 }
 

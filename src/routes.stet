@@ -6,6 +6,7 @@ import ./account_mail
 import ./closures
 import ./fishers
 import ./people
+import ./permits
 import ./reset
 import ./stretches
 import ./state { database }
@@ -23,6 +24,7 @@ pub fn add(edit router: backend.Router) {
   closures.add_routes(edit router)
   fishers.add_routes(edit router)
   people.add_routes(edit router)
+  permits.add_routes(edit router)
   reset.add_routes(edit router)
   stretches.add_routes(edit router)
   backend.add_sign_out(edit router, database)

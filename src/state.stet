@@ -1,10 +1,12 @@
 // What the server saves, and the rules that it follows. Rows are held in memory, and each change is
 // synced to a log on disk before the reply is sent.
 import server/members
+import server/private_rows { Private }
 import server/saved_state
 import server/store
 import ../share/closing { Closure }
 import ../share/river { River, Stretch }
+import ../share/waters { Permit }
 import ./roles { Role }
 
 // A form shows the message that follows each `where`.
@@ -36,6 +38,16 @@ pub FisherIndexes is store.Indexes<Text, SavedFisher> {
   }
 }
 
+pub data SavedPermit { permit: Permit }
+
+pub data PermitIndexes { stretch: store.Index<Text> }
+
+pub PermitIndexes is store.Indexes<(Text, Text), Private<SavedPermit>> {
+  fn add_keys(edit self, _key: (Text, Text), stored: Private<SavedPermit>) {
+    for id in stored.read_for_index(@stretch).permit.stretch_ids { @stretch.add(id) }
+  }
+}
+
 pub type State {
   // By account id. Show these to others, and not email addresses.
   pub names: store.Table<Text, UserName> = store.Table(),
@@ -43,6 +55,10 @@ pub type State {
   pub closures: store.Table<Text, SavedClosure, store.InMemory, ClosureIndexes> = store.Table(),
   pub fishers: store.Table<Text, SavedFisher, store.InMemory, FisherIndexes> = store.Table(),
   pub last_roll_number: Int = 0,
+
+  // By fisher and id. They're private, since anyone's lost days can be worked out from them.
+  pub permits: store.Table<(Text, Text), Private<SavedPermit>, store.InMemory, PermitIndexes> =
+    store.Table(),
 }
 
 pub State is store.Tables
@@ -68,7 +84,7 @@ pub State is saved_state.Stored {
   // This runs after every change, whichever mutation made it. If a rule is broken, nothing is
   // saved. Each `proved require` has the prover show that no mutation breaks that rule.
   fn rules(before: State, after: State, edit tx: saved_state.Tx) {
-    State { names, stretches, closures, fishers, last_roll_number } = after
+    State { names, stretches, closures, fishers, last_roll_number, permits } = after
     is_officer = tx.role >= Role.officer.rank()
 
     only_own_name = names.all_changes(before.names, (member_id, _, _) => member_id == tx.user_id)
@@ -78,13 +94,14 @@ pub State is saved_state.Stored {
       and closures.all_changes(before.closures, (_, _, _) => is_officer)
       and fishers.all_changes(before.fishers, (_, _, _) => is_officer)
       and (last_roll_number == before.last_roll_number or is_officer)
+      and permits.all_changes(before.permits, (_, _, _) => is_officer)
     kept_by_officer = tx.keeps_rule("only officers change the board", by_officer)
     proved require kept_by_officer
   }
 
   // These are tested after every change too, and on all the rows when a new release starts.
   fn invariants(before: State, after: State, edit checks: saved_state.Checks) {
-    State { stretches, closures, .. } = after
+    State { stretches, closures, fishers, permits, .. } = after
 
     is_same_river = stretches.all_changes(before.stretches, (_, _, _) => false)
     checks.guard_rule("the stretches make a river", is_same_river or after.as_river() is not none)
@@ -97,10 +114,25 @@ pub State is saved_state.Stored {
     checks.guard_rule("a closure's stretch exists", closes_a_stretch)
 
     none_left_behind = stretches.all_changes(before.stretches, (id, _, _) => {
-      stretches.has(id) or closures.count_by(it => it.stretch, id) == 0
+      stretches.has(id)
+        or closures.count_by(it => it.stretch, id) + permits.count_by(it => it.stretch, id) == 0
     })
 
     checks.guard_rule("a stretch that's in use isn't removed", none_left_behind)
+
+    permits_fit = permits.all_changes(before.permits, ((fisher_id, _), _, new_row) => {
+      stored = new_row else return true
+      saved = stored.read(private_rows.read_as(fisher_id)) else return false
+      fishers.has(fisher_id) and saved.permit.stretch_ids.all(id => stretches.has(id))
+    })
+
+    checks.guard_rule("a permit's fisher and stretches exist", permits_fit)
+
+    holders_stay = fishers.all_changes(
+      before.fishers,
+      (id, _, _) => fishers.has(id) or permits.count_under(id) == 0,
+    )
+    checks.guard_rule("a fisher who has a permit isn't removed", holders_stay)
   }
 }
 

@@ -1,6 +1,7 @@
 // These tests break each of State's rules on purpose. The mutations never do, so nothing else would
 // notice if a rule were weakened or removed.
 import ../share/closing { closure }
+import ../share/waters { permit }
 
 fn closing_of(stretch_id: Str) -> SavedClosure {
   SavedClosure { closure: closure(stretch_id, :upstream, 1, 2) }
@@ -16,7 +17,15 @@ fn sample_state() -> State {
   sample.stretches.insert("branch", flowing_into("mouth"))
   sample.closures.insert("ban", closing_of("branch"))
   sample.fishers.insert("karim", karim)
+  sample.stretches.insert("pond", flowing_into("mouth"))
+  give_permit(edit sample, "karim", "pond")
   sample
+}
+
+fn give_permit(edit db: State, fisher_id: Str, stretch_id: Text) {
+  db.permits.put((fisher_id, "1"), Private(fisher_id, SavedPermit {
+    permit: permit([stretch_id], 1, 9),
+  }))
 }
 
 // Returns the name of the rule that stops Ann from making this edit, or "" if none does.
@@ -72,4 +81,19 @@ test "only officers change the roll, so nobody links their own account to a fish
   }))
 
   expect_only_officers(db => db.last_roll_number += 1)
+}
+
+test "only officers change permits" {
+  expect_only_officers(db => give_permit(edit db, "karim", "mouth"))
+  expect_only_officers(db => db.permits.remove(("karim", "1")))
+}
+
+test "a permit never names a fisher or a stretch that doesn't exist" {
+  rule = "a permit's fisher and stretches exist"
+  expect broken_rule(:officer, db => give_permit(edit db, "gone", "pond")) == rule
+  expect broken_rule(:officer, db => give_permit(edit db, "karim", "gone")) == rule
+  expect broken_rule(:officer, db => db.stretches.remove("pond"))
+    == "a stretch that's in use isn't removed"
+  expect broken_rule(:officer, db => db.fishers.remove("karim"))
+    == "a fisher who has a permit isn't removed"
 }

@@ -42,6 +42,10 @@ export mutation remove(_: Staff, edit db: State, seen: Seen<Stretch>) {
     fail calls.invalid("A closure names {stretch.name}, so it can't be removed.")
   }
 
+  if db.permits.count_by(it => it.stretch, id) > 0 {
+    fail calls.invalid("A permit names {stretch.name}, so it can't be removed.")
+  }
+
   db.stretches.remove(id)
 }
 

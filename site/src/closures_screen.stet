@@ -1,7 +1,6 @@
 // The list of closures, which every member may read.
 import calls
 import icons { Icon }
-import locale
 import widgets/dialog
 import ../../share/calendar { Timing }
 import ../../share/closing { Closure }
@@ -10,7 +9,7 @@ import ../../src/account
 import ../../src/closures { Notice }
 import ../../src/stretches
 import ./layout { Shell }
-import ./words { Say, period_text, say }
+import ./words { Say, period_text, say, stretch_names }
 
 view ClosuresScreen() at "/closures" in Shell {
   live river = await Server.stretches.whole_river()
@@ -65,9 +64,7 @@ pub view ClosureText(river: River, closure: Closure, lists_stretches: Bool = fal
     <span>{closure.reason}</span>
     <small>"{period_text(closure.days)} · {say(:day_count(closure.days.day_count()))}"</small>
     if lists_stretches and @covered.size > 1 {
-      <small>
-        {locale.list(river.stretches.filter(it => @covered.has(it.id)).map(it => it.name))}
-      </small>
+      <small>{stretch_names(river, @covered)}</small>
     }
   </div>
 }

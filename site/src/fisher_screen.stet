@@ -3,12 +3,17 @@ import calls
 import router
 import widgets/dialog
 import ../../src/fishers { Fisher }
+import ../../src/permits
+import ../../src/stretches
 import ./fisher_forms { EditFisherDialog }
 import ./layout { Shell }
+import ./permit_list { PermitList }
 
 view FisherScreen(id: Text) at "/fishers/{id}" in Shell {
   live fisher = await Server.fishers.one(id)
   live accounts = await Server.fishers.accounts()
+  live permits = await Server.permits.of_fisher(id)
+  live river = await Server.stretches.whole_river()
   var is_editing = false
   live account = @accounts.first_where(it => it.fisher_id == id)
   live facts = [
@@ -23,9 +28,10 @@ view FisherScreen(id: Text) at "/fishers/{id}" in Shell {
       <h1>{@fisher.details.name}</h1>
       <p>{@facts.filter(fact => not fact.is_blank()).join(" · ")}</p>
     </hgroup>
-    <RemoveButton fisher={@fisher}/>
+    if @permits.is_empty() { <RemoveButton fisher={@fisher}/> }
     <button on.click={@is_editing = true}>"Edit details"</button>
   </header>
+  <PermitList river={@river} fisher_id={id} permits={@permits}/>
   if @is_editing {
     <EditFisherDialog
       key={id}

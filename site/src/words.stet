@@ -2,6 +2,7 @@
 import locale
 import messages
 import ../../share/calendar { Period }
+import ../../share/river { River }
 
 pub table Say                        | text: Literal? {
   river                              | `River`
@@ -41,4 +42,9 @@ pub fn period_text(days: Period) -> Text {
   }
 
   "{locale.date(days.first, style)} – {locale.date(days.last)}"
+}
+
+// Names these stretches, from the mouth up.
+pub fn stretch_names(river: River, ids: Set<Text>) -> Text {
+  locale.list(river.stretches.filter(it => ids.has(it.id)).map(it => it.name))
 }

@@ -1,0 +1,50 @@
+// A fisher's waters on a day: what their permits give them, less what's closed.
+import time { Date }
+import ./calendar { Period }
+
+pub type StretchIds = List<Text> where it.size > 0, "Choose at least one stretch."
+
+pub data Permit { stretch_ids: StretchIds, days: Period }
+
+pub spec fn is_permitted(permits: [Permit], day: Date, stretch_id: Text) -> Bool {
+  any permit in permits {
+    permit.days.first <= day <= permit.days.last and permit.stretch_ids.has(stretch_id)
+  }
+}
+
+pub type Standing = open | closed | no_permit
+
+// Whether the fisher may fish this stretch. `closed` has the stretches that are closed that day.
+pub fn standing(permits: [Permit], closed: Set<Text>, day: Date, stretch_id: Text) -> Standing {
+  claim (result is :open) == (is_permitted(permits, day, stretch_id) and not closed.has(stretch_id))
+  claim (result is :no_permit) == not is_permitted(permits, day, stretch_id)
+
+  if not permits.any(permit => permit.days.has(day) and permit.stretch_ids.has(stretch_id)) {
+    return :no_permit
+  }
+
+  if closed.has(stretch_id) { :closed } else { :open }
+}
+
+pub type Outlook = all_open | partly_closed | lost | no_permit
+
+// How the day is for the fisher, over all their stretches.
+pub fn outlook(permits: [Permit], closed: Set<Text>, day: Date) -> Outlook {
+  // A day is lost when the fisher has some waters, and all of them are closed.
+  claim (result is :lost)
+    == ((any id: Text { is_permitted(permits, day, id) })
+      and (every id: Text {
+        if is_permitted(permits, day, id) { closed.has(id) }
+      }))
+
+  has_open = permits.any(it => it.days.has(day) and it.stretch_ids.any(id => not closed.has(id)))
+  has_closed = permits.any(it => it.days.has(day) and it.stretch_ids.any(id => closed.has(id)))
+  outlook_for(has_open, has_closed)
+}
+
+table outlook_for(has_open: Bool, has_closed: Bool) -> Outlook {
+  true  | false => :all_open
+  true  | true  => :partly_closed
+  false | true  => :lost
+  false | false => :no_permit
+}

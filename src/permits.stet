@@ -1,0 +1,47 @@
+// The permits that officers give to fishers.
+import calls { Edit, Seen }
+import server/backend { Staff, Tx }
+import server/private_rows { Private }
+import ../share/waters { Permit }
+import ./access
+import ./state { SavedPermit, State }
+import ./stretches
+
+pub data IssuedPermit { key id: Text, fisher_id: Text, permit: Permit }
+
+export query of_fisher(staff: Staff, db: State, fisher_id: Text) -> List<IssuedPermit> {
+  access.permits_of(db, staff, fisher_id)
+    .map(((id, permit)) => IssuedPermit { id, fisher_id, permit })
+}
+
+export mutation issue(staff: Staff, edit db: State, edit tx: Tx, fisher_id: Text, permit: Permit) {
+  save(edit db, staff, fisher_id, tx.new_id(), permit)
+}
+
+export mutation update(
+  staff: Staff,
+  edit db: State,
+  fisher_id: Text,
+  id: Text,
+  change: Edit<Permit>,
+) -> Permit {
+  saved = access.permit(db, staff, fisher_id, id)
+    else fail calls.not_found("That permit has been withdrawn.")
+  permit = change.over(saved)
+  save(edit db, staff, fisher_id, id, permit)
+  permit
+}
+
+// Removes it as if it had never been issued. To end one early, change its last day.
+export mutation withdraw(staff: Staff, edit db: State, seen: Seen<IssuedPermit>) {
+  IssuedPermit { id, fisher_id, .. } = seen.value
+  permit = access.permit(db, staff, fisher_id, id) else return
+  seen.check_unchanged(IssuedPermit { id, fisher_id, permit })
+  db.permits.remove((fisher_id, id))
+}
+
+fn save(edit db: State, staff: Staff, fisher_id: Str, id: Str, permit: Permit) {
+  _ = access.fisher(db, staff, fisher_id)
+  for stretch_id in permit.stretch_ids { stretches.check_exists(db, stretch_id) }
+  db.permits.put((fisher_id, id), Private(fisher_id, SavedPermit { permit }))
+}
