@@ -22,6 +22,7 @@
 .field-pair { display: grid; grid-template-columns: 1fr 1fr; gap: 0.75rem }
 dialog.roomy { width: min(58rem, 100%); max-width: calc(100vw - 2rem) }
 .ticks { display: grid; grid-template-columns: repeat(auto-fill, minmax(9rem, 1fr)); gap: 0.5rem }
+.stranded { --gap: 0.375rem }
 .outline { max-height: 24rem }
 
 .sign-in { width: 100%; max-width: 24rem; margin-inline: auto }

@@ -37,3 +37,10 @@ pub fn permit(db: State, staff: Staff, fisher_id: Str, id: Str) -> Permit? {
 pub fn open_for_officer<T: Copy + Owned>(_: Staff, stored: Private<T>) -> T {
   stored.read(private_rows.read_as(stored.owner)) else panic("that's its owner's reader")
 }
+
+// Returns none if the caller isn't on the roll.
+pub fn own_permits(db: State, user: User) -> List<Permit>? {
+  fisher_id = try own_fisher_id(db, user)
+  reader = private_rows.read_as(fisher_id)
+  db.permits.all().under(fisher_id).values().filter_map(stored => stored.read(reader)?.permit)
+}

@@ -1,13 +1,33 @@
 // The permits that officers give to fishers.
 import calls { Edit, Seen }
-import server/backend { Staff, Tx }
+import time { Date }
+import server/backend { Staff, Tx, User }
 import server/private_rows { Private }
-import ../share/waters { Permit }
+import ../share/closing { closed_on }
+import ../share/waters { Permit, outlook }
 import ./access
 import ./state { SavedPermit, State }
 import ./stretches
 
 pub data IssuedPermit { key id: Text, fisher_id: Text, permit: Permit }
+
+pub data StrandedFisher { key id: Text, name: Text }
+
+// It's none for someone who isn't on the roll.
+export query mine(user: User, db: State) -> List<Permit>? { access.own_permits(db, user) }
+
+// The fishers who have nowhere left to fish on that day.
+export query stranded(staff: Staff, db: State, day: Date) -> List<StrandedFisher> {
+  closed = closed_on(db.river(), db.all_closures(), day)
+  access.roll(db, staff).filter_map(((id, fisher)) => {
+    permits = access.permits_of(db, staff, id).map(((_, permit)) => permit)
+    if outlook(permits, closed, day) is :lost {
+      StrandedFisher { id, name: fisher.name }
+    } else {
+      none
+    }
+  })
+}
 
 export query of_fisher(staff: Staff, db: State, fisher_id: Text) -> List<IssuedPermit> {
   access.permits_of(db, staff, fisher_id)

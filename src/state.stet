@@ -143,3 +143,7 @@ fn State.as_river(self) -> River? {
 }
 
 pub fn State.river(self) -> River { @as_river() else panic("an invariant keeps the river whole") }
+
+pub fn State.all_closures(self) -> List<Closure> {
+  @closures.all().values().map(saved => saved.closure)
+}

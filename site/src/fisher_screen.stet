@@ -1,19 +1,25 @@
 // One fisher, as an officer sees them.
 import calls
 import router
+import time { Date }
 import widgets/dialog
+import ../../src/closures
 import ../../src/fishers { Fisher }
 import ../../src/permits
 import ../../src/stretches
+import ./day_picker { DayPicker }
 import ./fisher_forms { EditFisherDialog }
+import ./fisher_waters { FisherWaters }
 import ./layout { Shell }
 import ./permit_list { PermitList }
 
-view FisherScreen(id: Text) at "/fishers/{id}" in Shell {
+view FisherScreen(id: Text, edit day: Date? = none) at "/fishers/{id}" in Shell {
   live fisher = await Server.fishers.one(id)
   live accounts = await Server.fishers.accounts()
   live permits = await Server.permits.of_fisher(id)
   live river = await Server.stretches.whole_river()
+  live notices = await Server.closures.list()
+  live today = await Server.closures.today()
   var is_editing = false
   live account = @accounts.first_where(it => it.fisher_id == id)
   live facts = [
@@ -32,6 +38,16 @@ view FisherScreen(id: Text) at "/fishers/{id}" in Shell {
     <button on.click={@is_editing = true}>"Edit details"</button>
   </header>
   <PermitList river={@river} fisher_id={id} permits={@permits}/>
+  <section>
+    <header><h2>"Their waters"</h2><DayPicker chosen={edit @day} today={@today}/></header>
+    <FisherWaters
+      river={@river}
+      closures={@notices.map(notice => notice.closure)}
+      permits={@permits.map(issued => issued.permit)}
+      day={@day else @today}
+      on.pick_day={@day = value}
+    />
+  </section>
   if @is_editing {
     <EditFisherDialog
       key={id}

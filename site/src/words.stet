@@ -29,6 +29,18 @@ pub table Say                        | text: Literal? {
   current                            | `In force today`
   coming                             | `Coming`
   past                               | `Ended`
+  your_waters                        | `Your waters`
+  your_permits                       | `Your permits`
+  not_on_roll                        | `To see your own waters and rice, ask an officer to link your account to your name on the roll.`
+  no_permit                          | `No permit`
+  waters_open                        | `All waters open`
+  waters_partly_closed               | `Some waters closed`
+  waters_closed                      | `Nowhere to fish`
+  no_permit_that_day                 | `No permit for this day`
+  open_stretches(names: Text)        | `Open: {names}`
+  closed_stretches(names: Text)      | `Closed: {names}`
+  next_open_day(day: Text)           | `Next day to fish: {day}`
+  next_two_weeks                     | `Two weeks from this day`
 }
 
 pub Say is translated
