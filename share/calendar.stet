@@ -16,7 +16,18 @@ pub fn Period.overlaps(self, other: Period) -> Bool {
 
 pub fn Period.day_count(self) -> Int { time.days_between(@first, @last) + 1 }
 
-pub fn Period.days(self) -> List<Date> { @first.through(@last) }
+pub fn Period.days(self) -> List<Date> {
+  claim every day: Date { result.has(day) == (@first <= day <= @last) }
+  claim is_ascending(result)
+
+  @first.through(@last)
+}
+
+pub spec fn is_ascending(days: [Date]) -> Bool {
+  every i in 0..days.size {
+    every j in i + 1..days.size { days[i] < days[j] }
+  }
+}
 
 pub type Timing = current | coming | past
 
