@@ -16,6 +16,8 @@ pub fn Period.overlaps(self, other: Period) -> Bool {
 
 pub fn Period.day_count(self) -> Int { time.days_between(@first, @last) + 1 }
 
+pub fn Period.fits_in_a_year(self) -> Bool { @day_count() <= 366 }
+
 pub fn Period.days(self) -> List<Date> {
   claim every day: Date { result.has(day) == (@first <= day <= @last) }
   claim is_ascending(result)

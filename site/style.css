@@ -23,6 +23,10 @@
 dialog.roomy { width: min(58rem, 100%); max-width: calc(100vw - 2rem) }
 .ticks { display: grid; grid-template-columns: repeat(auto-fill, minmax(9rem, 1fr)); gap: 0.5rem }
 .stranded { --gap: 0.375rem }
+.tiles { display: grid; grid-template-columns: repeat(auto-fill, minmax(min(18rem, 100%), 1fr)); gap: 1rem }
+.tile { color: inherit; text-decoration: none }
+.tile:hover { border-color: var(--primary) }
+.figure { font: 600 2rem/1.1 var(--font-heading) }
 .outline { max-height: 24rem }
 
 .sign-in { width: 100%; max-width: 24rem; margin-inline: auto }

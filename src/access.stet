@@ -5,6 +5,8 @@ import calls
 import server/backend { Staff, User }
 import server/private_rows { Private }
 import ../share/waters { Permit }
+import ./relief
+import ./relief { Claimant, Share }
 import ./state { SavedFisher, State }
 
 // The id of the fisher whose account this is, if an officer has linked it to one.
@@ -40,7 +42,24 @@ pub fn open_for_officer<T: Copy + Owned>(_: Staff, stored: Private<T>) -> T {
 
 // Returns none if the caller isn't on the roll.
 pub fn own_permits(db: State, user: User) -> List<Permit>? {
-  fisher_id = try own_fisher_id(db, user)
+  read_permits(db, try own_fisher_id(db, user))
+}
+
+pub fn all_shares(db: State, _: Staff, season_id: Str) -> List<Share> { shares_in(db, season_id) }
+
+// One share depends on everyone's permits, so this reads them all, whoever is asking.
+fn shares_in(db: State, season_id: Str) -> List<Share> {
+  season = db.seasons.get(season_id) else return []
+  in_roll_order = db.fishers.all().to_list().sorted_by(((_, fisher)) => fisher.number)
+  claimants = in_roll_order.map(((fisher_id, _)) => Claimant {
+    fisher_id,
+    permits: read_permits(db, fisher_id),
+  })
+
+  relief.divide(db.river(), db.all_closures(), season.days, season.stock_kg, claimants)
+}
+
+fn read_permits(db: State, fisher_id: Str) -> List<Permit> {
   reader = private_rows.read_as(fisher_id)
   db.permits.all().under(fisher_id).values().filter_map(stored => stored.read(reader)?.permit)
 }

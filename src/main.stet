@@ -21,6 +21,7 @@ import ./state { database }
 claim never uses private_rows.read_as except [
   access.open_for_officer,
   access.own_permits,
+  access.all_shares,
   state.State.invariants,
 ]
 

@@ -9,6 +9,8 @@ import ./people
 import ./permits
 import ./reset
 import ./stretches
+import ./rice
+import ./seasons
 import ./state { database }
 
 // To keep one user from filling the server, add `calls_per_tenant` (`stet doc OVERLOAD`).
@@ -26,6 +28,8 @@ pub fn add(edit router: backend.Router) {
   people.add_routes(edit router)
   permits.add_routes(edit router)
   reset.add_routes(edit router)
+  rice.add_routes(edit router)
+  seasons.add_routes(edit router)
   stretches.add_routes(edit router)
   backend.add_sign_out(edit router, database)
   router.background(() => account_mail.send_codes(database))

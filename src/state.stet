@@ -4,9 +4,11 @@ import server/members
 import server/private_rows { Private }
 import server/saved_state
 import server/store
+import ../share/calendar { Period }
 import ../share/closing { Closure }
 import ../share/river { River, Stretch }
 import ../share/waters { Permit }
+import ./relief { Kilograms }
 import ./roles { Role }
 
 // A form shows the message that follows each `where`.
@@ -48,6 +50,12 @@ pub PermitIndexes is store.Indexes<(Text, Text), Private<SavedPermit>> {
   }
 }
 
+pub type SeasonName = Text
+  where not it.is_blank() and it.char_count() <= 60, "Enter a name of up to 60 characters."
+
+pub data SavedSeason { name: SeasonName, days: Period, stock_kg: Kilograms }
+  where days.fits_in_a_year()
+
 pub type State {
   // By account id. Show these to others, and not email addresses.
   pub names: store.Table<Text, UserName> = store.Table(),
@@ -59,6 +67,7 @@ pub type State {
   // By fisher and id. They're private, since anyone's lost days can be worked out from them.
   pub permits: store.Table<(Text, Text), Private<SavedPermit>, store.InMemory, PermitIndexes> =
     store.Table(),
+  pub seasons: store.Table<Text, SavedSeason> = store.Table(),
 }
 
 pub State is store.Tables
@@ -84,7 +93,7 @@ pub State is saved_state.Stored {
   // This runs after every change, whichever mutation made it. If a rule is broken, nothing is
   // saved. Each `proved require` has the prover show that no mutation breaks that rule.
   fn rules(before: State, after: State, edit tx: saved_state.Tx) {
-    State { names, stretches, closures, fishers, last_roll_number, permits } = after
+    State { names, stretches, closures, fishers, last_roll_number, permits, seasons } = after
     is_officer = tx.role >= Role.officer.rank()
 
     only_own_name = names.all_changes(before.names, (member_id, _, _) => member_id == tx.user_id)
@@ -95,13 +104,14 @@ pub State is saved_state.Stored {
       and fishers.all_changes(before.fishers, (_, _, _) => is_officer)
       and (last_roll_number == before.last_roll_number or is_officer)
       and permits.all_changes(before.permits, (_, _, _) => is_officer)
+      and seasons.all_changes(before.seasons, (_, _, _) => is_officer)
     kept_by_officer = tx.keeps_rule("only officers change the board", by_officer)
     proved require kept_by_officer
   }
 
   // These are tested after every change too, and on all the rows when a new release starts.
   fn invariants(before: State, after: State, edit checks: saved_state.Checks) {
-    State { stretches, closures, fishers, permits, .. } = after
+    State { stretches, closures, fishers, permits, seasons, .. } = after
 
     is_same_river = stretches.all_changes(before.stretches, (_, _, _) => false)
     checks.guard_rule("the stretches make a river", is_same_river or after.as_river() is not none)
@@ -133,6 +143,13 @@ pub State is saved_state.Stored {
       (id, _, _) => fishers.has(id) or permits.count_under(id) == 0,
     )
     checks.guard_rule("a fisher who has a permit isn't removed", holders_stay)
+
+    seasons_are_apart = seasons.all_changes(before.seasons, (id, _, new_season) => {
+      season = new_season else return true
+      after.season_overlapping(season.days, except_id: id) is none
+    })
+
+    checks.guard_rule("no day is in two seasons", seasons_are_apart)
   }
 }
 
@@ -146,4 +163,19 @@ pub fn State.river(self) -> River { @as_river() else panic("an invariant keeps t
 
 pub fn State.all_closures(self) -> List<Closure> {
   @closures.all().values().map(saved => saved.closure)
+}
+
+// The latest season comes first.
+pub fn State.season_ids(self) -> List<Text> {
+  @seasons.all()
+    .to_list()
+    .sorted_by(((_, season)) => season.days.first)
+    .reversed()
+    .map(((id, _)) => id)
+}
+
+pub fn State.season_overlapping(self, days: Period, except_id: Str) -> SavedSeason? {
+  @seasons.all()
+    .to_list()
+    .first_where(((id, season)) => id != except_id and season.days.overlaps(days))?.1
 }

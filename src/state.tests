@@ -1,5 +1,6 @@
 // These tests break each of State's rules on purpose. The mutations never do, so nothing else would
 // notice if a rule were weakened or removed.
+import ../share/calendar { in_march }
 import ../share/closing { closure }
 import ../share/waters { permit }
 
@@ -19,7 +20,12 @@ fn sample_state() -> State {
   sample.fishers.insert("karim", karim)
   sample.stretches.insert("pond", flowing_into("mouth"))
   give_permit(edit sample, "karim", "pond")
+  sample.seasons.insert("spring", season(1, 10))
   sample
+}
+
+fn season(first: Int, last: Int) -> SavedSeason {
+  SavedSeason { name: "Spring", days: in_march(first, last), stock_kg: 10 }
 }
 
 fn give_permit(edit db: State, fisher_id: Str, stretch_id: Text) {
@@ -96,4 +102,10 @@ test "a permit never names a fisher or a stretch that doesn't exist" {
     == "a stretch that's in use isn't removed"
   expect broken_rule(:officer, db => db.fishers.remove("karim"))
     == "a fisher who has a permit isn't removed"
+}
+
+test "only officers change seasons, and no day is in two" {
+  expect_only_officers(db => db.seasons.put(each("spring", "new"), season(11, 12)))
+  expect broken_rule(:officer, db => db.seasons.put("new", season(10, 12)))
+    == "no day is in two seasons"
 }

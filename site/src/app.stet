@@ -11,6 +11,8 @@ import ./fisher_screen
 import ./people_screen
 import ./reset_screens
 import ./roll_screen
+import ./season_screen
+import ./seasons_screen
 import ./stretches_screen
 import ./sign_in { SignInForm }
 

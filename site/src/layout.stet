@@ -42,6 +42,7 @@ pub view Shell(children: view()) in Layout {
         <NavLink section="closures"><Icon name={icons.ban}/>{say(:closures)}</NavLink>
         if @is_officer {
           <NavLink section="fishers"><Icon name={icons.users}/>"Fishers"</NavLink>
+          <NavLink section="rice"><Icon name={icons.wheat}/>"Rice"</NavLink>
           <NavLink section="stretches"><Icon name={icons.git_fork}/>"Stretches"</NavLink>
         }
       </nav>

@@ -41,6 +41,7 @@ pub table Say                        | text: Literal? {
   closed_stretches(names: Text)      | `Closed: {names}`
   next_open_day(day: Text)           | `Next day to fish: {day}`
   next_two_weeks                     | `Two weeks from this day`
+  kg(kg: Int)                        | `{kg, number} kg`
 }
 
 pub Say is translated

@@ -1,0 +1,53 @@
+// The seasons for which there's relief rice.
+import calls { Edit, Seen }
+import server/backend { Staff, Tx }
+import ../share/calendar { Period }
+import ./relief { Kilograms }
+import ./state { SavedSeason, SeasonName, State }
+
+pub data SeasonDetails { name: SeasonName, days: Period, stock_kg: Kilograms }
+  where days.fits_in_a_year(), "A season can be up to 366 days long."
+
+pub data Season { key id: Text, details: SeasonDetails }
+
+pub fn find(db: State, id: Str) -> Season {
+  SavedSeason { name, days, stock_kg } =
+    db.seasons.get(id) else fail calls.not_found("That season has been deleted.")
+  Season { id, details: SeasonDetails { name, days, stock_kg } }
+}
+
+// The latest comes first.
+export query list(_: Staff, db: State) -> List<Season> { db.season_ids().map(id => find(db, id)) }
+
+export mutation add(_: Staff, edit db: State, edit tx: Tx, details: SeasonDetails) -> Text {
+  id = tx.new_id()
+  save(edit db, id, details)
+  id
+}
+
+export mutation update(
+  _: Staff,
+  edit db: State,
+  id: Text,
+  change: Edit<SeasonDetails>,
+) -> SeasonDetails {
+  details = change.over(find(db, id).details)
+  save(edit db, id, details)
+  details
+}
+
+export mutation delete(_: Staff, edit db: State, seen: Seen<Season>) {
+  id = seen.value.id
+  if not db.seasons.has(id) { return }
+  seen.check_unchanged(find(db, id))
+  db.seasons.remove(id)
+}
+
+fn save(edit db: State, id: Str, details: SeasonDetails) {
+  SeasonDetails { name, days, stock_kg } = details
+  if db.season_overlapping(days, except_id: id) is some(other) {
+    fail calls.invalid("Some of those days are in {other.name}. A day can only be in one season.")
+  }
+
+  db.seasons.put(id, SavedSeason { name, days, stock_kg })
+}
