@@ -1,0 +1,70 @@
+// The rules that every change to the saved data has to follow.
+part of state
+
+pub State is saved_state.Stored {
+  keeps_members = true
+  keeps_jobs = true
+  staff_role = Role.officer.rank()  // The lowest rank for an export that takes `Staff`.
+
+  // This runs after every change, whichever mutation made it. If a rule is broken, nothing is
+  // saved. Each `proved require` has the prover show that no mutation breaks that rule.
+  fn rules(before: State, after: State, edit tx: saved_state.Tx) {
+    State { names, stretches, closures, fishers, last_roll_number, permits, seasons } = after
+    is_officer = tx.role >= Role.officer.rank()
+
+    only_own_name = names.all_changes(before.names, (member_id, _, _) => member_id == tx.user_id)
+    tx.guard_rule("only officers set someone else's name", only_own_name or is_officer)
+
+    by_officer = stretches.all_changes(before.stretches, (_, _, _) => is_officer)
+      and closures.all_changes(before.closures, (_, _, _) => is_officer)
+      and fishers.all_changes(before.fishers, (_, _, _) => is_officer)
+      and (last_roll_number == before.last_roll_number or is_officer)
+      and permits.all_changes(before.permits, (_, _, _) => is_officer)
+      and seasons.all_changes(before.seasons, (_, _, _) => is_officer)
+    kept_by_officer = tx.keeps_rule("only officers change the board", by_officer)
+    proved require kept_by_officer
+  }
+
+  // These are tested after every change too, and on all the rows when a new release starts.
+  fn invariants(before: State, after: State, edit checks: saved_state.Checks) {
+    State { stretches, closures, fishers, permits, seasons, .. } = after
+
+    is_same_river = stretches.all_changes(before.stretches, (_, _, _) => false)
+    checks.guard_rule("the stretches make a river", is_same_river or after.as_river() is not none)
+
+    closes_a_stretch = closures.all_new_values(
+      before.closures,
+      saved => saved.closure.stretch_id,
+      id => stretches.has(id),
+    )
+    checks.guard_rule("a closure's stretch exists", closes_a_stretch)
+
+    none_left_behind = stretches.all_changes(before.stretches, (id, _, _) => {
+      stretches.has(id)
+        or closures.count_by(it => it.stretch, id) + permits.count_by(it => it.stretch, id) == 0
+    })
+
+    checks.guard_rule("a stretch that's in use isn't removed", none_left_behind)
+
+    permits_fit = permits.all_changes(before.permits, ((fisher_id, _), _, new_row) => {
+      stored = new_row else return true
+      saved = stored.read(private_rows.read_as(fisher_id)) else return false
+      fishers.has(fisher_id) and saved.permit.stretch_ids.all(id => stretches.has(id))
+    })
+
+    checks.guard_rule("a permit's fisher and stretches exist", permits_fit)
+
+    holders_stay = fishers.all_changes(
+      before.fishers,
+      (id, _, _) => fishers.has(id) or permits.count_under(id) == 0,
+    )
+    checks.guard_rule("a fisher who has a permit isn't removed", holders_stay)
+
+    seasons_are_apart = seasons.all_changes(before.seasons, (id, _, new_season) => {
+      season = new_season else return true
+      after.season_overlapping(season.days, except_id: id) is none
+    })
+
+    checks.guard_rule("no day is in two seasons", seasons_are_apart)
+  }
+}
