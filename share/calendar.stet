@@ -31,6 +31,8 @@ pub spec fn is_ascending(days: [Date]) -> Bool {
   }
 }
 
+pub fn Period.is_over(self, today: Date) -> Bool { @last < today }
+
 pub type Timing = current | coming | past
 
 pub fn Period.timing(self, today: Date) -> Timing {

@@ -47,8 +47,19 @@ pub fn own_permits(db: State, user: User) -> List<Permit>? {
 
 pub fn all_shares(db: State, _: Staff, season_id: Str) -> List<Share> { shares_in(db, season_id) }
 
+pub fn has_final_share(db: State, staff: Staff, fisher_id: Str) -> Bool {
+  db.settlements.all()
+    .values()
+    .any(stored => open_for_officer(staff, stored).has_days_of(fisher_id))
+}
+
 // One share depends on everyone's permits, so this reads them all, whoever is asking.
 fn shares_in(db: State, season_id: Str) -> List<Share> {
+  if db.settlements.get(season_id) is some(stored) {
+    return stored.read(private_rows.read_as(state.office))?.shares
+      else panic("an invariant checks its owner")
+  }
+
   season = db.seasons.get(season_id) else return []
   in_roll_order = db.fishers.all().to_list().sorted_by(((_, fisher)) => fisher.number)
   claimants = in_roll_order.map(((fisher_id, _)) => Claimant {

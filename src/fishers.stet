@@ -59,8 +59,13 @@ export mutation remove(staff: Staff, edit db: State, seen: Seen<Fisher>) {
   id = seen.value.id
   if not db.fishers.has(id) { return }
   seen.check_unchanged(shown(id, access.fisher(db, staff, id)))
+  name = seen.value.details.name
   if db.permits.count_under(id) > 0 {
-    fail calls.invalid("{seen.value.details.name} has a permit, so they have to stay on the roll.")
+    fail calls.invalid("{name} has a permit, so they have to stay on the roll.")
+  }
+
+  if access.has_final_share(db, staff, id) {
+    fail calls.invalid("{name} has a final share of rice, so they have to stay on the roll.")
   }
 
   db.fishers.remove(id)

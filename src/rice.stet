@@ -1,10 +1,19 @@
-// Each season's shares of rice.
+// Each season's shares of rice. They follow the closures and permits until an officer makes them
+// final, and are then handed out.
+import calls { Seen }
+import codec
 import fields
-import server/backend { Staff }
+import sha256
+import time { Date }
+import server/backend { Now, Staff, Tx }
+import server/private_rows { Private }
+import ../share/calendar { day_in_bangladesh }
 import ./access
+import ./account
+import ./relief { Share }
 import ./seasons
 import ./seasons { Season }
-import ./state { State }
+import ./state { Collection, SavedFisher, Settlement, State }
 
 pub data SheetRow {
   key fisher_id: Text,
@@ -13,24 +22,123 @@ pub data SheetRow {
   village: Text,
   days_lost: Int,
   kg: Int,
+  collected_on: Date?,
 }
 
 pub SheetRow is fields.Fields
 
+// What an officer agrees to when they make the shares final. The digest stands for every share, so
+// that the page needn't send the whole sheet back.
+pub data Figures { season: Season, digest: Text }
+
 // It has a row for everyone on the roll.
-pub data Sheet { season: Season, rows: List<SheetRow> }
+pub data Sheet { figures: Figures, rows: List<SheetRow> }
 
 export query sheet(staff: Staff, db: State, season_id: Text) -> Sheet {
-  season = seasons.find(db, season_id)
-  shares = Map.of(access.all_shares(db, staff, season_id), share => (share.fisher_id, share))
-  rows = access.roll(db, staff).map(((fisher_id, fisher)) => SheetRow {
+  (season, shares) = (seasons.find(db, season_id), access.all_shares(db, staff, season_id))
+  by_fisher = Map.of(shares, share => (share.fisher_id, share))
+  rows = access.roll(db, staff)
+    .map(((id, fisher)) => sheet_row(db, season_id, id, fisher, by_fisher.get(id)))
+  Sheet { figures: figures_of(season, shares), rows }
+}
+
+fn sheet_row(
+  db: State,
+  season_id: Str,
+  fisher_id: Str,
+  fisher: SavedFisher,
+  share: Share?,
+) -> SheetRow {
+  SheetRow {
     fisher_id,
     number: fisher.number,
     name: fisher.name,
     village: fisher.village,
-    days_lost: shares.get(fisher_id)?.lost_days.size else 0,
-    kg: shares.get(fisher_id)?.kg else 0,
-  })
+    days_lost: share?.lost_days.size else 0,
+    kg: share?.kg else 0,
+    collected_on: db.collections.get((season_id, fisher_id))?.day,
+  }
+}
 
-  Sheet { season, rows }
+fn figures_of(season: Season, shares: [Share]) -> Figures {
+  lines = shares.map(share => "{share.fisher_id} {share.lost_days.size} {share.kg}")
+  Figures { season, digest: codec.hex(sha256.sha256(lines.join("\n"))) }
+}
+
+export mutation make_final(staff: Staff, edit db: State, now: Now, seen: Seen<Figures>) {
+  id = seen.value.season.id
+  season = seasons.find(db, id)
+  if season.is_final {
+    fail calls.invalid("These shares have already been made final.")
+  }
+
+  if not season.details.days.is_over(day_in_bangladesh(now)) {
+    fail calls.invalid("The season isn't over yet, so more days may still be lost.")
+  }
+
+  shares = access.all_shares(db, staff, id)
+  seen.check_unchanged(
+    figures_of(season, shares),
+    message: "The shares have changed since you saw them. Check them, and press again.",
+  )
+  db.settlements.insert(id, Private(state.office, Settlement {
+    stock_kg: season.details.stock_kg,
+    shares,
+  }))
+}
+
+// Lets the shares follow the closures and permits again.
+export mutation reopen(_: Staff, edit db: State, seen: Seen<Season>) {
+  id = seen.value.id
+  if db.collections.count_under(id) > 0 {
+    fail calls.invalid("Some of this rice has been collected, so the shares can't change now.")
+  }
+
+  seen.check_unchanged(seasons.find(db, id))
+  db.settlements.remove(id)
+}
+
+export mutation mark_collected(
+  staff: Staff,
+  edit db: State,
+  edit tx: Tx,
+  season_id: Text,
+  seen: Seen<SheetRow>,
+) {
+  row = final_row(db, staff, season_id, seen.value.fisher_id)
+  if db.collections.get((season_id, row.fisher_id)) is some(earlier) {
+    fail calls.invalid(
+      "{row.name} has already collected this rice, from {account.name_of(db, earlier.officer_id)}."
+    )
+  }
+
+  seen.check_unchanged(row)
+  if row.kg == 0 { fail calls.invalid("{row.name} has no rice to collect.") }
+  db.collections.insert((season_id, row.fisher_id), Collection {
+    day: day_in_bangladesh(tx.now),
+    officer_id: tx.user_id,
+  })
+}
+
+// For a share that was marked by mistake.
+export mutation unmark_collected(
+  staff: Staff,
+  edit db: State,
+  season_id: Text,
+  seen: Seen<SheetRow>,
+) {
+  row = final_row(db, staff, season_id, seen.value.fisher_id)
+  if row.collected_on is none { return }
+  seen.check_unchanged(row)
+  db.collections.remove((season_id, row.fisher_id))
+}
+
+fn final_row(db: State, staff: Staff, season_id: Str, fisher_id: Str) -> SheetRow {
+  if not db.settlements.has(season_id) {
+    fail calls.invalid("Rice can't be handed out until the shares are final.")
+  }
+
+  shares = access.all_shares(db, staff, season_id)
+  share = shares.first_where(it => it.fisher_id == fisher_id)
+  sheet_row(db, season_id, fisher_id, access.fisher(db, staff, fisher_id), share)
 }

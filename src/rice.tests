@@ -1,11 +1,14 @@
+import calls { Edit }
+import tasks
 import test_tabs { BrowserTab, css }
-import server/scenarios { TestClient, becomes_true }
+import server/scenarios { TestClient, becomes_true, kill, start, wait }
+import ./account { signed_in }
 import ../share/closing { closure }
 import ../share/waters { permit }
-import ./fishers { add_fisher, enrolled }
+import ./fishers { add_fisher, enrolled, remove_fisher }
 import ./main { play }
 import ./permits
-import ./seasons { add_season }
+import ./seasons { SeasonDetails, add_season }
 import ./stretches { RiverIds, add_river, officer }
 import ./closures
 
@@ -38,6 +41,20 @@ pub fn spring() -> Spring {
   Spring { season_id: add_season(rina, 1, 10, 100), rina, ann, ann_id, river }
 }
 
+fn Spring.sheet(self) -> Sheet { @rina.send(Server.rice.sheet(@season_id)) }
+
+fn Spring.kilograms(self) -> List<Int> { @sheet().rows.map(row => row.kg) }
+
+// Waits until the season is over, and makes its shares final.
+pub fn Spring.settle(self) {
+  wait(240h)
+  @rina.send(Server.rice.make_final(Seen.of(@sheet().figures)))
+}
+
+pub fn Spring.collecting(self, row: Int) -> calls.ExportCall<()> {
+  Server.rice.mark_collected(@season_id, Seen.of(@sheet().rows[row]))
+}
+
 fn column(tab: BrowserTab, number: Int) -> List<Text> {
   tab.texts(css("tbody td:nth-child({number})"))
 }
@@ -54,5 +71,80 @@ test "an officer sees each fisher's days and rice, and they follow a new closure
     rina.send(Server.closures.declare(closure(river.meghna, :upstream, 10, 20)))
     expect becomes_true(5s, () => column(tab, 4) == ["7", "4", "6", "1"])
     expect column(tab, 5) == ["39", "22", "33", "6"]
+  })
+}
+
+test "shares can be made final from midnight after the season's last day, and not collected before" {
+  play(() => {
+    it = spring()
+    finishing = Server.rice.make_final(Seen.of(it.sheet().figures))
+    wait(224h + 50m)  // That's 23:50 on March 10 in Bangladesh.
+    expect it.rina.send(finishing) fails e and e.message.contains("isn't over yet")
+    expect it.rina.send(it.collecting(0)) fails e
+      and e.message.contains("until the shares are final")
+    wait(10m)
+    expect it.ann.send(finishing) fails e and e.kind is :forbidden
+    it.rina.send(finishing)
+    expect it.rina.send(finishing) fails e and e.message.contains("already been made final")
+  })
+}
+
+test "shares that have changed since the officer saw them aren't made final" {
+  play(() => {
+    it = spring()
+    wait(240h)
+    stale = it.sheet().figures
+    signed_in("admin").send(Server.closures.declare(closure(it.river.khal, :one_stretch, 9, 9)))
+    expect it.rina.send(Server.rice.make_final(Seen.of(stale))) fails e
+      and e.message.contains("The shares have changed")
+  })
+}
+
+test "final shares outlast a restart, and ignore later changes until they're reopened" {
+  play(() => {
+    it = spring()
+    it.settle()
+    kill()
+    start([])
+    it.rina.send(Server.closures.declare(closure(it.river.meghna, :upstream, 1, 10)))
+    anns_permit = copy it.rina.send(Server.permits.of_fisher(it.ann_id))[0]
+    it.rina.send(Server.permits.withdraw(Seen.of(anns_permit)))
+    expect it.kilograms() == [43, 21, 36, 0]
+
+    season = it.sheet().figures.season
+    more_rice = Edit.of(season.details, SeasonDetails { ..season.details, stock_kg: 200 })
+    expect it.rina.send(Server.seasons.update(season.id, more_rice)) fails e
+      and e.message.contains("Reopen them first")
+    expect it.rina.send(Server.seasons.delete(Seen.of(season))) fails e
+      and e.message.contains("Reopen them first")
+    expect remove_fisher(it.rina, it.ann_id) fails e and e.message.contains("has a final share")
+
+    it.rina.send(Server.rice.reopen(Seen.of(season)))
+    expect it.kilograms() == [0, 34, 33, 33]
+  })
+}
+
+test "of two officers who hand over the same share at once, the second is told" {
+  play(() => {
+    it = spring()
+    it.settle()
+    (officers, handing_over) = ([it.rina, signed_in("admin")], it.collecting(1))
+    simulate(only: [], () => {
+      replies = tasks.map_index(2, i => officers[i].post_call(handing_over))
+      expect replies.count(reply => reply.status() == 200) == 1
+      expect replies.count(reply => reply.contains("Karim has already collected this rice")) == 1
+    })
+  })
+}
+
+test "shares can't be reopened once any is collected, and an empty one can't be collected" {
+  play(() => {
+    it = spring()
+    it.settle()
+    expect it.rina.send(it.collecting(3)) fails e and e.message == "Nuru has no rice to collect."
+    expect it.ann.send(it.collecting(0)) fails e and e.kind is :forbidden
+    it.rina.send(it.collecting(0))
+    expect it.rina.send(Server.rice.reopen(Seen.of(it.sheet().figures.season))) fails e
+      and e.message.contains("has been collected")
   })
 }

@@ -9,7 +9,18 @@ pub State is saved_state.Stored {
   // This runs after every change, whichever mutation made it. If a rule is broken, nothing is
   // saved. Each `proved require` has the prover show that no mutation breaks that rule.
   fn rules(before: State, after: State, edit tx: saved_state.Tx) {
-    State { names, stretches, closures, fishers, last_roll_number, permits, seasons } = after
+    State {
+      names,
+      stretches,
+      closures,
+      fishers,
+      last_roll_number,
+      permits,
+      seasons,
+      settlements,
+      collections,
+    } = after
+
     is_officer = tx.role >= Role.officer.rank()
 
     only_own_name = names.all_changes(before.names, (member_id, _, _) => member_id == tx.user_id)
@@ -21,13 +32,40 @@ pub State is saved_state.Stored {
       and (last_roll_number == before.last_roll_number or is_officer)
       and permits.all_changes(before.permits, (_, _, _) => is_officer)
       and seasons.all_changes(before.seasons, (_, _, _) => is_officer)
+      and settlements.all_changes(before.settlements, (_, _, _) => is_officer)
+      and collections.all_changes(before.collections, (_, _, _) => is_officer)
     kept_by_officer = tx.keeps_rule("only officers change the board", by_officer)
     proved require kept_by_officer
+
+    waits_for_the_end = settlements.all_changes(before.settlements, (id, _, new_row) => {
+      new_row is none
+        or (seasons.get(id) is some(season) and season.days.is_over(day_in_bangladesh(tx.now)))
+    })
+
+    kept_waiting = tx.keeps_rule("shares aren't final until the season is over", waits_for_the_end)
+    proved require kept_waiting
+
+    stays_final = settlements.all_changes(before.settlements, (id, old_row, new_row) => {
+      old_row is none or (new_row is none and before.collections.count_under(id) == 0)
+    }) and seasons.all_changes(before.seasons, (id, _, _) => not before.settlements.has(id))
+
+    kept_final =
+      tx.keeps_rule("final shares don't change, and stay final once any is collected", stays_final)
+    proved require kept_final
+
+    collected_once = collections.all_changes(
+      before.collections,
+      ((season_id, _), old_row, new_row) => {
+        new_row is none or (old_row is none and settlements.has(season_id))
+      },
+    )
+    kept_once = tx.keeps_rule("a share is collected once, and only when it's final", collected_once)
+    proved require kept_once
   }
 
   // These are tested after every change too, and on all the rows when a new release starts.
   fn invariants(before: State, after: State, edit checks: saved_state.Checks) {
-    State { stretches, closures, fishers, permits, seasons, .. } = after
+    State { stretches, closures, fishers, permits, seasons, settlements, .. } = after
 
     is_same_river = stretches.all_changes(before.stretches, (_, _, _) => false)
     checks.guard_rule("the stretches make a river", is_same_river or after.as_river() is not none)
@@ -54,11 +92,14 @@ pub State is saved_state.Stored {
 
     checks.guard_rule("a permit's fisher and stretches exist", permits_fit)
 
-    holders_stay = fishers.all_changes(
-      before.fishers,
-      (id, _, _) => fishers.has(id) or permits.count_under(id) == 0,
-    )
-    checks.guard_rule("a fisher who has a permit isn't removed", holders_stay)
+    holders_stay = fishers.all_changes(before.fishers, (id, _, _) => {
+      fishers.has(id)
+        or (permits.count_under(id) == 0 and settlements.all().values().all(stored => {
+          stored.read(private_rows.read_as(office))?.has_days_of(id) == false
+        }))
+    })
+
+    checks.guard_rule("a fisher who has a permit or a final share isn't removed", holders_stay)
 
     seasons_are_apart = seasons.all_changes(before.seasons, (id, _, new_season) => {
       season = new_season else return true
@@ -66,5 +107,13 @@ pub State is saved_state.Stored {
     })
 
     checks.guard_rule("no day is in two seasons", seasons_are_apart)
+
+    whole_stock = settlements.all_changes(before.settlements, (id, _, new_row) => {
+      stored = new_row else return true
+      stored.read(private_rows.read_as(office)) is some(settled)
+        and seasons.get(id)?.stock_kg == settled.stock_kg
+    })
+
+    checks.guard_rule("final shares divide the season's own stock", whole_stock)
   }
 }

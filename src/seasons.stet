@@ -8,12 +8,12 @@ import ./state { SavedSeason, SeasonName, State }
 pub data SeasonDetails { name: SeasonName, days: Period, stock_kg: Kilograms }
   where days.fits_in_a_year(), "A season can be up to 366 days long."
 
-pub data Season { key id: Text, details: SeasonDetails }
+pub data Season { key id: Text, details: SeasonDetails, is_final: Bool }
 
 pub fn find(db: State, id: Str) -> Season {
   SavedSeason { name, days, stock_kg } =
     db.seasons.get(id) else fail calls.not_found("That season has been deleted.")
-  Season { id, details: SeasonDetails { name, days, stock_kg } }
+  Season { id, details: SeasonDetails { name, days, stock_kg }, is_final: db.settlements.has(id) }
 }
 
 // The latest comes first.
@@ -40,14 +40,22 @@ export mutation delete(_: Staff, edit db: State, seen: Seen<Season>) {
   id = seen.value.id
   if not db.seasons.has(id) { return }
   seen.check_unchanged(find(db, id))
+  check_not_final(db, id)
   db.seasons.remove(id)
 }
 
 fn save(edit db: State, id: Str, details: SeasonDetails) {
+  check_not_final(db, id)
   SeasonDetails { name, days, stock_kg } = details
   if db.season_overlapping(days, except_id: id) is some(other) {
     fail calls.invalid("Some of those days are in {other.name}. A day can only be in one season.")
   }
 
   db.seasons.put(id, SavedSeason { name, days, stock_kg })
+}
+
+fn check_not_final(db: State, id: Str) {
+  if db.settlements.has(id) {
+    fail calls.invalid("This season's shares are final. Reopen them first.")
+  }
 }

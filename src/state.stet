@@ -2,15 +2,16 @@
 // the reply is sent.
 part rules
 
+import time { Date }
 import server/members
 import server/private_rows { Private }
 import server/saved_state
 import server/store
-import ../share/calendar { Period }
+import ../share/calendar { Period, day_in_bangladesh }
 import ../share/closing { Closure }
 import ../share/river { River, Stretch }
 import ../share/waters { Permit }
-import ./relief { Kilograms }
+import ./relief { Kilograms, Share }
 import ./roles { Role }
 
 // A form shows the message that follows each `where`.
@@ -58,6 +59,20 @@ pub type SeasonName = Text
 pub data SavedSeason { name: SeasonName, days: Period, stock_kg: Kilograms }
   where days.fits_in_a_year()
 
+// A season's shares, as they were when an officer made them final.
+pub data Settlement { stock_kg: Kilograms, shares: List<Share> }
+  where shares.sum(share => share.kg)
+    == if shares.all(share => share.lost_days.is_empty()) { 0 } else { stock_kg }
+
+pub fn Settlement.has_days_of(self, fisher_id: Str) -> Bool {
+  @shares.any(share => share.fisher_id == fisher_id and not share.lost_days.is_empty())
+}
+
+// The owner of the private rows that belong to no one fisher.
+pub const office = "office"
+
+pub data Collection { day: Date, officer_id: Text }
+
 pub type State {
   // By account id. Show these to others, and not email addresses.
   pub names: store.Table<Text, UserName> = store.Table(),
@@ -70,6 +85,8 @@ pub type State {
   pub permits: store.Table<(Text, Text), Private<SavedPermit>, store.InMemory, PermitIndexes> =
     store.Table(),
   pub seasons: store.Table<Text, SavedSeason> = store.Table(),
+  pub settlements: store.Table<Text, Private<Settlement>> = store.Table(),  // by season
+  pub collections: store.Table<(Text, Text), Collection> = store.Table(),   // by season and fisher
 }
 
 pub State is store.Tables

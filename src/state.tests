@@ -1,6 +1,6 @@
 // These tests break each of State's rules on purpose. The mutations never do, so nothing else would
 // notice if a rule were weakened or removed.
-import ../share/calendar { in_march }
+import ../share/calendar { in_march, march }
 import ../share/closing { closure }
 import ../share/waters { permit }
 
@@ -20,9 +20,25 @@ fn sample_state() -> State {
   sample.fishers.insert("karim", karim)
   sample.stretches.insert("pond", flowing_into("mouth"))
   give_permit(edit sample, "karim", "pond")
-  sample.seasons.insert("spring", season(1, 10))
+  sample.seasons.insert("spring", season(7, 10))
+  for id in ["final", "handed out"] {
+    sample.seasons.insert(id, if id == "final" { season(1, 2) } else { season(3, 4) })
+    sample.settlements.insert(id, all_to("mala", 10))
+  }
+
+  sample.fishers.insert("mala", SavedFisher { ..karim, number: 2 })
+  sample.collections.insert(("handed out", "mala"), collected_on(5))
   sample
 }
+
+fn all_to(fisher_id: Str, kg: Kilograms) -> Private<Settlement> {
+  Private(office, Settlement {
+    stock_kg: kg,
+    shares: [Share { fisher_id, lost_days: [march(1)], kg }],
+  })
+}
+
+fn collected_on(day: Int) -> Collection { Collection { day: march(day), officer_id: "ann" } }
 
 fn season(first: Int, last: Int) -> SavedSeason {
   SavedSeason { name: "Spring", days: in_march(first, last), stock_kg: 10 }
@@ -34,10 +50,11 @@ fn give_permit(edit db: State, fisher_id: Str, stretch_id: Text) {
   }))
 }
 
-// Returns the name of the rule that stops Ann from making this edit, or "" if none does.
+// Returns the name of the rule that stops Ann from making this edit, or "" if none does. It's
+// March 11.
 fn broken_rule(role: Role, make_edit: fn(edit State)) -> Text {
   before = sample_state()
-  var after = copy before, tx = saved_state.fake_tx("ann", Moment.epoch(), role.rank())
+  var after = copy before, tx = saved_state.fake_tx("ann", march(11).start_of_day(), role.rank())
   make_edit(edit after)
   saved_state.run_rules(before, after, edit tx)
   if tx.broken_rule is some(rule) { "{rule.text()}" } else { "" }
@@ -101,11 +118,44 @@ test "a permit never names a fisher or a stretch that doesn't exist" {
   expect broken_rule(:officer, db => db.stretches.remove("pond"))
     == "a stretch that's in use isn't removed"
   expect broken_rule(:officer, db => db.fishers.remove("karim"))
-    == "a fisher who has a permit isn't removed"
+    == "a fisher who has a permit or a final share isn't removed"
 }
 
 test "only officers change seasons, and no day is in two" {
   expect_only_officers(db => db.seasons.put(each("spring", "new"), season(11, 12)))
   expect broken_rule(:officer, db => db.seasons.put("new", season(10, 12)))
     == "no day is in two seasons"
+}
+
+test "only officers make shares final, reopen them or hand them out" {
+  expect_only_officers(db => db.settlements.put("spring", all_to("karim", 10)))
+  expect_only_officers(db => db.settlements.remove("final"))
+  expect_only_officers(db => db.collections.put(("final", "mala"), collected_on(6)))
+  expect_only_officers(db => db.collections.remove(("handed out", "mala")))
+}
+
+test "shares aren't final until the season is over, and then divide its own stock" {
+  expect broken_rule(:officer, db => {
+    db.seasons.put("spring", season(7, 11))
+    db.settlements.put("spring", all_to("karim", 10))
+  }) == "shares aren't final until the season is over"
+
+  expect broken_rule(:officer, db => db.settlements.put("spring", all_to("karim", 9)))
+    == "final shares divide the season's own stock"
+}
+
+test "final shares don't change, and nor do their season and their fishers" {
+  rule = "final shares don't change, and stay final once any is collected"
+  expect broken_rule(:officer, db => db.settlements.put("final", all_to("karim", 10))) == rule
+  expect broken_rule(:officer, db => db.settlements.remove("handed out")) == rule
+  expect broken_rule(:officer, db => db.seasons.put("final", season(1, 1))) == rule
+  expect broken_rule(:officer, db => db.seasons.remove("final")) == rule
+  expect broken_rule(:officer, db => db.fishers.remove("mala"))
+    .contains("a final share isn't removed")
+}
+
+test "a share is collected once, and only when it's final" {
+  key = (Text(each("handed out", "spring")), Text("mala"))
+  expect broken_rule(:officer, db => db.collections.put(key, collected_on(6)))
+    == "a share is collected once, and only when it's final"
 }

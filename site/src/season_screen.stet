@@ -12,12 +12,12 @@ import ./words { period_text, say }
 
 view SeasonScreen(id: Text) at "/rice/{id}" in Shell {
   live sheet = await Server.rice.sheet(id)
-  live details = @sheet.season.details
+  live details = @sheet.figures.season.details
 
   <title>{@details.name}</title>
   <header>
     <hgroup><h1>{@details.name}</h1><p>{period_text(@details.days)}</p></hgroup>
-    <SeasonButtons season={@sheet.season}/>
+    <SeasonButtons season={@sheet.figures.season}/>
   </header>
   <Totals sheet={@sheet}/>
   <ShareTable sheet={@sheet}/>
@@ -25,7 +25,7 @@ view SeasonScreen(id: Text) at "/rice/{id}" in Shell {
 
 view Totals(sheet: Sheet) {
   live days_lost = sheet.rows.sum(row => row.days_lost)
-  live stock_kg = sheet.season.details.stock_kg
+  live stock_kg = sheet.figures.season.details.stock_kg
 
   <dl class="stats">
     <div><dt>"Rice in stock"</dt><dd>{say(:kg(@stock_kg))}</dd></div>
