@@ -27,6 +27,9 @@ dialog.roomy { width: min(58rem, 100%); max-width: calc(100vw - 2rem) }
 .tile { color: inherit; text-decoration: none }
 .tile:hover { border-color: var(--primary) }
 .figure { font: 600 2rem/1.1 var(--font-heading) }
+.stage { display: flex; flex-wrap: wrap; gap: 0.5rem 1rem; align-items: center }
+.stage p { flex: 1 1 14rem }
+.stage progress { flex: 0 1 16rem }
 .outline { max-height: 24rem }
 
 .sign-in { width: 100%; max-width: 24rem; margin-inline: auto }

@@ -148,3 +148,52 @@ test "shares can't be reopened once any is collected, and an empty one can't be 
       and e.message.contains("has been collected")
   })
 }
+
+test "an officer makes the shares final, hands them out, and downloads the list" with test_tabs {
+  play(() => {
+    it = spring()
+    early = it.rina.open_tab("/rice/{it.season_id}")
+    expect not early.is_visible("Make final")
+    early.close()
+    wait(240h)
+    tab = it.rina.open_tab("/rice")
+    expect tab.is_visible("To be made final")
+    tab.click("Spring")
+    tab.click("Make final")
+    tab.click("Make them final")
+    expect tab.is_visible("These shares are final. 0 of 100 kg collected.")
+      and tab.is_visible("Reopen")
+
+    tab.click("Hand over 21 kg to Karim")
+    tab.click("Hand over 36 kg to Mala")
+    expect tab.is_visible("These shares are final. 57 of 100 kg collected.")
+      and not tab.is_visible("Reopen")
+    tab.click("Undo Mala's collection")
+    tab.click("Not collected")
+    tab.click("Still to collect")
+    expect column(tab, 1) == ["ann", "Mala"]
+
+    tab.click("Download")
+    file = copy tab.downloads()[0]
+    expect file.name == "Spring (final).csv"
+    expect file.text().replace(`"`, "").lines()[1..] == [
+      "1,ann,Char Bhairabi,6,43,",
+      "2,Karim,Char Bhairabi,3,21,2027-03-11",
+      "3,Mala,Char Bhairabi,5,36,",
+      "4,Nuru,Char Bhairabi,0,0,",
+    ]
+  })
+}
+
+test "a handover whose reply is lost is saved once, and isn't reported as a second" with test_tabs {
+  play(() => {
+    it = spring()
+    it.settle()
+    tab = it.rina.open_tab("/rice/{it.season_id}")
+    tab.set_network(:lost_reply(1))
+    tab.click("Hand over 21 kg to Karim")
+    wait(45s)
+    expect tab.is_visible("These shares are final. 21 of 100 kg collected.")
+    expect not tab.has_text(css("body"), "already collected")
+  })
+}

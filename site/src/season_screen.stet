@@ -3,7 +3,9 @@ import calls
 import locale
 import router
 import widgets/dialog
-import ../../src/rice { Sheet }
+import time { Date }
+import ../../src/closures
+import ../../src/rice { Figures, Sheet }
 import ../../src/seasons { Season }
 import ./layout { Shell }
 import ./seasons_screen { EditSeasonDialog }
@@ -12,15 +14,67 @@ import ./words { period_text, say }
 
 view SeasonScreen(id: Text) at "/rice/{id}" in Shell {
   live sheet = await Server.rice.sheet(id)
+  live today = await Server.closures.today()
   live details = @sheet.figures.season.details
 
   <title>{@details.name}</title>
   <header>
     <hgroup><h1>{@details.name}</h1><p>{period_text(@details.days)}</p></hgroup>
-    <SeasonButtons season={@sheet.figures.season}/>
+    if not @sheet.figures.season.is_final { <SeasonButtons season={@sheet.figures.season}/> }
   </header>
+  if @sheet.figures.season.is_final {
+    <FinalNotice sheet={@sheet}/>
+  } else {
+    <EstimateNotice figures={@sheet.figures} today={@today}/>
+  }
   <Totals sheet={@sheet}/>
   <ShareTable sheet={@sheet}/>
+}
+
+view EstimateNotice(figures: Figures, today: Date) {
+  live decision = calls.deciding_on(figures)
+
+  action make_final() {
+    skip if running
+
+    detail = "Later changes to closures and permits won't move them. You can reopen them until someone collects their rice."
+    if await dialog.confirm("Make these shares final?", detail, accept: "Make them final") {
+      await Server.rice.make_final(@decision.seen)
+    }
+  }
+
+  <div class="alert warning stage">
+    if figures.season.details.days.is_over(today) {
+      <p>"The season is over. Check the shares, and make them final to start handing out the rice."</p>
+      <button class="primary" on.click={make_final()}>"Make final"</button>
+    } else {
+      <p>"These shares are estimates, which count the closures still to come. You can make them final once the season is over."</p>
+    }
+  </div>
+}
+
+view FinalNotice(sheet: Sheet) {
+  live decision = calls.deciding_on(sheet.figures.season)
+  live shared_kg = sheet.rows.sum(row => row.kg)
+  live collected_kg = sheet.rows.filter(row => row.collected_on is not none).sum(row => row.kg)
+
+  action reopen() {
+    skip if running
+
+    detail = "They'll be worked out again from the closures and permits as they are now."
+    if await dialog.confirm("Reopen these shares?", detail, accept: "Reopen them") {
+      await Server.rice.reopen(@decision.seen)
+    }
+  }
+
+  <div class="alert success stage">
+    <p>"These shares are final. {locale.number(@collected_kg)} of {say(:kg(@shared_kg))} collected."</p>
+    if @collected_kg == 0 {
+      <button on.click={reopen()}>"Reopen"</button>
+    } else {
+      <progress aria-label="Collected" max={@shared_kg} value={@collected_kg}></progress>
+    }
+  </div>
 }
 
 view Totals(sheet: Sheet) {

@@ -3,12 +3,14 @@ import editing { Draft }
 import icons { Icon }
 import router
 import widgets/dialog
+import ../../src/closures
 import ../../src/seasons { Season, SeasonDetails }
 import ./layout { Field, FormButtons, PeriodFields, Shell }
 import ./words { period_text, say }
 
 view SeasonsScreen() at "/rice" in Shell {
   live seasons = await Server.seasons.list()
+  live today = await Server.closures.today()
   var is_adding = false
 
   <title>"Relief rice"</title>
@@ -26,7 +28,18 @@ view SeasonsScreen() at "/rice" in Shell {
     for season in @seasons {
       <a class="card stack tile" href="/rice/{season.id}" aria-label={season.details.name}>
         <hgroup><h2>{season.details.name}</h2><p>{period_text(season.details.days)}</p></hgroup>
-        <p class="figure">{say(:kg(season.details.stock_kg))}</p>
+        <div class="row">
+          <p class="figure">{say(:kg(season.details.stock_kg))}</p>
+          if season.is_final {
+            <span class="badge success end">"Final"</span>
+          } else {
+            match season.details.days.timing(@today) {
+              :coming => <span class="badge end">"Not begun"</span>
+              :current => <span class="badge primary end">"Under way"</span>
+              :past => <span class="badge warning end">"To be made final"</span>
+            }
+          }
+        </div>
       </a>
     }
   </div>

@@ -1,24 +1,96 @@
-// The table of every fisher's share in a season.
+// The table of every fisher's share in a season, where officers mark the rice that they hand out.
+import calls
+import csv
 import extra/data_table { DataTable }
-import ../../src/rice { Sheet }
+import icons { Icon }
+import locale
+import widgets/dialog
+import ../../src/rice { Sheet, SheetRow }
+import ./words { say }
 
 pub view ShareTable(sheet: Sheet) {
-  live columns = [
+  var shows_only_waiting = false
+  live season = sheet.figures.season
+  live rows = sheet.rows.filter(row => not (@season.is_final and @shows_only_waiting) or is_waiting(row))
+  live columns = columns_for(@season.is_final)
+  live table = data_table.table(@rows, row => row.fisher_id, @columns, default_sort: "number")
+
+  <DataTable
+    table={@table}
+    label="Shares"
+    empty={if sheet.rows.is_empty() { "Nobody is on the roll yet." } else { "Everyone has collected their rice." }}
+  >
+    view filters() {
+      if @season.is_final {
+        <label><input type="checkbox" checked={edit @shows_only_waiting}/>"Still to collect"</label>
+      }
+    }
+    view buttons() {
+      <button on.click={download(sheet)}><Icon name={icons.download}/>"Download"</button>
+    }
+    view cell(row, field) {
+      match field {
+        "name" => <a href="/fishers/{row.fisher_id}">{row.name}</a>
+        "kg" => <strong>{@table.cell_text(row, field)}</strong>
+        "collected_on" => <CollectionCell key={row.fisher_id} season_id={@season.id} row={row}/>
+        else => "{@table.cell_text(row, field)}"
+      }
+    }
+  </DataTable>
+}
+
+fn is_waiting(row: SheetRow) -> Bool { row.kg > 0 and row.collected_on is none }
+
+fn columns_for(is_final: Bool) -> List<data_table.Column> {
+  var columns: List<data_table.Column> = [
     data_table.column("name", "Name"),
     data_table.column("number", "Roll no."),
     data_table.column("village", "Village", filter: true),
     data_table.column("days_lost", "Days lost", searchable: false),
     data_table.column("kg", "Rice (kg)", searchable: false),
   ]
-  live table = data_table.table(sheet.rows, row => row.fisher_id, @columns, default_sort: "number")
 
-  <DataTable table={@table} label="Shares" empty="Nobody is on the roll yet.">
-    view cell(row, field) {
-      match field {
-        "name" => <a href="/fishers/{row.fisher_id}">{row.name}</a>
-        "kg" => <strong>{@table.cell_text(row, field)}</strong>
-        else => "{@table.cell_text(row, field)}"
+  if is_final { columns.push(data_table.column("collected_on", "Collected", searchable: false)) }
+  columns
+}
+
+view CollectionCell(season_id: Text, row: SheetRow) {
+  live decision = calls.deciding_on(row)
+
+  if row.collected_on is some(day) {
+    <span class="status success">{locale.date(day)}</span>
+    <button
+      class="ghost small"
+      aria-label="Undo {row.name}'s collection"
+      on.click={
+        if await dialog.confirm("Mark {row.name}'s rice as not collected?", accept: "Not collected") {
+          await Server.rice.unmark_collected(season_id, @decision.seen)
+        }
       }
-    }
-  </DataTable>
+    >
+      "Undo"
+    </button>
+  } else if row.kg > 0 {
+    <button
+      class="small"
+      aria-label="Hand over {say(:kg(row.kg))} to {row.name}"
+      on.click={await Server.rice.mark_collected(season_id, @decision.seen)}
+    >
+      "Hand over"
+    </button>
+  }
+}
+
+fn download(sheet: Sheet) {
+  var writer = csv.Writer.for_people(',', [:general, :words, :words])
+  writer.write_row(["Roll no.", "Name", "Village", "Days lost", "Rice (kg)", "Collected"])
+  for row in sheet.rows {
+    collected = if row.collected_on is some(day) { "{day}" } else { "" }
+    writer.write_row(["{row.number}", row.name, row.village, "{row.days_lost}", "{row.kg}", collected])
+  }
+
+  // Without the byte-order mark, Excel garbles names that are in Bangla.
+  season = sheet.figures.season
+  name = "{season.details.name} ({if season.is_final { "final" } else { "estimate" }}).csv"
+  Files.download(Files.from_bytes(name, "text/csv", "\u{feff}{writer.take_text()}"))
 }
