@@ -47,6 +47,17 @@ pub fn own_permits(db: State, user: User) -> List<Permit>? {
 
 pub fn all_shares(db: State, _: Staff, season_id: Str) -> List<Share> { shares_in(db, season_id) }
 
+pub fn share_of(db: State, staff: Staff, season_id: Str, fisher_id: Str) -> Share? {
+  all_shares(db, staff, season_id).first_where(share => share.fisher_id == fisher_id)
+}
+
+pub fn own_share(db: State, user: User, season_id: Str) -> Share? {
+  claim if result is some(share) { db.fishers.row(share.fisher_id)?.account_id == user.id }
+
+  fisher_id = try own_fisher_id(db, user)
+  shares_in(db, season_id).first_where(share => share.fisher_id == fisher_id)
+}
+
 pub fn has_final_share(db: State, staff: Staff, fisher_id: Str) -> Bool {
   db.settlements.all()
     .values()

@@ -37,7 +37,7 @@ test "only staff can tell what a member's email address is" with scenarios {
 const only_for_officers = """
   /_calls/* except /_calls/account/* /_calls/reset/* /_calls/session /_calls/sign_out
   /_calls/stretches/whole_river /_calls/closures/list /_calls/closures/today
-  /_calls/permits/mine
+  /_calls/permits/mine /_calls/statements/mine
   """
 
 const only_for_admins = """

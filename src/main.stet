@@ -22,6 +22,7 @@ claim never uses private_rows.read_as except [
   access.open_for_officer,
   access.own_permits,
   access.all_shares,
+  access.own_share,
   state.State.invariants,
 ]
 

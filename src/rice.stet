@@ -138,7 +138,6 @@ fn final_row(db: State, staff: Staff, season_id: Str, fisher_id: Str) -> SheetRo
     fail calls.invalid("Rice can't be handed out until the shares are final.")
   }
 
-  shares = access.all_shares(db, staff, season_id)
-  share = shares.first_where(it => it.fisher_id == fisher_id)
+  share = access.share_of(db, staff, season_id, fisher_id)
   sheet_row(db, season_id, fisher_id, access.fisher(db, staff, fisher_id), share)
 }

@@ -8,6 +8,7 @@ import ./fishers
 import ./people
 import ./permits
 import ./reset
+import ./statements
 import ./stretches
 import ./rice
 import ./seasons
@@ -30,6 +31,7 @@ pub fn add(edit router: backend.Router) {
   reset.add_routes(edit router)
   rice.add_routes(edit router)
   seasons.add_routes(edit router)
+  statements.add_routes(edit router)
   stretches.add_routes(edit router)
   backend.add_sign_out(edit router, database)
   router.background(() => account_mail.send_codes(database))

@@ -8,6 +8,7 @@ import ./board_screen
 import ./closure_forms
 import ./closures_screen
 import ./fisher_screen
+import ./own_rice_screen
 import ./people_screen
 import ./reset_screens
 import ./roll_screen

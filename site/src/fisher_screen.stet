@@ -6,12 +6,14 @@ import widgets/dialog
 import ../../src/closures
 import ../../src/fishers { Fisher }
 import ../../src/permits
+import ../../src/statements
 import ../../src/stretches
 import ./day_picker { DayPicker }
 import ./fisher_forms { EditFisherDialog }
 import ./fisher_waters { FisherWaters }
 import ./layout { Shell }
 import ./permit_list { PermitList }
+import ./statement_card { StatementCard }
 
 view FisherScreen(id: Text, edit day: Date? = none) at "/fishers/{id}" in Shell {
   live fisher = await Server.fishers.one(id)
@@ -20,6 +22,7 @@ view FisherScreen(id: Text, edit day: Date? = none) at "/fishers/{id}" in Shell 
   live river = await Server.stretches.whole_river()
   live notices = await Server.closures.list()
   live today = await Server.closures.today()
+  live statements = await Server.statements.of_fisher(id)
   var is_editing = false
   live account = @accounts.first_where(it => it.fisher_id == id)
   live facts = [
@@ -48,6 +51,12 @@ view FisherScreen(id: Text, edit day: Date? = none) at "/fishers/{id}" in Shell 
       on.pick_day={@day = value}
     />
   </section>
+  if not @statements.is_empty() {
+    <section>
+      <h2>"Their rice"</h2>
+      for statement in @statements { <StatementCard statement={statement} today={@today}/> }
+    </section>
+  }
   if @is_editing {
     <EditFisherDialog
       key={id}

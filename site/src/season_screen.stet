@@ -2,8 +2,8 @@
 import calls
 import locale
 import router
-import widgets/dialog
 import time { Date }
+import widgets/dialog
 import ../../src/closures
 import ../../src/rice { Figures, Sheet }
 import ../../src/seasons { Season }
@@ -45,10 +45,14 @@ view EstimateNotice(figures: Figures, today: Date) {
 
   <div class="alert warning stage">
     if figures.season.details.days.is_over(today) {
-      <p>"The season is over. Check the shares, and make them final to start handing out the rice."</p>
+      <p>
+        "The season is over. Check the shares, and make them final to start handing out the rice."
+      </p>
       <button class="primary" on.click={make_final()}>"Make final"</button>
     } else {
-      <p>"These shares are estimates, which count the closures still to come. You can make them final once the season is over."</p>
+      <p>
+        "These shares are estimates, which count the closures still to come. You can make them final once the season is over."
+      </p>
     }
   </div>
 }
@@ -68,7 +72,9 @@ view FinalNotice(sheet: Sheet) {
   }
 
   <div class="alert success stage">
-    <p>"These shares are final. {locale.number(@collected_kg)} of {say(:kg(@shared_kg))} collected."</p>
+    <p>
+      "These shares are final. {locale.number(@collected_kg)} of {say(:kg(@shared_kg))} collected."
+    </p>
     if @collected_kg == 0 {
       <button on.click={reopen()}>"Reopen"</button>
     } else {

@@ -1,9 +1,9 @@
 // The table of every fisher's share in a season, where officers mark the rice that they hand out.
 import calls
 import csv
-import extra/data_table { DataTable }
 import icons { Icon }
 import locale
+import extra/data_table { DataTable }
 import widgets/dialog
 import ../../src/rice { Sheet, SheetRow }
 import ./words { say }
@@ -11,14 +11,21 @@ import ./words { say }
 pub view ShareTable(sheet: Sheet) {
   var shows_only_waiting = false
   live season = sheet.figures.season
-  live rows = sheet.rows.filter(row => not (@season.is_final and @shows_only_waiting) or is_waiting(row))
+  live rows =
+    sheet.rows.filter(row => not (@season.is_final and @shows_only_waiting) or is_waiting(row))
   live columns = columns_for(@season.is_final)
   live table = data_table.table(@rows, row => row.fisher_id, @columns, default_sort: "number")
 
   <DataTable
     table={@table}
     label="Shares"
-    empty={if sheet.rows.is_empty() { "Nobody is on the roll yet." } else { "Everyone has collected their rice." }}
+    empty={
+      if sheet.rows.is_empty() {
+        "Nobody is on the roll yet."
+      } else {
+        "Everyone has collected their rice."
+      }
+    }
   >
     view filters() {
       if @season.is_final {
@@ -50,7 +57,10 @@ fn columns_for(is_final: Bool) -> List<data_table.Column> {
     data_table.column("kg", "Rice (kg)", searchable: false),
   ]
 
-  if is_final { columns.push(data_table.column("collected_on", "Collected", searchable: false)) }
+  if is_final {
+    columns.push(data_table.column("collected_on", "Collected", searchable: false))
+  }
+
   columns
 }
 
@@ -63,7 +73,10 @@ view CollectionCell(season_id: Text, row: SheetRow) {
       class="ghost small"
       aria-label="Undo {row.name}'s collection"
       on.click={
-        if await dialog.confirm("Mark {row.name}'s rice as not collected?", accept: "Not collected") {
+        if await dialog.confirm(
+          "Mark {row.name}'s rice as not collected?",
+          accept: "Not collected",
+        ) {
           await Server.rice.unmark_collected(season_id, @decision.seen)
         }
       }
@@ -86,7 +99,14 @@ fn download(sheet: Sheet) {
   writer.write_row(["Roll no.", "Name", "Village", "Days lost", "Rice (kg)", "Collected"])
   for row in sheet.rows {
     collected = if row.collected_on is some(day) { "{day}" } else { "" }
-    writer.write_row(["{row.number}", row.name, row.village, "{row.days_lost}", "{row.kg}", collected])
+    writer.write_row([
+      "{row.number}",
+      row.name,
+      row.village,
+      "{row.days_lost}",
+      "{row.kg}",
+      collected,
+    ])
   }
 
   // Without the byte-order mark, Excel garbles names that are in Bangla.

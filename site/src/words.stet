@@ -42,6 +42,14 @@ pub table Say                        | text: Literal? {
   next_open_day(day: Text)           | `Next day to fish: {day}`
   next_two_weeks                     | `Two weeks from this day`
   kg(kg: Int)                        | `{kg, number} kg`
+  your_rice                          | `Your rice`
+  rice_intro                         | `Relief rice is shared by the days on which all of a fisher's stretches were closed.`
+  no_seasons                         | `The officers haven't announced any relief rice yet.`
+  days_lost(days: Int)               | `{days, plural, =0 {No days lost} one {# day lost} other {# days lost}}`
+  days_to_come(days: Int)            | `{days, number} still to come`
+  estimate                           | `An estimate, until the officers make it final`
+  ready                              | `Ready to collect`
+  collected(day: Text)               | `Collected on {day}`
 }
 
 pub Say is translated

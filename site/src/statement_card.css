@@ -1,0 +1,14 @@
+.statement { display: grid; gap: 1.5rem; align-items: start }
+@media (min-width: 44rem) { .statement { grid-template-columns: 17rem 1fr } }
+
+.figure { font-size: 3rem; color: var(--primary-text) }
+.days-lost { font-size: 1rem }
+.status { white-space: normal }
+
+.months { display: grid; grid-template-columns: repeat(auto-fill, minmax(14rem, 1fr)); gap: 1.25rem }
+h3 { margin-block-end: 0.5rem }
+.month { display: grid; grid-template-columns: repeat(7, minmax(0, 1fr)); gap: 2px; text-align: center; color: var(--muted-foreground) }
+.month small { font-size: 0.6875rem }
+.month span, mark { padding: 0.25rem 0; border-radius: 0.375rem; font-variant-numeric: tabular-nums }
+mark { background: var(--destructive-fill); color: var(--destructive-foreground); font-weight: 600; print-color-adjust: exact }
+mark.to-come { background: var(--destructive-soft); color: var(--destructive); box-shadow: inset 0 0 0 1px var(--closed) }

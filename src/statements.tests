@@ -1,0 +1,100 @@
+import calls { Edit }
+import test_tabs { css }
+import server/scenarios { anonymous, becomes_true, wait }
+import server/two_worlds
+import ../share/waters { permit }
+import ./account { joined }
+import ./fishers { FisherDetails, add_fisher }
+import ./main { play }
+import ./permits
+import ./rice { spring }
+import ./seasons { SeasonDetails, add_season }
+
+with scenarios
+
+test "a fisher sees their estimate, the days behind it, and when to collect" with test_tabs {
+  play(() => {
+    it = spring()
+    wait(48h)
+    tab = it.ann.open_tab("/")
+    tab.click("Your rice")
+    expect tab.texts(css(".statement .figure")) == ["43 kg"]
+    expect tab.texts(css(".days-lost")) == ["6 days lost (3 still to come)"]
+    expect tab.texts(css("mark")) == ["1", "2", "3", "4", "5", "6"]
+    expect tab.texts(css("mark.to-come")) == ["4", "5", "6"]
+    expect tab.texts(css(".month > *"))[..9]
+      == ["Sun", "Mon", "Tue", "Wed", "Thu", "Fri", "Sat", "", "1"]
+    expect tab.has_text(css(".status"), "An estimate")
+    expect not tab.received_text().contains("Karim")
+    tab.close()
+
+    it.settle()
+    later = it.ann.open_tab("/my-rice")
+    expect later.is_visible("Ready to collect")
+      and later.texts(css(".days-lost")) == ["6 days lost"]
+    it.rina.send(it.collecting(0))
+    expect becomes_true(5s, () => later.is_visible("Collected on Mar 13, 2027"))
+  })
+}
+
+test "an officer sees a fisher's seasons, latest first, and a newcomer sees none" with test_tabs {
+  play(() => {
+    it = spring()
+    _ = add_season(it.rina, 11, 20, 50)
+    mala = copy it.rina.send(Server.fishers.list())[2].id
+    tab = it.rina.open_tab("/fishers/{mala}")
+    expect tab.texts(css(".statement .figure")) == ["0 kg", "36 kg"]
+    expect tab.texts(css("mark")) == ["4", "5", "6", "7", "8"]
+
+    expect it.ann.send(Server.statements.of_fisher(mala)) fails e and e.kind is :forbidden
+    expect it.ann.send(Server.rice.sheet(it.season_id)) fails e and e.kind is :forbidden
+    expect joined("bo").send(Server.statements.mine()).is_empty()
+  })
+}
+
+test "an account that's unlinked no longer sees the fisher's rice or permits" {
+  play(() => {
+    it = spring()
+    was = it.rina.send(Server.fishers.one(it.ann_id)).details
+    _ = it.rina.send(Server.fishers.update(it.ann_id, Edit.of(was, FisherDetails {
+      ..was,
+      account_id: none,
+    })))
+
+    expect it.ann.send(Server.statements.mine()).is_empty()
+      and it.ann.send(Server.permits.mine()) is none
+  })
+}
+
+// Each of these plays a scene twice, changing only a secret, and fails if any call that Ann or a
+// visitor can make is then answered differently.
+
+test "a fisher can't tell which of the others lost the days and gets the rice" {
+  set_time_limit(5m)
+  two_worlds.run(play, worlds => {
+    it = spring()
+    (one, other) = (add_fisher(it.rina, "Jamal"), add_fisher(it.rina, "Shefali"))
+    _ = worlds.secretly_either(
+      owner: it.rina,
+      outsiders: [it.ann, anonymous()],
+      () => it.rina.post_call(Server.permits.issue(one, permit([it.river.gomti], 1, 31))),
+      () => it.rina.post_call(Server.permits.issue(other, permit([it.river.gomti], 1, 31))),
+    )
+  })
+}
+
+// With 101 kg, Karim gets one more, and Ann still gets 43.
+test "a fisher can't tell the stock, or another's final share" {
+  set_time_limit(5m)
+  two_worlds.run(play, worlds => {
+    it = spring()
+    was = copy it.rina.send(Server.seasons.list())[0].details
+    _ = worlds.secretly(owner: it.rina, outsiders: [it.ann, anonymous()], () => {
+      more = Edit.of(was, SeasonDetails { ..was, stock_kg: 101 })
+      it.rina.post_call(Server.seasons.update(it.season_id, more))
+    })
+
+    it.settle()
+    it.rina.send(it.collecting(1))
+  })
+}
