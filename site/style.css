@@ -18,7 +18,9 @@
 .verdict { font: 600 1.5rem/1.25 var(--font-heading) }
 .day-picker { --gap: 0.375rem; flex-wrap: nowrap }
 .day-picker input { width: auto }
-.closure { display: grid; gap: 0.125rem }
+.record li { align-items: start }
+.record del { color: var(--muted-foreground) }
+.closure, .lines { display: grid; gap: 0.125rem }
 .field-pair { display: grid; grid-template-columns: 1fr 1fr; gap: 0.75rem }
 dialog.roomy { width: min(58rem, 100%); max-width: calc(100vw - 2rem) }
 .ticks { display: grid; grid-template-columns: repeat(auto-fill, minmax(9rem, 1fr)); gap: 0.5rem }

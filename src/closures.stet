@@ -4,6 +4,7 @@ import time { Date }
 import server/backend { Now, Staff, Tx, User }
 import ../share/calendar { day_in_bangladesh }
 import ../share/closing { Closure }
+import ./record
 import ./state { SavedClosure, State }
 import ./stretches
 
@@ -22,20 +23,30 @@ export query for_editing(_: Staff, db: State, id: Text) -> Closure { find(db, id
 
 export mutation declare(_: Staff, edit db: State, edit tx: Tx, closure: Closure) {
   save(edit db, tx.new_id(), closure)
+  record.write(edit db, edit tx, "Declared a closure", is_now: describe(db, closure))
 }
 
-export mutation update(_: Staff, edit db: State, id: Text, change: Edit<Closure>) -> Closure {
-  closure = change.over(find(db, id))
+export mutation update(
+  _: Staff,
+  edit db: State,
+  edit tx: Tx,
+  id: Text,
+  change: Edit<Closure>,
+) -> Closure {
+  was = find(db, id)
+  closure = change.over(was)
   save(edit db, id, closure)
+  record.write(edit db, edit tx, "Changed a closure", describe(db, was), describe(db, closure))
   closure
 }
 
 // Removes it as if it had never been declared. To end one early, change its last day.
-export mutation withdraw(_: Staff, edit db: State, seen: Seen<Notice>) {
+export mutation withdraw(_: Staff, edit db: State, edit tx: Tx, seen: Seen<Notice>) {
   id = seen.value.id
   saved = db.closures.get(id) else return
   seen.check_unchanged(Notice { id, closure: saved.closure })
   db.closures.remove(id)
+  record.write(edit db, edit tx, "Withdrew a closure", was: describe(db, saved.closure))
 }
 
 fn find(db: State, id: Str) -> Closure {
@@ -45,4 +56,9 @@ fn find(db: State, id: Str) -> Closure {
 fn save(edit db: State, id: Str, closure: Closure) {
   stretches.check_exists(db, closure.stretch_id)
   db.closures.put(id, SavedClosure { closure })
+}
+
+fn describe(db: State, closure: Closure) -> Text {
+  reach = if closure.reach is :upstream { "and everything upstream" } else { "only" }
+  "{stretches.name_of(db, closure.stretch_id)} {reach}, {record.days_text(closure.days)}: {closure.reason}"
 }

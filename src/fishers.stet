@@ -4,6 +4,7 @@ import server/backend { Staff, Tx }
 import ./access
 import ./account
 import ./roles { Role }
+import ./record
 import ./state { database, SavedFisher, State, UserName, Village }
 
 pub data FisherDetails { name: UserName, village: Village, account_id: Text? }
@@ -40,22 +41,31 @@ export mutation add(_: Staff, edit db: State, edit tx: Tx, details: FisherDetail
   id = tx.new_id()
   db.last_roll_number += 1
   save(edit db, id, db.last_roll_number, details)
+  record.write(edit db, edit tx, "Added a fisher", is_now: describe(tx, details))
   id
 }
 
 export mutation update(
   staff: Staff,
   edit db: State,
+  edit tx: Tx,
   id: Text,
   change: Edit<FisherDetails>,
 ) -> FisherDetails {
   fisher = shown(id, access.fisher(db, staff, id))
   details = change.over(fisher.details)
   save(edit db, id, fisher.number, details)
+  record.write(
+    edit db,
+    edit tx,
+    "Changed a fisher",
+    describe(tx, fisher.details),
+    describe(tx, details),
+  )
   details
 }
 
-export mutation remove(staff: Staff, edit db: State, seen: Seen<Fisher>) {
+export mutation remove(staff: Staff, edit db: State, edit tx: Tx, seen: Seen<Fisher>) {
   id = seen.value.id
   if not db.fishers.has(id) { return }
   seen.check_unchanged(shown(id, access.fisher(db, staff, id)))
@@ -69,6 +79,7 @@ export mutation remove(staff: Staff, edit db: State, seen: Seen<Fisher>) {
   }
 
   db.fishers.remove(id)
+  record.write(edit db, edit tx, "Removed a fisher", was: describe(tx, seen.value.details))
 }
 
 fn save(edit db: State, id: Str, number: Int, details: FisherDetails) {
@@ -84,7 +95,14 @@ fn save(edit db: State, id: Str, number: Int, details: FisherDetails) {
 }
 
 // For an account that's being deleted. Its fisher stays on the roll.
-pub fn unlink(edit db: State, account_id: Str) {
+pub fn unlink(edit db: State, edit tx: Tx, account_id: Str) {
   (id, fisher) = db.fishers.find(it => it.account, account_id) else return
   db.fishers.put(id, SavedFisher { ..fisher, account_id: none })
+  record.write(edit db, edit tx, "Withdrew {fisher.name}'s invitation")
+}
+
+fn describe(tx: Tx, details: FisherDetails) -> Text {
+  email = if details.account_id is some(id) { tx.members.get(id)?.name } else { none }
+  parts: List<Text> = [details.name, details.village, email else "no account"]
+  parts.filter(part => not part.is_blank()).join(", ")
 }

@@ -6,6 +6,7 @@ import server/private_rows { Private }
 import ../share/closing { closed_on }
 import ../share/waters { Permit, outlook }
 import ./access
+import ./record
 import ./state { SavedPermit, State }
 import ./stretches
 
@@ -35,12 +36,15 @@ export query of_fisher(staff: Staff, db: State, fisher_id: Text) -> List<IssuedP
 }
 
 export mutation issue(staff: Staff, edit db: State, edit tx: Tx, fisher_id: Text, permit: Permit) {
-  save(edit db, staff, fisher_id, tx.new_id(), permit)
+  name = access.fisher(db, staff, fisher_id).name
+  save(edit db, fisher_id, tx.new_id(), permit)
+  record.write(edit db, edit tx, "Issued a permit to {name}", is_now: describe(db, permit))
 }
 
 export mutation update(
   staff: Staff,
   edit db: State,
+  edit tx: Tx,
   fisher_id: Text,
   id: Text,
   change: Edit<Permit>,
@@ -48,20 +52,34 @@ export mutation update(
   saved = access.permit(db, staff, fisher_id, id)
     else fail calls.not_found("That permit has been withdrawn.")
   permit = change.over(saved)
-  save(edit db, staff, fisher_id, id, permit)
+  name = access.fisher(db, staff, fisher_id).name
+  save(edit db, fisher_id, id, permit)
+  record.write(
+    edit db,
+    edit tx,
+    "Changed a permit of {name}'s",
+    describe(db, saved),
+    describe(db, permit),
+  )
   permit
 }
 
 // Removes it as if it had never been issued. To end one early, change its last day.
-export mutation withdraw(staff: Staff, edit db: State, seen: Seen<IssuedPermit>) {
+export mutation withdraw(staff: Staff, edit db: State, edit tx: Tx, seen: Seen<IssuedPermit>) {
   IssuedPermit { id, fisher_id, .. } = seen.value
   permit = access.permit(db, staff, fisher_id, id) else return
   seen.check_unchanged(IssuedPermit { id, fisher_id, permit })
+  name = access.fisher(db, staff, fisher_id).name
   db.permits.remove((fisher_id, id))
+  record.write(edit db, edit tx, "Withdrew a permit of {name}'s", was: describe(db, permit))
 }
 
-fn save(edit db: State, staff: Staff, fisher_id: Str, id: Str, permit: Permit) {
-  _ = access.fisher(db, staff, fisher_id)
+fn save(edit db: State, fisher_id: Str, id: Str, permit: Permit) {
   for stretch_id in permit.stretch_ids { stretches.check_exists(db, stretch_id) }
   db.permits.put((fisher_id, id), Private(fisher_id, SavedPermit { permit }))
+}
+
+fn describe(db: State, permit: Permit) -> Text {
+  names = permit.stretch_ids.map(id => stretches.name_of(db, id))
+  "{names.join(", ")}, {record.days_text(permit.days)}"
 }

@@ -5,7 +5,7 @@ import codec
 import fields
 import sha256
 import time { Date }
-import server/backend { Now, Staff, Tx }
+import server/backend { Staff, Tx }
 import server/private_rows { Private }
 import ../share/calendar { day_in_bangladesh }
 import ./access
@@ -13,6 +13,7 @@ import ./account
 import ./relief { Share }
 import ./seasons
 import ./seasons { Season }
+import ./record
 import ./state { Collection, SavedFisher, Settlement, State }
 
 pub data SheetRow {
@@ -65,14 +66,14 @@ fn figures_of(season: Season, shares: [Share]) -> Figures {
   Figures { season, digest: codec.hex(sha256.sha256(lines.join("\n"))) }
 }
 
-export mutation make_final(staff: Staff, edit db: State, now: Now, seen: Seen<Figures>) {
+export mutation make_final(staff: Staff, edit db: State, edit tx: Tx, seen: Seen<Figures>) {
   id = seen.value.season.id
   season = seasons.find(db, id)
   if season.is_final {
     fail calls.invalid("These shares have already been made final.")
   }
 
-  if not season.details.days.is_over(day_in_bangladesh(now)) {
+  if not season.details.days.is_over(day_in_bangladesh(tx.now)) {
     fail calls.invalid("The season isn't over yet, so more days may still be lost.")
   }
 
@@ -85,10 +86,12 @@ export mutation make_final(staff: Staff, edit db: State, now: Now, seen: Seen<Fi
     stock_kg: season.details.stock_kg,
     shares,
   }))
+
+  record.write(edit db, edit tx, "Made the shares final", is_now: season.details.name)
 }
 
 // Lets the shares follow the closures and permits again.
-export mutation reopen(_: Staff, edit db: State, seen: Seen<Season>) {
+export mutation reopen(_: Staff, edit db: State, edit tx: Tx, seen: Seen<Season>) {
   id = seen.value.id
   if db.collections.count_under(id) > 0 {
     fail calls.invalid("Some of this rice has been collected, so the shares can't change now.")
@@ -96,6 +99,7 @@ export mutation reopen(_: Staff, edit db: State, seen: Seen<Season>) {
 
   seen.check_unchanged(seasons.find(db, id))
   db.settlements.remove(id)
+  record.write(edit db, edit tx, "Reopened the shares", is_now: seen.value.details.name)
 }
 
 export mutation mark_collected(
@@ -118,12 +122,16 @@ export mutation mark_collected(
     day: day_in_bangladesh(tx.now),
     officer_id: tx.user_id,
   })
+
+  season = seasons.find(db, season_id).details.name
+  record.write(edit db, edit tx, "Handed {row.kg} kg to {row.name}", is_now: season)
 }
 
 // For a share that was marked by mistake.
 export mutation unmark_collected(
   staff: Staff,
   edit db: State,
+  edit tx: Tx,
   season_id: Text,
   seen: Seen<SheetRow>,
 ) {
@@ -131,6 +139,8 @@ export mutation unmark_collected(
   if row.collected_on is none { return }
   seen.check_unchanged(row)
   db.collections.remove((season_id, row.fisher_id))
+  season = seasons.find(db, season_id).details.name
+  record.write(edit db, edit tx, "Marked {row.name}'s rice as not collected", is_now: season)
 }
 
 fn final_row(db: State, staff: Staff, season_id: Str, fisher_id: Str) -> SheetRow {

@@ -7,6 +7,7 @@ import ./closures
 import ./fishers
 import ./people
 import ./permits
+import ./record
 import ./reset
 import ./statements
 import ./stretches
@@ -28,6 +29,7 @@ pub fn add(edit router: backend.Router) {
   fishers.add_routes(edit router)
   people.add_routes(edit router)
   permits.add_routes(edit router)
+  record.add_routes(edit router)
   reset.add_routes(edit router)
   rice.add_routes(edit router)
   seasons.add_routes(edit router)

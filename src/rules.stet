@@ -9,33 +9,25 @@ pub State is saved_state.Stored {
   // This runs after every change, whichever mutation made it. If a rule is broken, nothing is
   // saved. Each `proved require` has the prover show that no mutation breaks that rule.
   fn rules(before: State, after: State, edit tx: saved_state.Tx) {
-    State {
-      names,
-      stretches,
-      closures,
-      fishers,
-      last_roll_number,
-      permits,
-      seasons,
-      settlements,
-      collections,
-    } = after
-
+    State { names, seasons, settlements, collections, record, .. } = after
     is_officer = tx.role >= Role.officer.rank()
 
     only_own_name = names.all_changes(before.names, (member_id, _, _) => member_id == tx.user_id)
     tx.guard_rule("only officers set someone else's name", only_own_name or is_officer)
 
-    by_officer = stretches.all_changes(before.stretches, (_, _, _) => is_officer)
-      and closures.all_changes(before.closures, (_, _, _) => is_officer)
-      and fishers.all_changes(before.fishers, (_, _, _) => is_officer)
-      and (last_roll_number == before.last_roll_number or is_officer)
-      and permits.all_changes(before.permits, (_, _, _) => is_officer)
-      and seasons.all_changes(before.seasons, (_, _, _) => is_officer)
-      and settlements.all_changes(before.settlements, (_, _, _) => is_officer)
-      and collections.all_changes(before.collections, (_, _, _) => is_officer)
-    kept_by_officer = tx.keeps_rule("only officers change the board", by_officer)
+    is_same_board = after.has_same_board(before)
+    is_same_record = record.all_changes(before.record, (_, _, _) => false)
+    kept_by_officer = tx.keeps_rule(
+      "only officers change the board",
+      is_officer or (is_same_board and is_same_record),
+    )
     proved require kept_by_officer
+
+    is_recorded = (is_same_board or record.size() > before.record.size())
+      and record.all_old_rows(before.record, _ => false)
+    kept_record =
+      tx.keeps_rule("each change adds to the record, which is never edited", is_recorded)
+    proved require kept_record
 
     waits_for_the_end = settlements.all_changes(before.settlements, (id, _, new_row) => {
       new_row is none
@@ -116,4 +108,30 @@ pub State is saved_state.Stored {
 
     checks.guard_rule("final shares divide the season's own stock", whole_stock)
   }
+}
+
+// The board is everything that officers look after, apart from accounts.
+fn State.has_same_board(self, before: State) -> Bool {
+  // A new table won't compile until it's listed here.
+  State {
+    stretches,
+    closures,
+    fishers,
+    last_roll_number,
+    permits,
+    seasons,
+    settlements,
+    collections,
+    names: _,
+    record: _,
+  } = self
+
+  stretches.all_changes(before.stretches, (_, _, _) => false)
+    and closures.all_changes(before.closures, (_, _, _) => false)
+    and fishers.all_changes(before.fishers, (_, _, _) => false)
+    and last_roll_number == before.last_roll_number
+    and permits.all_changes(before.permits, (_, _, _) => false)
+    and seasons.all_changes(before.seasons, (_, _, _) => false)
+    and settlements.all_changes(before.settlements, (_, _, _) => false)
+    and collections.all_changes(before.collections, (_, _, _) => false)
 }

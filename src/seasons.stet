@@ -3,6 +3,7 @@ import calls { Edit, Seen }
 import server/backend { Staff, Tx }
 import ../share/calendar { Period }
 import ./relief { Kilograms }
+import ./record
 import ./state { SavedSeason, SeasonName, State }
 
 pub data SeasonDetails { name: SeasonName, days: Period, stock_kg: Kilograms }
@@ -22,26 +23,31 @@ export query list(_: Staff, db: State) -> List<Season> { db.season_ids().map(id 
 export mutation add(_: Staff, edit db: State, edit tx: Tx, details: SeasonDetails) -> Text {
   id = tx.new_id()
   save(edit db, id, details)
+  record.write(edit db, edit tx, "Added a season", is_now: describe(details))
   id
 }
 
 export mutation update(
   _: Staff,
   edit db: State,
+  edit tx: Tx,
   id: Text,
   change: Edit<SeasonDetails>,
 ) -> SeasonDetails {
-  details = change.over(find(db, id).details)
+  was = find(db, id).details
+  details = change.over(was)
   save(edit db, id, details)
+  record.write(edit db, edit tx, "Changed a season", describe(was), describe(details))
   details
 }
 
-export mutation delete(_: Staff, edit db: State, seen: Seen<Season>) {
+export mutation delete(_: Staff, edit db: State, edit tx: Tx, seen: Seen<Season>) {
   id = seen.value.id
   if not db.seasons.has(id) { return }
   seen.check_unchanged(find(db, id))
   check_not_final(db, id)
   db.seasons.remove(id)
+  record.write(edit db, edit tx, "Deleted a season", was: describe(seen.value.details))
 }
 
 fn save(edit db: State, id: Str, details: SeasonDetails) {
@@ -58,4 +64,8 @@ fn check_not_final(db: State, id: Str) {
   if db.settlements.has(id) {
     fail calls.invalid("This season's shares are final. Reopen them first.")
   }
+}
+
+fn describe(details: SeasonDetails) -> Text {
+  "{details.name}, {record.days_text(details.days)}, with {details.stock_kg.with_commas()} kg"
 }

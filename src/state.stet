@@ -73,6 +73,8 @@ pub const office = "office"
 
 pub data Collection { day: Date, officer_id: Text }
 
+pub data Entry { at: Moment, officer_id: Text, what: Text, was: Text, is_now: Text }
+
 pub type State {
   // By account id. Show these to others, and not email addresses.
   pub names: store.Table<Text, UserName> = store.Table(),
@@ -87,6 +89,7 @@ pub type State {
   pub seasons: store.Table<Text, SavedSeason> = store.Table(),
   pub settlements: store.Table<Text, Private<Settlement>> = store.Table(),  // by season
   pub collections: store.Table<(Text, Text), Collection> = store.Table(),   // by season and fisher
+  pub record: store.Table<Text, Private<Entry>> = store.Table(),            // oldest first
 }
 
 pub State is store.Tables

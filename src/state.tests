@@ -28,7 +28,12 @@ fn sample_state() -> State {
 
   sample.fishers.insert("mala", SavedFisher { ..karim, number: 2 })
   sample.collections.insert(("handed out", "mala"), collected_on(5))
+  sample.record.insert("first", entry("Began"))
   sample
+}
+
+fn entry(what: Str) -> Private<Entry> {
+  Private(office, Entry { at: Moment.epoch(), officer_id: "ann", what, was: "", is_now: "" })
 }
 
 fn all_to(fisher_id: Str, kg: Kilograms) -> Private<Settlement> {
@@ -52,10 +57,11 @@ fn give_permit(edit db: State, fisher_id: Str, stretch_id: Text) {
 
 // Returns the name of the rule that stops Ann from making this edit, or "" if none does. It's
 // March 11.
-fn broken_rule(role: Role, make_edit: fn(edit State)) -> Text {
+fn broken_rule(role: Role, is_recorded: Bool = true, make_edit: fn(edit State)) -> Text {
   before = sample_state()
   var after = copy before, tx = saved_state.fake_tx("ann", march(11).start_of_day(), role.rank())
   make_edit(edit after)
+  if is_recorded { after.record.put("new", entry("Did something")) }
   saved_state.run_rules(before, after, edit tx)
   if tx.broken_rule is some(rule) { "{rule.text()}" } else { "" }
 }
@@ -63,11 +69,11 @@ fn broken_rule(role: Role, make_edit: fn(edit State)) -> Text {
 // An officer may make this edit, and a member may not.
 fn expect_only_officers(make_edit: fn(edit State)) {
   expect broken_rule(:officer, make_edit) == ""
-  expect broken_rule(:member, make_edit).starts_with("only officers")
+  expect broken_rule(:member, is_recorded: false, make_edit).starts_with("only officers")
 }
 
 test "only officers set someone else's name" {
-  expect broken_rule(:member, db => db.names.put("ann", "Ann")) == ""
+  expect broken_rule(:member, is_recorded: false, db => db.names.put("ann", "Ann")) == ""
   expect_only_officers(db => db.names.put("bo", "Bo"))
 }
 
@@ -158,4 +164,12 @@ test "a share is collected once, and only when it's final" {
   key = (Text(each("handed out", "spring")), Text("mala"))
   expect broken_rule(:officer, db => db.collections.put(key, collected_on(6)))
     == "a share is collected once, and only when it's final"
+}
+
+test "each change adds to the record, which only officers write and nobody edits" {
+  rule = "each change adds to the record, which is never edited"
+  expect broken_rule(:officer, is_recorded: false, db => db.closures.remove("ban")) == rule
+  expect broken_rule(:officer, db => db.record.put("first", entry("Did nothing"))) == rule
+  expect broken_rule(:officer, db => db.record.remove("first")) == rule
+  expect_only_officers(db => db.record.put("second", entry("Went on")))
 }

@@ -3,6 +3,7 @@ import calls { Edit, Seen }
 import unicode
 import server/backend { Staff, Tx, User }
 import ../share/river { River, Stretch }
+import ./record
 import ./state { SavedStretch, State }
 
 pub data StretchDetails { name: state.StretchName, flows_into: Text? }
@@ -15,22 +16,26 @@ export query for_editing(_: Staff, db: State) -> River { db.river() }
 export mutation add(_: Staff, edit db: State, edit tx: Tx, details: StretchDetails) -> Text {
   id = tx.new_id()
   save(edit db, id, details)
+  record.write(edit db, edit tx, "Added a stretch", is_now: describe(db, details))
   id
 }
 
 export mutation update(
   _: Staff,
   edit db: State,
+  edit tx: Tx,
   id: Text,
   change: Edit<StretchDetails>,
 ) -> StretchDetails {
   SavedStretch { name, flows_into } = db.stretches.get(id) else fail removed()
-  details = change.over(StretchDetails { name, flows_into })
+  was = StretchDetails { name, flows_into }
+  details = change.over(was)
   save(edit db, id, details)
+  record.write(edit db, edit tx, "Changed a stretch", describe(db, was), describe(db, details))
   details
 }
 
-export mutation remove(_: Staff, edit db: State, seen: Seen<Stretch>) {
+export mutation remove(_: Staff, edit db: State, edit tx: Tx, seen: Seen<Stretch>) {
   (id, whole) = (seen.value.id, db.river())
   stretch = whole.find(id) else return
   seen.check_unchanged(stretch)
@@ -47,6 +52,7 @@ export mutation remove(_: Staff, edit db: State, seen: Seen<Stretch>) {
   }
 
   db.stretches.remove(id)
+  record.write(edit db, edit tx, "Removed a stretch", was: stretch.name)
 }
 
 pub fn check_exists(db: State, id: Str) {
@@ -69,5 +75,12 @@ fn save(edit db: State, id: Str, details: StretchDetails) {
 
   db.stretches.put(id, SavedStretch { name, flows_into })
 }
+
+fn describe(db: State, details: StretchDetails) -> Text {
+  next = details.flows_into else return details.name
+  "{details.name}, flowing into {name_of(db, next)}"
+}
+
+pub fn name_of(db: State, id: Str) -> Text { db.stretches.get(id)?.name else fail removed() }
 
 fn removed() -> calls.CallError { calls.not_found("That stretch has been removed.") }

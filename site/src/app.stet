@@ -10,6 +10,7 @@ import ./closures_screen
 import ./fisher_screen
 import ./own_rice_screen
 import ./people_screen
+import ./record_screen
 import ./reset_screens
 import ./roll_screen
 import ./season_screen

@@ -44,6 +44,7 @@ pub view Shell(children: view()) in Layout {
           <NavLink section="fishers"><Icon name={icons.users}/>"Fishers"</NavLink>
           <NavLink section="rice"><Icon name={icons.wheat}/>"Rice"</NavLink>
           <NavLink section="stretches"><Icon name={icons.git_fork}/>"Stretches"</NavLink>
+          <NavLink section="record"><Icon name={icons.scroll_text}/>"Record"</NavLink>
         } else {
           <NavLink section="my-rice"><Icon name={icons.wheat}/>{say(:your_rice)}</NavLink>
         }
