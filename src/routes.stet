@@ -12,6 +12,7 @@ import ./reset
 import ./statements
 import ./stretches
 import ./rice
+import ./sample
 import ./seasons
 import ./state { database }
 
@@ -32,6 +33,7 @@ pub fn add(edit router: backend.Router) {
   record.add_routes(edit router)
   reset.add_routes(edit router)
   rice.add_routes(edit router)
+  sample.add_routes(edit router)
   seasons.add_routes(edit router)
   statements.add_routes(edit router)
   stretches.add_routes(edit router)

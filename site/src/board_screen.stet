@@ -1,12 +1,14 @@
 // The first screen, which shows the river on any day.
 import locale
 import time { Date }
+import widgets/dialog
 import ../../share/closing { Closure, closed_on }
 import ../../share/river { River }
 import ../../share/waters { Permit }
 import ../../src/account
 import ../../src/closures
 import ../../src/permits
+import ../../src/sample
 import ../../src/stretches
 import ./closures_screen { ClosureText }
 import ./day_picker { DayPicker }
@@ -42,7 +44,7 @@ view BoardScreen(edit day: Date? = none) at "/" in Shell {
     <div class="empty">
       <p>{say(:no_river)}</p>
       if @is_officer {
-        <a class="button primary" href="/stretches">"Draw the river"</a>
+        <FirstSteps/>
       }
     </div>
   } else if @permits is some(permits) {
@@ -62,6 +64,26 @@ view BoardScreen(edit day: Date? = none) at "/" in Shell {
       if @is_officer { <Stranded day={@shown_day}/> }
     </WholeRiver>
   }
+}
+
+view FirstSteps() {
+  live is_admin = Server.account.is_admin()
+
+  action load_sample() {
+    skip if running
+
+    detail = "It adds a made-up river, fishers, closures and seasons, which can only be removed one at a time. Load it only if this server is for trying the app."
+    if await dialog.confirm("Load the sample?", detail, accept: "Load it") {
+      await Server.sample.load()
+    }
+  }
+
+  <div class="row">
+    <a class="button primary" href="/stretches">"Draw the river"</a>
+    if @is_admin == true {
+      <button on.click={load_sample()}>"Load a sample cooperative"</button>
+    }
+  </div>
 }
 
 view WholeRiver(river: River, closures: List<Closure>, day: Date, children: view()) {
