@@ -4,6 +4,7 @@
 @palette { color: #0b6e8a; gray: warm }
 
 :root {
+  --font-size: 15px;
   --font-heading: ui-serif, Georgia, "Noto Serif Bengali", serif;
   --river: light-dark(#2f9cc0, #3aa7cc);
   --far-water: light-dark(#c9d3cd, #3a4543);
@@ -14,6 +15,9 @@
 /* A diagram of the river, with what explains it at its side, or above it on a phone. */
 .with-map { display: grid; gap: 1.5rem; align-items: start }
 @media (min-width: 52rem) { .with-map { grid-template-columns: minmax(0, 5fr) minmax(0, 4fr) } }
+
+.with-map h2 + .list, .waters h2 + .list { margin-block-start: -0.75rem }
+main > section { border-block-start: 1px solid var(--border) }
 
 .verdict { font: 600 1.5rem/1.25 var(--font-heading) }
 .day-picker { --gap: 0.375rem; flex-wrap: nowrap }
@@ -30,8 +34,10 @@ dialog.roomy { width: min(58rem, 100%); max-width: calc(100vw - 2rem) }
 .tile:hover { border-color: var(--primary) }
 .figure { font: 600 2rem/1.1 var(--font-heading) }
 .stage { display: flex; flex-wrap: wrap; gap: 0.5rem 1rem; align-items: center }
-.stage p { flex: 1 1 14rem }
-.stage progress { flex: 0 1 16rem }
+.stage p { flex: 1 1 14rem; max-width: none }
+.stage progress { flex: 1 1 14rem }
+.undo { margin-inline-start: 0.5rem }
+.stats { margin-block-end: 1rem }
 .outline { max-height: 24rem }
 
 .sign-in { width: 100%; max-width: 24rem; margin-inline: auto }

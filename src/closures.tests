@@ -111,6 +111,8 @@ test "an officer sees what a closure covers, declares it, ends it early and with
       "Titas and Khal",
     ]
 
+    expect tab.count(css(".sketch [data-tone=closed]")) == 2
+
     tab.click("Change Spawning")
     tab.type("Last day", "2027-03-01")
     tab.click("Save")

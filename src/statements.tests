@@ -19,7 +19,7 @@ test "a fisher sees their estimate, the days behind it, and when to collect" wit
     tab = it.ann.open_tab("/")
     tab.click("Your rice")
     expect tab.texts(css(".statement .figure")) == ["43 kg"]
-    expect tab.texts(css(".days-lost")) == ["6 days lost (3 still to come)"]
+    expect tab.texts(css(".days-lost")) == ["6 days lost (3 of them still to come)"]
     expect tab.texts(css("mark")) == ["1", "2", "3", "4", "5", "6"]
     expect tab.texts(css("mark.to-come")) == ["4", "5", "6"]
     expect tab.texts(css(".month > *"))[..9]

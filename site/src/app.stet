@@ -16,7 +16,7 @@ import ./roll_screen
 import ./season_screen
 import ./seasons_screen
 import ./stretches_screen
-import ./sign_in { SignInForm }
+import ./welcome { Welcome }
 
 // The page's settings, which an ordinary app leaves as they are.
 const config = site.Config {}
@@ -25,12 +25,12 @@ const config = site.Config {}
 // refused.
 view ErrorPage(error: CallError) at else in Layout {
   // If a session has just ended, the layout is already offering a sign-in.
-  <main class="flow narrow">
-    if error.kind is :signed_out and not Server.session_ended {
-      <SignInForm/>
-    } else {
+  if error.kind is :signed_out and not Server.session_ended {
+    <Welcome/>
+  } else {
+    <main class="flow narrow">
       <h1>{error.message}</h1>
       <a href="/">"Go to the river"</a>
-    }
-  </main>
+    </main>
+  }
 }

@@ -9,6 +9,7 @@ import ../../src/account
 import ../../src/closures { Notice }
 import ../../src/stretches
 import ./layout { Shell }
+import ./river_map { RiverSketch, highlight }
 import ./words { Say, period_text, say, stretch_names }
 
 view ClosuresScreen() at "/closures" in Shell {
@@ -32,11 +33,18 @@ view ClosuresScreen() at "/closures" in Shell {
     if group.is_empty() { continue }
     <section data-timing={timing.name}>
       <h2>{say(heading(timing))}</h2>
-      <ul class="list" tabindex="-1">
+      <ul class="notices" tabindex="-1">
         for notice in if timing is :past { group.reversed() } else { group } {
-          <li>
-            <ClosureText river={@river} closure={notice.closure} lists_stretches={true}/>
-            if @is_officer { <ClosureButtons notice={notice}/> }
+          covered = notice.closure.stretches(@river)
+          <li class="card">
+            <RiverSketch
+              river={@river}
+              tones={highlight(@river, covered, :closed, others: :faint)}
+            />
+            <div class="stack">
+              <ClosureText river={@river} closure={notice.closure} lists_stretches={true}/>
+              if @is_officer { <ClosureButtons notice={notice}/> }
+            </div>
           </li>
         }
       </ul>

@@ -15,7 +15,8 @@ figure { display: grid; gap: 0.5rem; margin: 0 }
 
 .verdict-card { display: flex; gap: 0.875rem; padding: 1.125rem; border-radius: calc(var(--radius) * 1.5) }
 .verdict-card > :global(svg) { flex: none; width: 2rem; height: 2rem }
-.verdict-card > div { display: grid; gap: 0.375rem }
+.verdict-card > div { display: grid; gap: 0.25rem }
+.verdict-card p { margin: 0 }
 .verdict-card p:not(.verdict) { color: var(--foreground); font-size: 1rem }
 
 .fortnight { display: grid; grid-template-columns: repeat(7, minmax(0, 1fr)); gap: 0.25rem }

@@ -81,7 +81,7 @@ view DayButton(day: Date, outlook: Outlook, ...button) {
 
 view OutlookIcon(outlook: Outlook) {
   match outlook {
-    :all_open => <Icon name={icons.fish}/>
+    :all_open => <Icon name={icons.circle_check}/>
     :partly_closed => <Icon name={icons.triangle_alert}/>
     :lost => <Icon name={icons.ban}/>
     :no_permit => <Icon name={icons.minus}/>

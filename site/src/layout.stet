@@ -36,7 +36,7 @@ pub view Shell(children: view()) in Layout {
 
   <div class="shell">
     <header>
-      <a class="brand" href="/"><Icon name={icons.fish}/>"River Permits"</a>
+      <a class="brand" href="/"><Icon name={icons.fish_symbol}/>"River Permits"</a>
       <nav>
         <NavLink section=""><Icon name={icons.waves}/>{say(:river)}</NavLink>
         <NavLink section="closures"><Icon name={icons.ban}/>{say(:closures)}</NavLink>

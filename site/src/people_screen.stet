@@ -9,7 +9,12 @@ view PeopleScreen() at "/people" in Shell {
   live is_admin = await Server.account.is_admin()
 
   <title>"Accounts"</title>
-  <h1>"Accounts"</h1>
+  <hgroup>
+    <h1>"Accounts"</h1>
+    <p>
+      "Everyone who can sign in. A member sees their own waters once their account is linked to a fisher."
+    </p>
+  </hgroup>
   <ul class="list">
     for person in @everyone { <PersonRow person={person} is_admin={@is_admin}/> }
   </ul>
@@ -45,6 +50,7 @@ view PersonRow(person: Person, is_admin: Bool) {
       <small>
         {person.role.name}
         if person.is_invited { ", invited" }
+        if person.is_disabled { ", disabled" }
       </small>
     </div>
     if person.may_change {

@@ -10,7 +10,7 @@ view RecordScreen(before: Text? = none) at "/record" in Shell {
   <title>"Record"</title>
   <hgroup>
     <h1>"Record"</h1>
-    <p>"Every change that an officer has made. Nobody can edit it."</p>
+    <p>"Every change to the river, closures, fishers, permits and rice. Nobody can edit it."</p>
   </hgroup>
   if @page.lines.is_empty() { <p class="empty">"Nothing has been done yet."</p> }
   <ul class="list record">

@@ -1,5 +1,7 @@
 .map-frame { border: 1px solid var(--border); border-radius: calc(var(--radius) * 1.5); background: var(--land); overflow: hidden }
-.map { position: relative; width: calc(var(--columns) * 7.5rem); max-width: 100%; margin-inline: auto; container-type: inline-size }
+.sketch { padding: 0.5rem; border-radius: var(--radius); background: var(--land) }
+.sketch svg { max-height: var(--sketch-height, 6rem) }
+.map { position: relative; width: calc(var(--columns) * 9rem); max-width: 100%; margin-inline: auto; container-type: inline-size }
 svg { display: block; width: 100% }
 ul { margin: 0; padding: 0; list-style: none }
 
@@ -44,6 +46,7 @@ li {
   font-weight: 600;
   line-height: 1.15;
   text-align: center;
+  text-wrap: balance;
   white-space: normal;
   overflow-wrap: anywhere;
 }

@@ -3,7 +3,7 @@
 import icons { Icon }
 import extra/zoomable { Zoomable }
 import ../../share/river { River }
-import ./map_layout { Place, lay_out }
+import ./map_layout { MapLayout, Place, lay_out }
 import ./words { say }
 
 // How a stretch is drawn. Each tone that means something has an icon too, so it isn't only a color.
@@ -18,45 +18,42 @@ const least_columns = 4.0
 // With more than this many, the names are too small to read on a phone, so it can be zoomed.
 const most_legible_columns = 5.0
 
+// A layout, measured in the SVG's units.
+data Canvas { layout: MapLayout, columns: F64, width: F64, height: F64 }
+
+fn Canvas.new(river: River) -> Canvas {
+  layout = lay_out(river)
+  columns = max(layout.columns, least_columns)
+  Canvas {
+    columns,
+    width: columns * cell_width,
+    height: (F64(layout.rows) + 0.4) * cell_height,
+    layout,
+  }
+}
+
+fn Canvas.x_of(self, column: F64) -> F64 {
+  (column + 0.5 + (@columns - @layout.columns) / 2.0) * cell_width
+}
+
+fn Canvas.top_of(self, place: Place) -> F64 {
+  (F64(@layout.rows - 1 - place.row) + 0.2) * cell_height
+}
+
 // A stretch that isn't in `tones` is drawn plain.
 pub view RiverMap(river: River, tones: Map<Text, Tone>, is_pickable: Bool = false, on.pick: Text) {
-  live layout = lay_out(river)
-  live columns = max(@layout.columns, least_columns)
-  live width = @columns * cell_width
-  live height = (F64(@layout.rows) + 0.4) * cell_height
+  live canvas = Canvas(river)
 
-  fn x_of(column: F64) -> F64 {
-    (column + 0.5 + (@columns - @layout.columns) / 2.0) * cell_width
-  }
-
-  fn top_of(place: Place) -> F64 { (F64(@layout.rows - 1 - place.row) + 0.2) * cell_height }
-
-  <Frame is_wide={@columns > most_legible_columns}>
-    <div class="map" style.--columns={@columns}>
-      <svg viewBox="0 0 {@width} {@height}" aria-hidden="true">
-        // Tributaries come first, so that the wider stretch below covers their ends.
-        for place in @layout.places.reversed() {
-          (x, end_x, top) = (x_of(place.column), x_of(place.end_column), top_of(place))
-          (bend, bottom) = (top + cell_height * 0.3, top + cell_height)
-          <g class="water" data-tone={(tones.get(place.id) else :plain).name}>
-            <path
-              d="M {x} {top} V {bend} C {x} {bottom - 8.0} {end_x} {bend + 24.0} {end_x} {bottom}"
-              stroke-width={stroke_width(place)}
-            />
-            <path
-              class="current"
-              d="M {x} {top} V {bend} C {x} {bottom - 8.0} {end_x} {bend + 24.0} {end_x} {bottom}"
-            />
-          </g>
-        }
-      </svg>
+  <Frame is_wide={@canvas.columns > most_legible_columns}>
+    <div class="map" style.--columns={@canvas.columns}>
+      <Water canvas={@canvas} tones={tones}/>
       <ul>
-        for place in @layout.places {
+        for place in @canvas.layout.places {
           tone = tones.get(place.id) else :plain
           <li
             data-tone={tone.name}
-            style.left="{x_of(place.column) / @width * 100.0}%"
-            style.top="{(top_of(place) + cell_height * 0.38) / @height * 100.0}%"
+            style.left="{@canvas.x_of(place.column) / @canvas.width * 100.0}%"
+            style.top="{(@canvas.top_of(place) + cell_height * 0.38) / @canvas.height * 100.0}%"
           >
             if is_pickable {
               <button type="button" class="plain name" on.click={on.pick(place.id)}>
@@ -73,6 +70,31 @@ pub view RiverMap(river: River, tones: Map<Text, Tone>, is_pickable: Bool = fals
   </Frame>
 }
 
+// The river with no names, to go beside words that say the same.
+pub view RiverSketch(river: River, tones: Map<Text, Tone>) {
+  <div class="sketch"><Water canvas={Canvas(river)} tones={tones}/></div>
+}
+
+view Water(canvas: Canvas, tones: Map<Text, Tone>) {
+  <svg viewBox="0 0 {canvas.width} {canvas.height}" aria-hidden="true">
+    // The narrowest come first, so that a wider stretch covers their ends.
+    for place in canvas.layout.places.sorted_by(it => it.upstream_count) {
+      (x, end_x, top) =
+        (canvas.x_of(place.column), canvas.x_of(place.end_column), canvas.top_of(place))
+      (bend, bottom) = (top + cell_height * 0.3, top + cell_height)
+      <g data-tone={(tones.get(place.id) else :plain).name} stroke-width={stroke_width(place)}>
+        // The second copy is dotted, and shows which way the water runs.
+        for is_current in [false, true] key is_current {
+          <path
+            class.current={is_current}
+            d="M {x} {top} V {bend} C {x} {bottom - 8.0} {end_x} {bend + 24.0} {end_x} {bottom}"
+          />
+        }
+      </g>
+    }
+  </svg>
+}
+
 view Frame(is_wide: Bool, children: view()) {
   if is_wide {
     <Zoomable label={say(:map)} class="map-frame">children()</Zoomable>
@@ -86,7 +108,7 @@ fn stroke_width(place: Place) -> F64 { min(24.0, 3.0 + 4.5 * F64(place.upstream_
 
 view ToneIcon(tone: Tone) {
   match tone {
-    :open => <span role="img" aria-label={say(:open)}><Icon name={icons.fish}/></span>
+    :open => <span role="img" aria-label={say(:open)}><Icon name={icons.check}/></span>
     :closed => <span role="img" aria-label={say(:closed)}><Icon name={icons.ban}/></span>
     :chosen => <Icon name={icons.check}/>
     :plain | :faint => {}

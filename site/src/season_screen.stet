@@ -29,6 +29,9 @@ view SeasonScreen(id: Text) at "/rice/{id}" in Shell {
   }
   <Totals sheet={@sheet}/>
   <ShareTable sheet={@sheet}/>
+  <p class="muted">
+    "Each share is rounded down. The spare kilograms go to those who lost most by the rounding, and in a tie to the lower roll number."
+  </p>
 }
 
 view EstimateNotice(figures: Figures, today: Date) {

@@ -70,7 +70,7 @@ view CollectionCell(season_id: Text, row: SheetRow) {
   if row.collected_on is some(day) {
     <span class="status success">{locale.date(day)}</span>
     <button
-      class="ghost small"
+      class="ghost small undo"
       aria-label="Undo {row.name}'s collection"
       on.click={
         if await dialog.confirm(

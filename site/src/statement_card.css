@@ -3,6 +3,8 @@
 
 .figure { font-size: 3rem; color: var(--primary-text) }
 .days-lost { font-size: 1rem }
+.stack { --gap: 0.625rem }
+p { margin: 0 }
 .status { white-space: normal }
 
 .months { display: grid; grid-template-columns: repeat(auto-fill, minmax(14rem, 1fr)); gap: 1.25rem }

@@ -46,10 +46,12 @@ pub table Say                        | text: Literal? {
   rice_intro                         | `Relief rice is shared by the days on which all of a fisher's stretches were closed.`
   no_seasons                         | `The officers haven't announced any relief rice yet.`
   days_lost(days: Int)               | `{days, plural, =0 {No days lost} one {# day lost} other {# days lost}}`
-  days_to_come(days: Int)            | `{days, number} still to come`
+  days_to_come(days: Int)            | `{days, number} of them still to come`
   estimate                           | `An estimate, until the officers make it final`
   ready                              | `Ready to collect`
   collected(day: Text)               | `Collected on {day}`
+  welcome_title                      | `Know your waters`
+  welcome_text                       | `See where you may fish on any day, and the relief rice that's due for the days you lost.`
 }
 
 pub Say is translated
