@@ -64,14 +64,19 @@ export mutation load(staff: Staff, edit db: State, edit tx: Tx) {
     )
   }
 
+  spec earlier_entries = db.record.size()
   today = day_in_bangladesh(tx.now)
   var ids = Map<Text, Text>()
   for (name, next) in river {
+    invariant db.record.size() >= earlier_entries
+
     ids[name] =
       stretches.add(staff, edit db, edit tx, StretchDetails { name, flows_into: ids.get(next) })
   }
 
   for (name, village, waters) in roll {
+    invariant db.record.size() >= earlier_entries
+
     id = fishers.add(staff, edit db, edit tx, FisherDetails { name, village, account_id: none })
     permit = Permit {
       stretch_ids: waters.map(stretch => id_of(ids, stretch)),
@@ -82,6 +87,8 @@ export mutation load(staff: Staff, edit db: State, edit tx: Tx) {
   }
 
   for (stretch, reach, first, last, reason) in bans {
+    invariant db.record.size() >= earlier_entries
+
     closure = Closure {
       stretch_id: id_of(ids, stretch),
       reach,
@@ -94,7 +101,8 @@ export mutation load(staff: Staff, edit db: State, edit tx: Tx) {
 
   past = SeasonDetails { name: "Hilsa season", days: around(today, -120, -46), stock_kg: 300 }
   current = SeasonDetails { name: "Breeding season", days: around(today, -45, 44), stock_kg: 480 }
-  for details in [past, current] { _ = seasons.add(staff, edit db, edit tx, details) }
+  _ = seasons.add(staff, edit db, edit tx, past)
+  _ = seasons.add(staff, edit db, edit tx, current)
 }
 
 fn id_of(ids: Map<Text, Text>, name: Str) -> Text {
