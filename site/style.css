@@ -47,3 +47,6 @@ dialog.roomy { width: min(58rem, 100%); max-width: calc(100vw - 2rem) }
 .sign-in-again > .row { order: -1 }
 .sign-in-again::backdrop { background: var(--background) }
 fieldset[name=code] { display: contents }
+
+/* The headings are set tight, which would break up joined Bangla letters. */
+:is(h1, h2, h3, .brand):lang(bn) { letter-spacing: normal }

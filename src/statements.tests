@@ -98,3 +98,15 @@ test "a fisher can't tell the stock, or another's final share" {
     it.rina.send(it.collecting(1))
   })
 }
+
+test "a fisher reads their waters and rice in Bangla, and switches back" with test_tabs {
+  play(() => {
+    tab = spring().ann.open_tab("/?day=2027-03-07")
+    tab.click("বাংলা")
+    expect tab.texts(css(".verdict-card p")) == ["সব এলাকা খোলা", "খোলা: Khal"]
+    tab.click("আপনার চাল")
+    expect tab.texts(css(".statement .figure")) == ["৪৩ কেজি"]
+    tab.click("English")
+    expect tab.texts(css(".statement .figure")) == ["43 kg"]
+  })
+}

@@ -17,6 +17,7 @@ import ./season_screen
 import ./seasons_screen
 import ./stretches_screen
 import ./welcome { Welcome }
+import ./words { say }
 
 // The page's settings, which an ordinary app leaves as they are.
 const config = site.Config {}
@@ -30,7 +31,7 @@ view ErrorPage(error: CallError) at else in Layout {
   } else {
     <main class="flow narrow">
       <h1>{error.message}</h1>
-      <a href="/">"Go to the river"</a>
+      <a href="/">{say(:go_to_river)}</a>
     </main>
   }
 }

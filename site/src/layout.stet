@@ -2,6 +2,7 @@
 import avatar { Avatar }
 import editing { Draft }
 import icons { Icon }
+import locale
 import router
 import widgets/dialog
 import widgets/toasts
@@ -12,7 +13,7 @@ import ./words { say }
 
 // Goes around every screen, including the sign-in form.
 pub view Layout(children: view()) {
-  <title>"River Permits"</title>
+  <title>{say(:app_name)}</title>
   if Server.session_ended { <SignInAgain/> }
 
   // An invisible screen keeps its typing and its scroll position.
@@ -21,7 +22,7 @@ pub view Layout(children: view()) {
   <toasts.ToastList/>
 
   // The last title wins, and the screen's may be private.
-  if Server.session_ended { <title>"Sign in again"</title> }
+  if Server.session_ended { <title>{say(:sign_in_again)}</title> }
 }
 
 // Goes around the screens that need no account.
@@ -36,7 +37,7 @@ pub view Shell(children: view()) in Layout {
 
   <div class="shell">
     <header>
-      <a class="brand" href="/"><Icon name={icons.fish_symbol}/>"River Permits"</a>
+      <a class="brand" href="/"><Icon name={icons.fish_symbol}/>{say(:app_name)}</a>
       <nav>
         <NavLink section=""><Icon name={icons.waves}/>{say(:river)}</NavLink>
         <NavLink section="closures"><Icon name={icons.ban}/>{say(:closures)}</NavLink>
@@ -50,12 +51,22 @@ pub view Shell(children: view()) in Layout {
         }
       </nav>
       <div class="row">
+        <LanguageLink/>
         <a href="/account" aria-label={say(:your_account)} title={@name}><Avatar name={@name}/></a>
         <button class="ghost small" on.click={Server.sign_out("/")}>{say(:sign_out)}</button>
       </div>
     </header>
     <main class="flow">children()</main>
   </div>
+}
+
+// It's written in the language that it leads to, for someone who can't read this one.
+pub view LanguageLink() {
+  if locale.language() == "bn" {
+    <a href={router.with_current_query("?lang=en")} lang="en">"English"</a>
+  } else {
+    <a href={router.with_current_query("?lang=bn")} lang="bn">"বাংলা"</a>
+  }
 }
 
 view NavLink(section: Str, children: view()) {

@@ -1,5 +1,6 @@
 // What a visitor sees: a word about the app, and the sign-in form.
 import ../../share/river { River, Stretch }
+import ./layout { LanguageLink }
 import ./river_map { RiverSketch, highlight }
 import ./sign_in { SignInForm }
 import ./words { say }
@@ -17,6 +18,7 @@ const picture = River {
 pub view Welcome() {
   <main class="welcome">
     <div class="stack">
+      <LanguageLink/>
       <hgroup><h1>{say(:welcome_title)}</h1><p>{say(:welcome_text)}</p></hgroup>
       <RiverSketch
         river={picture}

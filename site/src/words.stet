@@ -1,4 +1,4 @@
-// The words on the screens that fishers use, which can be translated.
+// The words on the screens that fishers use, which site/catalogs/bn.json has in Bangla.
 import locale
 import messages
 import ../../share/calendar { Period }
@@ -52,6 +52,32 @@ pub table Say                        | text: Literal? {
   collected(day: Text)               | `Collected on {day}`
   welcome_title                      | `Know your waters`
   welcome_text                       | `See where you may fish on any day, and the relief rice that's due for the days you lost.`
+  email                              | `Email`
+  password                           | `Password`
+  name                               | `Name`
+  code                               | `Code`
+  sign_in                            | `Sign in`
+  forgot_password                    | `Forgot your password?`
+  back                               | `Back`
+  create_account                     | `Create an account`
+  code_sent                          | `We've emailed you a code.`
+  join                               | `Join`
+  sign_in_again                      | `Sign in again`
+  session_ended                      | `Your session has ended.`
+  continue_as_visitor                | `Continue as a visitor`
+  current_password                   | `Current password`
+  new_password                       | `New password`
+  change_password                    | `Change password`
+  password_changed                   | `Your password has been changed.`
+  send_link                          | `Send a link`
+  link_sent                          | `If that address has an account, a link is on its way. We send at most one every ten minutes. If your invitation has expired, ask to be invited again.`
+  choose_password                    | `Choose a password`
+  password_set                       | `Your password has been set.`
+  sign_in_with_it                    | `Sign in with it`
+  set_password                       | `Set password`
+  new_link                           | `Get a new link`
+  app_name                           | `River Permits`
+  go_to_river                        | `Go to the river`
 }
 
 pub Say is translated
