@@ -1,15 +1,26 @@
+import calls { Seen }
+import time { Date }
 import server/access_test { Customer }
-import server/scenarios { anonymous }
+import server/request_search
+import server/scenarios { TestClient, anonymous }
 import server/two_worlds
+import ../share/calendar { Period }
+import ../share/closing { Closure }
 import ./account { joined, signed_in }
+import ./fishers { add_fisher }
 import ./main { play }
-import ./people { invited }
+import ./people { id_of, invited }
+import ./permits
+import ./rice { SheetRow }
+import ./seasons { Season, SeasonDetails }
+import ./stretches { add_stretch }
+import ./closures
 
 // This fails if a user can see or change what's another's, or use what's only for staff. It finds
 // each export by itself. What every member is meant to see is listed as shared.
 test "each route keeps users apart" with scenarios {
   set_time_limit(5m)
-  access_test.run(play, set_up_users, [
+  access_test.run(play_with_seasons, set_up_users, [
     :shared("/_calls/account/join"),
     :shared("/_calls/reset/*"),
     :shared("/_calls/stretches/whole_river"),
@@ -17,10 +28,25 @@ test "each route keeps users apart" with scenarios {
   ])
 }
 
-// The test above lets a `:shared` route send anything. This one plays a scene twice, changing only
+// Each seed takes about 20 seconds. To search further, use request_search.Seed, which has 128.
+type FewSeeds = u8 where it < 8
+
+// This sends thousands of made-up calls, and fails if one panics or gets as far as breaking a rule.
+test "no call is left without a proper refusal" (seed: FewSeeds) with scenarios {
+  set_time_limit(5m)
+  request_search.run(play_with_seasons, seed, set_up_callers, requests: 250)
+}
+
+fn set_up_callers(name: Str) -> Customer {
+  (user, admin) = (joined(name), signed_in("admin"))
+  give_waters_and_rice(admin, name)
+  Customer { people: [admin, user] }
+}
+
+// The first test lets a `:shared` route send anything. This one plays a scene twice, changing only
 // a secret, and fails if any route then sends an outsider something different. Copy it for each
 // thing that your app hides, such as a private title or a bid.
-test "only staff can tell what a member's email address is" with scenarios {
+test "only officers can tell what a member's email address is" with scenarios {
   set_time_limit(5m)
   two_worlds.run(play, worlds => {
     (admin, (bo, _)) = (signed_in("admin"), invited("bo"))
@@ -52,11 +78,57 @@ fn set_up_users(name: Str) -> Customer {
   expect signed_out.post("/_calls/sign_out", "").status() == 204
   ((clerk, _), (leaver, leaver_id)) =
     (invited("clerk-{name}", :officer), invited("left-{name}", :officer))
+
+  give_waters_and_rice(admin, name)
   Customer {
     people: [user],
     staff: [copy admin, copy clerk],  // They may see every user's data.
     staff_only: [only_for_officers],
-    refused: [(signed_out, "/_calls/account/my_name"), (clerk, only_for_admins)],
+    refused: [
+      (signed_out, "/_calls/account/my_name"),
+      (clerk, only_for_admins),
+      (clerk, "/_calls/sample/*"),
+    ],
     leavers: [(leaver, admin.new_call(Server.people.set_disabled(leaver_id, true)))],
   }
+}
+
+// Takes the user through a season that's over, so that every step of one has been seen to work.
+fn give_waters_and_rice(admin: TestClient, name: Str) {
+  Season { id, details, .. } =
+    copy admin.send(Server.seasons.list())[if name == access_test.names[0] { 0 } else { 1 }]
+  days = details.days
+  stretch_id = add_stretch(admin, "Stretch of {name}", none)
+  fisher_id = add_fisher(admin, "Fisher {name}", id_of(admin, name))
+  admin.send(Server.permits.issue(fisher_id, Permit { stretch_ids: [stretch_id], days }))
+  admin.send(Server.closures.declare(Closure {
+    stretch_id,
+    reach: :upstream,
+    days,
+    reason: "Floods",
+  }))
+
+  admin.send(Server.rice.make_final(Seen.of(admin.send(Server.rice.sheet(id)).figures)))
+  admin.send(Server.rice.mark_collected(id, Seen.of(last_row(admin, id))))
+  admin.send(Server.rice.unmark_collected(id, Seen.of(last_row(admin, id))))
+  admin.send(Server.rice.reopen(Seen.of(admin.send(Server.rice.sheet(id)).figures.season)))
+}
+
+fn last_row(admin: TestClient, season_id: Str) -> SheetRow {
+  admin.send(Server.rice.sheet(season_id)).rows.last() else panic("a fisher has been added")
+}
+
+// Every fisher has a statement for every season. So both users' seasons are there from the start,
+// or the second one's coming would look like a leak to the first.
+fn play_with_seasons(scene: fn()) {
+  play(() => {
+    admin = signed_in("admin")
+    for number in [1, 2] {
+      day = Date.of(2026, 1, number) else panic("that's a date")
+      days = Period { first: day, last: day }
+      _ = admin.send(Server.seasons.add(SeasonDetails { name: "Winter", days, stock_kg: 5 }))
+    }
+
+    scene()
+  })
 }
