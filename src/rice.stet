@@ -93,6 +93,7 @@ export mutation make_final(staff: Staff, edit db: State, edit tx: Tx, seen: Seen
 // Lets the shares follow the closures and permits again.
 export mutation reopen(_: Staff, edit db: State, edit tx: Tx, seen: Seen<Season>) {
   id = seen.value.id
+  if not db.settlements.has(id) { return }
   if db.collections.count_under(id) > 0 {
     fail calls.invalid("Some of this rice has been collected, so the shares can't change now.")
   }

@@ -8,6 +8,7 @@ import ../share/waters { permit }
 import ./fishers { add_fisher, enrolled, remove_fisher }
 import ./main { play }
 import ./permits
+import ./record
 import ./seasons { SeasonDetails, add_season }
 import ./stretches { RiverIds, add_river, officer }
 import ./closures
@@ -121,6 +122,10 @@ test "final shares outlast a restart, and ignore later changes until they're reo
 
     it.rina.send(Server.rice.reopen(Seen.of(season)))
     expect it.kilograms() == [0, 34, 33, 33]
+
+    // A second officer who also meant to reopen them has nothing left to do.
+    signed_in("admin").send(Server.rice.reopen(Seen.of(season)))
+    expect it.rina.send(Server.record.page(none)).lines[0].officer == "rina"
   })
 }
 
