@@ -37,6 +37,11 @@ pub fn outlook(permits: [Permit], closed: Set<Text>, day: Date) -> Outlook {
         if is_permitted(permits, day, id) { closed.has(id) }
       }))
 
+  // Nobody is given rice for a day on which their diagram shows somewhere to fish.
+  claim if result is :lost {
+    every id: Text { standing(permits, closed, day, id) is not :open }
+  }
+
   has_open = permits.any(it => it.days.has(day) and it.stretch_ids.any(id => not closed.has(id)))
   has_closed = permits.any(it => it.days.has(day) and it.stretch_ids.any(id => closed.has(id)))
   outlook_for(has_open, has_closed)
