@@ -81,7 +81,9 @@ test "a closure's stretch has to exist, and can't then be removed" {
 
 // The names that the diagram draws in this tone.
 pub fn drawn(tab: BrowserTab, tone: Str) -> List<Text> {
-  tab.texts(css(".map li[data-tone={tone}]"))
+  names = tab.texts(css(".map li[data-tone={tone}]"))
+  expect tab.count(css(".map g[data-tone={tone}]")) == names.size
+  names
 }
 
 pub fn type_days(tab: BrowserTab, first: Str, last: Str) {

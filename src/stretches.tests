@@ -46,6 +46,7 @@ test "an officer draws a river, and then moves, renames and removes a stretch"
     tab.type("Name", "Khal")
     tab.type("Flows into", "Titas")
     tab.click("Save")
+    expect tab.is_visible("The stretch has been saved.")
     whole = rina.send(Server.stretches.whole_river())
     expect whole.stretches.map(it => "{it.name} > {whole.name_of(it.flows_into else it.id)}")
       == ["Meghna > Meghna", "Titas > Meghna", "Khal > Titas"]
@@ -121,5 +122,37 @@ test "a stretch is removed only once nothing flows into it, and then nothing can
     remove_stretch(rina, ids.titas)
     expect add_stretch(rina, "Late", ids.titas) fails e
       and e.message == "That stretch has been removed."
+  })
+}
+
+test "the water is drawn from each stretch's top to the top of the next" with scenarios, test_tabs {
+  play(() => {
+    rina = officer()
+    _ = add_river(rina)
+    tab = rina.open_tab("/")
+
+    // From the narrowest, these are the Gomti, the Khal, the Titas and the Meghna.
+    ends = [1, 2, 3, 4].map(
+      n => ends_of(tab.attribute(css(".map g:nth-child({n}) .current"), "d") else "")
+    )
+    expect ends
+      == ["250,101 to 200,185", "150,17 to 150,101", "150,101 to 200,185", "200,185 to 200,269"]
+  })
+}
+
+fn ends_of(path: Str) -> Text {
+  numbers =
+    path.words().list().filter_map(word => word.to_float()).map(number => number.to_fixed(0))
+  "{numbers[..2].join(",")} to {numbers[numbers.size - 2..].join(",")}"
+}
+
+test "a river that's too wide for a phone can be zoomed" with scenarios, test_tabs {
+  play(() => {
+    rina = officer()
+    ids = add_river(rina)
+    expect not rina.open_tab("/").is_visible("Zoom in")
+    for number in 1..=4 { _ = add_stretch(rina, "Creek {number}", ids.meghna) }
+    tab = rina.open_tab("/")
+    expect tab.is_enabled("Zoom in") and tab.count(css(".map li")) == 8
   })
 }

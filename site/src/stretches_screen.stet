@@ -5,6 +5,7 @@ import icons { Icon }
 import extra/tree_view
 import extra/viewers/trees
 import widgets/dialog
+import widgets/toasts
 import ../../share/river { River, Stretch }
 import ../../src/stretches { StretchDetails }
 import ./layout { Field, FormButtons, Shell }
@@ -76,7 +77,10 @@ view StretchCard(river: River, stretch: Stretch) {
     class="card"
     edits={edit @draft}
     key={stretch.id}
-    on.submit={await Server.stretches.update(stretch.id, form)}
+    on.submit={
+      await Server.stretches.update(stretch.id, form)
+      toasts.show("The stretch has been saved.", kind: :success)
+    }
   >
     <h2>{stretch.name}</h2>
     <StretchFields
