@@ -170,3 +170,17 @@ test "a member's screens follow new closures, and move on at midnight in Banglad
     expect not tab.is_visible("Declare a closure") and tab.count(css("main button")) == 0
   })
 }
+
+test "the next closure to come is listed first, and so is the latest to have ended" with test_tabs {
+  play(() => {
+    rina = officer()
+    ids = add_river(rina)
+    for (id, day) in [(ids.titas, 9), (ids.khal, 1), (ids.gomti, 8), (ids.meghna, 2)] {
+      rina.send(Server.closures.declare(closure(id, :one_stretch, day, day)))
+    }
+
+    wait(72h)
+    expect rina.open_tab("/closures").texts(css(".closure strong"))
+      == ["Gomti only", "Titas only", "Meghna only", "Khal only"]
+  })
+}

@@ -89,7 +89,10 @@ test "a fisher sees where they may fish, day by day" with test_tabs {
     tab.click("Mar 4, 2027: Nowhere to fish")
     expect tab.texts(verdict)
       == ["Nowhere to fish", "Closed: Khal and Gomti", "Next day to fish: Saturday, March 6, 2027"]
+    tab.type("Day", "2027-03-12")
+    expect tab.count(css(".permits li")) == 1
     tab.type("Day", "2027-03-13")
+    expect tab.count(css(".permits li")) == 0
     expect tab.texts(verdict) == ["No permit for this day"] and drawn(tab, "faint").size == 4
     tab.click("Today")
     expect tab.is_visible("Monday, March 1, 2027")

@@ -4,7 +4,7 @@ import server/scenarios { anonymous, becomes_true, wait }
 import server/two_worlds
 import ../share/waters { permit }
 import ./account { joined }
-import ./fishers { FisherDetails, add_fisher }
+import ./fishers { FisherDetails, add_fisher, enrolled }
 import ./main { play }
 import ./permits
 import ./rice { spring }
@@ -49,6 +49,18 @@ test "an officer sees a fisher's seasons, latest first, and a newcomer sees none
     expect it.ann.send(Server.statements.of_fisher(mala)) fails e and e.kind is :forbidden
     expect it.ann.send(Server.rice.sheet(it.season_id)) fails e and e.kind is :forbidden
     expect joined("bo").send(Server.statements.mine()).is_empty()
+  })
+}
+
+test "each fisher is given their own share, wherever they are on the roll" {
+  play(() => {
+    it = spring()
+    (bo, bo_id) = enrolled(it.rina, "bo")
+    it.rina.send(Server.permits.issue(bo_id, permit([it.river.khal], 5, 31)))
+
+    // Bo's two days make 16 in all, so the exact shares are 37.5 kg for Ann and 12.5 for Bo.
+    expect it.ann.send(Server.statements.mine())[0].kg == 38
+    expect bo.send(Server.statements.mine())[0].kg == 12
   })
 }
 
