@@ -36,8 +36,20 @@ The brief leaves these open. Each says what the app does until the owner decides
 - Each share is less than a kilogram from its exact proportion, and someone who lost no day gets no rice.
 - Someone who lost more days never gets less rice.
 - Shares can't be made final until the season is over. Final shares don't change, and can't be reopened while any is marked as collected.
-- Nobody collects their rice twice.
-- The record of what officers did is never edited.
+- A share that's marked as collected can't be handed out again.
+- Every change to the river, closures, the roll, permits, seasons or rice is recorded, and the record is never edited.
 
 ## Other rules
 - Days are Bangladesh's (UTC+6), wherever the reader is. Dates from one day to another include both.
+- Anyone with an email address can join, and then sees the river and its closures. A fisher needs no account to be on the roll or to get rice.
+- Roll numbers count up from 1, and are never given twice.
+- Until they're final, shares are estimates. They count the closures still to come, and follow every change to closures, permits and the river's shape, even for days that have passed.
+- Final shares ignore such changes. So a closure that's entered late earns rice only if its season is reopened, and the diagram for a past day can then differ from the final count.
+- A final season can't be edited or deleted until it's reopened.
+- An officer can undo a collection that was marked by mistake. That's recorded.
+- Withdrawing a closure or a permit removes it as if it had never been. To end one early, an officer changes its last day.
+- A river may have several mouths. No two stretches have the same name, ignoring case.
+- A stretch can't be removed while another flows into it, or a closure or a permit names it. A fisher can't be removed while they have a permit, or lost days in a final season.
+- An officer's first screen shows the whole river, even if they fish. Their own waters and rice are on their page in the roll.
+- Dates are from 2000 to 2099. A season is at most 366 days long, and its stock at most a billion kilograms.
+- Only an admin can load the sample, and only while there are no stretches, fishers or seasons.

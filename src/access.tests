@@ -16,8 +16,8 @@ import ./seasons { Season, SeasonDetails }
 import ./stretches { add_stretch }
 import ./closures
 
-// This fails if a user can see or change what's another's, or use what's only for staff. It finds
-// each export by itself. What every member is meant to see is listed as shared.
+// This fails if a user can see or change what's another's, or use what's only for officers. It
+// finds each export by itself. What every member is meant to see is listed as shared.
 test "each route keeps users apart" with scenarios {
   set_time_limit(5m)
   access_test.run(play_with_seasons, set_up_users, [
