@@ -22,13 +22,13 @@ The fishers' screens are also in Bangla. No native speaker has checked that, and
 - **Whose share.** The function that finds a caller's own share only returns that of the fisher whose account it is. The compiler also checks that only the functions listed in src/main.stet can open a saved permit, final share or entry of the record.
 
 ## What's checked on every change
-The river has no circle, no row names a stretch or a fisher that's missing, seasons don't overlap, and final shares add up to their season's stock. A change that would break one of these isn't saved.
+The river has no circle, no closure or permit names a stretch or a fisher that's missing, seasons don't overlap, and final shares add up to their season's stock. A change that would break one of these isn't saved.
 
 ## What's only tested
 - That the saved rows are passed to the proved functions properly, and that the screens show their answers. Nothing about the page is proved.
 - That no reply tells a fisher of another's permits or rice, or of the stock. A fisher's own share does depend on the total, so it moves when others lose days.
 - Who gets the spare kilograms, and that more lost days never mean less rice.
-- That today is Bangladesh's today, and that the record's entries say the right things.
+- That a season ends at midnight in Bangladesh after its last day, and that the record's entries say the right things.
 - Screens that are out of date, officers who act at once, lost replies and restarts.
 - A cooperative of 2,000 fishers, on the built server. Working out a year's shares for it takes about 80 ms, and is done afresh for each screen that shows an estimate.
 

@@ -114,7 +114,7 @@ test "a fisher can't tell the stock, or another's final share" {
 test "a fisher reads their waters and rice in Bangla, and switches back" with test_tabs {
   play(() => {
     tab = spring().ann.open_tab("/?day=2027-03-07")
-    tab.click("বাংলা")
+    tab.click("বাংলা (Bangla)")
     expect tab.texts(css(".verdict-card p")) == ["সব এলাকা খোলা", "খোলা: Khal"]
     tab.click("আপনার চাল")
     expect tab.texts(css(".statement .figure")) == ["৪৩ কেজি"]

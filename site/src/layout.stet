@@ -60,13 +60,20 @@ pub view Shell(children: view()) in Layout {
   </div>
 }
 
-// It's written in the language that it leads to, for someone who can't read this one.
-pub view LanguageLink() {
-  if locale.language() == "bn" {
-    <a href={router.with_current_query("?lang=en")} lang="en">"English"</a>
-  } else {
-    <a href={router.with_current_query("?lang=bn")} lang="bn">"বাংলা"</a>
-  }
+// Its name is in the language that it leads to, for someone who can't read this one.
+pub view LanguageLink(shows_name: Bool = false) {
+  live is_bangla = locale.language() == "bn"
+  live name = if @is_bangla { "English" } else { "বাংলা (Bangla)" }
+
+  <a
+    class="button ghost small"
+    href={router.with_current_query("?lang={if @is_bangla { "en" } else { "bn" }}")}
+    aria-label={@name}
+    title={@name}
+  >
+    <Icon name={icons.languages}/>
+    if shows_name { {@name} }
+  </a>
 }
 
 view NavLink(section: Str, children: view()) {

@@ -18,7 +18,7 @@ const picture = River {
 pub view Welcome() {
   <main class="welcome">
     <div class="stack">
-      <LanguageLink/>
+      <div><LanguageLink shows_name={true}/></div>
       <hgroup><h1>{say(:welcome_title)}</h1><p>{say(:welcome_text)}</p></hgroup>
       <RiverSketch
         river={picture}
