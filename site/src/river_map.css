@@ -15,8 +15,9 @@ path { fill: none; stroke: var(--water); stroke-linecap: round; transition: stro
 .current { stroke: #fff; stroke-width: 2.2; stroke-dasharray: 0.1 7.9; opacity: 0.45 }
 [data-tone=closed] .current, [data-tone=faint] .current { display: none }
 
+/* The water runs only for a few seconds, to spare a phone's battery. */
 @media (prefers-reduced-motion: no-preference) {
-  [data-tone=open] .current { animation: flow 1.6s linear infinite }
+  [data-tone=open] .current { animation: flow 1.6s linear 3 }
 }
 
 @keyframes flow { to { stroke-dashoffset: -16 } }
