@@ -108,10 +108,12 @@ fn give_waters_and_rice(admin: TestClient, name: Str) {
     reason: "Floods",
   }))
 
-  admin.send(Server.rice.make_final(Seen.of(admin.send(Server.rice.sheet(id)).figures)))
+  finishing = Server.rice.make_final(Seen.of(admin.send(Server.rice.sheet(id)).figures))
+  admin.send(finishing)
+  admin.send(Server.rice.reopen(Seen.of(admin.send(Server.rice.sheet(id)).figures.season)))
+  admin.send(finishing)
   admin.send(Server.rice.mark_collected(id, Seen.of(last_row(admin, id))))
   admin.send(Server.rice.unmark_collected(id, Seen.of(last_row(admin, id))))
-  admin.send(Server.rice.reopen(Seen.of(admin.send(Server.rice.sheet(id)).figures.season)))
 }
 
 fn last_row(admin: TestClient, season_id: Str) -> SheetRow {

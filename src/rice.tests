@@ -148,7 +148,11 @@ test "shares can't be reopened once any is collected, and an empty one can't be 
     it.settle()
     expect it.rina.send(it.collecting(3)) fails e and e.message == "Nuru has no rice to collect."
     expect it.ann.send(it.collecting(0)) fails e and e.kind is :forbidden
+    expect it.ann.send(Server.rice.reopen(Seen.of(it.sheet().figures.season))) fails e
+      and e.kind is :forbidden
     it.rina.send(it.collecting(0))
+    undoing = Server.rice.unmark_collected(it.season_id, Seen.of(it.sheet().rows[0]))
+    expect it.ann.send(undoing) fails e and e.kind is :forbidden
     expect it.rina.send(Server.rice.reopen(Seen.of(it.sheet().figures.season))) fails e
       and e.message.contains("has been collected")
   })
