@@ -4,7 +4,7 @@ import locale
 import time { Date }
 import ../../share/closing { Closure, closed_on }
 import ../../share/river { River }
-import ../../share/waters { Outlook, Permit, Standing, outlook, standing }
+import ../../share/waters { Outlook, Permit, Standing, next_day_to_fish, outlook, standing }
 import ./river_map { RiverMap, Tone }
 import ./words { Say, say, stretch_names }
 
@@ -29,7 +29,7 @@ pub view FisherWaters(
 
   live verdict = outlook(permits, @closed, day)
   live next_open_day =
-    days_from(day, 366).first_where(it => outlook_on(it) is :all_open | :partly_closed)
+    next_day_to_fish(river, closures, permits, first: day, last: day.plus_days(365) else day)
 
   <div class="waters">
     <div class="verdict-card" data-outlook={@verdict.name} role="status">
