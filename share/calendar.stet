@@ -11,6 +11,8 @@ pub data Period { first: Date, last: Date }
 pub fn Period.has(self, day: Date) -> Bool { @first <= day <= @last }
 
 pub fn Period.overlaps(self, other: Period) -> Bool {
+  claim result == any day: Date { @first <= day <= @last and other.first <= day <= other.last }
+
   @first <= other.last and other.first <= @last
 }
 
@@ -41,3 +43,8 @@ pub fn Period.timing(self, today: Date) -> Timing {
 
 // Bangladesh is six hours ahead of UTC all year.
 pub fn day_in_bangladesh(now: Moment) -> Date { time.date(now + 6h) }
+
+// A run of days is over from midnight in Bangladesh after its last day, which is 18:00 UTC on it.
+pub proof fn ends_at_midnight(days: Period, now: Moment) {
+  claim days.is_over(day_in_bangladesh(now)) == (now >= days.last.start_of_day() + 18h)
+}

@@ -25,15 +25,31 @@ fn fits_after(earlier: [Stretch], stretch: Stretch) -> Bool {
 // Puts the stretches in order, with each followed by all that's upstream of it. Returns none if
 // they don't make a river.
 pub fn River.from_stretches(stretches: [Stretch]) -> River? {
+  // No stretch is lost, changed or made up.
+  claim if result is some(river) {
+    river.stretches.size == stretches.size
+      and (every stretch in river.stretches { stretches.has(stretch) })
+      and (every stretch in stretches { river.stretches.has(stretch) })
+  }
+
   var ordered = List<Stretch>()
   var waiting = stretches.filter(stretch => stretch.flows_into is none).reversed()
-  for _ in stretches {
+  for done, _ in stretches {
+    invariant ordered.size == done
+    invariant every stretch in ordered { stretches.has(stretch) }
+    invariant every stretch in waiting { stretches.has(stretch) }
+
     next = try waiting.pop()
     waiting.append(stretches.filter(stretch => stretch.flows_into == next.id).reversed())
     ordered.push(next)
   }
 
-  if is_listed_from_mouth(ordered) { River { stretches: ordered } } else { none }
+  if not is_listed_from_mouth(ordered) { return none }
+
+  // There are as many as were given, and none comes twice, so they're all there.
+  prove ordered.all_distinct(stretch => stretch.id)
+  proof pigeonhole(ordered, stretch => stretch, stretches)
+  River { stretches: ordered }
 }
 
 pub fn River.find(self, id: Str) -> Stretch? { @stretches.first_where(stretch => stretch.id == id) }
@@ -51,6 +67,10 @@ pub fn River.upstream_from(self, id: Str) -> Set<Text> {
   claim every stretch in @stretches {
     result.has(stretch.id)
       == (stretch.id == id or (stretch.flows_into is some(next) and result.has(next)))
+  }
+
+  claim every other in result {
+    any stretch in @stretches { stretch.id == other }
   }
 
   var found = Set<Text>()
