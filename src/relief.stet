@@ -1,10 +1,10 @@
 // Counts the days that each fisher lost, and divides the rice in proportion.
-import decimal
 import time { Date }
 import ../share/calendar { Period, is_ascending }
 import ../share/closing { Closure, closed_on, is_closed }
 import ../share/river { River }
 import ../share/waters { Permit, is_permitted, outlook }
+import ./rounding
 
 pub type Kilograms = Int
   where 0 <= it <= 1_000_000_000, "Enter whole kilograms, from 0 to a billion."
@@ -56,12 +56,34 @@ pub fn divide(
     share.kg >= 0 and if share.lost_days.is_empty() { share.kg == 0 }
   }
 
+  // Someone who lost more days never gets less rice.
+  claim every a in result {
+    every b in result {
+      if a.lost_days.size > b.lost_days.size { a.kg >= b.kg }
+    }
+  }
+
+  // A spare kilogram goes to whoever lost most by the rounding, or in a tie to the earlier.
+  claim every i, a in result {
+    every j, b in result {
+      if all_lost > 0
+          and a.kg > stock_kg * a.lost_days.size / all_lost
+          and b.kg == stock_kg * b.lost_days.size / all_lost {
+        rounding.comes_first(
+          stock_kg * a.lost_days.size % all_lost,
+          i,
+          stock_kg * b.lost_days.size % all_lost,
+          j,
+        )
+      }
+    }
+  }
+
   // What's closed is worked out once for each day, and not again for each fisher.
   days = season.days()
   closed = days.map(day => closed_on(river, closures, day))
   losses = claimants.map(claimant => lost_days(days, closed, claimant.permits))
-  kilograms = decimal.split_by_weights(stock_kg, losses.map(lost => Int(lost.size)))
-    else List.filled(claimants.size, 0)
+  kilograms = rounding.split(stock_kg, losses.map(lost => Int(lost.size)))
   List.filled_by(claimants.size, i => Share {
     fisher_id: claimants[i].fisher_id,
     lost_days: losses[i],
