@@ -5,9 +5,11 @@ import calls
 import server/backend { Staff, User }
 import server/private_rows { Private }
 import ../share/waters { Permit }
+import ./entitlement
+import ./entitlement { are_due, are_permits_of, are_shares_of }
 import ./relief
 import ./relief { Claimant, Share }
-import ./state { SavedFisher, State }
+import ./state { SavedFisher, SavedSeason, State }
 
 // The id of the fisher whose account this is, if an officer has linked it to one.
 pub fn own_fisher_id(db: State, user: User) -> Text? {
@@ -45,7 +47,11 @@ pub fn own_permits(db: State, user: User) -> List<Permit>? {
   read_permits(db, try own_fisher_id(db, user))
 }
 
-pub fn all_shares(db: State, _: Staff, season_id: Str) -> List<Share> { shares_in(db, season_id) }
+pub fn all_shares(db: State, _: Staff, season_id: Str) -> List<Share> {
+  claim are_shares_of(db, season_id, result)
+
+  shares_in(db, season_id)
+}
 
 pub fn share_of(db: State, staff: Staff, season_id: Str, fisher_id: Str) -> Share? {
   all_shares(db, staff, season_id).first_where(share => share.fisher_id == fisher_id)
@@ -66,22 +72,55 @@ pub fn has_final_share(db: State, staff: Staff, fisher_id: Str) -> Bool {
 
 // One share depends on everyone's permits, so this reads them all, whoever is asking.
 fn shares_in(db: State, season_id: Str) -> List<Share> {
+  claim are_shares_of(db, season_id, result)
+
   if db.settlements.get(season_id) is some(stored) {
     return stored.read(private_rows.read_as(state.office))?.shares
       else panic("an invariant checks its owner")
   }
 
   season = db.seasons.get(season_id) else return []
+  estimate(db, season)
+}
+
+fn estimate(db: State, season: SavedSeason) -> List<Share> {
+  claim are_due(db, season, result)
+
   in_roll_order = db.fishers.all().to_list().sorted_by(((_, fisher)) => fisher.number)
   claimants = in_roll_order.map(((fisher_id, _)) => Claimant {
     fisher_id,
     permits: read_permits(db, fisher_id),
   })
 
-  relief.divide(db.river(), db.all_closures(), season.days, season.stock_kg, claimants)
+  shares = relief.divide(db.river(), db.all_closures(), season.days, season.stock_kg, claimants)
+
+  // Sorting the roll loses nobody, and repeats nobody.
+  prove in_roll_order.all_distinct(row => row.0)
+  prove every id: Text {
+    if db.fishers.row(id) is not none {
+      any row in in_roll_order { row.0 == id }
+    }
+  }
+
+  prove entitlement.follow_the_roll(db, shares)
+
+  // Each share is worked out from its own fisher's permits.
+  prove every claimant in claimants { entitlement.has_saved_waters(db, claimant) } by {
+    entitlement.permits_give_waters(db, claimant)
+  }
+
+  prove every share in shares { entitlement.has_right_days(db, season, share) }
+  shares
 }
 
 fn read_permits(db: State, fisher_id: Str) -> List<Permit> {
+  claim are_permits_of(db, fisher_id, result)
+
   reader = private_rows.read_as(fisher_id)
-  db.permits.all().under(fisher_id).values().filter_map(stored => stored.read(reader)?.permit)
+  rows = db.permits.all().under(fisher_id).to_list()
+  prove every (key, stored) in rows {
+    entitlement.saved_permit(db, fisher_id, key.1) == stored.read(reader)?.permit
+  }
+
+  rows.filter_map(((_, stored)) => stored.read(reader)?.permit)
 }

@@ -20,6 +20,45 @@ pub spec fn is_lost(river: River, closures: [Closure], permits: [Permit], day: D
     })
 }
 
+pub spec fn are_in_proportion(shares: [Share], stock_kg: Int) -> Bool {
+  all_lost = shares.sum(share => share.lost_days.size)
+
+  // Each share is within a kilogram of its exact proportion, and together they're the whole stock.
+  is_whole_stock = shares.sum(share => share.kg) == if all_lost > 0 { stock_kg } else { 0 }
+  are_near = every share in shares {
+    if all_lost > 0 {
+      (share.kg - 1) * all_lost < stock_kg * share.lost_days.size < (share.kg + 1) * all_lost
+    }
+  }
+
+  // Nobody owes rice, and none goes to someone who lost nothing.
+  are_earned = every share in shares {
+    share.kg >= 0 and if share.lost_days.is_empty() { share.kg == 0 }
+  }
+
+  // Someone who lost more days never gets less rice.
+  are_in_order = every a in shares {
+    every b in shares {
+      if a.lost_days.size > b.lost_days.size { a.kg >= b.kg }
+    }
+  }
+
+  is_whole_stock and are_near and are_earned and are_in_order
+}
+
+// A spare kilogram goes to whoever lost most by the rounding, or in a tie to the earlier.
+pub spec fn are_rounded_in_turn(shares: [Share], stock_kg: Int) -> Bool {
+  all_lost = shares.sum(share => share.lost_days.size)
+  every i, a in shares {
+    every j, b in shares {
+      (exact_a, exact_b) = (stock_kg * a.lost_days.size, stock_kg * b.lost_days.size)
+      if all_lost > 0 and a.kg > exact_a / all_lost and b.kg == exact_b / all_lost {
+        rounding.comes_first(exact_a % all_lost, i, exact_b % all_lost, j)
+      }
+    }
+  }
+}
+
 // Gives each claimant a share, in the same order. Ties for a spare kilogram go to the earlier one.
 pub fn divide(
   river: River,
@@ -42,42 +81,7 @@ pub fn divide(
 
   claim every share in result { is_ascending(share.lost_days) }
 
-  // Each share is within a kilogram of its exact proportion, and together they're the whole stock.
-  spec all_lost = result.sum(share => share.lost_days.size)
-  claim if all_lost > 0 { result.sum(share => share.kg) == stock_kg }
-  claim every share in result {
-    if all_lost > 0 {
-      (share.kg - 1) * all_lost < stock_kg * share.lost_days.size < (share.kg + 1) * all_lost
-    }
-  }
-
-  // Nobody owes rice, and none goes to someone who lost nothing.
-  claim every share in result {
-    share.kg >= 0 and if share.lost_days.is_empty() { share.kg == 0 }
-  }
-
-  // Someone who lost more days never gets less rice.
-  claim every a in result {
-    every b in result {
-      if a.lost_days.size > b.lost_days.size { a.kg >= b.kg }
-    }
-  }
-
-  // A spare kilogram goes to whoever lost most by the rounding, or in a tie to the earlier.
-  claim every i, a in result {
-    every j, b in result {
-      if all_lost > 0
-          and a.kg > stock_kg * a.lost_days.size / all_lost
-          and b.kg == stock_kg * b.lost_days.size / all_lost {
-        rounding.comes_first(
-          stock_kg * a.lost_days.size % all_lost,
-          i,
-          stock_kg * b.lost_days.size % all_lost,
-          j,
-        )
-      }
-    }
-  }
+  claim are_in_proportion(result, stock_kg), are_rounded_in_turn(result, stock_kg)
 
   // What's closed is worked out once for each day, and not again for each fisher.
   days = season.days()

@@ -113,9 +113,23 @@ fn State.as_river(self) -> River? {
   }))
 }
 
-pub fn State.river(self) -> River { @as_river() else panic("an invariant keeps the river whole") }
+pub fn State.river(self) -> River {
+  // It has just the saved stretches, each flowing where its row says.
+  claim every stretch: Stretch {
+    result.stretches.has(stretch)
+      == (@stretches.row(stretch.id) is some(saved)
+        and saved.name == stretch.name
+        and saved.flows_into == stretch.flows_into)
+  }
+
+  @as_river() else panic("an invariant keeps the river whole")
+}
 
 pub fn State.all_closures(self) -> List<Closure> {
+  claim every closure: Closure {
+    result.has(closure) == any id: Text { @closures.row(id)?.closure == closure }
+  }
+
   @closures.all().values().map(saved => saved.closure)
 }
 
