@@ -6,16 +6,14 @@ import server/backend { Staff, User }
 import server/private_rows { Private }
 import ../share/waters { Permit }
 import ./entitlement
-import ./entitlement { are_due, are_permits_of, are_shares_of }
+import ./entitlement { are_due, are_permits_of, are_shares_of, is_linked, is_share_of }
 import ./relief
 import ./relief { Claimant, Share }
 import ./state { SavedFisher, SavedSeason, State }
 
 // The id of the fisher whose account this is, if an officer has linked it to one.
 pub fn own_fisher_id(db: State, user: User) -> Text? {
-  claim if result is some(id) {
-    db.fishers.row(id) is some(fisher) and fisher.account_id == user.id
-  }
+  claim every id: Text { (result == id) == is_linked(db, user.id, id) }
 
   db.fishers.find(it => it.account, user.id)?.0
 }
@@ -44,6 +42,11 @@ pub fn open_for_officer<T: Copy + Owned>(_: Staff, stored: Private<T>) -> T {
 
 // Returns none if the caller isn't on the roll.
 pub fn own_permits(db: State, user: User) -> List<Permit>? {
+  claim (result is none) == every id: Text { not is_linked(db, user.id, id) }
+  claim every id: Text {
+    if is_linked(db, user.id, id) { result is some(permits) and are_permits_of(db, id, permits) }
+  }
+
   read_permits(db, try own_fisher_id(db, user))
 }
 
@@ -54,11 +57,17 @@ pub fn all_shares(db: State, _: Staff, season_id: Str) -> List<Share> {
 }
 
 pub fn share_of(db: State, staff: Staff, season_id: Str, fisher_id: Str) -> Share? {
+  claim if result is some(share) { share.fisher_id == fisher_id }
+  claim is_share_of(db, season_id, fisher_id, result)
+
   all_shares(db, staff, season_id).first_where(share => share.fisher_id == fisher_id)
 }
 
 pub fn own_share(db: State, user: User, season_id: Str) -> Share? {
   claim if result is some(share) { db.fishers.row(share.fisher_id)?.account_id == user.id }
+  claim every id: Text {
+    if is_linked(db, user.id, id) { is_share_of(db, season_id, id, result) }
+  }
 
   fisher_id = try own_fisher_id(db, user)
   shares_in(db, season_id).first_where(share => share.fisher_id == fisher_id)

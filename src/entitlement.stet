@@ -7,6 +7,10 @@ import ../share/waters { Permit, is_permitted }
 import ./relief { Claimant, Share, are_in_proportion, are_rounded_in_turn }
 import ./state { SavedSeason, Settlement, State, office }
 
+pub spec fn is_linked(db: State, account_id: Text, fisher_id: Text) -> Bool {
+  db.fishers.row(fisher_id) is some(fisher) and fisher.account_id == account_id
+}
+
 pub spec fn saved_permit(db: State, fisher_id: Text, id: Text) -> Permit? {
   stored = try db.permits.row((fisher_id, id))
   stored.read(private_rows.read_as(fisher_id))?.permit
@@ -74,6 +78,14 @@ pub spec fn are_shares_of(db: State, season_id: Text, shares: [Share]) -> Bool {
 
   season = db.seasons.row(season_id) else return shares.is_empty()
   are_due(db, season, shares)
+}
+
+// It's this fisher's share of the season, or none if they have no share in it.
+pub spec fn is_share_of(db: State, season_id: Text, fisher_id: Text, found: Share?) -> Bool {
+  any shares: List<Share> {
+    are_shares_of(db, season_id, shares)
+      and found == shares.first_where(share => share.fisher_id == fisher_id)
+  }
 }
 
 pub spec fn has_saved_waters(db: State, claimant: Claimant) -> Bool {

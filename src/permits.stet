@@ -6,6 +6,7 @@ import server/private_rows { Private }
 import ../share/closing { closed_on }
 import ../share/waters { Permit, outlook }
 import ./access
+import ./entitlement { are_permits_of, is_linked }
 import ./record
 import ./state { SavedPermit, State }
 import ./stretches
@@ -15,7 +16,16 @@ pub data IssuedPermit { key id: Text, fisher_id: Text, permit: Permit }
 pub data StrandedFisher { key id: Text, name: Text }
 
 // It's none for someone who isn't on the roll.
-export query mine(user: User, db: State) -> List<Permit>? { access.own_permits(db, user) }
+export query mine(user: User, db: State) -> List<Permit>? {
+  claim succeeds and (result is none) == every id: Text { not is_linked(db, user.id, id) }
+  claim every id: Text {
+    if is_linked(db, user.id, id) {
+      succeeds and result is some(permits) and are_permits_of(db, id, permits)
+    }
+  }
+
+  access.own_permits(db, user)
+}
 
 // The fishers who have nowhere left to fish on that day.
 export query stranded(staff: Staff, db: State, day: Date) -> List<StrandedFisher> {

@@ -135,11 +135,16 @@ pub fn State.all_closures(self) -> List<Closure> {
 
 // The latest season comes first.
 pub fn State.season_ids(self) -> List<Text> {
-  @seasons.all()
-    .to_list()
-    .sorted_by(((_, season)) => season.days.first)
-    .reversed()
-    .map(((id, _)) => id)
+  claim every id: Text { result.has(id) == (@seasons.row(id) is not none) }
+
+  by_date = @seasons.all().to_list().sorted_by(((_, season)) => season.days.first)
+  prove every id: Text {
+    if @seasons.row(id) is not none {
+      any row in by_date { row.0 == id }
+    }
+  }
+
+  by_date.map(((id, _)) => id).reversed()
 }
 
 pub fn State.season_overlapping(self, days: Period, except_id: Str) -> SavedSeason? {

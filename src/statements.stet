@@ -4,6 +4,7 @@ import time { Date }
 import server/backend { Staff, User }
 import ../share/calendar { Period }
 import ./access
+import ./entitlement { is_linked, is_share_of }
 import ./relief { Share }
 import ./seasons
 import ./state { State }
@@ -18,16 +19,84 @@ pub data Statement {
   collected_on: Date?,
 }
 
+// Every part of it is about this fisher, or is the season's name, days and whether it's final.
+spec fn is_statement_of(db: State, fisher_id: Text, statement: Statement) -> Bool {
+  // A new field won't compile until it's listed here.
+  Statement { season_id, season_name, season_days, is_final, lost_days, kg, collected_on } =
+    statement
+  season = db.seasons.row(season_id) else return false
+  season_name == season.name
+    and season_days == season.days
+    and is_final == (db.settlements.row(season_id) is not none)
+    and is_share_of(db, season_id, fisher_id, Share { fisher_id, lost_days, kg })
+    and collected_on == db.collections.row((season_id, fisher_id))?.day
+}
+
+spec fn accounts_for(db: State, fisher_id: Text, statements: [Statement], season_id: Text) -> Bool {
+  (any statement in statements { statement.season_id == season_id })
+    or is_share_of(db, season_id, fisher_id, none)
+}
+
+// They're all this fisher's, and leave out no season in which the fisher has a share.
+spec fn are_statements_of(db: State, fisher_id: Text, statements: [Statement]) -> Bool {
+  (every statement in statements { is_statement_of(db, fisher_id, statement) }) and every id: Text {
+    if db.seasons.row(id) is not none { accounts_for(db, fisher_id, statements, id) }
+  }
+}
+
 // The latest season comes first. It's empty for someone who isn't on the roll.
 export query mine(user: User, db: State) -> List<Statement> {
-  db.season_ids().filter_map(id => statement(db, id, try access.own_share(db, user, id)))
+  claim succeeds and (result.is_empty() or any id: Text { is_linked(db, user.id, id) })
+  claim every id: Text {
+    if is_linked(db, user.id, id) { succeeds and are_statements_of(db, id, result) }
+  }
+
+  fisher_id = access.own_fisher_id(db, user) else return []
+  season_ids = db.season_ids()
+  prove is_linked(db, user.id, fisher_id)
+  statements(db, fisher_id, season_ids, season_ids.map(id => access.own_share(db, user, id)))
 }
 
 export query of_fisher(staff: Staff, db: State, fisher_id: Text) -> List<Statement> {
-  db.season_ids().filter_map(id => statement(db, id, try access.share_of(db, staff, id, fisher_id)))
+  claim succeeds and are_statements_of(db, fisher_id, result)
+
+  season_ids = db.season_ids()
+  statements(
+    db,
+    fisher_id,
+    season_ids,
+    season_ids.map(id => access.share_of(db, staff, id, fisher_id)),
+  )
+}
+
+// `shares` has the fisher's share of each season, if they have one.
+fn statements(db: State, fisher_id: Str, season_ids: [Text], shares: [Share?]) -> List<Statement> {
+  proved require shares.size == season_ids.size,
+    every id: Text { season_ids.has(id) == (db.seasons.row(id) is not none) }
+  proved require every i, share in shares { is_share_of(db, season_ids[i], fisher_id, share) }
+  proved require every found in shares {
+    if found is some(share) { share.fisher_id == fisher_id }
+  }
+
+  claim succeeds and are_statements_of(db, fisher_id, result)
+
+  var found = List<Statement>()
+  for i, season_id in season_ids {
+    invariant every it in found { is_statement_of(db, fisher_id, it) }
+    invariant every id in season_ids[..i] { accounts_for(db, fisher_id, found, id) }
+
+    if shares[i] is some(share) { found.push(statement(db, season_id, share)) }
+  }
+
+  found
 }
 
 fn statement(db: State, season_id: Str, share: Share) -> Statement {
+  claim succeeds == (db.seasons.row(season_id) is not none)
+  claim if succeeds and is_share_of(db, season_id, share.fisher_id, share) {
+    result.season_id == season_id and is_statement_of(db, share.fisher_id, result)
+  }
+
   season = seasons.find(db, season_id)
   Statement {
     season_id,
