@@ -136,6 +136,11 @@ pub fn State.all_closures(self) -> List<Closure> {
 // The latest season comes first.
 pub fn State.season_ids(self) -> List<Text> {
   claim every id: Text { result.has(id) == (@seasons.row(id) is not none) }
+  claim every i in 1..result.size {
+    @seasons.row(result[i - 1]) is some(later)
+      and @seasons.row(result[i]) is some(earlier)
+      and earlier.days.first <= later.days.first
+  }
 
   by_date = @seasons.all().to_list().sorted_by(((_, season)) => season.days.first)
   prove every id: Text {
@@ -144,7 +149,11 @@ pub fn State.season_ids(self) -> List<Text> {
     }
   }
 
-  by_date.map(((id, _)) => id).reversed()
+  prove every (id, season) in by_date { @seasons.row(id) == season }
+  prove every i in 1..by_date.size { by_date[i - 1].1.days.first <= by_date[i].1.days.first }
+  ids = by_date.map(((id, _)) => id).reversed()
+  prove every i, id in ids { @seasons.row(id) == by_date[ids.size - 1 - i].1 }
+  ids
 }
 
 pub fn State.season_overlapping(self, days: Period, except_id: Str) -> SavedSeason? {

@@ -6,7 +6,6 @@ import ../share/calendar { Period }
 import ./access
 import ./entitlement { is_linked, is_share_of }
 import ./relief { Share }
-import ./seasons
 import ./state { State }
 
 pub data Statement {
@@ -53,58 +52,73 @@ export query mine(user: User, db: State) -> List<Statement> {
 
   fisher_id = access.own_fisher_id(db, user) else return []
   season_ids = db.season_ids()
+  found = season_ids.map(id => statement(db, id, fisher_id, access.own_share(db, user, id)))
   prove is_linked(db, user.id, fisher_id)
-  statements(db, fisher_id, season_ids, season_ids.map(id => access.own_share(db, user, id)))
+  prove every id in season_ids {
+    is_share_of(db, id, fisher_id, access.own_share(db, user, id))
+  }
+
+  prove every id in season_ids { db.seasons.row(id) is not none }
+  prove every i, it in found { is_found_for(db, season_ids[i], fisher_id, it) }
+  proof make_up_all(db, fisher_id, season_ids, found)
+  found.filter_map(it => it)
 }
 
 export query of_fisher(staff: Staff, db: State, fisher_id: Text) -> List<Statement> {
   claim succeeds and are_statements_of(db, fisher_id, result)
 
   season_ids = db.season_ids()
-  statements(
-    db,
-    fisher_id,
-    season_ids,
-    season_ids.map(id => access.share_of(db, staff, id, fisher_id)),
-  )
+  found =
+    season_ids.map(id => statement(db, id, fisher_id, access.share_of(db, staff, id, fisher_id)))
+  prove every id in season_ids {
+    is_share_of(db, id, fisher_id, access.share_of(db, staff, id, fisher_id))
+  }
+
+  prove every id in season_ids { db.seasons.row(id) is not none }
+  prove every i, it in found { is_found_for(db, season_ids[i], fisher_id, it) }
+  proof make_up_all(db, fisher_id, season_ids, found)
+  found.filter_map(it => it)
 }
 
-// `shares` has the fisher's share of each season, if they have one.
-fn statements(db: State, fisher_id: Str, season_ids: [Text], shares: [Share?]) -> List<Statement> {
-  proved require shares.size == season_ids.size,
-    every id: Text { season_ids.has(id) == (db.seasons.row(id) is not none) }
-  proved require every i, share in shares { is_share_of(db, season_ids[i], fisher_id, share) }
-  proved require every found in shares {
-    if found is some(share) { share.fisher_id == fisher_id }
-  }
-
-  claim succeeds and are_statements_of(db, fisher_id, result)
-
-  var found = List<Statement>()
-  for i, season_id in season_ids {
-    invariant every it in found { is_statement_of(db, fisher_id, it) }
-    invariant every id in season_ids[..i] { accounts_for(db, fisher_id, found, id) }
-
-    if shares[i] is some(share) { found.push(statement(db, season_id, share)) }
-  }
-
-  found
+spec fn is_found_for(db: State, season_id: Text, fisher_id: Text, found: Statement?) -> Bool {
+  statement = found else return is_share_of(db, season_id, fisher_id, none)
+  statement.season_id == season_id and is_statement_of(db, fisher_id, statement)
 }
 
-fn statement(db: State, season_id: Str, share: Share) -> Statement {
-  claim succeeds == (db.seasons.row(season_id) is not none)
-  claim if succeeds and is_share_of(db, season_id, share.fisher_id, share) {
-    result.season_id == season_id and is_statement_of(db, share.fisher_id, result)
+proof fn make_up_all(db: State, fisher_id: Text, season_ids: [Text], found: [Statement?]) {
+  require found.size == season_ids.size
+  require every id: Text { season_ids.has(id) == (db.seasons.row(id) is not none) }
+  require every i, it in found { is_found_for(db, season_ids[i], fisher_id, it) }
+  claim are_statements_of(db, fisher_id, found.filter_map(it => it))
+
+  present = found.filter_map(it => it)
+  prove every it in present {
+    any i in 0..found.size { identical(found[i], some(it)) }
   }
 
-  season = seasons.find(db, season_id)
+  prove every it in present { is_statement_of(db, fisher_id, it) }
+  prove every i, it in found {
+    if it is not none {
+      any other in present { other.season_id == season_ids[i] }
+    }
+  }
+
+  prove every id in season_ids { accounts_for(db, fisher_id, present, id) }
+}
+
+pub fn statement(db: State, season_id: Str, fisher_id: Str, found: Share?) -> Statement? {
+  claim if db.seasons.row(season_id) is not none and is_share_of(db, season_id, fisher_id, found) {
+    is_found_for(db, season_id, fisher_id, result)
+  }
+
+  (share, season) = (try found, try db.seasons.get(season_id))
   Statement {
     season_id,
-    season_name: season.details.name,
-    season_days: season.details.days,
-    is_final: season.is_final,
+    season_name: season.name,
+    season_days: season.days,
+    is_final: db.settlements.has(season_id),
     lost_days: share.lost_days,
     kg: share.kg,
-    collected_on: db.collections.get((season_id, share.fisher_id))?.day,
+    collected_on: db.collections.get((season_id, fisher_id))?.day,
   }
 }
