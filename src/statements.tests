@@ -1,13 +1,14 @@
-import calls { Edit }
+import calls { Edit, Seen }
 import test_tabs { css }
-import server/scenarios { anonymous, becomes_true, wait }
+import server/scenarios { TestClient, anonymous, becomes_true, wait }
 import server/two_worlds
+import ../share/calendar { in_march }
 import ../share/waters { permit }
 import ./account { joined }
 import ./fishers { FisherDetails, add_fisher, enrolled }
 import ./main { play }
 import ./permits
-import ./rice { spring }
+import ./rice { SheetRow, Spring, spring }
 import ./seasons { SeasonDetails, add_season }
 
 with scenarios
@@ -78,20 +79,22 @@ test "an account that's unlinked no longer sees the fisher's rice or permits" {
   })
 }
 
-// Each of these plays a scene twice, changing only a secret, and fails if any call that Ann or a
-// visitor can make is then answered differently.
+// Each of these plays a scene twice, changing only a secret, and fails if any call that an
+// outsider can make is then answered differently. Ann is a fisher, and Bo has joined but isn't on
+// the roll.
 
 test "a fisher can't tell which of the others lost the days and gets the rice" {
   set_time_limit(5m)
   two_worlds.run(play, worlds => {
-    it = spring()
+    (it, bo) = (spring(), joined("bo"))
     (one, other) = (add_fisher(it.rina, "Jamal"), add_fisher(it.rina, "Shefali"))
     _ = worlds.secretly_either(
       owner: it.rina,
-      outsiders: [it.ann, anonymous()],
+      outsiders: [it.ann, bo, anonymous()],
       () => it.rina.post_call(Server.permits.issue(one, permit([it.river.gomti], 1, 31))),
       () => it.rina.post_call(Server.permits.issue(other, permit([it.river.gomti], 1, 31))),
     )
+    guess_at_secrets(it, [it.ann, bo])
   })
 }
 
@@ -99,16 +102,97 @@ test "a fisher can't tell which of the others lost the days and gets the rice" {
 test "a fisher can't tell the stock, or another's final share" {
   set_time_limit(5m)
   two_worlds.run(play, worlds => {
-    it = spring()
+    (it, bo) = (spring(), joined("bo"))
     was = copy it.rina.send(Server.seasons.list())[0].details
-    _ = worlds.secretly(owner: it.rina, outsiders: [it.ann, anonymous()], () => {
+    _ = worlds.secretly(owner: it.rina, outsiders: [it.ann, bo, anonymous()], () => {
       more = Edit.of(was, SeasonDetails { ..was, stock_kg: 101 })
       it.rina.post_call(Server.seasons.update(it.season_id, more))
     })
 
     it.settle()
     it.rina.send(it.collecting(1))
+    guess_at_secrets(it, [it.ann, bo])
   })
+}
+
+test "a fisher can't tell whether another has collected their rice" {
+  set_time_limit(5m)
+  two_worlds.run(play, worlds => {
+    (it, bo) = (spring(), joined("bo"))
+    it.settle()
+    handing_over = it.collecting(1)
+    _ = worlds.secretly(
+      owner: it.rina,
+      outsiders: [it.ann, bo, anonymous()],
+      () => it.rina.post_call(handing_over),
+    )
+    guess_at_secrets(it, [it.ann, bo])
+  })
+}
+
+test "a fisher can't tell who else is on the roll" {
+  set_time_limit(5m)
+  two_worlds.run(play, worlds => {
+    (it, bo) = (spring(), joined("bo"))
+    jamal = FisherDetails { name: "Jamal", village: "Harina", account_id: none }
+    _ = worlds.secretly(
+      owner: it.rina,
+      outsiders: [it.ann, bo, anonymous()],
+      () => it.rina.post_call(Server.fishers.add(jamal)),
+    )
+    guess_at_secrets(it, [it.ann, bo])
+  })
+}
+
+type OfficeWork = issuing_a_permit | adding_a_season | making_shares_final
+
+test "someone who isn't on the roll can't tell that anyone has a permit or rice" {
+  set_time_limit(5m)
+  work = each(OfficeWork.issuing_a_permit, :adding_a_season, :making_shares_final)
+  two_worlds.run(play, worlds => {
+    (it, bo) = (spring(), joined("bo"))
+    wait(240h)
+
+    // If the secret were the first change after that wait, the two worlds would go on to draw
+    // different random session tokens.
+    _ = add_fisher(it.rina, "Jamal")
+    figures = it.rina.send(Server.rice.sheet(it.season_id)).figures
+    summer = SeasonDetails { name: "Summer", days: in_march(11, 20), stock_kg: 50 }
+    _ = worlds.secretly(owner: it.rina, outsiders: [bo, anonymous()], () => match work {
+      :issuing_a_permit =>
+        it.rina.post_call(Server.permits.issue(it.ann_id, permit([it.river.meghna], 1, 31)))
+      :adding_a_season => it.rina.post_call(Server.seasons.add(summer))
+      :making_shares_final => it.rina.post_call(Server.rice.make_final(Seen.of(figures)))
+    })
+
+    guess_at_secrets(it, [bo])
+  })
+}
+
+// two_worlds can't make up these calls, which have to quote what's saved. Each is a right guess at
+// Karim's share or at the stock, so a refusal that confirmed a guess would show.
+fn guess_at_secrets(it: Spring, outsiders: [TestClient]) {
+  karim = it.rina.send(Server.fishers.list())[1]
+  row = Seen.of(SheetRow {
+    fisher_id: karim.id,
+    number: 2,
+    name: "Karim",
+    village: karim.details.village,
+    days_lost: 3,
+    kg: 21,
+    collected_on: none,
+  })
+
+  season = SeasonDetails { name: "Spring", days: in_march(1, 10), stock_kg: 100 }
+  for outsider in outsiders {
+    replies = [
+      outsider.post_call(Server.rice.mark_collected(it.season_id, row)),
+      outsider.post_call(Server.rice.unmark_collected(it.season_id, row)),
+      outsider.post_call(Server.seasons.update(it.season_id, Edit.of(season, season))),
+    ]
+
+    expect replies.all(reply => reply.status() == 403)
+  }
 }
 
 test "a fisher reads their waters and rice in Bangla, and switches back" with test_tabs {
