@@ -9,7 +9,7 @@ import ./entitlement
 import ./entitlement { are_due, are_permits_of, are_shares_of, is_linked, is_share_of }
 import ./relief
 import ./relief { Claimant, Share }
-import ./state { SavedFisher, SavedSeason, State }
+import ./state { SavedFisher, State }
 
 // The id of the fisher whose account this is, if an officer has linked it to one.
 pub fn own_fisher_id(db: State, user: User) -> Text? {
@@ -52,6 +52,9 @@ pub fn own_permits(db: State, user: User) -> List<Permit>? {
 
 pub fn all_shares(db: State, _: Staff, season_id: Str) -> List<Share> {
   claim are_shares_of(db, season_id, result)
+  claim if db.settlements.row(season_id) is none and db.seasons.row(season_id) is not none {
+    estimate(db, season_id) == result
+  }
 
   shares_in(db, season_id)
 }
@@ -82,19 +85,27 @@ pub fn has_final_share(db: State, staff: Staff, fisher_id: Str) -> Bool {
 // One share depends on everyone's permits, so this reads them all, whoever is asking.
 fn shares_in(db: State, season_id: Str) -> List<Share> {
   claim are_shares_of(db, season_id, result)
+  claim if db.settlements.row(season_id) is none and db.seasons.row(season_id) is not none {
+    estimate(db, season_id) == result
+  }
 
   if db.settlements.get(season_id) is some(stored) {
     return stored.read(private_rows.read_as(state.office))?.shares
       else panic("an invariant checks its owner")
   }
 
-  season = db.seasons.get(season_id) else return []
-  estimate(db, season)
+  estimate(db, season_id) else []
 }
 
-fn estimate(db: State, season: SavedSeason) -> List<Share> {
-  claim are_due(db, season, result)
+// Returns none if there's no such season. It's public only for claims, and main.stet's claim stops
+// other code from calling it.
+pub fn estimate(db: State, season_id: Str) -> List<Share>? {
+  claim (result is none) == (db.seasons.row(season_id) is none)
+  claim if result is some(shares) {
+    db.seasons.row(season_id) is some(season) and are_due(db, season, shares)
+  }
 
+  season = try db.seasons.get(season_id)
   in_roll_order = db.fishers.all().to_list().sorted_by(((_, fisher)) => fisher.number)
   claimants = in_roll_order.map(((fisher_id, _)) => Claimant {
     fisher_id,

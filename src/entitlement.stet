@@ -5,7 +5,7 @@ import ../share/calendar { is_ascending }
 import ../share/closing { is_closed }
 import ../share/waters { Permit, is_permitted }
 import ./relief { Claimant, Share, are_in_proportion, are_rounded_in_turn }
-import ./state { SavedSeason, Settlement, State, office }
+import ./state { SavedSeason, State, office }
 
 pub spec fn is_linked(db: State, account_id: Text, fisher_id: Text) -> Bool {
   db.fishers.row(fisher_id) is some(fisher) and fisher.account_id == account_id

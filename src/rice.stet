@@ -6,11 +6,13 @@ import fields
 import sha256
 import time { Date }
 import server/backend { Staff, Tx }
+import server/private_rows
 import server/private_rows { Private }
 import ../share/calendar { day_in_bangladesh }
 import ./access
 import ./account
-import ./relief { Share }
+import ./entitlement
+import ./relief { Kilograms, Share }
 import ./seasons
 import ./seasons { Season }
 import ./record
@@ -82,12 +84,30 @@ export mutation make_final(staff: Staff, edit db: State, edit tx: Tx, seen: Seen
     figures_of(season, shares),
     message: "The shares have changed since you saw them. Check them, and press again.",
   )
-  db.settlements.insert(id, Private(state.office, Settlement {
-    stock_kg: season.details.stock_kg,
-    shares,
-  }))
-
+  db.settlements.insert(id, settlement_of(db, id, season.details.stock_kg, shares))
   record.write(edit db, edit tx, "Made the shares final", is_now: season.details.name)
+}
+
+// Its claims carry what's known of the shares to the proofs of State's rules.
+fn settlement_of(
+  db: State,
+  id: Str,
+  stock_kg: Kilograms,
+  shares: List<Share>,
+) -> Private<Settlement> {
+  proved require db.seasons.row(id) is some(season)
+    and season.stock_kg == stock_kg
+    and entitlement.are_due(db, season, shares)
+  claim result.read(private_rows.read_as(state.office))?.shares == shares
+
+  // This is what State's invariants test.
+  claim db.seasons.row(id) is some(season)
+    and result.read(private_rows.read_as(state.office)) is some(settled)
+    and settled.stock_kg == stock_kg
+    and settled.is_sound(season.days)
+    and settled.shares.all(share => db.fishers.row(share.fisher_id) is not none)
+
+  Private(state.office, Settlement { stock_kg, shares })
 }
 
 // Lets the shares follow the closures and permits again.

@@ -45,6 +45,18 @@ pub State is saved_state.Stored {
       tx.keeps_rule("final shares don't change, and stay final once any is collected", stays_final)
     proved require kept_final
 
+    // The shares that are made final are that moment's estimate. That's only proved, since testing
+    // it would mean working them all out again. The `if` leaves out the tests that break a rule
+    // on purpose.
+    if not tx.skips_proof {
+      proved require every id: Text {
+        if before.settlements.row(id) is none and settlements.row(id) is some(stored) {
+          stored.read(private_rows.read_as(office)) is some(settled)
+            and access.estimate(before, id) == settled.shares
+        }
+      }
+    }
+
     collected_once = collections.all_changes(
       before.collections,
       ((season_id, _), old_row, new_row) => {
@@ -107,6 +119,20 @@ pub State is saved_state.Stored {
     })
 
     checks.guard_rule("final shares divide the season's own stock", whole_stock)
+
+    are_sound = settlements.all_changes(before.settlements, (id, _, new_row) => {
+      stored = new_row else return true
+      settled = stored.read(private_rows.read_as(office)) else return false
+      seasons.get(id) is some(season)
+        and settled.is_sound(season.days)
+        and settled.shares.all(share => share.lost_days.is_empty() or fishers.has(share.fisher_id))
+    })
+
+    kept_sound = checks.keeps_rule(
+      "final shares go to fishers on the roll, by their days in the season",
+      are_sound,
+    )
+    proved require kept_sound
   }
 }
 

@@ -7,10 +7,12 @@ import server/members
 import server/private_rows { Private }
 import server/saved_state
 import server/store
-import ../share/calendar { Period, day_in_bangladesh }
+import ../share/calendar { Period, day_in_bangladesh, is_ascending }
 import ../share/closing { Closure }
 import ../share/river { River, Stretch }
 import ../share/waters { Permit }
+import ./access
+import ./relief
 import ./relief { Kilograms, Share }
 import ./roles { Role }
 
@@ -66,6 +68,40 @@ pub data Settlement { stock_kg: Kilograms, shares: List<Share> }
 
 pub fn Settlement.has_days_of(self, fisher_id: Str) -> Bool {
   @shares.any(share => share.fisher_id == fisher_id and not share.lost_days.is_empty())
+}
+
+// It has each fisher once, and each of their days once and within the season. Each share is less
+// than a kilogram from its proportion, so none is negative or goes to someone who lost no day.
+pub fn Settlement.is_sound(self, season: Period) -> Bool {
+  claim if @shares.all_distinct(share => share.fisher_id)
+      and relief.are_in_proportion(@shares, @stock_kg)
+      and (every share in @shares {
+        is_ascending(share.lost_days) and share.lost_days.all(day => season.has(day))
+      }) {
+    result
+  }
+
+  all_lost = @shares.sum(share => Int(share.lost_days.size))
+  Set.of(@shares.map(share => share.fisher_id)).size == @shares.size and @shares.all(share => {
+    Share { lost_days, kg, .. } = share
+    exact = i128(@stock_kg) * i128(lost_days.size)
+    are_days_of(season, lost_days)
+      and if all_lost == 0 {
+        kg == 0
+      } else {
+        (i128(kg) - 1) * all_lost < exact < (i128(kg) + 1) * all_lost
+      }
+  })
+}
+
+fn are_days_of(season: Period, days: [Date]) -> Bool {
+  claim if is_ascending(days) and days.all(day => season.has(day)) { result }
+
+  for i, day in days {
+    if not season.has(day) or (i > 0 and day <= days[i - 1]) { return false }
+  }
+
+  true
 }
 
 // The owner of the private rows that belong to no one fisher.

@@ -23,7 +23,7 @@ fn sample_state() -> State {
   sample.seasons.insert("spring", season(7, 10))
   for id in ["final", "handed out"] {
     sample.seasons.insert(id, if id == "final" { season(1, 2) } else { season(3, 4) })
-    sample.settlements.insert(id, all_to("mala", 10))
+    sample.settlements.insert(id, all_to("mala", 10, lost_on: if id == "final" { 1 } else { 3 }))
   }
 
   sample.fishers.insert("mala", SavedFisher { ..karim, number: 2 })
@@ -36,11 +36,16 @@ fn entry(what: Str) -> Private<Entry> {
   Private(office, Entry { at: Moment.epoch(), officer_id: "ann", what, was: "", is_now: "" })
 }
 
-fn all_to(fisher_id: Str, kg: Kilograms) -> Private<Settlement> {
-  Private(office, Settlement {
-    stock_kg: kg,
-    shares: [Share { fisher_id, lost_days: [march(1)], kg }],
-  })
+fn share(fisher_id: Str, days: [Int], kg: Int) -> Share {
+  Share { fisher_id, lost_days: days.map(march), kg }
+}
+
+fn settled(stock_kg: Kilograms, shares: List<Share>) -> Private<Settlement> {
+  Private(office, Settlement { stock_kg, shares })
+}
+
+fn all_to(fisher_id: Str, kg: Kilograms, lost_on: Int = 7) -> Private<Settlement> {
+  settled(kg, [share(fisher_id, [lost_on], kg)])
 }
 
 fn collected_on(day: Int) -> Collection { Collection { day: march(day), officer_id: "ann" } }
@@ -148,6 +153,36 @@ test "shares aren't final until the season is over, and then divide its own stoc
 
   expect broken_rule(:officer, db => db.settlements.put("spring", all_to("karim", 9)))
     == "final shares divide the season's own stock"
+}
+
+// Spring is from March 7 to 10, and has 10 kg.
+fn settling_spring(shares: List<Share>) -> Text {
+  broken_rule(:officer, db => db.settlements.put("spring", settled(10, shares)))
+}
+
+test "final shares have to be in proportion to days of the season, for fishers on the roll" {
+  expect settling_spring([share("karim", [7, 10], 7), share("mala", [8], 3)]) == ""
+  expect settling_spring([share("karim", [], 0), share("mala", [], 0)]) == ""
+
+  // Someone who lost no day may have been taken off the roll since.
+  expect settling_spring([share("karim", [7], 10), share("gone", [], 0)]) == ""
+
+  // Each of these adds up, so a Settlement can hold it.
+  unsound: List<List<Share>> = [
+    [share("karim", [7], 11), share("mala", [8], -1)],
+    [share("karim", [], 1), share("mala", [], -1)],
+    [share("karim", [7], 5), share("karim", [8], 5)],
+    [share("karim", [7, 7], 10)],
+    [share("karim", [7, 8, 7], 10)],
+    [share("karim", [6, 7], 10)],
+    [share("karim", [10, 11], 10)],
+    [share("karim", [7], 9), share("mala", [], 1)],
+    [share("karim", [7], 6), share("mala", [8], 4)],
+    [share("gone", [7], 10)],
+  ]
+
+  expect settling_spring(unsound[each(0..10)])
+    == "final shares go to fishers on the roll, by their days in the season"
 }
 
 test "final shares don't change, and nor do their season and their fishers" {
