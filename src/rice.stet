@@ -138,7 +138,7 @@ export mutation mark_collected(
   }
 
   seen.check_unchanged(row)
-  if row.kg == 0 { fail calls.invalid("{row.name} has no rice to collect.") }
+  if row.kg <= 0 { fail calls.invalid("{row.name} has no rice to collect.") }
   db.collections.insert((season_id, row.fisher_id), Collection {
     day: day_in_bangladesh(tx.now),
     officer_id: tx.user_id,
@@ -165,6 +165,14 @@ export mutation unmark_collected(
 }
 
 fn final_row(db: State, staff: Staff, season_id: Str, fisher_id: Str) -> SheetRow {
+  claim if succeeds {
+    result.fisher_id == fisher_id
+      and db.fishers.row(fisher_id) is not none
+      and db.settlements.row(season_id) is some(stored)
+      and stored.read(private_rows.read_as(state.office)) is some(settled)
+      and if result.kg > 0 { settled.has_rice_for(fisher_id) }
+  }
+
   if not db.settlements.has(season_id) {
     fail calls.invalid("Rice can't be handed out until the shares are final.")
   }

@@ -69,7 +69,7 @@ pub State is saved_state.Stored {
 
   // These are tested after every change too, and on all the rows when a new release starts.
   fn invariants(before: State, after: State, edit checks: saved_state.Checks) {
-    State { stretches, closures, fishers, permits, seasons, settlements, .. } = after
+    State { stretches, closures, fishers, permits, seasons, settlements, collections, .. } = after
 
     is_same_river = stretches.all_changes(before.stretches, (_, _, _) => false)
     checks.guard_rule("the stretches make a river", is_same_river or after.as_river() is not none)
@@ -133,6 +133,19 @@ pub State is saved_state.Stored {
       are_sound,
     )
     proved require kept_sound
+
+    // It stays true, since neither that fisher nor those shares can then be removed.
+    has_rice = collections.all_changes(before.collections, ((season_id, fisher_id), _, new_row) => {
+      if new_row is none { return true }
+      fishers.has(fisher_id)
+        and settlements.read(season_id, stored => {
+          stored.read(private_rows.read_as(office)) is some(settled)
+            and settled.has_rice_for(fisher_id)
+        }) == true
+    })
+
+    kept_rice = checks.keeps_rule("only a fisher on the roll who has rice collects any", has_rice)
+    proved require kept_rice
   }
 }
 

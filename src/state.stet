@@ -70,6 +70,10 @@ pub fn Settlement.has_days_of(self, fisher_id: Str) -> Bool {
   @shares.any(share => share.fisher_id == fisher_id and not share.lost_days.is_empty())
 }
 
+pub fn Settlement.has_rice_for(self, fisher_id: Str) -> Bool {
+  @shares.any(share => share.fisher_id == fisher_id and share.kg > 0)
+}
+
 // It has each fisher once, and each of their days once and within the season. Each share is less
 // than a kilogram from its proportion, so none is negative or goes to someone who lost no day.
 pub fn Settlement.is_sound(self, season: Period) -> Bool {

@@ -201,6 +201,23 @@ test "a share is collected once, and only when it's final" {
     == "a share is collected once, and only when it's final"
 }
 
+test "only a fisher on the roll who has rice in that season collects any" {
+  rule = "only a fisher on the roll who has rice collects any"
+  expect broken_rule(
+    :officer,
+    db => db.collections.put(("final", each("karim", "gone")), collected_on(6)),
+  ) == rule
+
+  // Mala lost a day, but the one kilogram went to Karim.
+  for (fisher_id, broken) in [("karim", ""), ("mala", rule)] {
+    expect broken_rule(:officer, db => {
+      db.seasons.put("spring", SavedSeason { ..season(7, 10), stock_kg: 1 })
+      db.settlements.put("spring", settled(1, [share("karim", [7], 1), share("mala", [7], 0)]))
+      db.collections.put(("spring", fisher_id), collected_on(11))
+    }) == broken
+  }
+}
+
 test "each change adds to the record, which only officers write and nobody edits" {
   rule = "each change adds to the record, which is never edited"
   expect broken_rule(:officer, is_recorded: false, db => db.closures.remove("ban")) == rule
