@@ -24,6 +24,7 @@ claim never uses private_rows.read_as except [
   access.own_permits,
   access.all_shares,
   access.own_share,
+  state.State.rules,
   state.State.invariants,
 ]
 

@@ -38,11 +38,40 @@ pub data Figures { season: Season, digest: Text }
 pub data Sheet { figures: Figures, rows: List<SheetRow> }
 
 export query sheet(staff: Staff, db: State, season_id: Text) -> Sheet {
+  // Each row has the days, the rice and the collection of the fisher that it names.
+  claim if succeeds
+      and access.all_shares(db, staff, season_id) returns shares
+      and shares.all_distinct(share => share.fisher_id) {
+    every row in result.rows { is_row_of(db, season_id, shares, row) }
+  }
+
+  // Nobody on the roll is left off.
+  claim if succeeds {
+    every id: Text {
+      (db.fishers.row(id) is not none) == any row in result.rows { row.fisher_id == id }
+    }
+  }
+
   (season, shares) = (seasons.find(db, season_id), access.all_shares(db, staff, season_id))
   by_fisher = Map.of(shares, share => (share.fisher_id, share))
   rows = access.roll(db, staff)
     .map(((id, fisher)) => sheet_row(db, season_id, id, fisher, by_fisher.get(id)))
   Sheet { figures: figures_of(season, shares), rows }
+}
+
+spec fn is_row_of(db: State, season_id: Text, shares: [Share], row: SheetRow) -> Bool {
+  db.fishers.row(row.fisher_id) is some(fisher)
+    and row.number == fisher.number
+    and row.name == fisher.name
+    and row.collected_on == db.collections.row((season_id, row.fisher_id))?.day
+    and (every share in shares {
+      if share.fisher_id == row.fisher_id {
+        row.kg == share.kg and row.days_lost == share.lost_days.size
+      }
+    })
+    and if shares.all(share => share.fisher_id != row.fisher_id) {
+      row.kg == 0 and row.days_lost == 0
+    }
 }
 
 fn sheet_row(

@@ -29,6 +29,15 @@ pub State is saved_state.Stored {
       tx.keeps_rule("each change adds to the record, which is never edited", is_recorded)
     proved require kept_record
 
+    is_signed = record.all_changes(before.record, (_, _, new_row) => {
+      stored = new_row else return true
+      stored.read(private_rows.read_as(office)) is some(entry)
+        and entry.officer_id == tx.user_id
+        and entry.at == tx.now
+    })
+
+    tx.guard_rule("an entry of the record says who made the change, and when", is_signed)
+
     waits_for_the_end = settlements.all_changes(before.settlements, (id, _, new_row) => {
       new_row is none
         or (seasons.get(id) is some(season) and season.days.is_over(day_in_bangladesh(tx.now)))
@@ -79,7 +88,8 @@ pub State is saved_state.Stored {
       saved => saved.closure.stretch_id,
       id => stretches.has(id),
     )
-    checks.guard_rule("a closure's stretch exists", closes_a_stretch)
+    kept_closes_a_stretch = checks.keeps_rule("a closure's stretch exists", closes_a_stretch)
+    proved require kept_closes_a_stretch
 
     none_left_behind = stretches.all_changes(before.stretches, (id, _, _) => {
       stretches.has(id)
@@ -118,7 +128,8 @@ pub State is saved_state.Stored {
         and seasons.get(id)?.stock_kg == settled.stock_kg
     })
 
-    checks.guard_rule("final shares divide the season's own stock", whole_stock)
+    kept_whole_stock = checks.keeps_rule("final shares divide the season's own stock", whole_stock)
+    proved require kept_whole_stock
 
     are_sound = settlements.all_changes(before.settlements, (id, _, new_row) => {
       stored = new_row else return true

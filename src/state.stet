@@ -197,7 +197,14 @@ pub fn State.season_ids(self) -> List<Text> {
 }
 
 pub fn State.season_overlapping(self, days: Period, except_id: Str) -> SavedSeason? {
-  @seasons.all()
-    .to_list()
-    .first_where(((id, season)) => id != except_id and season.days.overlaps(days))?.1
+  // Both the mutations and the invariant rely on this to find any season that shares a day.
+  claim (result is none) == every id: Text {
+    if id != except_id and @seasons.row(id) is some(other) {
+      other.days.last < days.first or days.last < other.days.first
+    }
+  }
+
+  rows = @seasons.all().to_list()
+  prove every (id, season) in rows { @seasons.row(id) == season }
+  rows.first_where(((id, season)) => id != except_id and season.days.overlaps(days))?.1
 }

@@ -32,8 +32,8 @@ fn sample_state() -> State {
   sample
 }
 
-fn entry(what: Str) -> Private<Entry> {
-  Private(office, Entry { at: Moment.epoch(), officer_id: "ann", what, was: "", is_now: "" })
+fn entry(what: Str, officer_id: Str = "ann", day: Int = 11) -> Private<Entry> {
+  Private(office, Entry { at: march(day).start_of_day(), officer_id, what, was: "", is_now: "" })
 }
 
 fn share(fisher_id: Str, days: [Int], kg: Int) -> Share {
@@ -224,4 +224,10 @@ test "each change adds to the record, which only officers write and nobody edits
   expect broken_rule(:officer, db => db.record.put("first", entry("Did nothing"))) == rule
   expect broken_rule(:officer, db => db.record.remove("first")) == rule
   expect_only_officers(db => db.record.put("second", entry("Went on")))
+}
+
+test "an entry can't be put under another officer's name, or another time" {
+  forged = each(entry("Went on", officer_id: "bo"), entry("Went on", day: 10))
+  expect broken_rule(:officer, db => db.record.put("second", forged))
+    == "an entry of the record says who made the change, and when"
 }
