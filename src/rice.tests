@@ -142,6 +142,29 @@ test "of two officers who hand over the same share at once, the second is told" 
   })
 }
 
+test "if one officer reopens the shares as another hands one over, just one of them succeeds" {
+  play(() => {
+    it = spring()
+    it.settle()
+    (admin, handing_over) = (signed_in("admin"), it.collecting(1))
+    reopening = Server.rice.reopen(Seen.of(it.sheet().figures.season))
+    simulate(only: [], () => {
+      statuses = tasks.map_index(2, i => {
+        if i == 0 {
+          it.rina.post_call(handing_over).status()
+        } else {
+          admin.post_call(reopening).status()
+        }
+      })
+
+      expect statuses.sorted() == [200, 400]
+      sheet = it.sheet()
+      expect sheet.figures.season.is_final == (statuses[0] == 200)
+      expect (sheet.rows[1].collected_on is not none) == (statuses[0] == 200)
+    })
+  })
+}
+
 test "shares can't be reopened once any is collected, and an empty one can't be collected" {
   play(() => {
     it = spring()

@@ -1,0 +1,289 @@
+// Runs generated work on the real server and on a plain model of NOTES.md, and compares them after
+// each step. The proofs would allow a server that refused everything, and this doesn't.
+import calls { Edit, Seen }
+import server/scenarios { TestClient, kill, start, wait }
+import ../share/closing { closure }
+import ../share/waters { permit }
+import ./closures
+import ./fishers { add_fisher, enrolled }
+import ./main { play }
+import ./permits
+import ./rice
+import ./seasons { add_season }
+import ./statements
+import ./stretches { StretchDetails, add_river, officer }
+
+with scenarios
+
+type Water = meghna | titas | gomti | khal
+type Who = ann | karim | mala
+type Day = Int where 1 <= it <= 7
+
+data Span { water: Water, one_end: Day, other_end: Day }
+
+fn Span.first(self) -> Int { min(@one_end, @other_end) }
+fn Span.last(self) -> Int { max(@one_end, @other_end) }
+fn Span.has(self, day: Int) -> Bool { @first() <= day <= @last() }
+
+type Step =
+  | issue(Who, Span)
+  | withdraw_permit(Who)
+  | declare(Span, Bool)
+  | withdraw_closure
+  | move_the_khal
+  | remove(Who)
+  | make_final
+  | reopen
+  | collect(Who)
+  | undo(Who)
+  | restart
+
+type Steps = List<Step> where it.size <= 20
+
+// The season is from March 2 to 6.
+const stock = 10
+
+data Due { who: Who, days: List<Int>, kg: Int }
+
+data Model {
+  roll: List<Who> = [:ann, :karim, :mala],
+  grants: List<(Who, Span)> = [],
+  bans: List<(Span, Bool)> = [],  // The Bool says whether it reaches upstream.
+  khal_joins: Water = :titas,
+  settled: List<Due>? = none,
+  collected: List<Who> = [],
+}
+
+fn Model.is_shut(self, water: Water, day: Int) -> Bool {
+  downstream = [Water.meghna, if water is :khal { @khal_joins } else { water }]
+  @bans.any(
+    ((ban, is_upstream)) => ban.has(day)
+      and (ban.water == water or (is_upstream and downstream.has(ban.water)))
+  )
+}
+
+fn Model.lost_by(self, who: Who) -> List<Int> {
+  [2, 3, 4, 5, 6].filter(day => {
+    held = @grants.filter(((holder, span)) => holder == who and span.has(day))
+    not held.is_empty() and held.all(((_, span)) => @is_shut(span.water, day))
+  })
+}
+
+// Hands out a kilogram at a time, to whoever is furthest short of their exact share.
+fn Model.estimate(self) -> List<Due> {
+  var dues = @roll.map(who => Due { who, days: @lost_by(who), kg: 0 })
+  all_lost = dues.sum(due => Int(due.days.size))
+  if all_lost == 0 { return dues }
+  for _ in 0..stock {
+    shortfalls = dues.map(due => stock * due.days.size - due.kg * all_lost)
+    dues[shortfalls.find(shortfalls.max() else 0) else 0].kg += 1
+  }
+
+  dues
+}
+
+fn Model.due(self, who: Who) -> Due {
+  (@settled else @estimate()).first_where(due => due.who == who) else Due { who, days: [], kg: 0 }
+}
+
+// Returns whether the server should accept the step.
+fn Model.apply(edit self, step: Step) -> Bool {
+  match step {
+    :issue(who, span) => {
+      if not @roll.has(who) { return false }
+      @grants.push((who, span))
+    }
+    :withdraw_permit(who) => if @grants.find_where(grant => grant.0 == who) is some(at) {
+      @grants.remove(at)
+    }
+    :declare(span, is_upstream) => @bans.push((span, is_upstream))
+    :withdraw_closure => if @bans.find_min_by(ban => ban.0.first()) is some(at) { @bans.remove(at) }
+    :move_the_khal => @khal_joins = if @khal_joins is :titas { :gomti } else { :titas }
+    :remove(who) => {
+      if @grants.any(grant => grant.0 == who) or not @due(who).days.is_empty() { return false }
+      @roll.retain(other => other != who)
+    }
+    :make_final => {
+      if @settled is not none { return false }
+      @settled = @estimate()
+    }
+    :reopen => {
+      if not @collected.is_empty() { return false }
+      @settled = none
+    }
+    :collect(who) => {
+      if @settled is none or @due(who).kg == 0 or @collected.has(who) { return false }
+      @collected.push(who)
+    }
+    :undo(who) => {
+      if @settled is none { return false }
+      @collected.retain(other => other != who)
+    }
+    :restart => {}
+  }
+
+  true
+}
+
+data Office {
+  rina: TestClient,
+  ann: TestClient,
+  waters: List<Text>,
+  fishers: List<Text>,
+  season_id: Text,
+}
+
+fn open_office() -> Office {
+  rina = officer()
+  (river, (ann, ann_id)) = (add_river(rina), enrolled(rina, "ann"))
+  fisher_ids: List<Text> = [ann_id, add_fisher(rina, "Karim"), add_fisher(rina, "Mala")]
+  season_id = add_season(rina, 2, 6, stock)
+  wait(240h)
+  Office {
+    rina,
+    ann,
+    waters: [river.meghna, river.titas, river.gomti, river.khal],
+    fishers: fisher_ids,
+    season_id,
+  }
+}
+
+// Fails if the server refuses the step. An officer has no button for a row that's gone.
+fn Office.apply(self, step: Step) {
+  sheet = @rina.send(Server.rice.sheet(@season_id))
+  match step {
+    :issue(who, span) => {
+      given = permit([@waters[Int(span.water)]], span.first(), span.last())
+      @rina.send(Server.permits.issue(@fishers[Int(who)], given))
+    }
+    :withdraw_permit(who) => {
+      issued = @rina.send(Server.permits.of_fisher(@fishers[Int(who)])).first() else return
+      @rina.send(Server.permits.withdraw(Seen.of(issued)))
+    }
+    :declare(span, is_upstream) => {
+      ban = closure(
+        @waters[Int(span.water)],
+        if is_upstream { :upstream } else { :one_stretch },
+        span.first(),
+        span.last(),
+      )
+      @rina.send(Server.closures.declare(ban))
+    }
+    :withdraw_closure => {
+      notice = @rina.send(Server.closures.list()).first() else return
+      @rina.send(Server.closures.withdraw(Seen.of(notice)))
+    }
+    :move_the_khal => {
+      [_, titas, gomti, khal] = @waters else panic("there are four")
+      was = StretchDetails {
+        name: "Khal",
+        flows_into: @rina.send(Server.stretches.whole_river()).find(khal)?.flows_into,
+      }
+
+      moved = StretchDetails {
+        ..was,
+        flows_into: if was.flows_into == titas { gomti } else { titas },
+      }
+
+      _ = @rina.send(Server.stretches.update(khal, Edit.of(was, moved)))
+    }
+    :remove(who) => {
+      fisher =
+        @rina.send(Server.fishers.list()).first_where(it => it.id == @fishers[Int(who)]) else return
+      @rina.send(Server.fishers.remove(Seen.of(fisher)))
+    }
+    :make_final => @rina.send(Server.rice.make_final(Seen.of(sheet.figures)))
+    :reopen => @rina.send(Server.rice.reopen(Seen.of(sheet.figures.season)))
+    :collect(who) | :undo(who) => {
+      row = sheet.rows.first_where(it => it.fisher_id == @fishers[Int(who)]) else return
+      if step is :collect(_) {
+        @rina.send(Server.rice.mark_collected(@season_id, Seen.of(row)))
+      } else {
+        @rina.send(Server.rice.unmark_collected(@season_id, Seen.of(row)))
+      }
+    }
+    :restart => {
+      kill()
+      start([])
+    }
+  }
+}
+
+fn Office.accepts(self, step: Step) -> Bool {
+  @apply(step) catch refusal {
+    expect refusal.kind is :invalid | :not_found
+    return false
+  }
+
+  true
+}
+
+fn Office.expect_to_match(self, model: Model) {
+  rows = @rina.send(Server.rice.sheet(@season_id)).rows
+  expect rows.map(row => (row.fisher_id, row.days_lost, row.kg, row.collected_on is not none))
+    == model.roll.map(
+      who => (
+        @fishers[Int(who)],
+        Int(model.due(who).days.size),
+        model.due(who).kg,
+        model.collected.has(who),
+      )
+    )
+
+  own = @ann.send(Server.statements.mine())
+  if not model.roll.has(:ann) {
+    expect own.is_empty()
+    return
+  }
+
+  expect own.map(
+    it => (it.lost_days.map(day => Int(day.day)), it.kg, it.is_final, it.collected_on is not none)
+  )
+    == [
+      (
+        model.due(:ann).days,
+        model.due(:ann).kg,
+        model.settled is not none,
+        model.collected.has(:ann),
+      ),
+    ]
+}
+
+fn run_on_both(steps: [Step]) {
+  play(() => {
+    at_work = open_office()
+    var model = Model {}
+    for step in steps {
+      if step is :collect(who) | :undo(who) and not model.roll.has(who) { continue }
+      expect at_work.accepts(step) == model.apply(step)
+      at_work.expect_to_match(model)
+    }
+  })
+}
+
+fn all_week(water: Water) -> Span { Span { water, one_end: 1, other_end: 7 } }
+
+// With this start, two fishers have rice, so the generated steps often get as far as collecting it.
+fn first_steps() -> List<Step> {
+  [
+    :issue(:ann, all_week(:khal)),
+    :issue(:karim, Span { water: :titas, one_end: 3, other_end: 7 }),
+    :declare(Span { water: :titas, one_end: 1, other_end: 5 }, true),
+  ]
+}
+
+test "the server agrees with a plain model of the cooperative" (steps: Steps) {
+  set_time_limit(5m)
+  run_on_both(first_steps() + steps)
+}
+
+test "the server agrees with the model through every kind of step" {
+  later: List<Step> = [
+    :collect(:ann), :make_final, :remove(:mala), :issue(:mala, all_week(:gomti)), :move_the_khal,
+    :withdraw_permit(:karim), :remove(:karim), :collect(:karim), :restart, :collect(:karim),
+    :reopen, :undo(:karim), :reopen, :remove(:karim), :move_the_khal, :withdraw_closure,
+    :make_final, :collect(:ann),
+  ]
+
+  run_on_both(first_steps() + later)
+}
