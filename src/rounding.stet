@@ -40,7 +40,6 @@ pub fn split(total: Int, weights: [Int]) -> List<Int> {
 
   var rounded_down = List<Int>(), remainders = List<Int>()
   for at, weight in weights {
-    invariant rounded_down.size == at and remainders.size == at
     invariant every i in 0..at {
       rounded_down[i] == total * weights[i] / whole and remainders[i] == total * weights[i] % whole
     }
@@ -83,19 +82,15 @@ fn round_up_largest(rounded_down: [Int], remainders: [Int], whole: Int, spare: I
   }
 
   order = List.filled_by(remainders.size, i => Int(i)).sorted_by(i => -remainders[i])
-  prove order.size == remainders.size
-  prove every i in order { 0 <= i < remainders.size }
-  prove order.all_distinct(i => i)
-  prove every i in 0..remainders.size { order.has(i) }
   prove every a in 0..order.size {
     every b in 0..a {
       comes_first(remainders[order[b]], order[b], remainders[order[a]], order[a])
     }
   }
 
-  prove order.sum(i => remainders[i]) == remainders.sum()
   proof sum_bounds(remainders, it => it, 0, whole)
-  prove 0 <= spare <= order.size
+
+  // A share that came out exact is never rounded up.
   spec falling = order.map(i => remainders[i])
   prove every at in 0..spare { remainders[order[at]] > 0 } by {
     sum_ends_at_zero(falling, whole, at)
@@ -103,7 +98,6 @@ fn round_up_largest(rounded_down: [Int], remainders: [Int], whole: Int, spare: I
 
   var shares = rounded_down.list()
   for at in 0..spare {
-    invariant shares.size == rounded_down.size and shares.sum() == rounded_down.sum() + at
     invariant every k, i in order {
       shares[i] == rounded_down[i] + if k < at { 1 } else { 0 }
     }
@@ -114,12 +108,11 @@ fn round_up_largest(rounded_down: [Int], remainders: [Int], whole: Int, spare: I
   shares
 }
 
-// So there are never more spare kilograms than shares that lost something by the rounding.
+// This is why there are never more spare kilograms than shares that lost something by the rounding.
 proof fn sum_ends_at_zero(falling: [Int], most: Int, at: Int) {
   require 0 <= at < falling.size, every it in falling { 0 <= it <= most }
   require every later in at..falling.size { falling[later] <= falling[at] }
   claim if falling[at] == 0 { falling.sum() <= at * most }
 
   sum_bounds(falling[..at], it => it, 0, most)
-  sum_bounds(falling[at..], it => it, 0, falling[at])
 }

@@ -80,11 +80,13 @@ export query of_fisher(staff: Staff, db: State, fisher_id: Text) -> List<Stateme
   found.filter_map(it => it)
 }
 
+// It's the fisher's statement for this season, or none if they have no share in it.
 spec fn is_found_for(db: State, season_id: Text, fisher_id: Text, found: Statement?) -> Bool {
   statement = found else return is_share_of(db, season_id, fisher_id, none)
   statement.season_id == season_id and is_statement_of(db, fisher_id, statement)
 }
 
+// If each season's statement is right, so is the list of those that there are.
 proof fn make_up_all(db: State, fisher_id: Text, season_ids: [Text], found: [Statement?]) {
   require found.size == season_ids.size
   require every id: Text { season_ids.has(id) == (db.seasons.row(id) is not none) }
@@ -106,6 +108,7 @@ proof fn make_up_all(db: State, fisher_id: Text, season_ids: [Text], found: [Sta
   prove every id in season_ids { accounts_for(db, fisher_id, present, id) }
 }
 
+// It's public only for the proof in privacy.stet.
 pub fn statement(db: State, season_id: Str, fisher_id: Str, found: Share?) -> Statement? {
   claim if db.seasons.row(season_id) is not none and is_share_of(db, season_id, fisher_id, found) {
     is_found_for(db, season_id, fisher_id, result)
