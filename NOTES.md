@@ -36,8 +36,8 @@ The brief leaves these open. Each says what the app does until the owner decides
 - Each share is less than a kilogram from its exact proportion, and someone who lost no day gets no rice.
 - Someone who lost more days never gets less rice.
 - Shares can't be made final until the season is over. Final shares don't change, and can't be reopened while any is marked as collected.
-- A share that's marked as collected can't be handed out again.
-- Every change to the river, closures, the roll, permits, seasons or rice is recorded, and the record is never edited.
+- Rice is only handed to a fisher on the roll who has some in that season's final shares. A share that's marked as collected can't be handed out again.
+- Every change to the river, closures, the roll, permits, seasons or rice is recorded under the officer's name, and the record is never edited.
 
 ## Other rules
 - Days are Bangladesh's (UTC+6), wherever the reader is. Dates from one day to another include both.

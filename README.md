@@ -14,29 +14,40 @@ Open http://127.0.0.1:8081 and sign in. Draw your river, or load the sample coop
 The fishers' screens are also in Bangla. No native speaker has checked that, and it was tested as text but never seen in a Bangla font. The officers' screens, the mail and some rarer messages are only in English.
 
 ## What's proved
-`stet prove` shows these for every input.
-- **Where one may fish.** A stretch is open to a fisher just when they have a permit for it that day and no closure covers it. An upstream closure covers its stretch and all those whose water reaches it, and no other stretch.
-- **Lost days.** Given the river, the closures and the permits, a fisher's lost days are just those of the season on which they had a permit and all their stretches were closed, each counted once.
-- **Shares.** They're whole kilograms, each less than 1 kg from its exact proportion, and they add up to the stock whenever anyone lost a day. Someone who lost no day gets nothing.
-- **Changes,** whichever call makes them. Only officers change closures, the river, the roll, permits, seasons or rice. Each such change adds to the record, and no entry is edited or removed. Shares aren't made final before their season is over. Final shares aren't edited, or reopened while any is marked as collected. A share is marked only if it's final and isn't marked already.
-- **Whose share.** The function that finds a caller's own share only returns that of the fisher whose account it is. The compiler also checks that only the functions listed in src/main.stet can open a saved permit, final share or entry of the record.
+`stet prove` shows these for every input. The proofs are about calls that return, and take the store's word for what its tables hold.
+- **Where one may fish.** A stretch is open to a fisher just when they have a permit for it that day and no closure covers it. An upstream closure covers its stretch and all those whose water reaches it, and no other stretch. A day is called all open, partly closed, lost or without a permit just when the fisher's stretches say so, and "Next day to fish" is the first day with an open one, of those that are searched.
+- **Lost days.** Going by the saved river, closures and permits, a fisher's lost days are just those of the season on which they had a permit and all their stretches were closed, each counted once. Everyone on the roll has one share in an estimate, and nobody else has any.
+- **Shares.** They're whole kilograms, each less than 1 kg from its exact proportion, and they add up to the stock whenever anyone lost a day. Someone who lost no day gets nothing, and someone who lost more days never gets less. A spare kilogram goes to whoever lost most by the rounding, and in a tie to the lower roll number. The officers' sheet has everyone on the roll, each with their own days, rice and collection.
+- **Changes,** whichever call makes them. Only officers change closures, the river, the roll, permits, seasons or rice. Each such change adds to the record, and no entry is edited or removed. A closure is only saved for a stretch that exists.
+- **Final shares,** whichever call saves them. They're that moment's estimate, of the season's own stock, and aren't saved before midnight in Bangladesh after its last day. They aren't edited, or reopened while any is marked as collected. A share is marked only if it's final and isn't marked already, and its fisher is on the roll and has rice in that season.
+- **A fisher's own.** The permits and statements that a member is sent are all of those of the fisher whose account it is, and nobody else's. Someone who isn't on the roll is sent none.
+- **What's hidden.** A fisher's statements tell them nothing of the stock, the roll, or another's permits, rice or collection, beyond what their own share does. That share depends on the stock and the total, so it moves when others lose days. The river, the closures and a member's own name tell them nothing of those things at all. That covers refusals, but only of the queries that are listed in src/privacy.stet, and not how long a reply takes.
+
+The compiler also checks that only the functions listed in src/main.stet can open a saved permit, final share or entry of the record. The stock, the roll and the collections aren't wrapped like that, so for a query that's added later, only the tests below guard them.
 
 ## What's checked on every change
-The river has no circle, no closure or permit names a stretch or a fisher that's missing, seasons don't overlap, and final shares add up to their season's stock. A change that would break one of these isn't saved.
+A change that would break one of these isn't saved.
+- The river has no circle, no permit names a stretch or a fisher that's missing, and seasons don't overlap.
+- A stretch that a closure or a permit names isn't removed, and nor is a fisher who has a permit or lost days in a final season.
+- No account belongs to two fishers.
+- An entry of the record says which officer made the change, and when.
+
+A new release also tests the rows that earlier ones saved, for the first of those and for sound final shares and collections, and doesn't start if any fails.
 
 ## What's only tested
-- That the saved rows are passed to the proved functions properly, and that the screens show their answers. Nothing about the page is proved.
-- That no reply tells a fisher of another's permits or rice, or of the stock. A fisher's own share does depend on the total, so it moves when others lose days.
-- Who gets the spare kilograms, and that more lost days never mean less rice.
-- That a season ends at midnight in Bangladesh after its last day, and that the record's entries say the right things.
+- That the screens show the server's answers, and give the proved functions the right rows. Nothing about the page is proved.
+- That an officer's valid change is accepted and saves what they asked for, and that every proper river is accepted. Generated work is run on the server and on a plain model, which have to agree after each step.
+- Signing in, who counts as an officer, and that a member can't call what's only for officers.
+- That no route at all tells a fisher, a member who isn't on the roll or a visitor of another's permits, rice or collection, or of the stock or the roll. Each scene is played with and without the secret.
+- That roll numbers are never given twice, who is listed as having nowhere to fish, and that the record's entries say the right things.
 - Screens that are out of date, officers who act at once, lost replies and restarts.
-- A cooperative of 2,000 fishers, on the built server. Working out a year's shares for it takes about 80 ms, and is done afresh for each screen that shows an estimate.
+- A cooperative of 2,000 fishers, on the built server. Working out a year's shares for it takes about 60 ms, and is done afresh for each screen that shows an estimate.
 
 To run them all, use `stet prove --thorough` and `stet test --thorough --scripts`. The scripts need Python 3 and Chromium.
 
 ## Finding your way
 - share/ has the rules that both sides use: the river, closures, and a fisher's waters.
-- src/ is the server. Begin with relief.stet, which divides the rice, and then state.stet, rules.stet and access.stet.
+- src/ is the server. Begin with relief.stet, which divides the rice, and then state.stet, rules.stet and access.stet. entitlement.stet and privacy.stet are only for proofs.
 - site/ is the page. It uses Stet's data table, tree view, combobox, dialogs and toasts. The diagram is only put in extra/zoomable once it's too wide to read on a phone. A permit's stretches are ticked beside the diagram, and not chosen in a MultiSelect, so that they can all be seen at once.
 - After a change to the saved types, run `stet accept`. `stet release` writes a release to out/.
 
