@@ -39,15 +39,15 @@ pub view Shell(children: view()) in Layout {
     <header>
       <a class="brand" href="/"><Icon name={icons.fish_symbol}/>{say(:app_name)}</a>
       <nav>
-        <NavLink section=""><Icon name={icons.waves}/>{say(:river)}</NavLink>
-        <NavLink section="closures"><Icon name={icons.ban}/>{say(:closures)}</NavLink>
+        <NavLink to="/"><Icon name={icons.waves}/>{say(:river)}</NavLink>
+        <NavLink to="/closures"><Icon name={icons.ban}/>{say(:closures)}</NavLink>
         if @is_officer {
-          <NavLink section="fishers"><Icon name={icons.users}/>"Fishers"</NavLink>
-          <NavLink section="rice"><Icon name={icons.wheat}/>"Rice"</NavLink>
-          <NavLink section="stretches"><Icon name={icons.git_fork}/>"Stretches"</NavLink>
-          <NavLink section="record"><Icon name={icons.scroll_text}/>"Record"</NavLink>
+          <NavLink to="/fishers"><Icon name={icons.users}/>"Fishers"</NavLink>
+          <NavLink to="/rice"><Icon name={icons.wheat}/>"Rice"</NavLink>
+          <NavLink to="/stretches"><Icon name={icons.git_fork}/>"Stretches"</NavLink>
+          <NavLink to="/record"><Icon name={icons.scroll_text}/>"Record"</NavLink>
         } else {
-          <NavLink section="my-rice"><Icon name={icons.wheat}/>{say(:your_rice)}</NavLink>
+          <NavLink to="/my-rice"><Icon name={icons.wheat}/>{say(:your_rice)}</NavLink>
         }
       </nav>
       <div class="row">
@@ -76,10 +76,10 @@ pub view LanguageLink(shows_name: Bool = false) {
   </a>
 }
 
-view NavLink(section: Str, children: view()) {
-  live is_current = (router.segments().first() else "") == section
+view NavLink(to: Href, children: view()) {
+  live is_current = "{to}" == "/{router.segments().first() else ""}"
 
-  <a href="/{section}" aria-current={if @is_current { "page" }}>
+  <a href={to} aria-current={if @is_current { "page" }}>
     children()
   </a>
 }
