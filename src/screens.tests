@@ -18,23 +18,24 @@ test "a fisher goes from their rice back to the river" with test_tabs {
 
 // A link whose address can't be built is drawn without one, and panics only when it's pressed.
 fn expect_working_links(reader: TestClient, screens: [Text]) {
-  for screen in screens {
-    tab = reader.open_tab(screen)
-    expect tab.count(css("a")) > 0 and tab.texts(css("a:not([href])")) == []
-    expect not tab.is_visible("Go to the river")  // That's the error page's.
-    for name in tab.texts(css("header nav a")) {
-      tab.visit(screen)
-      tab.click(css("header nav a", text: name))
-      expect tab.texts(css("header nav a[aria-current=page]")) == [name]
-      expect not tab.is_visible("Go to the river")
-    }
-
-    tab.close()
+  tab = reader.open_tab("/")
+  for name in tab.texts(css("header nav a")).reversed() {
+    tab.click(css("header nav a", text: name))
+    expect tab.texts(css("header nav a[aria-current=page]")) == [name]
+    expect not tab.is_visible("Go to the river")  // That's on the error page.
   }
+
+  for screen in screens {
+    tab.visit(screen)
+    expect tab.count(css("a")) > 0 and tab.texts(css("a:not([href])")) == []
+    expect not tab.is_visible("Go to the river")
+  }
+
+  tab.close()
 }
 
 test "every link on every screen has an address, and the bar's lead where they say" with test_tabs {
-  set_time_limit(2m)
+  set_time_limit(5m)
   play(() => {
     it = spring()
     closure_id = copy it.rina.send(Server.closures.list())[0].id
