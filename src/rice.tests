@@ -56,6 +56,10 @@ pub fn Spring.collecting(self, row: Int) -> calls.ExportCall<()> {
   Server.rice.mark_collected(@season_id, Seen.of(@sheet().rows[row]))
 }
 
+fn Spring.undoing(self, row: Int) -> calls.ExportCall<()> {
+  Server.rice.unmark_collected(@season_id, Seen.of(@sheet().rows[row]))
+}
+
 fn column(tab: BrowserTab, number: Int) -> List<Text> {
   tab.texts(css("tbody td:nth-child({number})"))
 }
@@ -227,5 +231,24 @@ test "a handover whose reply is lost is saved once, and isn't reported as a seco
     wait(45s)
     expect tab.is_visible("These shares are final. 21 of 100 kg collected.")
     expect not tab.has_text(css("body"), "already collected")
+  })
+}
+
+test "an Undo on a screen that's behind doesn't wipe out a later handover" with test_tabs {
+  play(() => {
+    (it, admin) = (spring(), signed_in("admin"))
+    it.settle()
+    it.rina.send(it.collecting(1))
+    tab = it.rina.open_tab("/rice/{it.season_id}")
+    tab.click("Undo Karim's collection")
+
+    // While Rina is away, the admin undoes the same mistake, and Karim then really collects.
+    tab.hide()
+    admin.send(it.undoing(1))
+    admin.send(it.collecting(1))
+    tab.show()
+    wait(2s)
+    tab.click("Not collected")
+    expect it.sheet().rows[1].collected_on is not none
   })
 }
