@@ -60,6 +60,10 @@ fn Spring.undoing(self, row: Int) -> calls.ExportCall<()> {
   Server.rice.unmark_collected(@season_id, Seen.of(@sheet().rows[row]))
 }
 
+fn Spring.reopening(self) -> calls.ExportCall<()> {
+  Server.rice.reopen(Seen.of(@sheet().figures.season))
+}
+
 fn column(tab: BrowserTab, number: Int) -> List<Text> {
   tab.texts(css("tbody td:nth-child({number})"))
 }
@@ -250,5 +254,50 @@ test "an Undo on a screen that's behind doesn't wipe out a later handover" with 
     wait(2s)
     tab.click("Not collected")
     expect it.sheet().rows[1].collected_on is not none
+  })
+}
+
+type RowWithRice = Int where 0 <= it <= 2
+type Correction = hand_over_again(RowWithRice) | add_a_late_closure
+type Corrections = List<Correction> where it.size <= 6
+
+// Takes a decision back and makes another, and returns the calls that took anything back.
+fn Spring.correct(self, correction: Correction, day: Int) -> List<calls.ExportCall<()>> {
+  collected = [0, 1, 2].filter(row => @sheet().rows[row].collected_on is not none)
+  taking_back = match correction {
+    :hand_over_again(row) => collected.filter(it => it == row).map(it => @undoing(it))
+    :add_a_late_closure => collected.map(row => @undoing(row)) + [@reopening()]
+  }
+
+  for call in taking_back { @rina.send(call) }
+  match correction {
+    :hand_over_again(row) => @rina.send(@collecting(row))
+    :add_a_late_closure => {
+      @rina.send(Server.closures.declare(closure(@river.meghna, :upstream, day, day)))
+      @rina.send(Server.rice.make_final(Seen.of(@sheet().figures)))
+    }
+  }
+
+  taking_back
+}
+
+test "nobody takes back a handover or final shares that they haven't seen" (
+  corrections: Corrections,
+) {
+  set_time_limit(5m)
+  play(() => {
+    (it, admin) = (spring(), signed_in("admin"))
+    it.settle()
+
+    // The admin presses each button that Rina did, on a screen that still shows what she saw.
+    var late_presses = List<calls.ExportCall<()>>()
+    for i, correction in corrections {
+      late_presses.append(it.correct(correction, day: i + 1))
+      before = it.sheet()
+      for press in late_presses {
+        status = admin.post_call(press).status()
+        expect it.sheet() == before and status < 500
+      }
+    }
   })
 }
