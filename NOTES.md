@@ -47,6 +47,7 @@ The brief leaves these open. Each says what the app does until the owner decides
 - Final shares ignore such changes. So a closure that's entered late earns rice only if its season is reopened, and the diagram for a past day can then differ from the final count.
 - A final season can't be edited or deleted until it's reopened.
 - An officer can undo a collection that was marked by mistake. That's recorded.
+- Undo and Reopen are refused if the handover or the shares that the officer was looking at have since been replaced by others.
 - Withdrawing a closure or a permit removes it as if it had never been. To end one early, an officer changes its last day.
 - A river may have several mouths. No two stretches have the same name, ignoring case.
 - A stretch can't be removed while another flows into it, or a closure or a permit names it. A fisher can't be removed while they have a permit, or lost days in a final season.

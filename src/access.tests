@@ -110,7 +110,7 @@ fn give_waters_and_rice(admin: TestClient, name: Str) {
 
   finishing = Server.rice.make_final(Seen.of(admin.send(Server.rice.sheet(id)).figures))
   admin.send(finishing)
-  admin.send(Server.rice.reopen(Seen.of(admin.send(Server.rice.sheet(id)).figures.season)))
+  admin.send(Server.rice.reopen(Seen.of(admin.send(Server.rice.sheet(id)).figures)))
   admin.send(finishing)
   admin.send(Server.rice.mark_collected(id, Seen.of(last_row(admin, id))))
   admin.send(Server.rice.unmark_collected(id, Seen.of(last_row(admin, id))))

@@ -193,7 +193,7 @@ fn Office.apply(self, step: Step) {
       @rina.send(Server.fishers.remove(Seen.of(fisher)))
     }
     :make_final => @rina.send(Server.rice.make_final(Seen.of(sheet.figures)))
-    :reopen => @rina.send(Server.rice.reopen(Seen.of(sheet.figures.season)))
+    :reopen => @rina.send(Server.rice.reopen(Seen.of(sheet.figures)))
     :collect(who) | :undo(who) => {
       row = sheet.rows.first_where(it => it.fisher_id == @fishers[Int(who)]) else return
       if step is :collect(_) {

@@ -26,12 +26,15 @@ pub data SheetRow {
   days_lost: Int,
   kg: Int,
   collected_on: Date?,
+
+  // So that an Undo on a screen that's behind can't wipe out a later handover on the same day.
+  collection_id: Text?,
 }
 
 pub SheetRow is fields.Fields
 
-// What an officer agrees to when they make the shares final. The digest stands for every share, so
-// that the page needn't send the whole sheet back.
+// What an officer decides on when they make the shares final, or reopen them. The digest stands for
+// every share, so that the page needn't send the whole sheet back.
 pub data Figures { season: Season, digest: Text }
 
 // It has a row for everyone on the roll.
@@ -81,6 +84,7 @@ fn sheet_row(
   fisher: SavedFisher,
   share: Share?,
 ) -> SheetRow {
+  collection = db.collections.get((season_id, fisher_id))
   SheetRow {
     fisher_id,
     number: fisher.number,
@@ -88,7 +92,8 @@ fn sheet_row(
     village: fisher.village,
     days_lost: share?.lost_days.size else 0,
     kg: share?.kg else 0,
-    collected_on: db.collections.get((season_id, fisher_id))?.day,
+    collected_on: collection?.day,
+    collection_id: collection?.id,
   }
 }
 
@@ -140,16 +145,17 @@ fn settlement_of(
 }
 
 // Lets the shares follow the closures and permits again.
-export mutation reopen(_: Staff, edit db: State, edit tx: Tx, seen: Seen<Season>) {
-  id = seen.value.id
+export mutation reopen(staff: Staff, edit db: State, edit tx: Tx, seen: Seen<Figures>) {
+  id = seen.value.season.id
   if not db.settlements.has(id) { return }
   if db.collections.count_under(id) > 0 {
     fail calls.invalid("Some of this rice has been collected, so the shares can't change now.")
   }
 
-  seen.check_unchanged(seasons.find(db, id))
+  season = seasons.find(db, id)
+  seen.check_unchanged(figures_of(season, access.all_shares(db, staff, id)))
   db.settlements.remove(id)
-  record.write(edit db, edit tx, "Reopened the shares", is_now: seen.value.details.name)
+  record.write(edit db, edit tx, "Reopened the shares", is_now: season.details.name)
 }
 
 export mutation mark_collected(
@@ -169,6 +175,7 @@ export mutation mark_collected(
   seen.check_unchanged(row)
   if row.kg <= 0 { fail calls.invalid("{row.name} has no rice to collect.") }
   db.collections.insert((season_id, row.fisher_id), Collection {
+    id: tx.new_id(),
     day: day_in_bangladesh(tx.now),
     officer_id: tx.user_id,
   })

@@ -60,9 +60,7 @@ fn Spring.undoing(self, row: Int) -> calls.ExportCall<()> {
   Server.rice.unmark_collected(@season_id, Seen.of(@sheet().rows[row]))
 }
 
-fn Spring.reopening(self) -> calls.ExportCall<()> {
-  Server.rice.reopen(Seen.of(@sheet().figures.season))
-}
+fn Spring.reopening(self) -> calls.ExportCall<()> { Server.rice.reopen(Seen.of(@sheet().figures)) }
 
 fn column(tab: BrowserTab, number: Int) -> List<Text> {
   tab.texts(css("tbody td:nth-child({number})"))
@@ -128,11 +126,12 @@ test "final shares outlast a restart, and ignore later changes until they're reo
       and e.message.contains("Reopen them first")
     expect remove_fisher(it.rina, it.ann_id) fails e and e.message.contains("has a final share")
 
-    it.rina.send(Server.rice.reopen(Seen.of(season)))
+    reopening = it.reopening()
+    it.rina.send(reopening)
     expect it.kilograms() == [0, 34, 33, 33]
 
     // A second officer who also meant to reopen them has nothing left to do.
-    signed_in("admin").send(Server.rice.reopen(Seen.of(season)))
+    signed_in("admin").send(reopening)
     expect it.rina.send(Server.record.page(none)).lines[0].officer == "rina"
   })
 }
@@ -155,7 +154,7 @@ test "if one officer reopens the shares as another hands one over, just one of t
     it = spring()
     it.settle()
     (admin, handing_over) = (signed_in("admin"), it.collecting(1))
-    reopening = Server.rice.reopen(Seen.of(it.sheet().figures.season))
+    reopening = it.reopening()
     simulate(only: [], () => {
       statuses = tasks.map_index(2, i => {
         if i == 0 {
@@ -179,13 +178,10 @@ test "shares can't be reopened once any is collected, and an empty one can't be 
     it.settle()
     expect it.rina.send(it.collecting(3)) fails e and e.message == "Nuru has no rice to collect."
     expect it.ann.send(it.collecting(0)) fails e and e.kind is :forbidden
-    expect it.ann.send(Server.rice.reopen(Seen.of(it.sheet().figures.season))) fails e
-      and e.kind is :forbidden
+    expect it.ann.send(it.reopening()) fails e and e.kind is :forbidden
     it.rina.send(it.collecting(0))
-    undoing = Server.rice.unmark_collected(it.season_id, Seen.of(it.sheet().rows[0]))
-    expect it.ann.send(undoing) fails e and e.kind is :forbidden
-    expect it.rina.send(Server.rice.reopen(Seen.of(it.sheet().figures.season))) fails e
-      and e.message.contains("has been collected")
+    expect it.ann.send(it.undoing(0)) fails e and e.kind is :forbidden
+    expect it.rina.send(it.reopening()) fails e and e.message.contains("has been collected")
   })
 }
 

@@ -111,7 +111,8 @@ fn are_days_of(season: Period, days: [Date]) -> Bool {
 // The owner of the private rows that belong to no one fisher.
 pub const office = "office"
 
-pub data Collection { day: Date, officer_id: Text }
+// `id` tells one handover of a share from the next. It's "" in rows from before it was added.
+pub data Collection { day: Date, officer_id: Text, id: Text = "" }
 
 pub data Entry { at: Moment, officer_id: Text, what: Text, was: Text, is_now: Text }
 

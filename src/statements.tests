@@ -181,6 +181,7 @@ fn guess_at_secrets(it: Spring, outsiders: [TestClient]) {
     days_lost: 3,
     kg: 21,
     collected_on: none,
+    collection_id: none,
   })
 
   season = SeasonDetails { name: "Spring", days: in_march(1, 10), stock_kg: 100 }

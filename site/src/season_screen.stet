@@ -61,7 +61,7 @@ view EstimateNotice(figures: Figures, today: Date) {
 }
 
 view FinalNotice(sheet: Sheet) {
-  live decision = calls.deciding_on(sheet.figures.season)
+  live decision = calls.deciding_on(sheet.figures)
   live shared_kg = sheet.rows.sum(row => row.kg)
   live collected_kg = sheet.rows.filter(row => row.collected_on is not none).sum(row => row.kg)
 
