@@ -1,6 +1,6 @@
 import test_tabs { css }
 import server/scenarios { TestClient }
-import ./account { joined }
+import ./account { join_as_eve, joined }
 import ./main { play }
 import ./people { id_of }
 import ./stretches { officer }
@@ -76,5 +76,20 @@ test "a fisher whose invitation is withdrawn stays on the roll, with no account"
     ann = add_fisher(rina, "Ann", id_of(rina, "ann"))
     rina.send(Server.people.withdraw(id_of(rina, "ann")))
     expect rina.send(Server.fishers.one(ann)).details.account_id is none
+  })
+}
+
+test "a stranger can't pass for a fisher by putting the fisher's address in their name"
+    with test_tabs {
+  play(() => {
+    rina = officer()
+
+    // The field shows only the start of this, and the spaces make that look like all of it.
+    join_as_eve("Karim (karim@example.com){" ".repeat(70)}.")
+    tab = rina.open_tab("/fishers/{add_fisher(rina, "Karim")}")
+    tab.click("Edit details")
+    tab.type("Account", "karim@example.com")
+    tab.click(css("[role=option]"))
+    expect tab.value("Account").first_bytes(25).contains("eve@example.com")
   })
 }
