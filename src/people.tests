@@ -1,6 +1,7 @@
-import test_tabs { open_tab }
+import test_tabs { css, open_tab }
 import server/scenarios { TestClient, anonymous, checkpoint }
-import ./account { mailed_code, signed_in }
+import ./account { join_as_eve, mailed_code, signed_in }
+import ./fishers { add_fisher }
 import ./main { play }
 import ./people
 import ./reset
@@ -55,5 +56,20 @@ test "an admin can disable another, even the first, but not themselves" with sce
     ann.send(Server.people.set_disabled(id_of(ann, "admin"), true))
     expect first.send(Server.people.list()) fails e and e.kind is :signed_out
     expect ann.send(Server.people.set_disabled(ann_id, true)) fails e and e.kind is :forbidden
+  })
+}
+
+test "whatever someone calls themselves, officers read their confirmed address first" (
+  name: UserName,
+) with scenarios, test_tabs {
+  set_time_limit(5m)
+  play(() => {
+    admin = signed_in("admin")
+    join_as_eve(name)
+    tab = admin.open_tab("/people")
+    expect tab.texts(css("main li"))[1].starts_with("eve@example.com ")
+
+    // The roll's screens show this label as it is.
+    expect admin.send(Server.fishers.accounts())[1].label.starts_with("eve@example.com ")
   })
 }
