@@ -1,6 +1,7 @@
 // Joining, signing in, and a user's own account.
 import calls
 import server/backend { Password, Session, User }
+import server/members { Member }
 import ../share/joining { anyone_may_join }
 import ./account_mail
 import ./roles { Role }
@@ -9,6 +10,10 @@ import ./state { database, State }
 pub type UserName = state.UserName
 
 pub fn name_of(db: State, user_id: Str) -> Text { db.names.get(user_id) else "" }
+
+// How officers are shown an account. Anyone can join under any name, even one that looks like an
+// address, so the address that they've confirmed comes first, where a narrow field can't hide it.
+pub fn label_of(db: State, member: Member) -> Text { "{member.name} ({name_of(db, member.id)})" }
 
 export query my_name(user: User, db: State) -> Text { name_of(db, user.id) }
 

@@ -26,12 +26,11 @@ export query one(staff: Staff, db: State, id: Text) -> Fisher {
   shown(id, access.fisher(db, staff, id))
 }
 
-// Anyone can join under any name, so the label has the address that they've confirmed too.
 export query accounts(_: Staff) -> List<Account> {
   db = database.state()
   database.members().list().items.map(member => Account {
     id: member.id,
-    label: "{account.name_of(db, member.id)} ({member.name})",
+    label: account.label_of(db, member),
     is_officer: member.role >= Role.officer.rank(),
     fisher_id: db.fishers.find(it => it.account, member.id)?.0,
   })

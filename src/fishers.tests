@@ -35,9 +35,9 @@ test "an officer enrolls a fisher, links their account, and takes them off the r
 
     tab.click("Edit details")
     tab.type("Account", "ann")
-    tab.click(css("[role=option]", text: "ann (ann@example.com)"))
+    tab.click(css("[role=option]", text: "ann@example.com (ann)"))
     tab.click("Save")
-    expect tab.is_visible("Roll no. 1 · Harina · ann (ann@example.com)")
+    expect tab.is_visible("Roll no. 1 · Harina · ann@example.com (ann)")
     tab.click("Fishers")
     expect tab.has_text(css("tbody"), "Linked") and tab.count(css(".alert")) == 0
 

@@ -29,7 +29,7 @@ pub fn add_first_admin() {
 
 pub data Person {
   key id: Text,
-  name: Text,
+  label: Text,
   email: Text,
   role: Role,
   is_invited: Bool,
@@ -40,7 +40,7 @@ pub data Person {
 export query list(staff: Staff) -> List<Person> {
   database.members().list().items.map(member => Person {
     id: member.id,
-    name: account.name_of(database.state(), member.id),
+    label: account.label_of(database.state(), member),
     email: member.name,
     role: roles.with_rank(member.role),
     is_invited: member.invited,

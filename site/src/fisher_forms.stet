@@ -62,6 +62,7 @@ view FisherFields(edit draft: Draft<FisherDetails>, accounts: List<Account>, fis
       <combobox.SelectField
         aria-label="Account"
         placeholder="None"
+        style.width="100%"
         value={edit @draft.account_id}
         options={@matches[..min(@matches.size, most_suggestions)].map(as_option)}
         saved={@own.map(as_option)}
