@@ -3,6 +3,7 @@ import test_tabs { css }
 import server/scenarios
 import ../share/calendar { in_march }
 import ../share/closing { Closure }
+import ../share/waters { permit }
 import ./account { signed_in }
 import ./closures
 import ./fishers { add_fisher }
@@ -51,5 +52,18 @@ test "the second page starts where the first one ends" {
     expect first.lines.size == 50 and first.lines[49].is_now.starts_with("Fisher 3,")
     second = rina.send(Server.record.page(first.next))
     expect second.lines.size == 2 and second.lines[0].is_now.starts_with("Fisher 2,")
+  })
+}
+
+test "the record tells a handover to one Karim from a handover to another" {
+  play(() => {
+    it = spring()
+    same_waters = permit([it.river.titas, it.river.gomti], 1, 31)
+    it.rina.send(Server.permits.issue(add_fisher(it.rina, "Karim"), same_waters))
+    it.settle()
+    it.rina.send(it.collecting(1))
+    it.rina.send(it.collecting(4))
+    lines = it.rina.send(Server.record.page(none)).lines
+    expect (lines[0].what, lines[0].is_now) != (lines[1].what, lines[1].is_now)
   })
 }
