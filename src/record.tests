@@ -1,16 +1,18 @@
 import calls { Edit, Seen }
 import test_tabs { css }
-import server/scenarios
+import server/scenarios { TestClient, wait }
 import ../share/calendar { in_march }
-import ../share/closing { Closure }
+import ../share/closing { Closure, closure }
 import ../share/waters { permit }
-import ./account { signed_in }
+import ./account { join_as_eve, signed_in }
 import ./closures
-import ./fishers { add_fisher }
+import ./fishers { FisherDetails, add_fisher, remove_fisher }
 import ./main { play }
+import ./people { id_of }
 import ./permits
 import ./rice { spring }
-import ./stretches { officer }
+import ./seasons { add_season }
+import ./stretches { add_river, officer }
 
 with scenarios
 
@@ -65,5 +67,86 @@ test "the record tells a handover to one Karim from a handover to another" {
     it.rina.send(it.collecting(4))
     lines = it.rina.send(Server.record.page(none)).lines
     expect (lines[0].what, lines[0].is_now) != (lines[1].what, lines[1].is_now)
+  })
+}
+
+// ## Namesakes
+// Only stretches need different names. So these make every kind of change to each of two
+// namesakes, and no two of those entries may read the same.
+
+// Returns the entries that have this name, and that read the same as another.
+fn look_alikes(reader: TestClient, name: Str) -> List<Text> {
+  lines = reader.send(Server.record.page(none)).lines
+  entries = lines.map(it => "{it.what}: {it.was}: {it.is_now}").filter(it => it.contains(name))
+  expect entries.size >= 10 and lines.size < page_size
+  entries.filter(entry => entries.count(other => other == entry) > 1)
+}
+
+fn settle_and_take_back(rina: TestClient, season_id: Text) {
+  rina.send(Server.rice.make_final(Seen.of(rina.send(Server.rice.sheet(season_id)).figures)))
+  for row in rina.send(Server.rice.sheet(season_id)).rows {
+    rina.send(Server.rice.mark_collected(season_id, Seen.of(row)))
+  }
+
+  sheet = rina.send(Server.rice.sheet(season_id))
+  for row in sheet.rows {
+    rina.send(Server.rice.unmark_collected(season_id, Seen.of(row)))
+  }
+
+  rina.send(Server.rice.reopen(Seen.of(sheet.figures)))
+}
+
+test "every entry about a fisher says which one" {
+  play(() => {
+    rina = officer()
+    khal = copy add_river(rina).khal
+    (ids, waters) = ([add_fisher(rina, "Karim"), add_fisher(rina, "Karim")], permit([khal], 1, 9))
+    for id in ids { rina.send(Server.permits.issue(id, waters)) }
+    rina.send(Server.closures.declare(closure(khal, :one_stretch, 1, 9)))
+    wait(240h)
+    settle_and_take_back(rina, add_season(rina, 1, 2, 100))
+    for id in ids {
+      issued = copy rina.send(Server.permits.of_fisher(id))[0]
+      _ = rina.send(Server.permits.update(id, issued.id, Edit.of(waters, waters)))
+      rina.send(Server.permits.withdraw(Seen.of(issued)))
+      rina.send(Server.people.invite("Karim", "karim@example.com", :member))
+      was = rina.send(Server.fishers.one(id)).details
+      linked = FisherDetails { ..was, account_id: id_of(rina, "karim") }
+      _ = rina.send(Server.fishers.update(id, Edit.of(was, linked)))
+      rina.send(Server.people.withdraw(id_of(rina, "karim")))
+      remove_fisher(rina, id)
+    }
+
+    expect look_alikes(rina, "Karim") == []
+  })
+}
+
+test "every entry about a season says which one" {
+  play(() => {
+    rina = officer()
+    khal = copy add_river(rina).khal
+    rina.send(Server.permits.issue(add_fisher(rina, "Karim"), permit([khal], 1, 9)))
+    rina.send(Server.closures.declare(closure(khal, :one_stretch, 1, 9)))
+    wait(240h)
+    for day in [1, 2] {
+      id = add_season(rina, day, day, 100)
+      settle_and_take_back(rina, id)
+      season = copy rina.send(Server.seasons.list())[0]
+      _ = rina.send(Server.seasons.update(id, Edit.of(season.details, season.details)))
+      rina.send(Server.seasons.delete(Seen.of(season)))
+    }
+
+    expect look_alikes(rina, "Spring") == []
+  })
+}
+
+test "every entry says which officer made it" with test_tabs {
+  play(() => {
+    (rina, admin) = (officer(), signed_in("admin"))
+    join_as_eve("rina")
+    admin.send(Server.people.set_role(id_of(admin, "eve"), :officer))
+    _ = (add_fisher(rina, "Karim"), add_fisher(signed_in("eve"), "Mala"))
+    signatures = admin.open_tab("/record").texts(css(".record small"))
+    expect signatures.map(it => Text(it.cut(' ').0)) == ["eve@example.com", "rina@example.com"]
   })
 }
