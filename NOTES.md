@@ -43,6 +43,7 @@ The brief leaves these open. Each says what the app does until the owner decides
 - Days are Bangladesh's (UTC+6), wherever the reader is. Dates from one day to another include both.
 - Anyone with an email address can join, and then sees the river and its closures. A fisher needs no account to be on the roll or to get rice.
 - Names aren't checked, so officers are shown an account's confirmed address first, and its name after that.
+- Fishers, seasons and officers may have the same name as another. So the record also gives a fisher's roll number, a season's dates and an officer's address.
 - Roll numbers count up from 1, and are never given twice.
 - Until they're final, shares are estimates. They count the closures still to come, and follow every change to closures, permits and the river's shape, even for days that have passed.
 - Final shares ignore such changes. So a closure that's entered late earns rice only if its season is reopened, and the diagram for a past day can then differ from the final count.

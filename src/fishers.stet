@@ -39,8 +39,9 @@ export query accounts(_: Staff) -> List<Account> {
 export mutation add(_: Staff, edit db: State, edit tx: Tx, details: FisherDetails) -> Text {
   id = tx.new_id()
   db.last_roll_number += 1
-  save(edit db, id, db.last_roll_number, details)
-  record.write(edit db, edit tx, "Added a fisher", is_now: describe(tx, details))
+  number = db.last_roll_number
+  save(edit db, id, number, details)
+  record.write(edit db, edit tx, "Added a fisher", is_now: describe(tx, number, details))
   id
 }
 
@@ -58,8 +59,8 @@ export mutation update(
     edit db,
     edit tx,
     "Changed a fisher",
-    describe(tx, fisher.details),
-    describe(tx, details),
+    describe(tx, fisher.number, fisher.details),
+    describe(tx, fisher.number, details),
   )
   details
 }
@@ -78,7 +79,12 @@ export mutation remove(staff: Staff, edit db: State, edit tx: Tx, seen: Seen<Fis
   }
 
   db.fishers.remove(id)
-  record.write(edit db, edit tx, "Removed a fisher", was: describe(tx, seen.value.details))
+  record.write(
+    edit db,
+    edit tx,
+    "Removed a fisher",
+    was: describe(tx, seen.value.number, seen.value.details),
+  )
 }
 
 fn save(edit db: State, id: Str, number: Int, details: FisherDetails) {
@@ -97,11 +103,19 @@ fn save(edit db: State, id: Str, number: Int, details: FisherDetails) {
 pub fn unlink(edit db: State, edit tx: Tx, account_id: Str) {
   (id, fisher) = db.fishers.find(it => it.account, account_id) else return
   db.fishers.put(id, SavedFisher { ..fisher, account_id: none })
-  record.write(edit db, edit tx, "Withdrew {fisher.name}'s invitation")
+  record.write(
+    edit db,
+    edit tx,
+    "Withdrew the invitation of {record.fisher_text(fisher.name, fisher.number)}",
+  )
 }
 
-fn describe(tx: Tx, details: FisherDetails) -> Text {
+fn describe(tx: Tx, number: Int, details: FisherDetails) -> Text {
   email = if details.account_id is some(id) { tx.members.get(id)?.name } else { none }
-  parts: List<Text> = [details.name, details.village, email else "no account"]
+  parts: List<Text> = [
+    record.fisher_text(details.name, number),
+    details.village,
+    email else "no account",
+  ]
   parts.filter(part => not part.is_blank()).join(", ")
 }

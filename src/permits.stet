@@ -46,9 +46,9 @@ export query of_fisher(staff: Staff, db: State, fisher_id: Text) -> List<IssuedP
 }
 
 export mutation issue(staff: Staff, edit db: State, edit tx: Tx, fisher_id: Text, permit: Permit) {
-  name = access.fisher(db, staff, fisher_id).name
+  holder = holder_text(db, staff, fisher_id)
   save(edit db, fisher_id, tx.new_id(), permit)
-  record.write(edit db, edit tx, "Issued a permit to {name}", is_now: describe(db, permit))
+  record.write(edit db, edit tx, "Issued a permit to {holder}", is_now: describe(db, permit))
 }
 
 export mutation update(
@@ -62,12 +62,12 @@ export mutation update(
   saved = access.permit(db, staff, fisher_id, id)
     else fail calls.not_found("That permit has been withdrawn.")
   permit = change.over(saved)
-  name = access.fisher(db, staff, fisher_id).name
+  holder = holder_text(db, staff, fisher_id)
   save(edit db, fisher_id, id, permit)
   record.write(
     edit db,
     edit tx,
-    "Changed a permit of {name}'s",
+    "Changed a permit of {holder}",
     describe(db, saved),
     describe(db, permit),
   )
@@ -79,14 +79,19 @@ export mutation withdraw(staff: Staff, edit db: State, edit tx: Tx, seen: Seen<I
   IssuedPermit { id, fisher_id, .. } = seen.value
   permit = access.permit(db, staff, fisher_id, id) else return
   seen.check_unchanged(IssuedPermit { id, fisher_id, permit })
-  name = access.fisher(db, staff, fisher_id).name
+  holder = holder_text(db, staff, fisher_id)
   db.permits.remove((fisher_id, id))
-  record.write(edit db, edit tx, "Withdrew a permit of {name}'s", was: describe(db, permit))
+  record.write(edit db, edit tx, "Withdrew a permit of {holder}", was: describe(db, permit))
 }
 
 fn save(edit db: State, fisher_id: Str, id: Str, permit: Permit) {
   for stretch_id in permit.stretch_ids { stretches.check_exists(db, stretch_id) }
   db.permits.put((fisher_id, id), Private(fisher_id, SavedPermit { permit }))
+}
+
+fn holder_text(db: State, staff: Staff, fisher_id: Str) -> Text {
+  fisher = access.fisher(db, staff, fisher_id)
+  record.fisher_text(fisher.name, fisher.number)
 }
 
 fn describe(db: State, permit: Permit) -> Text {

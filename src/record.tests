@@ -30,18 +30,21 @@ test "the record says who changed what, and from what, and only officers read it
 
     tab = it.rina.open_tab("/record")
     expect tab.texts(css(".record li:nth-child(-n+4) .lines > :not(small)")) == [
-      "Handed 29 kg to Karim",
-      "Spring",
+      "Handed 29 kg to Karim (roll no. 2)",
+      "Spring, 1 Mar 2027 to 10 Mar 2027",
       "Made the shares final",
-      "Spring",
-      "Withdrew a permit of ann's",
+      "Spring, 1 Mar 2027 to 10 Mar 2027",
+      "Withdrew a permit of ann (roll no. 1)",
       "Khal, 1 Mar 2027 to 31 Mar 2027",
       "Changed a closure",
       "Titas and everything upstream, 1 Mar 2027 to 6 Mar 2027: Hilsa spawning",
       "Titas and everything upstream, 1 Mar 2027 to 5 Mar 2027: Hilsa spawning",
     ]
 
-    expect tab.has_text(css(".record li:nth-child(4) small"), "Admin · Mar 1, 2027")
+    expect tab.has_text(
+      css(".record li:nth-child(4) small"),
+      "admin@example.com (Admin) · Mar 1, 2027",
+    )
     expect it.ann.send(Server.record.page(none)) fails e and e.kind is :forbidden
   })
 }
@@ -51,9 +54,9 @@ test "the second page starts where the first one ends" {
     rina = officer()
     for number in 1..=52 { _ = add_fisher(rina, "Fisher {number}") }
     first = rina.send(Server.record.page(none))
-    expect first.lines.size == 50 and first.lines[49].is_now.starts_with("Fisher 3,")
+    expect first.lines.size == 50 and first.lines[49].is_now.starts_with("Fisher 3 (")
     second = rina.send(Server.record.page(first.next))
-    expect second.lines.size == 2 and second.lines[0].is_now.starts_with("Fisher 2,")
+    expect second.lines.size == 2 and second.lines[0].is_now.starts_with("Fisher 2 (")
   })
 }
 

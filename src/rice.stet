@@ -119,7 +119,7 @@ export mutation make_final(staff: Staff, edit db: State, edit tx: Tx, seen: Seen
     message: "The shares have changed since you saw them. Check them, and press again.",
   )
   db.settlements.insert(id, settlement_of(db, id, season.details.stock_kg, shares))
-  record.write(edit db, edit tx, "Made the shares final", is_now: season.details.name)
+  record.write(edit db, edit tx, "Made the shares final", is_now: describe(season))
 }
 
 // Its claims carry what's known of the shares to the proofs of State's rules.
@@ -155,7 +155,7 @@ export mutation reopen(staff: Staff, edit db: State, edit tx: Tx, seen: Seen<Fig
   season = seasons.find(db, id)
   seen.check_unchanged(figures_of(season, access.all_shares(db, staff, id)))
   db.settlements.remove(id)
-  record.write(edit db, edit tx, "Reopened the shares", is_now: season.details.name)
+  record.write(edit db, edit tx, "Reopened the shares", is_now: describe(season))
 }
 
 export mutation mark_collected(
@@ -180,8 +180,8 @@ export mutation mark_collected(
     officer_id: tx.user_id,
   })
 
-  season = seasons.find(db, season_id).details.name
-  record.write(edit db, edit tx, "Handed {row.kg} kg to {row.name}", is_now: season)
+  (fisher, season) = (record.fisher_text(row.name, row.number), seasons.find(db, season_id))
+  record.write(edit db, edit tx, "Handed {row.kg} kg to {fisher}", is_now: describe(season))
 }
 
 // For a share that was marked by mistake.
@@ -196,8 +196,8 @@ export mutation unmark_collected(
   if row.collected_on is none { return }
   seen.check_unchanged(row)
   db.collections.remove((season_id, row.fisher_id))
-  season = seasons.find(db, season_id).details.name
-  record.write(edit db, edit tx, "Marked {row.name}'s rice as not collected", is_now: season)
+  (fisher, season) = (record.fisher_text(row.name, row.number), seasons.find(db, season_id))
+  record.write(edit db, edit tx, "Undid the handover to {fisher}", is_now: describe(season))
 }
 
 fn final_row(db: State, staff: Staff, season_id: Str, fisher_id: Str) -> SheetRow {
@@ -216,3 +216,5 @@ fn final_row(db: State, staff: Staff, season_id: Str, fisher_id: Str) -> SheetRo
   share = access.share_of(db, staff, season_id, fisher_id)
   sheet_row(db, season_id, fisher_id, access.fisher(db, staff, fisher_id), share)
 }
+
+fn describe(season: Season) -> Text { record.season_text(season.details.name, season.details.days) }

@@ -67,5 +67,5 @@ fn check_not_final(db: State, id: Str) {
 }
 
 fn describe(details: SeasonDetails) -> Text {
-  "{details.name}, {record.days_text(details.days)}, with {details.stock_kg.with_commas()} kg"
+  "{record.season_text(details.name, details.days)}, with {details.stock_kg.with_commas()} kg"
 }
