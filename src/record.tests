@@ -49,6 +49,21 @@ test "the record says who changed what, and from what, and only officers read it
   })
 }
 
+// The test's browser is on UTC, where it's still March 11.
+test "the record and the sheet give a handover the same day, wherever the reader is"
+    with test_tabs {
+  play(() => {
+    it = spring()
+    it.settle()
+    wait(10h)
+    it.rina.send(it.collecting(1))
+    tab = it.rina.open_tab("/rice/{it.season_id}")
+    expect tab.texts(css("tbody .status")) == ["Mar 12, 2027"]
+    tab.click("Record")
+    expect tab.has_text(css(".record li:first-child small"), "Mar 12, 2027, 1:00")
+  })
+}
+
 test "the second page starts where the first one ends" {
   play(() => {
     rina = officer()
