@@ -40,7 +40,7 @@ The brief leaves these open. Each says what the app does until the owner decides
 - Every change to the river, closures, the roll, permits, seasons or rice is recorded under the officer's name, and the record is never edited.
 
 ## Other rules
-- Days are Bangladesh's (UTC+6), wherever the reader is. Dates from one day to another include both.
+- Days and times are Bangladesh's (UTC+6), wherever the reader is. Dates from one day to another include both.
 - Anyone with an email address can join, and then sees the river and its closures. A fisher needs no account to be on the roll or to get rice.
 - Names aren't checked, so officers are shown an account's confirmed address first, and its name after that.
 - Fishers, seasons and officers may have the same name as another. So the record also gives a fisher's roll number, a season's dates and an officer's address.

@@ -21,7 +21,7 @@ view RecordScreen(before: Text? = none) at "/record" in Shell {
           <strong>{line.what}</strong>
           if not line.was.is_empty() { <del>{line.was}</del> }
           if not line.is_now.is_empty() { <span>{line.is_now}</span> }
-          <small>"{line.officer_label} · {locale.date_time(line.at)}"</small>
+          <small>"{line.officer_label} · {locale.date_time(line.at, zone: "Asia/Dhaka")}"</small>
         </div>
       </li>
     }
