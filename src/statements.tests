@@ -53,6 +53,20 @@ test "an officer sees a fisher's seasons, latest first, and a newcomer sees none
   })
 }
 
+test "a fisher who was enrolled after the shares were final isn't told that there was no rice"
+    with test_tabs {
+  play(() => {
+    it = spring()
+    it.settle()
+    tab = enrolled(it.rina, "bo").0.open_tab("/my-rice")
+    expect not tab.is_visible("The officers haven't announced any relief rice yet.")
+
+    // That's what the officers' sheet says of them.
+    expect tab.texts(css(".statement h2, .statement .figure")) == ["Spring", "0 kg"]
+    expect not tab.is_visible("Ready to collect")
+  })
+}
+
 test "each fisher is given their own share, wherever they are on the roll" {
   play(() => {
     it = spring()
