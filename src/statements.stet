@@ -31,15 +31,14 @@ spec fn is_statement_of(db: State, fisher_id: Text, statement: Statement) -> Boo
     and collected_on == db.collections.row((season_id, fisher_id))?.day
 }
 
-spec fn accounts_for(db: State, fisher_id: Text, statements: [Statement], season_id: Text) -> Bool {
-  (any statement in statements { statement.season_id == season_id })
-    or is_share_of(db, season_id, fisher_id, none)
+spec fn accounts_for(statements: [Statement], season_id: Text) -> Bool {
+  any statement in statements { statement.season_id == season_id }
 }
 
-// They're all this fisher's, and leave out no season in which the fisher has a share.
+// They're all this fisher's, and leave out no season.
 spec fn are_statements_of(db: State, fisher_id: Text, statements: [Statement]) -> Bool {
   (every statement in statements { is_statement_of(db, fisher_id, statement) }) and every id: Text {
-    if db.seasons.row(id) is not none { accounts_for(db, fisher_id, statements, id) }
+    if db.seasons.row(id) is not none { accounts_for(statements, id) }
   }
 }
 
@@ -105,7 +104,7 @@ proof fn make_up_all(db: State, fisher_id: Text, season_ids: [Text], found: [Sta
     }
   }
 
-  prove every id in season_ids { accounts_for(db, fisher_id, present, id) }
+  prove every id in season_ids { accounts_for(present, id) }
 }
 
 // It's public only for the proof in privacy.stet.
