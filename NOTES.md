@@ -47,6 +47,7 @@ The brief leaves these open. Each says what the app does until the owner decides
 - Roll numbers count up from 1, and are never given twice.
 - Until they're final, shares are estimates. They count the closures still to come, and follow every change to closures, permits and the river's shape, even for days that have passed.
 - Final shares ignore such changes. So a closure that's entered late earns rice only if its season is reopened, and the diagram for a past day can then differ from the final count.
+- A fisher is shown every season. If they were put on the roll after its shares were final, it has no days and no rice for them.
 - A final season can't be edited or deleted until it's reopened.
 - An officer can undo a collection that was marked by mistake. That's recorded.
 - Undo and Reopen are refused if the handover or the shares that the officer was looking at have since been replaced by others.

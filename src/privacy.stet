@@ -82,6 +82,10 @@ pub fn statements_hide_the_rest(
 
   spec ids = one.season_ids()
   prove identical(ids, other.season_ids())
+  prove every id in ids {
+    one.seasons.row(id) is not none and other.seasons.row(id) is not none
+  }
+
   prove every i, id in ids {
     identical(seen[i].share, access.own_share(one, user, id))
       and identical(seen[i].share, access.own_share(other, user, id))
@@ -93,11 +97,6 @@ pub fn statements_hide_the_rest(
       statement(other, id, fisher_id, seen[i].share),
     )
   }
-
-  prove identical(
-    ids.map(id => statement(one, id, fisher_id, access.own_share(one, user, id))),
-    ids.map(id => statement(other, id, fisher_id, access.own_share(other, user, id))),
-  )
 
   replies = (outcome(() => statements.mine(user, one)), outcome(() => statements.mine(user, other)))
   proof_only(identical(replies.0, replies.1))

@@ -20,6 +20,13 @@ pub data Statement {
 
 // Every part of it is about this fisher, or is the season's name, days and whether it's final.
 spec fn is_statement_of(db: State, fisher_id: Text, statement: Statement) -> Bool {
+  any share: Share? {
+    is_share_of(db, statement.season_id, fisher_id, share)
+      and tells_of(db, fisher_id, share, statement)
+  }
+}
+
+spec fn tells_of(db: State, fisher_id: Text, share: Share?, statement: Statement) -> Bool {
   // A new field won't compile until it's listed here.
   Statement { season_id, season_name, season_days, is_final, lost_days, kg, collected_on } =
     statement
@@ -27,18 +34,19 @@ spec fn is_statement_of(db: State, fisher_id: Text, statement: Statement) -> Boo
   season_name == season.name
     and season_days == season.days
     and is_final == (db.settlements.row(season_id) is not none)
-    and is_share_of(db, season_id, fisher_id, Share { fisher_id, lost_days, kg })
     and collected_on == db.collections.row((season_id, fisher_id))?.day
-}
-
-spec fn accounts_for(statements: [Statement], season_id: Text) -> Bool {
-  any statement in statements { statement.season_id == season_id }
+    and match share {
+      some(own) => lost_days == own.lost_days and kg == own.kg
+      none => lost_days.is_empty() and kg == 0
+    }
 }
 
 // They're all this fisher's, and leave out no season.
 spec fn are_statements_of(db: State, fisher_id: Text, statements: [Statement]) -> Bool {
   (every statement in statements { is_statement_of(db, fisher_id, statement) }) and every id: Text {
-    if db.seasons.row(id) is not none { accounts_for(statements, id) }
+    if db.seasons.row(id) is not none {
+      any statement in statements { statement.season_id == id }
+    }
   }
 }
 
@@ -57,10 +65,13 @@ export query mine(user: User, db: State) -> List<Statement> {
     is_share_of(db, id, fisher_id, access.own_share(db, user, id))
   }
 
-  prove every id in season_ids { db.seasons.row(id) is not none }
-  prove every i, it in found { is_found_for(db, season_ids[i], fisher_id, it) }
-  proof make_up_all(db, fisher_id, season_ids, found)
-  found.filter_map(it => it)
+  prove every i, it in found {
+    it.season_id == season_ids[i]
+      and tells_of(db, fisher_id, access.own_share(db, user, season_ids[i]), it)
+  }
+
+  prove every it in found { is_statement_of(db, fisher_id, it) }
+  found
 }
 
 export query of_fisher(staff: Staff, db: State, fisher_id: Text) -> List<Statement> {
@@ -73,54 +84,28 @@ export query of_fisher(staff: Staff, db: State, fisher_id: Text) -> List<Stateme
     is_share_of(db, id, fisher_id, access.share_of(db, staff, id, fisher_id))
   }
 
-  prove every id in season_ids { db.seasons.row(id) is not none }
-  prove every i, it in found { is_found_for(db, season_ids[i], fisher_id, it) }
-  proof make_up_all(db, fisher_id, season_ids, found)
-  found.filter_map(it => it)
-}
-
-// It's the fisher's statement for this season, or none if they have no share in it.
-spec fn is_found_for(db: State, season_id: Text, fisher_id: Text, found: Statement?) -> Bool {
-  statement = found else return is_share_of(db, season_id, fisher_id, none)
-  statement.season_id == season_id and is_statement_of(db, fisher_id, statement)
-}
-
-// If each season's statement is right, so is the list of those that there are.
-proof fn make_up_all(db: State, fisher_id: Text, season_ids: [Text], found: [Statement?]) {
-  require found.size == season_ids.size
-  require every id: Text { season_ids.has(id) == (db.seasons.row(id) is not none) }
-  require every i, it in found { is_found_for(db, season_ids[i], fisher_id, it) }
-  claim are_statements_of(db, fisher_id, found.filter_map(it => it))
-
-  present = found.filter_map(it => it)
-  prove every it in present {
-    any i in 0..found.size { identical(found[i], some(it)) }
-  }
-
-  prove every it in present { is_statement_of(db, fisher_id, it) }
   prove every i, it in found {
-    if it is not none {
-      any other in present { other.season_id == season_ids[i] }
-    }
+    it.season_id == season_ids[i]
+      and tells_of(db, fisher_id, access.share_of(db, staff, season_ids[i], fisher_id), it)
   }
 
-  prove every id in season_ids { accounts_for(present, id) }
+  prove every it in found { is_statement_of(db, fisher_id, it) }
+  found
 }
 
-// It's public only for the proof in privacy.stet.
-pub fn statement(db: State, season_id: Str, fisher_id: Str, found: Share?) -> Statement? {
-  claim if db.seasons.row(season_id) is not none and is_share_of(db, season_id, fisher_id, found) {
-    is_found_for(db, season_id, fisher_id, result)
-  }
+// A fisher who was enrolled after the shares were final has none. This is public only for the proof
+// in privacy.stet.
+pub fn statement(db: State, season_id: Str, fisher_id: Str, share: Share?) -> Statement {
+  claim result.season_id == season_id and tells_of(db, fisher_id, share, result)
 
-  (share, season) = (try found, try db.seasons.get(season_id))
+  season = db.seasons.get(season_id) else panic("the id is a saved season's")
   Statement {
     season_id,
     season_name: season.name,
     season_days: season.days,
     is_final: db.settlements.has(season_id),
-    lost_days: share.lost_days,
-    kg: share.kg,
+    lost_days: share?.lost_days else [],
+    kg: share?.kg else 0,
     collected_on: db.collections.get((season_id, fisher_id))?.day,
   }
 }
