@@ -12,6 +12,11 @@ pub data Notice { key id: Text, closure: Closure }
 
 // They're in the order that they begin.
 export query list(_user: User, db: State) -> List<Notice> {
+  // A fisher's diagram is drawn from these, so one that was left out would show as open water.
+  claim succeeds and every notice: Notice {
+    result.has(notice) == (db.closures.row(notice.id)?.closure == notice.closure)
+  }
+
   notices = db.closures.all().to_list().map(((id, saved)) => Notice { id, closure: saved.closure })
   notices.sorted_by(notice => notice.closure.days.first)
 }

@@ -55,6 +55,9 @@ export query sheet(staff: Staff, db: State, season_id: Text) -> Sheet {
     }
   }
 
+  // Rice may be handed out from the downloaded list, so nobody is on it twice.
+  claim if succeeds { result.rows.all_distinct(row => row.fisher_id) }
+
   (season, shares) = (seasons.find(db, season_id), access.all_shares(db, staff, season_id))
   by_fisher = Map.of(shares, share => (share.fisher_id, share))
   rows = access.roll(db, staff)

@@ -8,7 +8,11 @@ import ./state { SavedStretch, State }
 
 pub data StretchDetails { name: state.StretchName, flows_into: Text? }
 
-export query whole_river(_user: User, db: State) -> River { db.river() }
+export query whole_river(_user: User, db: State) -> River {
+  claim succeeds and result == db.river()
+
+  db.river()
+}
 
 // The same, for a screen that should turn away anyone who can't change it.
 export query for_editing(_: Staff, db: State) -> River { db.river() }
