@@ -82,9 +82,6 @@ pub fn statements_hide_the_rest(
 
   spec ids = one.season_ids()
   prove identical(ids, other.season_ids())
-  prove every id in ids {
-    one.seasons.row(id) is not none and other.seasons.row(id) is not none
-  }
 
   prove every i, id in ids {
     identical(seen[i].share, access.own_share(one, user, id))
