@@ -6,8 +6,10 @@ The brief leaves these open. Each says what the app does until the owner decides
 1. **Does "everything upstream of a stretch" close that stretch too?** Yes. To leave it open, close each stretch that flows into it.
 2. **Is a day with no permit a lost day?** No. Otherwise someone with no waters at all would get the most rice.
 3. **Who gets a kilogram that can't be split?** Each share is rounded down, and what's left goes, a kilogram each, to those who lost most by the rounding. In a tie, the lower roll number gets it. So two fishers who lost the same days can differ by 1 kg.
-4. **May a fisher see the size of the stock?** No, and nor the total of lost days. In a small cooperative, those would give away the others' shares.
+4. **May a fisher see the size of the stock?** No, and nor the total of lost days. In a small cooperative, those would give away the others' shares. But a fisher who watches their estimate can sometimes work them out. While they alone have lost days, it's the whole stock, and if it then falls from 100 kg to 60, the others have 40. To stop that, fishers would have to see only their days until the shares are final.
 5. **May an officer enter a closure or a permit for days that have passed?** Yes, since news of a ban can reach the office late. It moves rice between fishers, so each such change is recorded under the officer's name.
+6. **May one officer, acting alone, change their own rice, or undo a handover?** Yes. So one officer can undo every handover, reopen the shares, give themselves a backdated permit and collect on it, and rice that has already gone then shows as still to collect. Only the record shows that. The alternative is to have a second officer agree.
+7. **May a stranger see the river and its closures?** Yes, since anyone with an email address can join. To have officers invite everyone, set `anyone_may_join` to false in share/joining.stet.
 
 ## Rules that must always hold
 
@@ -41,7 +43,7 @@ The brief leaves these open. Each says what the app does until the owner decides
 
 ## Other rules
 - Days and times are Bangladesh's (UTC+6), wherever the reader is. Dates from one day to another include both.
-- Anyone with an email address can join, and then sees the river and its closures. A fisher needs no account to be on the roll or to get rice.
+- A fisher needs no account to be on the roll or to get rice.
 - Names aren't checked, so officers are shown an account's confirmed address first, and its name after that.
 - Fishers, seasons and officers may have the same name as another. So the record also gives a fisher's roll number, a season's dates and an officer's address.
 - Roll numbers count up from 1, and are never given twice.

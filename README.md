@@ -15,13 +15,13 @@ The fishers' screens are also in Bangla. No native speaker has checked that, and
 
 ## What's proved
 `stet prove` shows these for every input. The proofs are about calls that return, and take the store's word for what its tables hold.
-- **Where one may fish.** A stretch is open to a fisher just when they have a permit for it that day and no closure covers it. An upstream closure covers its stretch and all those whose water reaches it, and no other stretch. A day is called all open, partly closed, lost or without a permit just when the fisher's stretches say so, and "Next day to fish" is the first day with an open one, of those that are searched.
+- **Where one may fish.** A stretch is open to a fisher just when they have a permit for it that day and no closure covers it. An upstream closure covers its stretch and all those whose water reaches it, and no other stretch. A day is called all open, partly closed, lost or without a permit just when the fisher's stretches say so, and "Next day to fish" is the first day with an open one, of those that are searched. A member is sent the whole river and every closure.
 - **Lost days.** Going by the saved river, closures and permits, a fisher's lost days are just those of the season on which they had a permit and all their stretches were closed, each counted once. Everyone on the roll has one share in an estimate, and nobody else has any.
-- **Shares.** They're whole kilograms, each less than 1 kg from its exact proportion, and they add up to the stock whenever anyone lost a day. Someone who lost no day gets nothing, and someone who lost more days never gets less. A spare kilogram goes to whoever lost most by the rounding, and in a tie to the lower roll number. The officers' sheet has everyone on the roll, each with their own days, rice and collection.
+- **Shares.** They're whole kilograms, each less than 1 kg from its exact proportion, and they add up to the stock whenever anyone lost a day. Someone who lost no day gets nothing, and someone who lost more days never gets less. A spare kilogram goes to whoever lost most by the rounding, and in a tie to the lower roll number. The officers' sheet has everyone on the roll once, each with their own days, rice and collection.
 - **Changes,** whichever call makes them. Only officers change closures, the river, the roll, permits, seasons or rice. Each such change adds to the record, and no entry is edited or removed. A closure is only saved for a stretch that exists.
 - **Final shares,** whichever call saves them. They're that moment's estimate, of the season's own stock, and aren't saved before midnight in Bangladesh after its last day. They aren't edited, or reopened while any is marked as collected. A share is marked only if it's final and isn't marked already, and its fisher is on the roll and has rice in that season.
-- **A fisher's own.** The permits and statements that a member is sent are all of those of the fisher whose account it is, and nobody else's. Someone who isn't on the roll is sent none.
-- **What's hidden.** A fisher's statements tell them nothing of the stock, the roll, or another's permits, rice or collection, beyond what their own share does. That share depends on the stock and the total, so it moves when others lose days. The river, the closures and a member's own name tell them nothing of those things at all. That covers refusals, but only of the queries that are listed in src/privacy.stet, and not how long a reply takes.
+- **A fisher's own.** The permits and statements that a member is sent are all of those of the fisher whose account it is, and nobody else's. There's a statement for every season. Someone who isn't on the roll is sent none.
+- **What's hidden.** A fisher's statements tell them nothing of the stock, the roll, or another's permits, rice or collection, beyond what their own share does. That share depends on the stock and the total, so it moves when others lose days, and can give both away (question 4 in NOTES.md). The river, the closures and a member's own name tell them nothing of those things at all. That covers refusals, but only of the queries that are listed in src/privacy.stet, and not how long a reply takes.
 
 The compiler also checks that only the functions listed in src/main.stet can open a saved permit, final share or entry of the record. The stock, the roll and the collections aren't wrapped like that, so for a query that's added later, only the tests below guard them.
 
@@ -35,13 +35,14 @@ A change that would break one of these isn't saved.
 A new release also tests the rows that earlier ones saved, for the first of those and for sound final shares and collections, and doesn't start if any fails.
 
 ## What's only tested
-- That the screens show the server's answers, and give the proved functions the right rows. Nothing about the page is proved.
+- That the screens show the server's answers, and give the proved functions the right rows. Nothing about the page is proved, including that its links work.
 - That an officer's valid change is accepted and saves what they asked for, and that every proper river is accepted. Generated work is run on the server and on a plain model, which have to agree after each step.
 - Signing in, who counts as an officer, and that a member can't call what's only for officers.
 - That no route at all tells a fisher, a member who isn't on the roll or a visitor of another's permits, rice or collection, or of the stock or the roll. Each scene is played with and without the secret.
-- That roll numbers are never given twice, who is listed as having nowhere to fish, and that the record's entries say the right things.
-- Screens that are out of date, officers who act at once, lost replies and restarts.
-- A cooperative of 2,000 fishers, on the built server. Working out a year's shares for it takes about 60 ms, and is done afresh for each screen that shows an estimate.
+- That roll numbers are never given twice, who is listed as having nowhere to fish, and that the record's entries say the right things and tell namesakes apart.
+- That officers are shown an account's confirmed address before its name. The proofs take it on trust that the right account was linked.
+- Screens that are out of date, officers who act at once, lost replies and restarts. That includes Undo and Reopen taking back only what the officer saw.
+- A cooperative of 2,000 fishers, on the built server. Working out a year's shares for it takes about 60 ms, and is done afresh for each screen that shows an estimate, after every save. In one trial, 200 such calls at once took 1.6 s in all.
 
 To run them all, use `stet prove --thorough` and `stet test --thorough --scripts`. The scripts need Python 3 and Chromium.
 
