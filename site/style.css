@@ -28,7 +28,7 @@ main > section { border-block-start: 1px solid var(--border) }
 .field-pair { display: grid; grid-template-columns: repeat(auto-fit, minmax(9.5rem, 1fr)); gap: 0.75rem }
 dialog.roomy { width: min(58rem, 100%); max-width: calc(100vw - 2rem) }
 .ticks { display: grid; grid-template-columns: repeat(auto-fill, minmax(8.5rem, 1fr)); gap: 0.5rem 0.25rem }
-.permits small { white-space: normal }
+.permits small, .record small { white-space: normal }
 .stranded { --gap: 0.375rem }
 .tiles { display: grid; grid-template-columns: repeat(auto-fill, minmax(min(18rem, 100%), 1fr)); gap: 1rem }
 .tile { color: inherit; text-decoration: none }
