@@ -1,15 +1,7 @@
 # Notes
 
 ## Open questions
-The brief leaves these open. Each says what the app does until the owner decides otherwise.
-
-1. **Does "everything upstream of a stretch" close that stretch too?** Yes. To leave it open, close each stretch that flows into it.
-2. **Is a day with no permit a lost day?** No. Otherwise someone with no waters at all would get the most rice.
-3. **Who gets a kilogram that can't be split?** Each share is rounded down, and what's left goes, a kilogram each, to those who lost most by the rounding. In a tie, the lower roll number gets it. So two fishers who lost the same days can differ by 1 kg.
-4. **May a fisher see the size of the stock?** No, and nor the total of lost days. In a small cooperative, those would give away the others' shares. But a fisher who watches their estimate can sometimes work them out. While they alone have lost days, it's the whole stock, and if it then falls from 100 kg to 60, the others have 40. To stop that, fishers would have to see only their days until the shares are final.
-5. **May an officer enter a closure or a permit for days that have passed?** Yes, since news of a ban can reach the office late. It moves rice between fishers, so each such change is recorded under the officer's name.
-6. **May one officer, acting alone, change their own rice, or undo a handover?** Yes. So one officer can undo every handover, reopen the shares, give themselves a backdated permit and collect on it, and rice that has already gone then shows as still to collect. Only the record shows that. The alternative is to have a second officer agree.
-7. **May a stranger see the river and its closures?** Yes, since anyone with an email address can join. To have officers invite everyone, set `anyone_may_join` to false in share/joining.stet.
+There are none.
 
 ## Rules that must always hold
 
@@ -18,28 +10,45 @@ The brief leaves these open. Each says what the app does until the owner decides
 |-|-|-|
 | A visitor | The sign-in form | Joins, or signs in |
 | A member | The river and its closures | Changes their password |
-| A member whose account an officer has linked to a fisher | Also that fisher's permits, lost days and rice | The same |
-| An officer | Everything | Changes the river, closures, the roll, permits and seasons, hands out rice, and invites or disables members |
+| A member whose account an officer has linked to a fisher | Also that fisher's permits, lost days, rice and advances | The same |
+| An officer | Everything | Changes the river, closures, the roll, permits and seasons, hands out rice, gives and undoes advances, and invites or disables members |
 | An admin | Everything | Also makes officers and admins |
 
-- Only officers change closures. The same goes for the river, the roll, permits, seasons and rice.
-- A fisher sees only their own permits, lost days and share.
+- Only officers change closures. The same goes for the river, the roll, permits, seasons and rice. Only officers give or undo advances.
+- A fisher sees only their own permits, lost days, share, advances and balance.
+- A fisher isn't shown the stock, or the total of lost days. They do see their own figures before those are final, though in a small cooperative that can give the others' away.
+- Anyone with an email address may join, and so see the river and its closures.
 - An account belongs to at most one fisher, and a fisher has at most one account.
 
 ### The river
 - Water never flows in a circle, or into a stretch that doesn't exist.
 - A closure or a permit never names a stretch that doesn't exist.
 - A fisher may fish a stretch on a day just when they have a permit for it that day, and no closure covers it.
+- A closure of everything upstream of a stretch closes that stretch too.
 
 ### Lost days and rice
-- A day is lost only when the fisher has a permit that day, and every stretch of their permits is closed.
+- A day is lost only when the fisher has a permit that day, and every stretch of their permits is closed. A day with no permit isn't lost.
 - A day counts as lost once, however many closures or permits cover it. Seasons never overlap, so it earns rice once too.
 - Shares are whole kilograms, and add up exactly to the stock whenever anyone lost a day.
-- Each share is less than a kilogram from its exact proportion, and someone who lost no day gets no rice.
-- Someone who lost more days never gets less rice.
+- Each share is less than a kilogram from its exact proportion, and someone who lost no day has a share of 0.
+- Each share is rounded down, and what's left goes, a kilogram each, to those who lost most by the rounding. In a tie, the lower roll number gets it.
+- Someone who lost more days never has a smaller share.
 - Shares can't be made final until the season is over. Final shares don't change, and can't be reopened while any is marked as collected.
-- Rice is only handed to a fisher on the roll who has some in that season's final shares. A share that's marked as collected can't be handed out again.
 - Every change to the river, closures, the roll, permits, seasons or rice is recorded under the officer's name, and the record is never edited.
+
+### Advances and balances
+- A season's advances and collected balances never come to more than its stock. So its stock can't be set below its advances.
+- Whenever anyone lost a day, advances and balances add up exactly to the stock. No balance is negative, and if nobody lost a day, every balance is 0.
+- Rice is never asked back. So balances are worked out like this:
+  1. Divide the stock by days lost, with the usual rounding and ties.
+  2. Set aside everyone whose advances exceed their part. Their balance is 0.
+  3. Take those fishers' advances off the stock, and divide what remains among the others in the same way. Repeat until nobody more is set aside.
+  4. Each other fisher's balance is their last part less their advances.
+- Until the shares are final, a fisher may have now the season's rate times their lost days up to and including today, rounded down, less their advances. That's never below 0 or above their balance. An advance is whole kilograms, from 1 up to that.
+- Final shares fix the balances, and no advance can then be given or undone. Advances don't prevent Reopen, and survive it.
+- Hand over gives the whole of a final balance, once, to a fisher on the roll whose balance is above 0, and to nobody else.
+- A season with an advance can't be deleted, and a fisher with one can't be removed.
+- Each advance and each undo is recorded, with the fisher, the season and the kilograms.
 
 ## Other rules
 - Days and times are Bangladesh's (UTC+6), wherever the reader is. Dates from one day to another include both.
@@ -47,12 +56,21 @@ The brief leaves these open. Each says what the app does until the owner decides
 - Names aren't checked, so officers are shown an account's confirmed address first, and its name after that.
 - Fishers, seasons and officers may have the same name as another. So the record also gives a fisher's roll number, a season's dates and an officer's address.
 - Roll numbers count up from 1, and are never given twice.
-- Until they're final, shares are estimates. They count the closures still to come, and follow every change to closures, permits and the river's shape, even for days that have passed.
+- An officer may enter a closure or a permit for days that have passed.
+- One officer, acting alone, may change their own rice, or undo a handover. The record shows it.
+- Until they're final, shares and balances are estimates. They count the closures still to come, and follow every change to closures, permits and the river's shape, even for days that have passed.
 - Final shares ignore such changes. So a closure that's entered late earns rice only if its season is reopened, and the diagram for a past day can then differ from the final count.
 - A fisher is shown every season. If they were put on the roll after its shares were final, it has no days and no rice for them.
 - A final season can't be edited or deleted until it's reopened.
-- An officer can undo a collection that was marked by mistake. That's recorded.
+- A season's advance rate is the kilograms for each day lost, from 0 to 100, with one decimal at most. It's set and recorded with the season's details. It's 0, meaning no advances, by default and in seasons from before there were advances. The sample's Breeding season has 2.
+- An advance of any other amount than is allowed is refused, saying how much the fisher may have.
+- An officer can undo a collection that was marked by mistake, or any one advance. That's recorded.
+- A handover or an undo is refused if that fisher's advances have changed since the officer saw them, and Make final if anyone's have. An advance that was given and then undone counts as a change.
 - Undo and Reopen are refused if the handover or the shares that the officer was looking at have since been replaced by others.
+- The sheet and its download have each fisher's advances in all, their balance and, until final, what they may have now. A collected balance stays there, beside the day that it was collected.
+- The sheet totals the rice handed out and the rice still in store. It marks whoever has had more than their share, and by how much. That counts a collected balance too, which the rounding can put a kilogram over.
+- "Still to collect" lists those who may have some now, and once the shares are final, those with a balance to collect.
+- A fisher is shown their share, each advance with its day, their balance until it's collected and, until final, what they may have now. If their advances and balance come to less than their share, they're told by how much and why, and nobody is named. Officers see the same on that fisher's page.
 - Withdrawing a closure or a permit removes it as if it had never been. To end one early, an officer changes its last day.
 - A river may have several mouths. No two stretches have the same name, ignoring case.
 - A stretch can't be removed while another flows into it, or a closure or a permit names it. A fisher can't be removed while they have a permit, or lost days in a final season.
