@@ -100,7 +100,13 @@ export mutation load(staff: Staff, edit db: State, edit tx: Tx) {
   }
 
   past = SeasonDetails { name: "Hilsa season", days: around(today, -120, -46), stock_kg: 300 }
-  current = SeasonDetails { name: "Breeding season", days: around(today, -45, 44), stock_kg: 480 }
+  current = SeasonDetails {
+    name: "Breeding season",
+    days: around(today, -45, 44),
+    stock_kg: 480,
+    advance_rate: 2,
+  }
+
   _ = seasons.add(staff, edit db, edit tx, past)
   _ = seasons.add(staff, edit db, edit tx, current)
 }

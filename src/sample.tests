@@ -17,6 +17,9 @@ test "only an admin loads the sample, and only on an empty board" with scenarios
     tab.click("Load it")
     expect drawn(tab, "closed") == ["Dakatia", "Upper Meghna", "Kalni", "Titas"]
     expect tab.texts(css(".stranded a")) == ["Nitai Barman", "Shefali Das", "Subal Rajbangshi"]
+    expect admin.send(Server.seasons.list())
+        .map(it => "{it.details.name} {it.details.advance_rate}")
+      == ["Breeding season 2.0", "Hilsa season 0.0"]
     expect admin.send(Server.sample.load()) fails e and e.message.contains("can only be loaded")
   })
 }

@@ -1,20 +1,26 @@
 // The seasons for which there's relief rice.
 import calls { Edit, Seen }
 import server/backend { Staff, Tx }
+import ../share/advance { AdvanceRate }
 import ../share/calendar { Period }
 import ./relief { Kilograms }
 import ./record
 import ./state { SavedSeason, SeasonName, State }
 
-pub data SeasonDetails { name: SeasonName, days: Period, stock_kg: Kilograms }
-  where days.fits_in_a_year(), "A season can be up to 366 days long."
+pub data SeasonDetails {
+  name: SeasonName,
+  days: Period,
+  stock_kg: Kilograms,
+  advance_rate: AdvanceRate = 0,
+} where days.fits_in_a_year(), "A season can be up to 366 days long."
 
 pub data Season { key id: Text, details: SeasonDetails, is_final: Bool }
 
 pub fn find(db: State, id: Str) -> Season {
-  SavedSeason { name, days, stock_kg } =
+  SavedSeason { name, days, stock_kg, advance_rate } =
     db.seasons.get(id) else fail calls.not_found("That season has been deleted.")
-  Season { id, details: SeasonDetails { name, days, stock_kg }, is_final: db.settlements.has(id) }
+  details = SeasonDetails { name, days, stock_kg, advance_rate }
+  Season { id, details, is_final: db.settlements.has(id) }
 }
 
 // The latest comes first.
@@ -52,12 +58,12 @@ export mutation delete(_: Staff, edit db: State, edit tx: Tx, seen: Seen<Season>
 
 fn save(edit db: State, id: Str, details: SeasonDetails) {
   check_not_final(db, id)
-  SeasonDetails { name, days, stock_kg } = details
+  SeasonDetails { name, days, stock_kg, advance_rate } = details
   if db.season_overlapping(days, except_id: id) is some(other) {
     fail calls.invalid("Some of those days are in {other.name}. A day can only be in one season.")
   }
 
-  db.seasons.put(id, SavedSeason { name, days, stock_kg })
+  db.seasons.put(id, SavedSeason { name, days, stock_kg, advance_rate })
 }
 
 fn check_not_final(db: State, id: Str) {
@@ -67,5 +73,12 @@ fn check_not_final(db: State, id: Str) {
 }
 
 fn describe(details: SeasonDetails) -> Text {
-  "{record.season_text(details.name, details.days)}, with {details.stock_kg.with_commas()} kg"
+  SeasonDetails { name, days, stock_kg, advance_rate } = details
+  advances = if advance_rate == 0 {
+    "no advances"
+  } else {
+    "advances of {advance_rate} kg for each day lost"
+  }
+
+  "{record.season_text(name, days)}, with {stock_kg.with_commas()} kg and {advances}"
 }

@@ -7,6 +7,7 @@ import server/members
 import server/private_rows { Private }
 import server/saved_state
 import server/store
+import ../share/advance { AdvanceRate }
 import ../share/calendar { Period, day_in_bangladesh, is_ascending }
 import ../share/closing { Closure }
 import ../share/river { River, Stretch }
@@ -58,8 +59,12 @@ pub PermitIndexes is store.Indexes<(Text, Text), Private<SavedPermit>> {
 pub type SeasonName = Text
   where not it.is_blank() and it.char_count() <= 60, "Enter a name of up to 60 characters."
 
-pub data SavedSeason { name: SeasonName, days: Period, stock_kg: Kilograms }
-  where days.fits_in_a_year()
+pub data SavedSeason {
+  name: SeasonName,
+  days: Period,
+  stock_kg: Kilograms,
+  advance_rate: AdvanceRate = 0,
+} where days.fits_in_a_year()
 
 // A season's shares, as they were when an officer made them final.
 pub data Settlement { stock_kg: Kilograms, shares: List<Share> }

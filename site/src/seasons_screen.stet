@@ -88,4 +88,11 @@ view SeasonFields(edit draft: Draft<SeasonDetails>) {
   <Field label="Name" value={edit @draft.name} required placeholder="Jatka season 2027"/>
   <PeriodFields days={edit @draft.days}/>
   <Field label="Rice in stock (kg)" inputmode="numeric" value={edit @draft.stock_kg} required/>
+  <Field
+    label="Advance rate (kg for each day lost)"
+    inputmode="decimal"
+    value={edit @draft.advance_rate}
+    required
+  />
+  <small class="muted">"A rate of 0 means no advances."</small>
 }
