@@ -82,7 +82,7 @@ pub fn has_final_share(db: State, staff: Staff, fisher_id: Str) -> Bool {
     .any(stored => open_for_officer(staff, stored).has_days_of(fisher_id))
 }
 
-// One share depends on everyone's permits, so this reads them all, whoever is asking.
+// One share depends on everyone's permits and advances, so this reads them all, whoever is asking.
 fn shares_in(db: State, season_id: Str) -> List<Share> {
   claim are_shares_of(db, season_id, result)
   claim if db.settlements.row(season_id) is none and db.seasons.row(season_id) is not none {
@@ -110,6 +110,7 @@ pub fn estimate(db: State, season_id: Str) -> List<Share>? {
   claimants = in_roll_order.map(((fisher_id, _)) => Claimant {
     fisher_id,
     permits: read_permits(db, fisher_id),
+    advanced_kg: db.advanced_kg(season_id, fisher_id),
   })
 
   shares = relief.divide(db.river(), db.all_closures(), season.days, season.stock_kg, claimants)

@@ -95,8 +95,11 @@ fn set_up_users(name: Str) -> Customer {
 
 // Takes the user through a season that's over, so that every step of one has been seen to work.
 fn give_waters_and_rice(admin: TestClient, name: Str) {
-  Season { id, details, .. } =
-    copy admin.send(Server.seasons.list())[if name == access_test.names[0] { 0 } else { 1 }]
+  // An officer's made-up call may have deleted the other user's season by now.
+  day = if name == access_test.names[0] { 2 } else { 1 }
+  Season { id, details, .. } = admin.send(Server.seasons.list())
+      .first_where(it => it.details.days.first.day == day)
+    else panic("each user has a season")
   days = details.days
   stretch_id = add_stretch(admin, "Stretch of {name}", none)
   fisher_id = add_fisher(admin, "Fisher {name}", id_of(admin, name))

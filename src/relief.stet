@@ -1,16 +1,38 @@
 // Counts the days that each fisher lost, and divides the rice in proportion.
 import time { Date }
+import server/store
 import ../share/calendar { Period, is_ascending }
 import ../share/closing { Closure, closed_on, is_closed }
 import ../share/river { River }
 import ../share/waters { Permit, is_permitted, outlook }
+import ./balances
 import ./rounding
 
 pub type Kilograms = Int
   where 0 <= it <= 1_000_000_000, "Enter whole kilograms, from 0 to a billion."
 
-pub data Claimant { fisher_id: Text, permits: List<Permit> }
-pub data Share { fisher_id: Text, lost_days: List<Date>, kg: Int }
+pub data Claimant { fisher_id: Text, permits: List<Permit>, advanced_kg: Int = 0 }
+
+// `kg` is the share itself, which advances don't move. The balance is what's left for the fisher.
+pub data Share {
+  fisher_id: Text,
+  lost_days: List<Date>,
+  kg: Int,
+  advanced_kg: Int,
+  balance_kg: Int,
+}
+
+pub Share is store.Row {
+  version = 2
+  fn upgrade(take old: ShareV1) -> Share {
+    ShareV1 { fisher_id, lost_days, kg } = take old
+    Share { fisher_id, lost_days, kg, advanced_kg: 0, balance_kg: kg }
+  }
+}
+
+// A final share, as it was saved before there were advances.
+data ShareV1 { fisher_id: Text, lost_days: List<Date>, kg: Int }
+pub ShareV1 is store.Row
 
 // The fisher had some waters that day, and closures covered all of them.
 pub spec fn is_lost(river: River, closures: [Closure], permits: [Permit], day: Date) -> Bool {
@@ -87,11 +109,15 @@ pub fn divide(
   days = season.days()
   closed = days.map(day => closed_on(river, closures, day))
   losses = claimants.map(claimant => lost_days(days, closed, claimant.permits))
-  kilograms = rounding.split(stock_kg, losses.map(lost => Int(lost.size)))
+  (days_lost, advanced) = (losses.map(lost => Int(lost.size)), claimants.map(it => it.advanced_kg))
+  kilograms = rounding.split(stock_kg, days_lost)
+  left = balances.settle(stock_kg, days_lost, advanced)
   List.filled_by(claimants.size, i => Share {
     fisher_id: claimants[i].fisher_id,
     lost_days: losses[i],
     kg: kilograms[i],
+    advanced_kg: advanced[i],
+    balance_kg: left[i],
   })
 }
 

@@ -25,6 +25,8 @@ pub data SheetRow {
   village: Text,
   days_lost: Int,
   kg: Int,
+  advanced_kg: Int,
+  balance_kg: Int,
   collected_on: Date?,
 
   // So that an Undo on a screen that's behind can't wipe out a later handover on the same day.
@@ -95,6 +97,8 @@ fn sheet_row(
     village: fisher.village,
     days_lost: share?.lost_days.size else 0,
     kg: share?.kg else 0,
+    advanced_kg: share?.advanced_kg else 0,
+    balance_kg: share?.balance_kg else 0,
     collected_on: collection?.day,
     collection_id: collection?.id,
   }
@@ -176,7 +180,7 @@ export mutation mark_collected(
   }
 
   seen.check_unchanged(row)
-  if row.kg <= 0 { fail calls.invalid("{row.name} has no rice to collect.") }
+  if row.balance_kg <= 0 { fail calls.invalid("{row.name} has no rice to collect.") }
   db.collections.insert((season_id, row.fisher_id), Collection {
     id: tx.new_id(),
     day: day_in_bangladesh(tx.now),
@@ -184,7 +188,7 @@ export mutation mark_collected(
   })
 
   (fisher, season) = (record.fisher_text(row.name, row.number), seasons.find(db, season_id))
-  record.write(edit db, edit tx, "Handed {row.kg} kg to {fisher}", is_now: describe(season))
+  record.write(edit db, edit tx, "Handed {row.balance_kg} kg to {fisher}", is_now: describe(season))
 }
 
 // For a share that was marked by mistake.
@@ -209,7 +213,7 @@ fn final_row(db: State, staff: Staff, season_id: Str, fisher_id: Str) -> SheetRo
       and db.fishers.row(fisher_id) is not none
       and db.settlements.row(season_id) is some(stored)
       and stored.read(private_rows.read_as(state.office)) is some(settled)
-      and if result.kg > 0 { settled.has_rice_for(fisher_id) }
+      and if result.balance_kg > 0 { settled.has_rice_for(fisher_id) }
   }
 
   if not db.settlements.has(season_id) {

@@ -9,7 +9,7 @@ pub State is saved_state.Stored {
   // This runs after every change, whichever mutation made it. If a rule is broken, nothing is
   // saved. Each `proved require` has the prover show that no mutation breaks that rule.
   fn rules(before: State, after: State, edit tx: saved_state.Tx) {
-    State { names, seasons, settlements, collections, record, .. } = after
+    State { names, seasons, settlements, collections, advances, record, .. } = after
     is_officer = tx.role >= Role.officer.rank()
 
     only_own_name = names.all_changes(before.names, (member_id, _, _) => member_id == tx.user_id)
@@ -74,11 +74,38 @@ pub State is saved_state.Stored {
     )
     kept_once = tx.keeps_rule("a share is collected once, and only when it's final", collected_once)
     proved require kept_once
+
+    only_until_final = advances.all_changes(before.advances, ((season_id, _), _, _) => {
+      not before.settlements.has(season_id) and not settlements.has(season_id)
+    })
+
+    kept_until_final =
+      tx.keeps_rule("advances don't change once the shares are final", only_until_final)
+    proved require kept_until_final
+
+    only_empty_rows_go = advances.all_changes(
+      before.advances,
+      ((season_id, fisher_id), _, new_row) => {
+        new_row is not none or before.advanced_kg(season_id, fisher_id) == 0
+      },
+    )
+
+    tx.guard_rule("advances aren't removed along with their season", only_empty_rows_go)
   }
 
   // These are tested after every change too, and on all the rows when a new release starts.
   fn invariants(before: State, after: State, edit checks: saved_state.Checks) {
-    State { stretches, closures, fishers, permits, seasons, settlements, collections, .. } = after
+    State {
+      stretches,
+      closures,
+      fishers,
+      permits,
+      seasons,
+      settlements,
+      collections,
+      advances,
+      ..,
+    } = after
 
     is_same_river = stretches.all_changes(before.stretches, (_, _, _) => false)
     checks.guard_rule("the stretches make a river", is_same_river or after.as_river() is not none)
@@ -157,7 +184,45 @@ pub State is saved_state.Stored {
 
     kept_rice = checks.keeps_rule("only a fisher on the roll who has rice collects any", has_rice)
     proved require kept_rice
+
+    advances_fit = advances.all_changes(before.advances, ((season_id, fisher_id), _, new_row) => {
+      stored = new_row else return true
+      saved = stored.read(private_rows.read_as(fisher_id)) else return false
+      seasons.has(season_id) and (saved.given.is_empty() or fishers.has(fisher_id))
+    })
+      and seasons.all_changes(before.seasons, (id, _, _) => {
+        seasons.has(id) or advances.count_under(id) == 0
+      })
+      and fishers.all_changes(before.fishers, (id, _, _) => {
+        fishers.has(id)
+          or seasons.all().keys().all(season_id => after.advanced_kg(season_id, id) == 0)
+      })
+
+    checks.guard_rule("an advance's season and fisher exist", advances_fit)
+
+    // A season is added up once, however many of its rows have changed.
+    within_stock = seasons.all().to_list().all(((id, season)) => {
+      is_same = seasons.all_changes(before.seasons, (other, _, _) => other != id)
+        and advances.all_changes(before.advances, ((other, _), _, _) => other != id)
+        and collections.all_changes(before.collections, ((other, _), _, _) => other != id)
+      is_same or after.handed_out_kg(id) <= season.stock_kg
+    })
+
+    checks.guard_rule("no more rice is handed out than the stock", within_stock)
   }
+}
+
+// The season's advances and collected balances.
+fn State.handed_out_kg(self, season_id: Str) -> Int {
+  advanced = @advances.all().under(season_id).keys().sum(((_, id)) => @advanced_kg(season_id, id))
+  collected = @settlements.read(season_id, stored => {
+    settled = stored.read(private_rows.read_as(office)) else panic("an invariant checks its owner")
+    settled.shares.sum(share => {
+      if @collections.has((season_id, share.fisher_id)) { share.balance_kg } else { 0 }
+    })
+  })
+
+  advanced + (collected else 0)
 }
 
 // The board is everything that officers look after, apart from accounts.
@@ -172,6 +237,7 @@ fn State.has_same_board(self, before: State) -> Bool {
     seasons,
     settlements,
     collections,
+    advances,
     names: _,
     record: _,
   } = self
@@ -184,4 +250,5 @@ fn State.has_same_board(self, before: State) -> Bool {
     and seasons.all_changes(before.seasons, (_, _, _) => false)
     and settlements.all_changes(before.settlements, (_, _, _) => false)
     and collections.all_changes(before.collections, (_, _, _) => false)
+    and advances.all_changes(before.advances, (_, _, _) => false)
 }

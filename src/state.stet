@@ -7,7 +7,7 @@ import server/members
 import server/private_rows { Private }
 import server/saved_state
 import server/store
-import ../share/advance { AdvanceRate }
+import ../share/advance { Advance, AdvanceRate }
 import ../share/calendar { Period, day_in_bangladesh, is_ascending }
 import ../share/closing { Closure }
 import ../share/river { River, Stretch }
@@ -66,7 +66,13 @@ pub data SavedSeason {
   advance_rate: AdvanceRate = 0,
 } where days.fits_in_a_year()
 
-// A season's shares, as they were when an officer made them final.
+// One fisher's advances in one season, oldest first. `changes` counts each one that was given or
+// undone, so it shows whether a screen is behind. The row stays when its last advance is undone.
+pub data SavedAdvances { given: List<Advance> = [], changes: Int = 0 }
+
+pub fn SavedAdvances.total_kg(self) -> Int { @given.sum(advance => advance.kg) }
+
+// A season's shares and balances, as they were when an officer made them final.
 pub data Settlement { stock_kg: Kilograms, shares: List<Share> }
   where shares.sum(share => share.kg)
     == if shares.all(share => share.lost_days.is_empty()) { 0 } else { stock_kg }
@@ -76,7 +82,7 @@ pub fn Settlement.has_days_of(self, fisher_id: Str) -> Bool {
 }
 
 pub fn Settlement.has_rice_for(self, fisher_id: Str) -> Bool {
-  @shares.any(share => share.fisher_id == fisher_id and share.kg > 0)
+  @shares.any(share => share.fisher_id == fisher_id and share.balance_kg > 0)
 }
 
 // It has each fisher once, and each of their days once and within the season. Each share is less
@@ -134,8 +140,9 @@ pub type State {
     store.Table(),
   pub seasons: store.Table<Text, SavedSeason> = store.Table(),
   pub settlements: store.Table<Text, Private<Settlement>> = store.Table(),  // by season
-  pub collections: store.Table<(Text, Text), Collection> = store.Table(),   // by season and fisher
-  pub record: store.Table<Text, Private<Entry>> = store.Table(),            // oldest first
+  pub collections: store.Table<(Text, Text), Collection> = store.Table(),  // by season and fisher
+  pub advances: store.Table<(Text, Text), Private<SavedAdvances>> = store.Table(),  // likewise
+  pub record: store.Table<Text, Private<Entry>> = store.Table(),  // oldest first
 }
 
 pub State is store.Tables
@@ -177,6 +184,12 @@ pub fn State.all_closures(self) -> List<Closure> {
   }
 
   @closures.all().values().map(saved => saved.closure)
+}
+
+// It opens a private row, so main.stet's claim limits who may call it.
+pub fn State.advanced_kg(self, season_id: Str, fisher_id: Str) -> Int {
+  reader = private_rows.read_as(fisher_id)
+  @advances.read((season_id, fisher_id), stored => stored.read(reader)?.total_kg() else 0) else 0
 }
 
 // The latest season comes first.

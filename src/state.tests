@@ -28,6 +28,9 @@ fn sample_state() -> State {
 
   sample.fishers.insert("mala", SavedFisher { ..karim, number: 2 })
   sample.collections.insert(("handed out", "mala"), collected_on(5))
+  sample.fishers.insert("nuru", SavedFisher { ..karim, number: 3 })
+  sample.seasons.insert("under way", season(20, 25))
+  advance(edit sample, "under way", "nuru", 4)
   sample.record.insert("first", entry("Began"))
   sample
 }
@@ -37,7 +40,7 @@ fn entry(what: Str, officer_id: Str = "ann", day: Int = 11) -> Private<Entry> {
 }
 
 fn share(fisher_id: Str, days: [Int], kg: Int) -> Share {
-  Share { fisher_id, lost_days: days.map(march), kg }
+  Share { fisher_id, lost_days: days.map(march), kg, advanced_kg: 0, balance_kg: kg }
 }
 
 fn settled(stock_kg: Kilograms, shares: List<Share>) -> Private<Settlement> {
@@ -54,6 +57,11 @@ fn season(first: Int, last: Int) -> SavedSeason {
   SavedSeason { name: "Spring", days: in_march(first, last), stock_kg: 10 }
 }
 
+fn advance(edit db: State, season_id: Str, fisher_id: Str, kg: Int) {
+  saved = SavedAdvances { given: [Advance { number: 1, day: march(7), kg }], changes: 1 }
+  db.advances.put((season_id, fisher_id), Private(fisher_id, saved))
+}
+
 fn give_permit(edit db: State, fisher_id: Str, stretch_id: Text) {
   db.permits.put((fisher_id, "1"), Private(fisher_id, SavedPermit {
     permit: permit([stretch_id], 1, 9),
@@ -62,8 +70,12 @@ fn give_permit(edit db: State, fisher_id: Str, stretch_id: Text) {
 
 // Returns the name of the rule that stops Ann from making this edit, or "" if none does. It's
 // March 11.
-fn broken_rule(role: Role, is_recorded: Bool = true, make_edit: fn(edit State)) -> Text {
-  before = sample_state()
+fn broken_rule(
+  role: Role,
+  is_recorded: Bool = true,
+  before: State = sample_state(),
+  make_edit: fn(edit State),
+) -> Text {
   var after = copy before, tx = saved_state.fake_tx("ann", march(11).start_of_day(), role.rank())
   make_edit(edit after)
   if is_recorded { after.record.put("new", entry("Did something")) }
@@ -216,6 +228,51 @@ test "only a fisher on the roll who has rice in that season collects any" {
       db.collections.put(("spring", fisher_id), collected_on(11))
     }) == broken
   }
+}
+
+test "only officers give or undo advances" {
+  expect_only_officers(db => advance(edit db, "under way", "karim", 6))
+  expect_only_officers(
+    db => db.advances.put(("under way", "nuru"), Private("nuru", SavedAdvances {}))
+  )
+}
+
+test "advances don't change once the shares are final" {
+  expect broken_rule(:officer, db => advance(edit db, "final", "mala", 1))
+    == "advances don't change once the shares are final"
+}
+
+test "an advance's season and fisher exist" {
+  rule = "an advance's season and fisher exist"
+  expect broken_rule(:officer, db => advance(edit db, "gone", "nuru", 1)) == rule
+  expect broken_rule(:officer, db => advance(edit db, "spring", "gone", 1)) == rule
+  expect broken_rule(:officer, db => db.seasons.remove("under way")) == rule
+  expect broken_rule(:officer, db => db.fishers.remove("nuru")) == rule
+  expect broken_rule(:officer, db => {
+    db.advances.remove(("under way", "nuru"))
+    db.seasons.remove("under way")
+  }) == "advances aren't removed along with their season"
+}
+
+test "no more rice is handed out than the stock" {
+  rule = "no more rice is handed out than the stock"
+  expect broken_rule(:officer, db => advance(edit db, "under way", "karim", 7)) == rule
+  for (stock_kg, broken) in [(Kilograms(4), ""), (3, rule)] {
+    expect broken_rule(:officer, db => db.seasons.put("under way", SavedSeason {
+      ..season(20, 25),
+      stock_kg,
+    })) == broken
+  }
+}
+
+test "a balance can't be collected if advances have taken that rice" {
+  var before = sample_state()
+  advance(edit before, "final", "nuru", 1)
+  expect broken_rule(
+    :officer,
+    before: before,
+    db => db.collections.put(("final", "mala"), collected_on(6)),
+  ) == "no more rice is handed out than the stock"
 }
 
 test "each change adds to the record, which only officers write and nobody edits" {

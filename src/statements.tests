@@ -194,6 +194,8 @@ fn guess_at_secrets(it: Spring, outsiders: [TestClient]) {
     village: karim.details.village,
     days_lost: 3,
     kg: 21,
+    advanced_kg: 0,
+    balance_kg: 21,
     collected_on: none,
     collection_id: none,
   })

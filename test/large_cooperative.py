@@ -1,45 +1,16 @@
 #!/usr/bin/env python3
 """Fills the built server with a large cooperative, and checks a year's shares against a count
 that's made here, in exact fractions."""
-import http.client
-import json
-import os
 import random
-import subprocess
 import time
 from datetime import date, timedelta
 from fractions import Fraction
 
+from built_server import as_admin
+
 STRETCHES, FISHERS, CLOSURES, STOCK_KG = 60, 2000, 120, 250_001
 SEASON = [date(2024, 1, 1) + timedelta(n) for n in range(366)]
-ADMIN = {"email": "admin@example.com", "password": "a-long-password"}
 rng = random.Random(1)
-
-
-class Client:
-    def __init__(self):
-        self.connection = http.client.HTTPConnection("127.0.0.1", os.environ["PORT"], timeout=30)
-        self.headers = {"content-type": "application/json", "origin": os.environ["URL"]}
-
-    def call(self, name, **arguments):
-        self.connection.request("POST", f"/_calls/{name}", json.dumps(arguments), self.headers)
-        reply = self.connection.getresponse()
-        body = reply.read()
-        assert reply.status == 200, (name, reply.status, body)
-        if cookies := reply.headers.get_all("set-cookie"):
-            self.headers["cookie"] = "; ".join(cookie.split(";")[0] for cookie in cookies)
-        return json.loads(body)
-
-
-def signed_in():
-    for _ in range(300):
-        try:
-            client = Client()
-            client.call("account/sign_in", **ADMIN)
-            return client
-        except ConnectionRefusedError:
-            time.sleep(0.1)
-    raise SystemExit("The server didn't start.")
 
 
 def period(days):
@@ -105,11 +76,7 @@ def checked_sheet(admin, season, days_lost):
     return sheet
 
 
-settings = {"ADMIN_EMAIL": ADMIN["email"], "ADMIN_PASSWORD": ADMIN["password"], "DATA": "data"}
-with open("server.log", "w") as log:
-    server = subprocess.Popen(os.environ["PROGRAM"], env=os.environ | settings, stderr=log)
-try:
-    admin = signed_in()
+with as_admin() as admin:
     courses = add_river(admin)
     closed = add_closures(admin, courses)
     days_lost = [add_fisher(admin, courses, closed) for _ in range(FISHERS)]
@@ -117,6 +84,3 @@ try:
     season = admin.call("seasons/add", details=details)
     admin.call("rice/make_final", seen=checked_sheet(admin, season, days_lost)["figures"])
     assert checked_sheet(admin, season, days_lost)["figures"]["season"]["is_final"]
-finally:
-    server.terminate()
-    server.wait()
