@@ -9,7 +9,7 @@ import ./entitlement
 import ./entitlement { are_due, are_permits_of, are_shares_of, is_linked, is_share_of }
 import ./relief
 import ./relief { Claimant, Share }
-import ./state { SavedFisher, State }
+import ./state { SavedAdvances, SavedFisher, State }
 
 // The id of the fisher whose account this is, if an officer has linked it to one.
 pub fn own_fisher_id(db: State, user: User) -> Text? {
@@ -34,6 +34,11 @@ pub fn permits_of(db: State, staff: Staff, fisher_id: Str) -> List<(Text, Permit
 
 pub fn permit(db: State, staff: Staff, fisher_id: Str, id: Str) -> Permit? {
   open_for_officer(staff, try db.permits.get((fisher_id, id))).permit
+}
+
+pub fn advances_of(db: State, staff: Staff, season_id: Str, fisher_id: Str) -> SavedAdvances {
+  stored = db.advances.get((season_id, fisher_id)) else return SavedAdvances {}
+  open_for_officer(staff, stored)
 }
 
 pub fn open_for_officer<T: Copy + Owned>(_: Staff, stored: Private<T>) -> T {

@@ -7,6 +7,7 @@ import server/two_worlds
 import ../share/calendar { Period }
 import ../share/closing { Closure }
 import ./account { joined, signed_in }
+import ./advances
 import ./fishers { add_fisher }
 import ./main { play }
 import ./people { id_of, invited }
@@ -111,6 +112,15 @@ fn give_waters_and_rice(admin: TestClient, name: Str) {
     reason: "Floods",
   }))
 
+  for _ in 0..2 {
+    admin.send(
+      Server.advances.give(Seen.of(admin.send(Server.advances.history(id, fisher_id)).tally), "1")
+    )
+  }
+
+  admin.send(
+    Server.advances.undo(Seen.of(admin.send(Server.advances.history(id, fisher_id)).tally), 1)
+  )
   finishing = Server.rice.make_final(Seen.of(admin.send(Server.rice.sheet(id)).figures))
   admin.send(finishing)
   admin.send(Server.rice.reopen(Seen.of(admin.send(Server.rice.sheet(id)).figures)))
@@ -131,7 +141,12 @@ fn play_with_seasons(scene: fn()) {
     for number in [1, 2] {
       day = Date.of(2026, 1, number) else panic("that's a date")
       days = Period { first: day, last: day }
-      _ = admin.send(Server.seasons.add(SeasonDetails { name: "Winter", days, stock_kg: 5 }))
+      _ = admin.send(Server.seasons.add(SeasonDetails {
+        name: "Winter",
+        days,
+        stock_kg: 5,
+        advance_rate: 3,
+      }))
     }
 
     scene()

@@ -49,4 +49,4 @@ pub fn season_text(name: Str, days: Period) -> Text { "{name}, {days_text(days)}
 
 pub fn days_text(days: Period) -> Text { "{day_text(days.first)} to {day_text(days.last)}" }
 
-fn day_text(day: Date) -> Text { zone.format("%-d %b %Y", day.start_of_day()) }
+pub fn day_text(day: Date) -> Text { zone.format("%-d %b %Y", day.start_of_day()) }

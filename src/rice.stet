@@ -5,9 +5,10 @@ import codec
 import fields
 import sha256
 import time { Date }
-import server/backend { Staff, Tx }
+import server/backend { Now, Staff, Tx }
 import server/private_rows
 import server/private_rows { Private }
+import ../share/advance { may_have_now }
 import ../share/calendar { day_in_bangladesh }
 import ./access
 import ./account
@@ -27,6 +28,7 @@ pub data SheetRow {
   kg: Int,
   advanced_kg: Int,
   balance_kg: Int,
+  may_have_kg: Int,  // as an advance, so it's 0 once the shares are final
   collected_on: Date?,
 
   // So that an Undo on a screen that's behind can't wipe out a later handover on the same day.
@@ -42,7 +44,7 @@ pub data Figures { season: Season, digest: Text }
 // It has a row for everyone on the roll.
 pub data Sheet { figures: Figures, rows: List<SheetRow> }
 
-export query sheet(staff: Staff, db: State, season_id: Text) -> Sheet {
+export query sheet(staff: Staff, db: State, now: Now, season_id: Text) -> Sheet {
   // Each row has the days, the rice and the collection of the fisher that it names.
   claim if succeeds
       and access.all_shares(db, staff, season_id) returns shares
@@ -62,8 +64,9 @@ export query sheet(staff: Staff, db: State, season_id: Text) -> Sheet {
 
   (season, shares) = (seasons.find(db, season_id), access.all_shares(db, staff, season_id))
   by_fisher = Map.of(shares, share => (share.fisher_id, share))
+  today = day_in_bangladesh(now)
   rows = access.roll(db, staff)
-    .map(((id, fisher)) => sheet_row(db, season_id, id, fisher, by_fisher.get(id)))
+    .map(((id, fisher)) => sheet_row(db, season, today, id, fisher, by_fisher.get(id)))
   Sheet { figures: figures_of(season, shares), rows }
 }
 
@@ -84,12 +87,19 @@ spec fn is_row_of(db: State, season_id: Text, shares: [Share], row: SheetRow) ->
 
 fn sheet_row(
   db: State,
-  season_id: Str,
+  season: Season,
+  today: Date,
   fisher_id: Str,
   fisher: SavedFisher,
   share: Share?,
 ) -> SheetRow {
-  collection = db.collections.get((season_id, fisher_id))
+  collection = db.collections.get((season.id, fisher_id))
+  may_have_kg = if not season.is_final and share is some(own) {
+    may_have_now(season.details.advance_rate, own.lost_days, today, own.advanced_kg, own.balance_kg)
+  } else {
+    0
+  }
+
   SheetRow {
     fisher_id,
     number: fisher.number,
@@ -99,6 +109,7 @@ fn sheet_row(
     kg: share?.kg else 0,
     advanced_kg: share?.advanced_kg else 0,
     balance_kg: share?.balance_kg else 0,
+    may_have_kg,
     collected_on: collection?.day,
     collection_id: collection?.id,
   }
@@ -126,7 +137,7 @@ export mutation make_final(staff: Staff, edit db: State, edit tx: Tx, seen: Seen
     message: "The shares have changed since you saw them. Check them, and press again.",
   )
   db.settlements.insert(id, settlement_of(db, id, season.details.stock_kg, shares))
-  record.write(edit db, edit tx, "Made the shares final", is_now: describe(season))
+  record.write(edit db, edit tx, "Made the shares final", is_now: season.text())
 }
 
 // Its claims carry what's known of the shares to the proofs of State's rules.
@@ -162,7 +173,7 @@ export mutation reopen(staff: Staff, edit db: State, edit tx: Tx, seen: Seen<Fig
   season = seasons.find(db, id)
   seen.check_unchanged(figures_of(season, access.all_shares(db, staff, id)))
   db.settlements.remove(id)
-  record.write(edit db, edit tx, "Reopened the shares", is_now: describe(season))
+  record.write(edit db, edit tx, "Reopened the shares", is_now: season.text())
 }
 
 export mutation mark_collected(
@@ -172,7 +183,7 @@ export mutation mark_collected(
   season_id: Text,
   seen: Seen<SheetRow>,
 ) {
-  row = final_row(db, staff, season_id, seen.value.fisher_id)
+  row = final_row(db, staff, tx.now, season_id, seen.value.fisher_id)
   if db.collections.get((season_id, row.fisher_id)) is some(earlier) {
     fail calls.invalid(
       "{row.name} has already collected this rice, from {account.name_of(db, earlier.officer_id)}."
@@ -188,7 +199,7 @@ export mutation mark_collected(
   })
 
   (fisher, season) = (record.fisher_text(row.name, row.number), seasons.find(db, season_id))
-  record.write(edit db, edit tx, "Handed {row.balance_kg} kg to {fisher}", is_now: describe(season))
+  record.write(edit db, edit tx, "Handed {row.balance_kg} kg to {fisher}", is_now: season.text())
 }
 
 // For a share that was marked by mistake.
@@ -199,15 +210,15 @@ export mutation unmark_collected(
   season_id: Text,
   seen: Seen<SheetRow>,
 ) {
-  row = final_row(db, staff, season_id, seen.value.fisher_id)
+  row = final_row(db, staff, tx.now, season_id, seen.value.fisher_id)
   if row.collected_on is none { return }
   seen.check_unchanged(row)
   db.collections.remove((season_id, row.fisher_id))
   (fisher, season) = (record.fisher_text(row.name, row.number), seasons.find(db, season_id))
-  record.write(edit db, edit tx, "Undid the handover to {fisher}", is_now: describe(season))
+  record.write(edit db, edit tx, "Undid the handover to {fisher}", is_now: season.text())
 }
 
-fn final_row(db: State, staff: Staff, season_id: Str, fisher_id: Str) -> SheetRow {
+fn final_row(db: State, staff: Staff, now: Moment, season_id: Str, fisher_id: Str) -> SheetRow {
   claim if succeeds {
     result.fisher_id == fisher_id
       and db.fishers.row(fisher_id) is not none
@@ -220,8 +231,13 @@ fn final_row(db: State, staff: Staff, season_id: Str, fisher_id: Str) -> SheetRo
     fail calls.invalid("Rice can't be handed out until the shares are final.")
   }
 
-  share = access.share_of(db, staff, season_id, fisher_id)
-  sheet_row(db, season_id, fisher_id, access.fisher(db, staff, fisher_id), share)
+  (season, share) = (seasons.find(db, season_id), access.share_of(db, staff, season_id, fisher_id))
+  sheet_row(
+    db,
+    season,
+    day_in_bangladesh(now),
+    fisher_id,
+    access.fisher(db, staff, fisher_id),
+    share,
+  )
 }
-
-fn describe(season: Season) -> Text { record.season_text(season.details.name, season.details.days) }

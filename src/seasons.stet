@@ -16,6 +16,9 @@ pub data SeasonDetails {
 
 pub data Season { key id: Text, details: SeasonDetails, is_final: Bool }
 
+// How the record names it.
+pub fn Season.text(self) -> Text { record.season_text(@details.name, @details.days) }
+
 pub fn find(db: State, id: Str) -> Season {
   SavedSeason { name, days, stock_kg, advance_rate } =
     db.seasons.get(id) else fail calls.not_found("That season has been deleted.")

@@ -196,6 +196,7 @@ fn guess_at_secrets(it: Spring, outsiders: [TestClient]) {
     kg: 21,
     advanced_kg: 0,
     balance_kg: 21,
+    may_have_kg: 0,
     collected_on: none,
     collection_id: none,
   })

@@ -1,0 +1,82 @@
+// Giving and undoing advances, which officers may do until a season's shares are final.
+import calls { Seen }
+import server/backend { Staff, Tx }
+import server/private_rows { Private }
+import ../share/advance { Advance, may_have_now }
+import ../share/calendar { day_in_bangladesh }
+import ./access
+import ./record
+import ./relief { Share }
+import ./seasons
+import ./seasons { Season }
+import ./state { SavedAdvances, State }
+
+// What an officer decides on when they give or undo an advance. It stands for all of one fisher's
+// advances in a season, and leaves out their share, which others' closures may move at any time.
+pub data Tally { season_id: Text, fisher_id: Text, changes: Int }
+
+pub data History { tally: Tally, given: List<Advance> }
+
+export query history(staff: Staff, db: State, season_id: Text, fisher_id: Text) -> History {
+  SavedAdvances { given, changes } = access.advances_of(db, staff, season_id, fisher_id)
+  History { tally: Tally { season_id, fisher_id, changes }, given }
+}
+
+// The kilograms come as they were typed, so that the refusal of "2.5" can also say what's allowed.
+export mutation give(staff: Staff, edit db: State, edit tx: Tx, seen: Seen<Tally>, typed_kg: Text) {
+  Tally { season_id, fisher_id, .. } = seen.value
+  (season, fisher) = (season_until_final(db, season_id), access.fisher(db, staff, fisher_id))
+  var saved = unchanged_advances(db, staff, seen, fisher.name)
+  Share { lost_days, advanced_kg, balance_kg, .. } = access.share_of(
+    db, staff, season_id, fisher_id,
+  ) else panic("an estimate has everyone on the roll")
+  today = day_in_bangladesh(tx.now)
+  most_kg = may_have_now(season.details.advance_rate, lost_days, today, advanced_kg, balance_kg)
+  if most_kg == 0 { fail calls.invalid("{fisher.name} may have 0 kg now.") }
+  kg = typed_kg.trim().to_int() else fail wrong_amount(fisher.name, most_kg)
+  if kg < 1 or kg > most_kg { fail wrong_amount(fisher.name, most_kg) }
+
+  saved.changes += 1
+  saved.given.push(Advance { number: saved.changes, day: today, kg })
+  db.advances.put((season_id, fisher_id), Private(fisher_id, saved))
+  what = "Advanced {kg} kg to {record.fisher_text(fisher.name, fisher.number)}"
+  record.write(edit db, edit tx, what, is_now: season.text())
+}
+
+// For an advance that was entered by mistake.
+export mutation undo(staff: Staff, edit db: State, edit tx: Tx, seen: Seen<Tally>, number: Int) {
+  Tally { season_id, fisher_id, .. } = seen.value
+  (season, fisher) = (season_until_final(db, season_id), access.fisher(db, staff, fisher_id))
+  var saved = unchanged_advances(db, staff, seen, fisher.name)
+  at = saved.given.find_where(advance => advance.number == number)
+    else fail calls.not_found("{fisher.name} has no such advance.")
+
+  Advance { day, kg, .. } = saved.given.remove(at)
+  saved.changes += 1
+  db.advances.put((season_id, fisher_id), Private(fisher_id, saved))
+  whose = record.fisher_text(fisher.name, fisher.number)
+  what = "Undid the advance of {kg} kg to {whose} on {record.day_text(day)}"
+  record.write(edit db, edit tx, what, is_now: season.text())
+}
+
+fn season_until_final(db: State, id: Str) -> Season {
+  season = seasons.find(db, id)
+  if season.is_final {
+    fail calls.invalid("These shares are final, so no advance can be given or undone.")
+  }
+
+  season
+}
+
+fn unchanged_advances(db: State, staff: Staff, seen: Seen<Tally>, name: Str) -> SavedAdvances {
+  saved = access.advances_of(db, staff, seen.value.season_id, seen.value.fisher_id)
+  seen.check_unchanged(
+    Tally { ..seen.value, changes: saved.changes },
+    message: "{name}'s advances have changed since you saw them. Check them, and press again.",
+  )
+  saved
+}
+
+fn wrong_amount(name: Str, most_kg: Int) -> calls.CallError {
+  calls.invalid("{name} may have up to {most_kg} kg now. Enter whole kilograms, at least 1.")
+}

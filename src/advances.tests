@@ -1,0 +1,250 @@
+import calls { Edit, ExportCall }
+import time { Date }
+import server/scenarios { TestClient, kill, start, wait }
+import ../share/advance { AdvanceRate }
+import ../share/calendar { Period, in_march }
+import ../share/closing { closure }
+import ../share/waters { Permit }
+import ./account { signed_in }
+import ./closures
+import ./fishers { add_fisher, enrolled }
+import ./main { play }
+import ./permits
+import ./relief { Kilograms }
+import ./rice { Sheet }
+import ./seasons { SeasonDetails }
+import ./stretches { add_stretch, officer }
+
+with scenarios
+
+pub type Who = ann | bo | chitra | dipa
+
+// The lists are in roll order.
+pub data Ban {
+  rina: TestClient,
+  ann: TestClient,
+  fisher_ids: List<Text>,
+  stretch_ids: List<Text>,
+  season_id: Text,
+}
+
+// Each fisher has a stretch to themselves. The season is all of March, and today is March 5.
+pub fn before_any_closure(rate: AdvanceRate, stock_kg: Kilograms, others: [Text]) -> Ban {
+  rina = officer()
+  (ann, ann_id) = enrolled(rina, "Ann")
+  fisher_ids = [ann_id] + others.map(name => add_fisher(rina, name))
+  stretch_ids = List.filled_by(fisher_ids.size, i => add_stretch(rina, "Stretch {i + 1}", none))
+  year = Period { first: day_of_2027(1, 1), last: day_of_2027(12, 31) }
+  for i, id in fisher_ids {
+    rina.send(Server.permits.issue(id, Permit { stretch_ids: [stretch_ids[i]], days: year }))
+  }
+
+  season = SeasonDetails { name: "March", days: in_march(1, 31), stock_kg, advance_rate: rate }
+  season_id = rina.send(Server.seasons.add(season))
+  wait_days(4)
+  Ban { rina, ann, fisher_ids, stretch_ids, season_id }
+}
+
+// Ann loses March 1 to 10, Bo 1 to 20, and Chitra nothing. So 100 kg divide as 33, 67 and 0.
+pub fn ban(rate: AdvanceRate) -> Ban {
+  it = before_any_closure(rate, 100, ["Bo", "Chitra"])
+  it.close(:ann, 1, 10)
+  it.close(:bo, 1, 20)
+  it
+}
+
+fn day_of_2027(month: Int, day: Int) -> Date {
+  Date.of(2027, month, day) else panic("that's a date")
+}
+
+pub fn wait_days(days: Int) { wait(24h * days) }
+
+// A session lasts 30 days, and so has ended by April.
+pub fn Ban.wait_until_april(edit self) {
+  while @rina.send(Server.closures.today()).day < 28 { wait_days(1) }
+  (@rina, @ann) = (signed_in("rina"), signed_in("Ann"))
+  wait_days(4)
+}
+
+pub fn Ban.close(self, who: Who, first: Int, last: Int) {
+  @rina.send(Server.closures.declare(closure(@stretch_ids[Int(who)], :one_stretch, first, last)))
+}
+
+pub fn Ban.sheet(self) -> Sheet { @rina.send(Server.rice.sheet(@season_id)) }
+
+fn Ban.shares(self) -> List<Int> { @sheet().rows.map(row => row.kg) }
+pub fn Ban.advanced(self) -> List<Int> { @sheet().rows.map(row => row.advanced_kg) }
+fn Ban.balances(self) -> List<Int> { @sheet().rows.map(row => row.balance_kg) }
+fn Ban.may_have(self) -> List<Int> { @sheet().rows.map(row => row.may_have_kg) }
+
+fn Ban.history(self, who: Who) -> History {
+  @rina.send(Server.advances.history(@season_id, @fisher_ids[Int(who)]))
+}
+
+pub fn Ban.giving(self, who: Who, typed_kg: Str) -> ExportCall<()> {
+  Server.advances.give(Seen.of(@history(who).tally), typed_kg)
+}
+
+pub fn Ban.give(self, who: Who, kg: Int) { @rina.send(@giving(who, "{kg}")) }
+
+pub fn Ban.undoing(self, who: Who, position: Int) -> ExportCall<()> {
+  History { tally, given } = @history(who)
+  Server.advances.undo(Seen.of(tally), given[position].number)
+}
+
+pub fn Ban.finishing(self) -> ExportCall<()> { Server.rice.make_final(Seen.of(@sheet().figures)) }
+fn Ban.reopening(self) -> ExportCall<()> { Server.rice.reopen(Seen.of(@sheet().figures)) }
+
+pub fn Ban.collecting(self, who: Who) -> ExportCall<()> {
+  Server.rice.mark_collected(@season_id, Seen.of(@sheet().rows[Int(who)]))
+}
+
+pub fn Ban.changing(
+  self,
+  rate: AdvanceRate,
+  stock_kg: Kilograms = 100,
+) -> ExportCall<SeasonDetails> {
+  was = @sheet().figures.season.details
+  Server.seasons.update(@season_id, Edit.of(was, SeasonDetails {
+    ..was,
+    stock_kg,
+    advance_rate: rate,
+  }))
+}
+
+// Oldest first.
+fn Ban.last_entries(self, count: Int) -> List<Text> {
+  @rina.send(Server.record.page(none)).lines[..count].map(line => line.what).reversed()
+}
+
+test "advances through a season, and settling up" {
+  play(() => {
+    var it = ban(0)
+    expect it.shares() == [33, 67, 0] and it.may_have() == [0, 0, 0]
+    expect it.give(:ann, 1) fails e and e.message == "Ann may have 0 kg now."
+    _ = it.rina.send(it.changing(1.5))
+    expect it.may_have() == [7, 7, 0]
+    for typed in ["8", "0", "2.5", "-1", "", "seven", "99999999999999999999"] {
+      expect it.rina.send(it.giving(:ann, typed)) fails e and e.message.contains("up to 7 kg now")
+    }
+
+    expect it.give(:chitra, 1) fails e and e.message == "Chitra may have 0 kg now."
+    it.give(:ann, 4)
+    it.give(:ann, 3)
+    expect it.may_have() == [0, 7, 0]
+    wait_days(7)
+    expect it.may_have() == [8, 18, 0]
+    it.give(:ann, 8)
+    it.give(:bo, 18)
+
+    it.wait_until_april()
+    it.rina.send(it.finishing())
+    expect it.shares() == [33, 67, 0]
+      and it.balances() == [18, 49, 0]
+      and it.may_have() == [0, 0, 0]
+    for late in [it.giving(:bo, "1"), it.undoing(:bo, 0)] {
+      expect it.rina.send(late) fails e and e.message.contains("These shares are final")
+    }
+
+    it.rina.send(it.reopening())
+    kill()
+    start([])
+    expect it.history(:ann).given.map(given => (Int(given.day.day), given.kg))
+      == [(5, 4), (5, 3), (12, 8)]
+    expect it.advanced() == [15, 18, 0]
+    it.rina.send(it.finishing())
+    it.rina.send(it.collecting(:ann))
+    it.rina.send(it.collecting(:bo))
+    expect it.last_entries(2)
+      == ["Handed 18 kg to Ann (roll no. 1)", "Handed 49 kg to Bo (roll no. 2)"]
+    expect it.rina.send(it.reopening()) fails e and e.message.contains("has been collected")
+  })
+}
+
+test "a day counts towards an advance from midnight in Bangladesh" {
+  play(() => {
+    it = ban(1.5)
+    wait(8h + 50m)
+    expect it.may_have() == [7, 7, 0] and it.give(:ann, 9) fails _
+    wait(10m)
+    expect it.may_have() == [9, 9, 0]
+    it.give(:ann, 9)
+    expect it.history(:ann).given[0].day.day == 6
+
+    // Nobody is asked to give any back.
+    _ = it.rina.send(it.changing(0.5))
+    expect it.may_have() == [0, 3, 0] and it.balances() == [24, 67, 0]
+  })
+}
+
+// Ann has had all of her share when Chitra's closure is entered.
+pub fn late_closure(bo_takes: Int) -> Ban {
+  it = ban(10)
+  expect it.may_have() == [33, 50, 0]
+  it.give(:ann, 33)
+  it.give(:bo, bo_takes)
+  it.close(:chitra, 2, 31)
+  it
+}
+
+test "after a late closure, what one fisher has had over their share comes out of the others'" {
+  play(() => {
+    var it = late_closure(bo_takes: 20)
+    expect it.shares() == [17, 33, 50] and it.balances() == [0, 7, 40]
+    expect it.give(:bo, 8) fails e and e.message.contains("up to 7 kg now")
+    it.give(:chitra, 40)
+    expect it.balances() == [0, 7, 0]
+
+    it.wait_until_april()
+    it.rina.send(it.finishing())
+    for who in [Who.ann, :chitra] {
+      expect it.rina.send(it.collecting(who)) fails e and e.message.ends_with("no rice to collect.")
+    }
+
+    it.rina.send(it.collecting(:bo))
+    expect it.last_entries(1) == ["Handed 7 kg to Bo (roll no. 2)"]
+  })
+}
+
+test "fishers are set aside in turn" {
+  play(() => { expect late_closure(bo_takes: 30).balances() == [0, 0, 37] })
+}
+
+// The shares are 11, 9, 0 and 8, and Dipa has had 11.
+pub fn favoured_by_rounding() -> Ban {
+  it = before_any_closure(10, 28, ["Bo", "Chitra", "Dipa"])
+  it.close(:dipa, 1, 14)
+  it.give(:dipa, 11)
+  for (who, last) in [(Who.ann, 20), (:bo, 16), (:chitra, 1)] { it.close(who, 1, last) }
+  it
+}
+
+test "a fisher whose share is 0 can collect a kilogram that the rounding gives them" {
+  play(() => {
+    var it = favoured_by_rounding()
+    expect it.shares() == [11, 9, 0, 8] and it.balances() == [9, 7, 1, 0]
+    it.wait_until_april()
+    it.rina.send(it.finishing())
+    it.rina.send(it.collecting(:chitra))
+    expect it.last_entries(1) == ["Handed 1 kg to Chitra (roll no. 3)"]
+  })
+}
+
+test "any one advance can be undone, and the record has each" {
+  play(() => {
+    it = ban(1.5)
+    for kg in [1, 2, 3] { it.give(:ann, kg) }
+    wait_days(1)
+    it.rina.send(it.undoing(:ann, 1))
+    expect it.history(:ann).given.map(given => given.kg) == [1, 3] and it.may_have() == [5, 9, 0]
+    expect it.last_entries(2) == [
+      "Advanced 3 kg to Ann (roll no. 1)",
+      "Undid the advance of 2 kg to Ann (roll no. 1) on 5 Mar 2027",
+    ]
+
+    lines = it.rina.send(Server.record.page(none)).lines
+    expect lines[..2].all(line => line.is_now == "March, 1 Mar 2027 to 31 Mar 2027")
+    expect it.rina.send(Server.advances.undo(Seen.of(it.history(:ann).tally), 2)) fails e
+      and e.kind is :not_found
+  })
+}
