@@ -41,6 +41,15 @@ pub fn advances_of(db: State, staff: Staff, season_id: Str, fisher_id: Str) -> S
   open_for_officer(staff, stored)
 }
 
+pub fn advanced_in(db: State, staff: Staff, season_id: Str) -> Int {
+  rows = db.advances.all().under(season_id).values()
+  rows.sum(stored => open_for_officer(staff, stored).total_kg())
+}
+
+pub fn has_advance(db: State, staff: Staff, fisher_id: Str) -> Bool {
+  db.season_ids().any(id => not advances_of(db, staff, id, fisher_id).given.is_empty())
+}
+
 pub fn open_for_officer<T: Copy + Owned>(_: Staff, stored: Private<T>) -> T {
   stored.read(private_rows.read_as(stored.owner)) else panic("that's its owner's reader")
 }

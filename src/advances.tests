@@ -7,7 +7,7 @@ import ../share/closing { closure }
 import ../share/waters { Permit }
 import ./account { signed_in }
 import ./closures
-import ./fishers { add_fisher, enrolled }
+import ./fishers { add_fisher, enrolled, remove_fisher }
 import ./main { play }
 import ./permits
 import ./relief { Kilograms }
@@ -246,5 +246,57 @@ test "any one advance can be undone, and the record has each" {
     expect lines[..2].all(line => line.is_now == "March, 1 Mar 2027 to 31 Mar 2027")
     expect it.rina.send(Server.advances.undo(Seen.of(it.history(:ann).tally), 2)) fails e
       and e.kind is :not_found
+  })
+}
+
+test "an advance holds the stock, its season and its fisher in place until it's undone" {
+  play(() => {
+    it = ban(10)
+    it.give(:ann, 33)
+    expect it.rina.send(it.changing(10, stock_kg: 32)) fails e
+      and e.message.starts_with("33 kg have been advanced")
+    _ = it.rina.send(it.changing(10, stock_kg: 33))
+    expect it.shares() == [11, 22, 0] and it.balances() == [0, 0, 0]
+
+    _ = it.rina.send(it.changing(10, stock_kg: 100))
+    it.withdraw_closures_and_anns_permit()
+    expect it.shares() == [0, 0, 0] and it.balances() == [0, 0, 0] and it.advanced() == [33, 0, 0]
+    deleting = Server.seasons.delete(Seen.of(it.sheet().figures.season))
+    expect it.rina.send(deleting) fails e and e.message.contains("has been advanced")
+    expect remove_fisher(it.rina, it.fisher_ids[0]) fails e
+      and e.message.contains("has had an advance")
+
+    it.rina.send(it.undoing(:ann, 0))
+    if each(true, false) { remove_fisher(it.rina, it.fisher_ids[0]) }
+    it.rina.send(deleting)
+    expect it.rina.send(Server.seasons.list()).is_empty()
+  })
+}
+
+pub fn Ban.withdraw_closures_and_anns_permit(self) {
+  for notice in @rina.send(Server.closures.list()) {
+    @rina.send(Server.closures.withdraw(Seen.of(notice)))
+  }
+
+  issued = copy @rina.send(Server.permits.of_fisher(@fisher_ids[0]))[0]
+  @rina.send(Server.permits.withdraw(Seen.of(issued)))
+}
+
+test "an advance in one season has no bearing on another" {
+  play(() => {
+    it = ban(10)
+    it.give(:ann, 33)
+    days = Period { first: day_of_2027(4, 1), last: day_of_2027(4, 30) }
+    april = SeasonDetails { name: "April", days, stock_kg: 50 }
+    id = it.rina.send(Server.seasons.add(april))
+    _ = it.rina.send(Server.seasons.update(id, Edit.of(april, SeasonDetails {
+      ..april,
+      stock_kg: 5,
+    })))
+
+    sheet = it.rina.send(Server.rice.sheet(id))
+    expect sheet.rows.all(row => row.advanced_kg == 0)
+    it.rina.send(Server.seasons.delete(Seen.of(sheet.figures.season)))
+    expect it.advanced() == [33, 0, 0]
   })
 }

@@ -78,6 +78,10 @@ export mutation remove(staff: Staff, edit db: State, edit tx: Tx, seen: Seen<Fis
     fail calls.invalid("{name} has a final share of rice, so they have to stay on the roll.")
   }
 
+  if access.has_advance(db, staff, id) {
+    fail calls.invalid("{name} has had an advance of rice, so they have to stay on the roll.")
+  }
+
   db.fishers.remove(id)
   record.write(
     edit db,

@@ -3,6 +3,7 @@ import calls { Edit, Seen }
 import server/backend { Staff, Tx }
 import ../share/advance { AdvanceRate }
 import ../share/calendar { Period }
+import ./access
 import ./relief { Kilograms }
 import ./record
 import ./state { SavedSeason, SeasonName, State }
@@ -37,7 +38,7 @@ export mutation add(_: Staff, edit db: State, edit tx: Tx, details: SeasonDetail
 }
 
 export mutation update(
-  _: Staff,
+  staff: Staff,
   edit db: State,
   edit tx: Tx,
   id: Text,
@@ -45,16 +46,29 @@ export mutation update(
 ) -> SeasonDetails {
   was = find(db, id).details
   details = change.over(was)
+  advanced_kg = access.advanced_in(db, staff, id)
+  if details.stock_kg < advanced_kg {
+    fail calls.invalid(
+      "{advanced_kg.with_commas()} kg have been advanced, so the stock can't be less than that."
+    )
+  }
+
   save(edit db, id, details)
   record.write(edit db, edit tx, "Changed a season", describe(was), describe(details))
   details
 }
 
-export mutation delete(_: Staff, edit db: State, edit tx: Tx, seen: Seen<Season>) {
+export mutation delete(staff: Staff, edit db: State, edit tx: Tx, seen: Seen<Season>) {
   id = seen.value.id
   if not db.seasons.has(id) { return }
   seen.check_unchanged(find(db, id))
   check_not_final(db, id)
+  if access.advanced_in(db, staff, id) > 0 {
+    fail calls.invalid("Some of this season's rice has been advanced, so it can't be deleted.")
+  }
+
+  // These are left by advances that were undone.
+  for key in db.advances.all().under(id).keys() { db.advances.remove(key) }
   db.seasons.remove(id)
   record.write(edit db, edit tx, "Deleted a season", was: describe(seen.value.details))
 }
