@@ -1,4 +1,5 @@
 import calls { Edit, ExportCall }
+import tasks
 import time { Date }
 import server/scenarios { TestClient, kill, start, wait }
 import ../share/advance { AdvanceRate }
@@ -298,5 +299,97 @@ test "an advance in one season has no bearing on another" {
     expect sheet.rows.all(row => row.advanced_kg == 0)
     it.rina.send(Server.seasons.delete(Seen.of(sheet.figures.season)))
     expect it.advanced() == [33, 0, 0]
+  })
+}
+
+// ## Two desks
+
+fn Ban.expect_stale(self, press: ExportCall<()>) {
+  before = @sheet()
+  expect signed_in("admin").send(press) fails e and e.message.contains("changed")
+  expect @sheet() == before
+}
+
+test "a handover from a screen that's behind is refused only if that fisher's advances changed" {
+  play(() => {
+    it = ban(1.5)
+    (to_ann, to_bo) = (it.giving(:ann, "3"), it.giving(:bo, "7"))
+    it.give(:ann, 3)
+    it.close(:chitra, 30, 31)
+    it.expect_stale(to_ann)
+    signed_in("admin").send(to_bo)
+    expect it.may_have() == [4, 0, 0]
+
+    it.rina.send(it.undoing(:ann, 0))
+    it.expect_stale(to_ann)
+  })
+}
+
+test "a late Undo leaves a newer advance alone" {
+  play(() => {
+    it = ban(1.5)
+    it.give(:ann, 3)
+    undoing = it.undoing(:ann, 0)
+    it.rina.send(undoing)
+    it.give(:ann, 3)
+    it.expect_stale(undoing)
+
+    // The advance that this one means is still there, but another has been given since.
+    unaware = it.undoing(:ann, 0)
+    it.give(:ann, 1)
+    it.expect_stale(unaware)
+  })
+}
+
+test "Make final, Reopen and Hand over are refused from a screen that has missed an advance" {
+  play(() => {
+    var it = ban(1.5)
+    it.give(:ann, 3)
+    it.wait_until_april()
+    finishing = it.finishing()
+    it.give(:bo, 1)
+    it.expect_stale(finishing)
+
+    // Ann's advances come to the same afterwards.
+    it.rina.send(it.finishing())
+    (reopening, collecting) = (it.reopening(), it.collecting(:ann))
+    it.rina.send(reopening)
+    unaware = it.finishing()
+    it.rina.send(it.undoing(:ann, 0))
+    it.give(:ann, 3)
+    it.expect_stale(unaware)
+    it.rina.send(it.finishing())
+    it.expect_stale(reopening)
+    it.expect_stale(collecting)
+  })
+}
+
+// Rina makes one call as the admin makes the other, and just one of them gets through.
+fn Ban.race(self, one: ExportCall<()>, other: ExportCall<()>, check: fn(Bool)) {
+  (officers, presses) = ([@rina, signed_in("admin")], [one, other])
+  simulate(only: [], () => {
+    statuses = tasks.map_index(2, i => officers[i].post_call(presses[i]).status())
+    expect statuses.count(status => status == 200) == 1 and statuses.all(status => status < 500)
+    check(statuses[0] == 200)
+  })
+}
+
+test "of two officers who advance to one fisher at once, just one does" {
+  play(() => {
+    it = ban(1.5)
+    it.race(it.giving(:ann, "3"), it.giving(:ann, "4"), rina_won => {
+      expect it.advanced() == [if rina_won { 3 } else { 4 }, 0, 0]
+    })
+  })
+}
+
+test "if one officer gives an advance as another makes the shares final, just one of them succeeds" {
+  play(() => {
+    var it = ban(1.5)
+    it.wait_until_april()
+    it.race(it.giving(:ann, "3"), it.finishing(), rina_won => {
+      expect it.sheet().figures.season.is_final != rina_won
+      expect it.balances() == [if rina_won { 30 } else { 33 }, 67, 0]
+    })
   })
 }

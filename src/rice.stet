@@ -33,12 +33,15 @@ pub data SheetRow {
 
   // So that an Undo on a screen that's behind can't wipe out a later handover on the same day.
   collection_id: Text?,
+
+  // So that no rice is handed over from a screen that has missed an advance, or an undo of one.
+  advance_changes: Int,
 }
 
 pub SheetRow is fields.Fields
 
 // What an officer decides on when they make the shares final, or reopen them. The digest stands for
-// every share, so that the page needn't send the whole sheet back.
+// every share and everyone's advances, so that the page needn't send the whole sheet back.
 pub data Figures { season: Season, digest: Text }
 
 // It has a row for everyone on the roll.
@@ -66,8 +69,8 @@ export query sheet(staff: Staff, db: State, now: Now, season_id: Text) -> Sheet 
   by_fisher = Map.of(shares, share => (share.fisher_id, share))
   today = day_in_bangladesh(now)
   rows = access.roll(db, staff)
-    .map(((id, fisher)) => sheet_row(db, season, today, id, fisher, by_fisher.get(id)))
-  Sheet { figures: figures_of(season, shares), rows }
+    .map(((id, fisher)) => sheet_row(db, staff, season, today, id, fisher, by_fisher.get(id)))
+  Sheet { figures: figures_of(db, staff, season, shares), rows }
 }
 
 spec fn is_row_of(db: State, season_id: Text, shares: [Share], row: SheetRow) -> Bool {
@@ -87,6 +90,7 @@ spec fn is_row_of(db: State, season_id: Text, shares: [Share], row: SheetRow) ->
 
 fn sheet_row(
   db: State,
+  staff: Staff,
   season: Season,
   today: Date,
   fisher_id: Str,
@@ -112,11 +116,16 @@ fn sheet_row(
     may_have_kg,
     collected_on: collection?.day,
     collection_id: collection?.id,
+    advance_changes: access.advances_of(db, staff, season.id, fisher_id).changes,
   }
 }
 
-fn figures_of(season: Season, shares: [Share]) -> Figures {
-  lines = shares.map(share => "{share.fisher_id} {share.lost_days.size} {share.kg}")
+fn figures_of(db: State, staff: Staff, season: Season, shares: [Share]) -> Figures {
+  lines = shares.map(share => {
+    changes = access.advances_of(db, staff, season.id, share.fisher_id).changes
+    "{share.fisher_id} {share.lost_days.size} {share.kg} {changes}"
+  })
+
   Figures { season, digest: codec.hex(sha256.sha256(lines.join("\n"))) }
 }
 
@@ -133,8 +142,8 @@ export mutation make_final(staff: Staff, edit db: State, edit tx: Tx, seen: Seen
 
   shares = access.all_shares(db, staff, id)
   seen.check_unchanged(
-    figures_of(season, shares),
-    message: "The shares have changed since you saw them. Check them, and press again.",
+    figures_of(db, staff, season, shares),
+    message: "The shares have changed since you saw them, or the advances have. Check them, and press again.",
   )
   db.settlements.insert(id, settlement_of(db, id, season.details.stock_kg, shares))
   record.write(edit db, edit tx, "Made the shares final", is_now: season.text())
@@ -171,7 +180,7 @@ export mutation reopen(staff: Staff, edit db: State, edit tx: Tx, seen: Seen<Fig
   }
 
   season = seasons.find(db, id)
-  seen.check_unchanged(figures_of(season, access.all_shares(db, staff, id)))
+  seen.check_unchanged(figures_of(db, staff, season, access.all_shares(db, staff, id)))
   db.settlements.remove(id)
   record.write(edit db, edit tx, "Reopened the shares", is_now: season.text())
 }
@@ -234,6 +243,7 @@ fn final_row(db: State, staff: Staff, now: Moment, season_id: Str, fisher_id: St
   (season, share) = (seasons.find(db, season_id), access.share_of(db, staff, season_id, fisher_id))
   sheet_row(
     db,
+    staff,
     season,
     day_in_bangladesh(now),
     fisher_id,

@@ -199,6 +199,7 @@ fn guess_at_secrets(it: Spring, outsiders: [TestClient]) {
     may_have_kg: 0,
     collected_on: none,
     collection_id: none,
+    advance_changes: 0,
   })
 
   season = SeasonDetails { name: "Spring", days: in_march(1, 10), stock_kg: 100 }
