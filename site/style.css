@@ -37,6 +37,7 @@ dialog.roomy { width: min(58rem, 100%); max-width: calc(100vw - 2rem) }
 .stage { display: flex; flex-wrap: wrap; gap: 0.5rem 1rem; align-items: center }
 .stage p { flex: 1 1 14rem; max-width: none }
 .stage progress { flex: 1 1 14rem }
+.over { margin-inline-end: 0.5rem }
 .undo { margin-inline-start: 0.5rem }
 .stats { margin-block-end: 1rem }
 .outline { max-height: 24rem }

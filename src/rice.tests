@@ -62,7 +62,7 @@ fn Spring.undoing(self, row: Int) -> calls.ExportCall<()> {
 
 fn Spring.reopening(self) -> calls.ExportCall<()> { Server.rice.reopen(Seen.of(@sheet().figures)) }
 
-fn column(tab: BrowserTab, number: Int) -> List<Text> {
+pub fn column(tab: BrowserTab, number: Int) -> List<Text> {
   tab.texts(css("tbody td:nth-child({number})"))
 }
 
@@ -70,7 +70,7 @@ test "an officer sees each fisher's days and rice, and they follow a new closure
   play(() => {
     Spring { rina, river, season_id, .. } = spring()
     tab = rina.open_tab("/rice/{season_id}")
-    expect tab.texts(css(".stats dd")) == ["100 kg", "3 of 4", "14", "7.14 kg"]
+    expect tab.texts(css(".stats dd")) == ["100 kg", "0 kg", "100 kg", "3 of 4", "14", "7.14 kg"]
     expect column(tab, 1) == ["ann", "Karim", "Mala", "Nuru"]
     expect column(tab, 4) == ["6", "3", "5", "0"] and column(tab, 5) == ["43", "21", "36", "0"]
 
@@ -213,10 +213,10 @@ test "an officer makes the shares final, hands them out, and downloads the list"
     file = copy tab.downloads()[0]
     expect file.name == "Spring (final).csv"
     expect file.text().replace(`"`, "").lines()[1..] == [
-      "1,ann,Char Bhairabi,6,43,",
-      "2,Karim,Char Bhairabi,3,21,2027-03-11",
-      "3,Mala,Char Bhairabi,5,36,",
-      "4,Nuru,Char Bhairabi,0,0,",
+      "1,ann,Char Bhairabi,6,43,0,43,",
+      "2,Karim,Char Bhairabi,3,21,0,21,2027-03-11",
+      "3,Mala,Char Bhairabi,5,36,0,36,",
+      "4,Nuru,Char Bhairabi,0,0,0,0,",
     ]
   })
 }

@@ -30,7 +30,7 @@ test "an officer adds a season, corrects its stock and deletes it" with test_tab
     expect tab.has_text(css("dialog form"), "A season can be up to 366 days long.")
     tab.type("Last day", "2028-02-29")
     tab.click("Add")
-    expect tab.texts(css(".stats dd")) == ["1,200 kg", "0 of 0", "0"]
+    expect tab.texts(css(".stats dd")) == ["1,200 kg", "0 kg", "1,200 kg", "0 of 0", "0"]
     expect tab.is_visible("Nobody has lost a day in this season, so no rice is shared out.")
 
     tab.click("Edit")

@@ -9,7 +9,7 @@ import ../../src/rice { Figures, Sheet }
 import ../../src/seasons { Season }
 import ./layout { Shell }
 import ./seasons_screen { EditSeasonDialog }
-import ./share_table { ShareTable }
+import ./share_table { ShareTable, collected_kg, handed_out_kg }
 import ./words { period_text, say }
 
 view SeasonScreen(id: Text) at "/rice/{id}" in Shell {
@@ -19,7 +19,14 @@ view SeasonScreen(id: Text) at "/rice/{id}" in Shell {
 
   <title>{@details.name}</title>
   <header>
-    <hgroup><h1>{@details.name}</h1><p>{period_text(@details.days)}</p></hgroup>
+    <hgroup>
+      <h1>{@details.name}</h1>
+      <p>
+        {period_text(@details.days)} if @details.advance_rate > 0 {
+          " · Advances of {@details.advance_rate} kg for each day lost"
+        }
+      </p>
+    </hgroup>
     if not @sheet.figures.season.is_final { <SeasonButtons season={@sheet.figures.season}/> }
   </header>
   if @sheet.figures.season.is_final {
@@ -30,7 +37,7 @@ view SeasonScreen(id: Text) at "/rice/{id}" in Shell {
   <Totals sheet={@sheet}/>
   <ShareTable sheet={@sheet}/>
   <p class="muted">
-    "Each share is rounded down. The spare kilograms go to those who lost most by the rounding, and in a tie to the lower roll number."
+    "Each share is rounded down. The spare kilograms go to those who lost most by the rounding, and in a tie to the lower roll number. A balance is the share less the advances. Rice is never asked back, so what anyone has had over their share comes out of the others' balances."
   </p>
 }
 
@@ -40,7 +47,7 @@ view EstimateNotice(figures: Figures, today: Date) {
   action make_final() {
     skip if running
 
-    detail = "Later changes to closures and permits won't move them. You can reopen them until someone collects their rice."
+    detail = "Later changes to closures and permits won't move them, and no advance can be given or undone. You can reopen them until someone collects their balance."
     if await dialog.confirm("Make these shares final?", detail, accept: "Make them final") {
       await Server.rice.make_final(@decision.seen)
     }
@@ -49,7 +56,7 @@ view EstimateNotice(figures: Figures, today: Date) {
   <div class="alert warning stage">
     if figures.season.details.days.is_over(today) {
       <p>
-        "The season is over. Check the shares, and make them final to start handing out the rice."
+        "The season is over. Check the shares, and make them final to start handing out the balances."
       </p>
       <button class="primary" on.click={make_final()}>"Make final"</button>
     } else {
@@ -62,8 +69,8 @@ view EstimateNotice(figures: Figures, today: Date) {
 
 view FinalNotice(sheet: Sheet) {
   live decision = calls.deciding_on(sheet.figures)
-  live shared_kg = sheet.rows.sum(row => row.kg)
-  live collected_kg = sheet.rows.filter(row => row.collected_on is not none).sum(row => row.kg)
+  live due_kg = sheet.rows.sum(row => row.balance_kg)
+  live gone_kg = sheet.rows.sum(collected_kg)
 
   action reopen() {
     skip if running
@@ -75,13 +82,11 @@ view FinalNotice(sheet: Sheet) {
   }
 
   <div class="alert success stage">
-    <p>
-      "These shares are final. {locale.number(@collected_kg)} of {say(:kg(@shared_kg))} collected."
-    </p>
-    if @collected_kg == 0 {
+    <p>"These shares are final. {locale.number(@gone_kg)} of {say(:kg(@due_kg))} collected."</p>
+    if @gone_kg == 0 {
       <button on.click={reopen()}>"Reopen"</button>
     } else {
-      <progress aria-label="Collected" max={@shared_kg} value={@collected_kg}></progress>
+      <progress aria-label="Collected" max={@due_kg} value={@gone_kg}></progress>
     }
   </div>
 }
@@ -89,9 +94,12 @@ view FinalNotice(sheet: Sheet) {
 view Totals(sheet: Sheet) {
   live days_lost = sheet.rows.sum(row => row.days_lost)
   live stock_kg = sheet.figures.season.details.stock_kg
+  live gone_kg = sheet.rows.sum(handed_out_kg)
 
   <dl class="stats">
     <div><dt>"Rice in stock"</dt><dd>{say(:kg(@stock_kg))}</dd></div>
+    <div><dt>"Handed out"</dt><dd>{say(:kg(@gone_kg))}</dd></div>
+    <div><dt>"Still in store"</dt><dd>{say(:kg(@stock_kg - @gone_kg))}</dd></div>
     <div>
       <dt>"Fishers who lost days"</dt>
       <dd>"{sheet.rows.count(row => row.days_lost > 0)} of {sheet.rows.size}"</dd>

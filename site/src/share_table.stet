@@ -11,8 +11,7 @@ import ./words { say }
 pub view ShareTable(sheet: Sheet) {
   var shows_only_waiting = false
   live season = sheet.figures.season
-  live rows =
-    sheet.rows.filter(row => not (@season.is_final and @shows_only_waiting) or is_waiting(row))
+  live rows = sheet.rows.filter(row => not @shows_only_waiting or is_waiting(row, @season.is_final))
   live columns = columns_for(@season.is_final)
   live table = data_table.table(@rows, row => row.fisher_id, @columns, default_sort: "number")
 
@@ -22,15 +21,15 @@ pub view ShareTable(sheet: Sheet) {
     empty={
       if sheet.rows.is_empty() {
         "Nobody is on the roll yet."
-      } else {
+      } else if @season.is_final {
         "Everyone has collected their rice."
+      } else {
+        "Nobody may have an advance now."
       }
     }
   >
     view filters() {
-      if @season.is_final {
-        <label><input type="checkbox" checked={edit @shows_only_waiting}/>"Still to collect"</label>
-      }
+      <label><input type="checkbox" checked={edit @shows_only_waiting}/>"Still to collect"</label>
     }
     view buttons() {
       <button on.click={download(sheet)}><Icon name={icons.download}/>"Download"</button>
@@ -38,7 +37,14 @@ pub view ShareTable(sheet: Sheet) {
     view cell(row, field) {
       match field {
         "name" => <a href="/fishers/{row.fisher_id}">{row.name}</a>
-        "kg" => <strong>{@table.cell_text(row, field)}</strong>
+        "advanced_kg" => {
+          over_kg = handed_out_kg(row) - row.kg
+          if over_kg > 0 {
+            <span class="badge warning over">"{say(:kg(over_kg))} over"</span>
+          }
+          "{@table.cell_text(row, field)}"
+        }
+        "balance_kg" => <strong>{@table.cell_text(row, field)}</strong>
         "collected_on" => <CollectionCell key={row.fisher_id} season_id={@season.id} row={row}/>
         else => "{@table.cell_text(row, field)}"
       }
@@ -46,22 +52,35 @@ pub view ShareTable(sheet: Sheet) {
   </DataTable>
 }
 
-fn is_waiting(row: SheetRow) -> Bool { row.kg > 0 and row.collected_on is none }
+fn is_waiting(row: SheetRow, is_final: Bool) -> Bool {
+  if is_final { row.balance_kg > 0 and row.collected_on is none } else { row.may_have_kg > 0 }
+}
+
+pub fn collected_kg(row: SheetRow) -> Int {
+  if row.collected_on is none { 0 } else { row.balance_kg }
+}
+
+pub fn handed_out_kg(row: SheetRow) -> Int { row.advanced_kg + collected_kg(row) }
 
 fn columns_for(is_final: Bool) -> List<data_table.Column> {
-  var columns: List<data_table.Column> = [
+  [
     data_table.column("name", "Name"),
     data_table.column("number", "Roll no."),
     data_table.column("village", "Village", filter: true),
     data_table.column("days_lost", "Days lost", searchable: false),
     data_table.column("kg", "Rice (kg)", searchable: false),
+    data_table.column("advanced_kg", "Advances (kg)", searchable: false),
+    data_table.column("balance_kg", "Balance (kg)", searchable: false),
+    data_table.column(
+      if is_final { "collected_on" } else { "may_have_kg" },
+      last_heading(is_final),
+      searchable: false,
+    ),
   ]
+}
 
-  if is_final {
-    columns.push(data_table.column("collected_on", "Collected", searchable: false))
-  }
-
-  columns
+fn last_heading(is_final: Bool) -> Text {
+  if is_final { "Collected" } else { "May have now (kg)" }
 }
 
 view CollectionCell(season_id: Text, row: SheetRow) {
@@ -83,10 +102,10 @@ view CollectionCell(season_id: Text, row: SheetRow) {
     >
       "Undo"
     </button>
-  } else if row.kg > 0 {
+  } else if row.balance_kg > 0 {
     <button
       class="small"
-      aria-label="Hand over {say(:kg(row.kg))} to {row.name}"
+      aria-label="Hand over {say(:kg(row.balance_kg))} to {row.name}"
       on.click={await Server.rice.mark_collected(season_id, @decision.seen)}
     >
       "Hand over"
@@ -95,8 +114,18 @@ view CollectionCell(season_id: Text, row: SheetRow) {
 }
 
 fn download(sheet: Sheet) {
+  season = sheet.figures.season
   var writer = csv.Writer.for_people(',', [:general, :words, :words])
-  writer.write_row(["Roll no.", "Name", "Village", "Days lost", "Rice (kg)", "Collected"])
+  writer.write_row([
+    "Roll no.",
+    "Name",
+    "Village",
+    "Days lost",
+    "Rice (kg)",
+    "Advances (kg)",
+    "Balance (kg)",
+    last_heading(season.is_final),
+  ])
   for row in sheet.rows {
     collected = if row.collected_on is some(day) { "{day}" } else { "" }
     writer.write_row([
@@ -105,12 +134,13 @@ fn download(sheet: Sheet) {
       row.village,
       "{row.days_lost}",
       "{row.kg}",
-      collected,
+      "{row.advanced_kg}",
+      "{row.balance_kg}",
+      if season.is_final { collected } else { "{row.may_have_kg}" },
     ])
   }
 
   // Without the byte-order mark, Excel garbles names that are in Bangla.
-  season = sheet.figures.season
   name = "{season.details.name} ({if season.is_final { "final" } else { "estimate" }}).csv"
   Files.download(Files.from_bytes(name, "text/csv", "\u{feff}{writer.take_text()}"))
 }
