@@ -39,6 +39,14 @@ dialog.roomy { width: min(58rem, 100%); max-width: calc(100vw - 2rem) }
 .stage progress { flex: 1 1 14rem }
 .over { margin-inline-end: 0.5rem }
 .undo { margin-inline-start: 0.5rem }
+
+/* Rice is handed over from a phone, with one thumb. */
+@media (max-width: 40rem) {
+  .advance, .collect, .handover :is(button, input) { min-height: 44px; font-size: 1.0667rem }
+  .advance, .collect { width: 100% }
+  td > button.link { min-width: 44px; justify-content: start }
+}
+
 .stats { margin-block-end: 1rem }
 .outline { max-height: 24rem }
 

@@ -481,3 +481,120 @@ test "if nobody lost a day, what wasn't advanced is still in store" with test_ta
     expect totals(tab) == ["33 kg", "67 kg"] and tab.texts(css(".over")) == ["33 kg over"]
   })
 }
+
+test "an officer hands over fewer kilograms and then the rest, and undoes a mistake"
+    with test_tabs {
+  play(() => {
+    it = ban(1.5)
+    tab = it.open_sheet()
+    expect column(tab, 8) == ["Advance 7 kg", "Advance 7 kg", "0"]
+    tab.click("Advance 7 kg to Ann")
+    expect tab.is_visible("Roll no. 1 · Char Bhairabi")
+    for typed in ["8", "0", "2.5"] {
+      tab.type("Kilograms", typed)
+      tab.click("Hand over")
+      expect tab.has_text(css("dialog form"), "Ann may have up to 7 kg now.")
+    }
+
+    tab.type("Kilograms", "4")
+    tab.click("Hand over")
+    tab.click("Advance 3 kg to Ann")
+    tab.click("Hand over")
+    expect column(tab, 8) == ["0", "Advance 7 kg", "0"] and totals(tab) == ["7 kg", "93 kg"]
+
+    tab.click("Ann's advances, 7 kg")
+    expect tab.texts(css("dialog li > div")) == ["4 kg on Mar 5, 2027", "3 kg on Mar 5, 2027"]
+    tab.click("Undo 4 kg on Mar 5, 2027")
+    tab.click("Undo it")
+    expect tab.texts(css("dialog li > div")) == ["3 kg on Mar 5, 2027"]
+    tab.click("Close")
+
+    // Her own changes don't stop her next press.
+    tab.click("Advance 4 kg to Ann")
+    tab.click("Hand over")
+    expect it.advanced() == [7, 0, 0]
+  })
+}
+
+test "once the shares are final, the sheet lists advances but offers no change" with test_tabs {
+  play(() => {
+    var it = ban(1.5)
+    it.wait_until_april()
+    tab = it.open_sheet()
+    tab.click("Advance 15 kg to Ann")
+    tab.click("Hand over")
+    tab.click("Make final")
+    tab.click("Make them final")
+    expect tab.is_visible("Hand over 18 kg to Ann") and tab.count(css(".advance")) == 0
+    tab.click("Ann's advances, 15 kg")
+    expect tab.texts(css("dialog li")) == ["15 kg on Apr 1, 2027"]
+  })
+}
+
+test "a second desk is stopped by an advance that comes while its dialog is open" with test_tabs {
+  play(() => {
+    it = ban(1.5)
+    tab = signed_in("admin").open_tab("/rice/{it.season_id}")
+    tab.click("Advance 7 kg to Ann")
+    tab.type("Kilograms", "3")
+    it.give(:ann, 3)
+
+    // The news may or may not have reached the screen.
+    wait(each(0s, 5s))
+    tab.click("Hand over")
+    expect it.advanced() == [3, 0, 0] and tab.has_text(css("dialog form"), "changed")
+    tab.click("Cancel")
+    tab.click("Advance 7 kg to Bo")
+    tab.click("Hand over")
+    expect it.advanced() == [3, 7, 0]
+  })
+}
+
+test "an advance whose reply is lost counts once, and isn't reported as refused" with test_tabs {
+  play(() => {
+    it = ban(1.5)
+    tab = it.open_sheet()
+    tab.click("Advance 7 kg to Ann")
+    tab.type("Kilograms", "3")
+    tab.set_network(:lost_reply(1))
+    tab.click("Hand over")
+    wait(45s)
+    expect it.advanced() == [3, 0, 0] and totals(tab) == ["3 kg", "97 kg"]
+    expect tab.count(css(".handover")) == 0 and not tab.has_text(css("body"), "changed")
+  })
+}
+
+test "an Undo that's confirmed late leaves a newer advance alone" with test_tabs {
+  play(() => {
+    it = ban(1.5)
+    it.give(:ann, 3)
+    tab = signed_in("admin").open_tab("/rice/{it.season_id}")
+    tab.click("Ann's advances, 3 kg")
+    tab.click("Undo 3 kg on Mar 5, 2027")
+    it.rina.send(it.undoing(:ann, 0))
+    it.give(:ann, 3)
+    if each(true, false) {
+      tab.click("Undo it")
+      expect tab.has_text(css("body"), "Ann's advances have changed since you saw them.")
+    } else {
+      // Once the news has reached the screen, the question is taken away.
+      wait(5s)
+      expect tab.has_text(css("body"), "This page changed before you could answer")
+    }
+
+    expect it.advanced() == [3, 0, 0]
+  })
+}
+
+test "an open sheet moves on at midnight, but the amount in an open dialog doesn't" with test_tabs {
+  play(() => {
+    it = ban(1.5)
+    wait(8h + 59m)
+    tab = it.open_sheet()
+    tab.click("Advance 7 kg to Ann")
+    wait(70s)
+    expect tab.has_text(css("dialog form"), "May have 9 kg now") and tab.value("Kilograms") == "7"
+    tab.click("Hand over")
+    expect column(tab, 8) == ["Advance 2 kg", "Advance 9 kg", "0"]
+  })
+}

@@ -6,10 +6,15 @@ import locale
 import extra/data_table { DataTable }
 import widgets/dialog
 import ../../src/rice { Sheet, SheetRow }
+import ./advance_dialogs { HandoverDialog, HistoryDialog }
 import ./words { say }
 
 pub view ShareTable(sheet: Sheet) {
   var shows_only_waiting = false
+
+  // The fishers whose dialogs are open. A dialog stays if a change takes its row out of the table.
+  var advancing_id: Text? = none
+  var reviewing_id: Text? = none
   live season = sheet.figures.season
   live rows = sheet.rows.filter(row => not @shows_only_waiting or is_waiting(row, @season.is_final))
   live columns = columns_for(@season.is_final)
@@ -42,6 +47,27 @@ pub view ShareTable(sheet: Sheet) {
           if over_kg > 0 {
             <span class="badge warning over">"{say(:kg(over_kg))} over"</span>
           }
+          if row.advanced_kg > 0 {
+            <button
+              class="link"
+              aria-label="{row.name}'s advances, {say(:kg(row.advanced_kg))}"
+              on.click={@reviewing_id = row.fisher_id}
+            >
+              {@table.cell_text(row, field)}
+            </button>
+          } else {
+            "{@table.cell_text(row, field)}"
+          }
+        }
+        "may_have_kg" => if row.may_have_kg > 0 {
+          <button
+            class="small advance"
+            aria-label="Advance {say(:kg(row.may_have_kg))} to {row.name}"
+            on.click={@advancing_id = row.fisher_id}
+          >
+            "Advance {say(:kg(row.may_have_kg))}"
+          </button>
+        } else {
           "{@table.cell_text(row, field)}"
         }
         "balance_kg" => <strong>{@table.cell_text(row, field)}</strong>
@@ -50,6 +76,12 @@ pub view ShareTable(sheet: Sheet) {
       }
     }
   </DataTable>
+  if sheet.rows.first_where(it => it.fisher_id == @advancing_id) is some(row) {
+    <HandoverDialog key={row.fisher_id} season={@season} row={row} on.close={@advancing_id = none}/>
+  }
+  if sheet.rows.first_where(it => it.fisher_id == @reviewing_id) is some(row) {
+    <HistoryDialog key={row.fisher_id} season={@season} row={row} on.close={@reviewing_id = none}/>
+  }
 }
 
 fn is_waiting(row: SheetRow, is_final: Bool) -> Bool {
@@ -104,7 +136,7 @@ view CollectionCell(season_id: Text, row: SheetRow) {
     </button>
   } else if row.balance_kg > 0 {
     <button
-      class="small"
+      class="small collect"
       aria-label="Hand over {say(:kg(row.balance_kg))} to {row.name}"
       on.click={await Server.rice.mark_collected(season_id, @decision.seen)}
     >
