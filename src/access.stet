@@ -4,6 +4,7 @@
 import calls
 import server/backend { Staff, User }
 import server/private_rows { Private }
+import ../share/advance { Advance }
 import ../share/waters { Permit }
 import ./entitlement
 import ./entitlement { are_due, are_permits_of, are_shares_of, is_linked, is_share_of }
@@ -62,6 +63,17 @@ pub fn own_permits(db: State, user: User) -> List<Permit>? {
   }
 
   read_permits(db, try own_fisher_id(db, user))
+}
+
+// It's empty if the caller isn't on the roll.
+pub fn own_advances(db: State, user: User, season_id: Str) -> List<Advance> {
+  claim every id: Text {
+    if is_linked(db, user.id, id) { result == entitlement.saved_advances(db, season_id, id) }
+  }
+
+  fisher_id = own_fisher_id(db, user) else return []
+  stored = db.advances.get((season_id, fisher_id)) else return []
+  stored.read(private_rows.read_as(fisher_id))?.given else panic("an invariant checks its owner")
 }
 
 pub fn all_shares(db: State, _: Staff, season_id: Str) -> List<Share> {

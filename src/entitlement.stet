@@ -1,6 +1,7 @@
 // What the saved rows entitle each fisher to, for claims to refer to. None of this ever runs.
 import time { Date }
 import server/private_rows
+import ../share/advance { Advance }
 import ../share/calendar { is_ascending }
 import ../share/closing { is_closed }
 import ../share/waters { Permit, is_permitted }
@@ -14,6 +15,11 @@ pub spec fn is_linked(db: State, account_id: Text, fisher_id: Text) -> Bool {
 pub spec fn saved_permit(db: State, fisher_id: Text, id: Text) -> Permit? {
   stored = try db.permits.row((fisher_id, id))
   stored.read(private_rows.read_as(fisher_id))?.permit
+}
+
+pub spec fn saved_advances(db: State, season_id: Text, fisher_id: Text) -> List<Advance> {
+  stored = db.advances.row((season_id, fisher_id)) else return []
+  stored.read(private_rows.read_as(stored.owner))?.given else []
 }
 
 // The list has all of this fisher's permits, and nobody else's.

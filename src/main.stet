@@ -22,6 +22,7 @@ import ./state { database }
 claim never uses private_rows.read_as except [
   access.open_for_officer,
   access.own_permits,
+  access.own_advances,
   access.all_shares,
   access.own_share,
   state.State.rules,

@@ -6,6 +6,7 @@
 // roll.
 import time { Date }
 import server/backend { User }
+import ../share/advance { Advance, AdvanceRate }
 import ../share/calendar { Period }
 import ./access
 import ./account
@@ -50,8 +51,10 @@ data SeasonSeen {
   id: Text,
   name: Text?,
   days: Period?,
+  advance_rate: AdvanceRate?,
   is_final: Bool,
   share: Share?,
+  advances: List<Advance>,
   collected_on: Date?,
 }
 
@@ -60,14 +63,16 @@ fn seasons_seen(db: State, user: User, fisher_id: Text) -> List<SeasonSeen> {
     id,
     name: db.seasons.get(id)?.name,
     days: db.seasons.get(id)?.days,
+    advance_rate: db.seasons.get(id)?.advance_rate,
     is_final: db.settlements.has(id),
     share: access.own_share(db, user, id),
+    advances: access.own_advances(db, user, id),
     collected_on: db.collections.get((id, fisher_id))?.day,
   })
 }
 
-// A fisher's statements tell them nothing of the stock, the roll, or another's permits, rice or
-// collection, beyond what their own share does.
+// A fisher's statements tell them nothing of the stock, the roll, or another's permits, rice,
+// advances or collection, beyond what their own share and balance do.
 pub fn statements_hide_the_rest(
   one: State,
   other: State,
@@ -90,8 +95,8 @@ pub fn statements_hide_the_rest(
 
   prove every i, id in ids {
     identical(
-      statement(one, id, fisher_id, seen[i].share),
-      statement(other, id, fisher_id, seen[i].share),
+      statement(one, id, fisher_id, seen[i].share, seen[i].advances),
+      statement(other, id, fisher_id, seen[i].share, seen[i].advances),
     )
   }
 

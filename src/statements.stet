@@ -2,23 +2,30 @@
 // which the others' shares could be worked out.
 import time { Date }
 import server/backend { Staff, User }
+import ../share/advance { Advance, AdvanceRate }
 import ../share/calendar { Period }
 import ./access
-import ./entitlement { is_linked, is_share_of }
+import ./entitlement { is_linked, is_share_of, saved_advances }
 import ./relief { Share }
 import ./state { State }
 
+// The page works out what they may have now. If this took the time, every fisher's screen would
+// have all the shares worked out again every two seconds.
 pub data Statement {
   key season_id: Text,
   season_name: Text,
   season_days: Period,
+  advance_rate: AdvanceRate,
   is_final: Bool,
   lost_days: List<Date>,
   kg: Int,
+  advances: List<Advance>,
+  balance_kg: Int,
   collected_on: Date?,
 }
 
-// Every part of it is about this fisher, or is the season's name, days and whether it's final.
+// Every part of it is about this fisher, or is the season's name, days, rate and whether it's
+// final.
 spec fn is_statement_of(db: State, fisher_id: Text, statement: Statement) -> Bool {
   any share: Share? {
     is_share_of(db, statement.season_id, fisher_id, share)
@@ -28,16 +35,29 @@ spec fn is_statement_of(db: State, fisher_id: Text, statement: Statement) -> Boo
 
 spec fn tells_of(db: State, fisher_id: Text, share: Share?, statement: Statement) -> Bool {
   // A new field won't compile until it's listed here.
-  Statement { season_id, season_name, season_days, is_final, lost_days, kg, collected_on } =
-    statement
+  Statement {
+    season_id,
+    season_name,
+    season_days,
+    advance_rate,
+    is_final,
+    lost_days,
+    kg,
+    advances,
+    balance_kg,
+    collected_on,
+  } = statement
+
   season = db.seasons.row(season_id) else return false
   season_name == season.name
     and season_days == season.days
+    and advance_rate == season.advance_rate
+    and advances == saved_advances(db, season_id, fisher_id)
     and is_final == (db.settlements.row(season_id) is not none)
     and collected_on == db.collections.row((season_id, fisher_id))?.day
     and match share {
-      some(own) => lost_days == own.lost_days and kg == own.kg
-      none => lost_days.is_empty() and kg == 0
+      some(own) => lost_days == own.lost_days and kg == own.kg and balance_kg == own.balance_kg
+      none => lost_days.is_empty() and kg == 0 and balance_kg == 0
     }
 }
 
@@ -59,7 +79,15 @@ export query mine(user: User, db: State) -> List<Statement> {
 
   fisher_id = access.own_fisher_id(db, user) else return []
   season_ids = db.season_ids()
-  found = season_ids.map(id => statement(db, id, fisher_id, access.own_share(db, user, id)))
+  found = season_ids.map(
+    id => statement(
+      db,
+      id,
+      fisher_id,
+      access.own_share(db, user, id),
+      access.own_advances(db, user, id),
+    )
+  )
   prove is_linked(db, user.id, fisher_id)
   prove every id in season_ids {
     is_share_of(db, id, fisher_id, access.own_share(db, user, id))
@@ -78,8 +106,15 @@ export query of_fisher(staff: Staff, db: State, fisher_id: Text) -> List<Stateme
   claim succeeds and are_statements_of(db, fisher_id, result)
 
   season_ids = db.season_ids()
-  found =
-    season_ids.map(id => statement(db, id, fisher_id, access.share_of(db, staff, id, fisher_id)))
+  found = season_ids.map(
+    id => statement(
+      db,
+      id,
+      fisher_id,
+      access.share_of(db, staff, id, fisher_id),
+      access.advances_of(db, staff, id, fisher_id).given,
+    )
+  )
   prove every id in season_ids {
     is_share_of(db, id, fisher_id, access.share_of(db, staff, id, fisher_id))
   }
@@ -95,7 +130,14 @@ export query of_fisher(staff: Staff, db: State, fisher_id: Text) -> List<Stateme
 
 // A fisher who was enrolled after the shares were final has none. This is public only for the proof
 // in privacy.stet.
-pub fn statement(db: State, season_id: Str, fisher_id: Str, share: Share?) -> Statement {
+pub fn statement(
+  db: State,
+  season_id: Str,
+  fisher_id: Str,
+  share: Share?,
+  advances: List<Advance>,
+) -> Statement {
+  proved require advances == saved_advances(db, season_id, fisher_id)
   claim result.season_id == season_id and tells_of(db, fisher_id, share, result)
 
   season = db.seasons.get(season_id) else panic("the id is a saved season's")
@@ -103,9 +145,12 @@ pub fn statement(db: State, season_id: Str, fisher_id: Str, share: Share?) -> St
     season_id,
     season_name: season.name,
     season_days: season.days,
+    advance_rate: season.advance_rate,
     is_final: db.settlements.has(season_id),
     lost_days: share?.lost_days else [],
     kg: share?.kg else 0,
+    advances,
+    balance_kg: share?.balance_kg else 0,
     collected_on: db.collections.get((season_id, fisher_id))?.day,
   }
 }

@@ -1,10 +1,11 @@
 import calls { Edit, Seen }
-import test_tabs { css }
+import test_tabs { BrowserTab, css }
 import server/scenarios { TestClient, anonymous, becomes_true, wait }
 import server/two_worlds
 import ../share/calendar { in_march }
 import ../share/waters { permit }
 import ./account { joined }
+import ./advances { Ban, Tally, ban, favoured_by_rounding, late_closure, wait_days }
 import ./fishers { FisherDetails, add_fisher, enrolled }
 import ./main { play }
 import ./permits
@@ -93,6 +94,92 @@ test "an account that's unlinked no longer sees the fisher's rice or permits" {
   })
 }
 
+fn amounts(tab: BrowserTab) -> List<Text> {
+  tab.texts(css(".statement .figure, .amounts dt, .amounts dd"))
+}
+
+fn page_of(it: Ban, position: Int) -> BrowserTab {
+  it.rina.open_tab("/fishers/{it.fisher_ids[position]}")
+}
+
+test "a fisher sees their own advances, balance and what they may have now, in both languages"
+    with test_tabs {
+  play(() => {
+    it = ban(1.5)
+    it.give(:ann, 4)
+    sent = it.ann.post_call(Server.statements.mine()).body
+    it.give(:bo, 7)
+    expect it.ann.post_call(Server.statements.mine()).body == sent
+
+    tab = it.ann.open_tab("/my-rice")
+    expect amounts(tab)
+      == ["33 kg", "Advance on Mar 5, 2027", "4 kg", "Balance", "29 kg", "May have now", "3 kg"]
+    expect amounts(page_of(it, 0)) == amounts(tab) and tab.count(css(".short")) == 0
+    tab.click("বাংলা (Bangla)")
+    expect tab.texts(css(".amounts dd")) == ["৪ কেজি", "২৯ কেজি", "৩ কেজি"]
+    expect tab.has_text(css(".amounts"), "তারিখের অগ্রিম")
+    expect tab.texts(css(".due dt")) == ["বাকি পাওনা", "এখন নিতে পারেন"]
+
+    for call in [it.giving(:ann, "1"), it.undoing(:ann, 0)] {
+      expect it.ann.send(call) fails e and e.kind is :forbidden
+    }
+
+    expect it.ann.send(it.changing(10)) fails e and e.kind is :forbidden
+    expect it.ann.send(Server.advances.history(it.season_id, it.fisher_ids[1])) fails e
+      and e.kind is :forbidden
+  })
+}
+
+test "what a fisher may have grows each day, and their balance is shown until it's collected"
+    with test_tabs {
+  play(() => {
+    var it = ban(1.5)
+    it.give(:ann, 4)
+    wait_days(7)
+    it.give(:ann, 8)
+    early = it.ann.open_tab("/my-rice")
+    expect early.texts(css(".due dd")) == ["21 kg", "3 kg"]
+    early.close()
+
+    it.wait_until_april()
+    it.rina.send(it.finishing())
+    tab = it.ann.open_tab("/my-rice", browser: "phone")
+    had: List<Text> = ["33 kg", "Advance on Mar 5, 2027", "4 kg", "Advance on Mar 12, 2027", "8 kg"]
+    expect amounts(tab) == had + ["Balance", "21 kg"] and tab.is_visible("Ready to collect")
+    it.rina.send(it.collecting(:ann))
+    expect becomes_true(5s, () => amounts(tab) == had)
+  })
+}
+
+test "a fisher who is short is told by how much and why" with test_tabs {
+  (bo_takes, short) = each((20, [6, 10]), (30, [3, 13]))
+  play(() => {
+    it = late_closure(bo_takes)
+    expect page_of(it, 0).count(css(".short")) == 0
+    for i, kg in short {
+      expect page_of(it, i + 1).texts(css(".short")) == [
+        "The advances and balance come to {kg} kg less than the share. Others were advanced more than their shares turned out to be, and rice is never asked back.",
+      ]
+    }
+  })
+}
+
+test "a final balance is ready to collect just when it's above 0, whatever the share"
+    with test_tabs {
+  play(() => {
+    var it = favoured_by_rounding()
+    it.wait_until_april()
+    it.rina.send(it.finishing())
+    expect page_of(it, 2).is_visible("Ready to collect")
+      and not page_of(it, 3).is_visible("Ready to collect")
+
+    // Ann is still told once she has collected.
+    it.rina.send(it.collecting(:ann))
+    tab = it.ann.open_tab("/my-rice?lang=bn")
+    expect tab.has_text(css(".short"), "ভাগের চেয়ে ২ কেজি কম")
+  })
+}
+
 // Each of these plays a scene twice, changing only a secret, and fails if any call that an
 // outsider can make is then answered differently. Ann is a fisher, and Bo has joined but isn't on
 // the roll.
@@ -142,6 +229,33 @@ test "a fisher can't tell whether another has collected their rice" {
     )
     guess_at_secrets(it, [it.ann, bo])
   })
+}
+
+test "a fisher can't tell whether another has had an advance" {
+  set_time_limit(5m)
+  two_worlds.run(play, worlds => {
+    (it, bo) = (spring(), joined("bo"))
+    was = copy it.rina.send(Server.seasons.list())[0].details
+    _ = it.rina.send(Server.seasons.update(it.season_id, Edit.of(was, SeasonDetails {
+      ..was,
+      advance_rate: 2,
+    })))
+
+    wait_days(4)
+    karim_id = copy it.rina.send(Server.fishers.list())[1].id
+    (anns, karims) = (no_advances_yet(it, it.ann_id), no_advances_yet(it, karim_id))
+    it.rina.send(Server.advances.give(anns, "1"))
+    _ = worlds.secretly(
+      owner: it.rina,
+      outsiders: [it.ann, bo, anonymous()],
+      () => it.rina.post_call(Server.advances.give(karims, "4")),
+    )
+    guess_at_secrets(it, [it.ann, bo])
+  })
+}
+
+fn no_advances_yet(it: Spring, fisher_id: Str) -> Seen<Tally> {
+  Seen.of(Tally { season_id: it.season_id, fisher_id, changes: 0 })
 }
 
 test "a fisher can't tell who else is on the roll" {
@@ -207,6 +321,9 @@ fn guess_at_secrets(it: Spring, outsiders: [TestClient]) {
     replies = [
       outsider.post_call(Server.rice.mark_collected(it.season_id, row)),
       outsider.post_call(Server.rice.unmark_collected(it.season_id, row)),
+      outsider.post_call(Server.advances.history(it.season_id, karim.id)),
+      outsider.post_call(Server.advances.give(no_advances_yet(it, karim.id), "1")),
+      outsider.post_call(Server.advances.undo(no_advances_yet(it, karim.id), 1)),
       outsider.post_call(Server.seasons.update(it.season_id, Edit.of(season, season))),
     ]
 

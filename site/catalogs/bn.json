@@ -47,6 +47,11 @@
   "site/src/words.Say.estimate: An estimate, until the officers make it final": "আনুমানিক হিসাব, কর্মকর্তারা এখনো চূড়ান্ত করেননি",
   "site/src/words.Say.ready: Ready to collect": "চাল নিতে পারেন",
   "site/src/words.Say.collected: Collected on {day}": "{day} তারিখে নেওয়া হয়েছে",
+  "site/src/words.Say.share: Share": "ভাগের চাল",
+  "site/src/words.Say.advance_on: Advance on {day}": "{day} তারিখের অগ্রিম",
+  "site/src/words.Say.balance: Balance": "বাকি পাওনা",
+  "site/src/words.Say.may_have_now: May have now": "এখন নিতে পারেন",
+  "site/src/words.Say.short: The advances and balance come to {kg, number} kg less than the share. Others were advanced more than their shares turned out to be, and rice is never asked back.": "অগ্রিম ও বাকি পাওনা মিলিয়ে ভাগের চেয়ে {kg, number} কেজি কম হচ্ছে। অন্যরা যে অগ্রিম পেয়েছেন, পরের হিসাবে তা তাঁদের ভাগের চেয়ে বেশি হয়ে গেছে, আর দেওয়া চাল কখনো ফেরত চাওয়া হয় না।",
   "site/src/words.Say.welcome_title: Know your waters": "নিজের নদীকে জানুন",
   "site/src/words.Say.welcome_text: See where you may fish on any day, and the relief rice that's due for the days you lost.": "কোন দিন কোথায় মাছ ধরতে পারবেন, আর বন্ধের দিনগুলোর জন্য কত চাল পাবেন, দেখে নিন।",
   "site/src/words.Say.email: Email": "ইমেইল",

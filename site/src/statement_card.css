@@ -7,6 +7,12 @@
 p { margin: 0 }
 .status { white-space: normal }
 
+.amounts { display: block; margin: 0 }
+.amounts:empty { display: none }
+.amounts > div { display: flex; justify-content: space-between; gap: 1rem; padding-block: 0.375rem; border-block-start: 1px solid var(--border) }
+.amounts dd { margin: 0; white-space: nowrap; font-variant-numeric: tabular-nums }
+.due > * { font-weight: 600; color: var(--foreground) }
+
 .months { display: grid; grid-template-columns: repeat(auto-fill, minmax(14rem, 1fr)); gap: 1.25rem }
 h3 { margin-block-end: 0.5rem }
 .month { display: grid; grid-template-columns: repeat(7, minmax(0, 1fr)); gap: 2px; text-align: center; color: var(--muted-foreground) }

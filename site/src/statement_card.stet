@@ -1,6 +1,7 @@
 // One fisher's rice for one season, with a calendar of the days that earned it.
 import locale
 import time { Date, YearMonth }
+import ../../share/advance { may_have_now }
 import ../../src/statements { Statement }
 import ./words { period_text, say }
 
@@ -11,16 +12,17 @@ pub view StatementCard(statement: Statement, today: Date) {
   <article class="card statement">
     <div class="stack">
       <hgroup><h2>{statement.season_name}</h2><p>{period_text(statement.season_days)}</p></hgroup>
-      <p class="figure">{say(:kg(statement.kg))}</p>
+      <div><p class="muted">{say(:share)}</p><p class="figure">{say(:kg(statement.kg))}</p></div>
       <p class="days-lost">
         <strong>{say(:days_lost(statement.lost_days.size))}</strong>
         if @days_to_come > 0 { " ({say(:days_to_come(@days_to_come))})" }
       </p>
+      <Advances statement={statement} today={today}/>
       if statement.collected_on is some(day) {
         <p class="status">{say(:collected(locale.date(day)))}</p>
       } else if not statement.is_final {
         <p class="status warning">{say(:estimate)}</p>
-      } else if statement.kg > 0 {
+      } else if statement.balance_kg > 0 {
         <p class="status success">{say(:ready)}</p>
       }
     </div>
@@ -30,6 +32,30 @@ pub view StatementCard(statement: Statement, today: Date) {
       }
     </div>
   </article>
+}
+
+// What the fisher has had, and what's left for them.
+view Advances(statement: Statement, today: Date) {
+  live advanced_kg = statement.advances.sum(advance => advance.kg)
+  live short_kg = statement.kg - @advanced_kg - statement.balance_kg
+  live may_have_kg = may_have_now(
+    statement.advance_rate, statement.lost_days, today, @advanced_kg, statement.balance_kg,
+  )
+
+  <dl class="amounts">
+    for advance in statement.advances {
+      <div>
+        <dt>{say(:advance_on(locale.date(advance.day)))}</dt><dd>{say(:kg(advance.kg))}</dd>
+      </div>
+    }
+    if statement.collected_on is none {
+      <div class="due"><dt>{say(:balance)}</dt><dd>{say(:kg(statement.balance_kg))}</dd></div>
+    }
+    if not statement.is_final {
+      <div class="due"><dt>{say(:may_have_now)}</dt><dd>{say(:kg(@may_have_kg))}</dd></div>
+    }
+  </dl>
+  if @short_kg > 0 { <p class="alert short">{say(:short(@short_kg))}</p> }
 }
 
 view MonthGrid(month: YearMonth, lost_days: List<Date>, today: Date) {

@@ -50,6 +50,11 @@ pub table Say                        | text: Literal? {
   estimate                           | `An estimate, until the officers make it final`
   ready                              | `Ready to collect`
   collected(day: Text)               | `Collected on {day}`
+  share                              | `Share`
+  advance_on(day: Text)              | `Advance on {day}`
+  balance                            | `Balance`
+  may_have_now                       | `May have now`
+  short(kg: Int)                     | `The advances and balance come to {kg, number} kg less than the share. Others were advanced more than their shares turned out to be, and rice is never asked back.`
   welcome_title                      | `Know your waters`
   welcome_text                       | `See where you may fish on any day, and the relief rice that's due for the days you lost.`
   email                              | `Email`
