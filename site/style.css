@@ -41,10 +41,17 @@ dialog.roomy { width: min(58rem, 100%); max-width: calc(100vw - 2rem) }
 .undo { margin-inline-start: 0.5rem }
 
 /* Rice is handed over from a phone, with one thumb. */
-@media (max-width: 40rem) {
+@media (width < 48rem) {
   .advance, .collect, .handover :is(button, input) { min-height: 44px; font-size: 1.0667rem }
   .advance, .collect { width: 100% }
   td > button.link { min-width: 44px; justify-content: start }
+}
+
+/* On a phone that's held sideways, the last column's button has to stay in view. */
+@media (48rem < width < 64rem) {
+  .shares :is(th, td) { padding-inline: 0.375rem }
+  .shares :is(th, th *, td) { white-space: normal }
+  .shares th { height: 3.25rem }
 }
 
 .stats { margin-block-end: 1rem }

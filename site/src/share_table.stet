@@ -23,6 +23,7 @@ pub view ShareTable(sheet: Sheet) {
   <DataTable
     table={@table}
     label="Shares"
+    class="shares"
     empty={
       if sheet.rows.is_empty() {
         "Nobody is on the roll yet."
@@ -42,11 +43,14 @@ pub view ShareTable(sheet: Sheet) {
     view cell(row, field) {
       match field {
         "name" => <a href="/fishers/{row.fisher_id}">{row.name}</a>
-        "advanced_kg" => {
+        "kg" => {
           over_kg = handed_out_kg(row) - row.kg
           if over_kg > 0 {
             <span class="badge warning over">"{say(:kg(over_kg))} over"</span>
           }
+          "{@table.cell_text(row, field)}"
+        }
+        "advanced_kg" => {
           if row.advanced_kg > 0 {
             <button
               class="link"
