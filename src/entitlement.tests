@@ -2,14 +2,17 @@
 // each step. The proofs would allow a server that refused everything, and this doesn't.
 import calls { Edit, Seen }
 import server/scenarios { TestClient, kill, start, wait }
+import ../share/calendar { in_march }
 import ../share/closing { closure }
 import ../share/waters { permit }
+import ./advances
+import ./balances { Holder, plain_balances }
 import ./closures
 import ./fishers { add_fisher, enrolled }
 import ./main { play }
 import ./permits
 import ./rice
-import ./seasons { add_season }
+import ./seasons { SeasonDetails }
 import ./statements
 import ./stretches { StretchDetails, add_river, officer }
 
@@ -18,6 +21,8 @@ with scenarios
 type Water = meghna | titas | gomti | khal
 type Who = ann | karim | mala
 type Day = Int where 1 <= it <= 7
+type Handful = Int where 0 <= it <= 4
+type Stock = Int where 0 <= it <= 12
 
 data Span { water: Water, one_end: Day, other_end: Day }
 
@@ -36,14 +41,17 @@ type Step =
   | reopen
   | collect(Who)
   | undo(Who)
+  | advance(Who, Handful)
+  | undo_advance(Who)
+  | set_stock(Stock)
   | restart
 
 type Steps = List<Step> where it.size <= 20
 
-// The season is from March 2 to 6.
-const stock = 10
+// The season is from March 2 to 6, and has a rate of 1.5.
+const first_stock = 10
 
-data Due { who: Who, days: List<Int>, kg: Int }
+data Due { who: Who, days: List<Int>, kg: Int, balance: Int = 0 }
 
 data Model {
   roll: List<Who> = [:ann, :karim, :mala],
@@ -52,6 +60,12 @@ data Model {
   khal_joins: Water = :titas,
   settled: List<Due>? = none,
   collected: List<Who> = [],
+  stock: Int = first_stock,
+  advances: List<(Who, Int)> = [],
+}
+
+fn Model.advances_to(self, who: Who) -> List<Int> {
+  @advances.filter(advance => advance.0 == who).map(advance => advance.1)
 }
 
 fn Model.is_shut(self, water: Water, day: Int) -> Bool {
@@ -74,16 +88,25 @@ fn Model.estimate(self) -> List<Due> {
   var dues = @roll.map(who => Due { who, days: @lost_by(who), kg: 0 })
   all_lost = dues.sum(due => Int(due.days.size))
   if all_lost == 0 { return dues }
-  for _ in 0..stock {
-    shortfalls = dues.map(due => stock * due.days.size - due.kg * all_lost)
+  for _ in 0..@stock {
+    shortfalls = dues.map(due => @stock * due.days.size - due.kg * all_lost)
     dues[shortfalls.find(shortfalls.max() else 0) else 0].kg += 1
   }
 
+  holders =
+    dues.map(due => Holder { days: due.days.size, advanced_kg: @advances_to(due.who).sum() })
+  for i, balance in plain_balances(@stock, holders) { dues[i].balance = balance }
   dues
 }
 
 fn Model.due(self, who: Who) -> Due {
   (@settled else @estimate()).first_where(due => due.who == who) else Due { who, days: [], kg: 0 }
+}
+
+// The season is over, so all of their days count.
+fn Model.may_have(self, who: Who) -> Int {
+  if @settled is not none { return 0 }
+  (@due(who).days.size * 3 / 2 - @advances_to(who).sum()).clamp(0, @due(who).balance)
 }
 
 // Returns whether the server should accept the step.
@@ -101,6 +124,7 @@ fn Model.apply(edit self, step: Step) -> Bool {
     :move_the_khal => @khal_joins = if @khal_joins is :titas { :gomti } else { :titas }
     :remove(who) => {
       if @grants.any(grant => grant.0 == who) or not @due(who).days.is_empty() { return false }
+      if not @advances_to(who).is_empty() { return false }
       @roll.retain(other => other != who)
     }
     :make_final => {
@@ -112,12 +136,24 @@ fn Model.apply(edit self, step: Step) -> Bool {
       @settled = none
     }
     :collect(who) => {
-      if @settled is none or @due(who).kg == 0 or @collected.has(who) { return false }
+      if @settled is none or @due(who).balance == 0 or @collected.has(who) { return false }
       @collected.push(who)
     }
     :undo(who) => {
       if @settled is none { return false }
       @collected.retain(other => other != who)
+    }
+    :advance(who, kg) => {
+      if kg < 1 or kg > @may_have(who) { return false }
+      @advances.push((who, kg))
+    }
+    :undo_advance(who) => if @advances.find_where(advance => advance.0 == who) is some(at) {
+      if @settled is not none { return false }
+      @advances.remove(at)
+    }
+    :set_stock(kg) => {
+      if @settled is not none or kg < @advances.sum(advance => advance.1) { return false }
+      @stock = kg
     }
     :restart => {}
   }
@@ -137,7 +173,14 @@ fn open_office() -> Office {
   rina = officer()
   (river, (ann, ann_id)) = (add_river(rina), enrolled(rina, "ann"))
   fisher_ids: List<Text> = [ann_id, add_fisher(rina, "Karim"), add_fisher(rina, "Mala")]
-  season_id = add_season(rina, 2, 6, stock)
+  season = SeasonDetails {
+    name: "Spring",
+    days: in_march(2, 6),
+    stock_kg: first_stock,
+    advance_rate: 1.5,
+  }
+
+  season_id = rina.send(Server.seasons.add(season))
   wait(240h)
   Office {
     rina,
@@ -202,6 +245,22 @@ fn Office.apply(self, step: Step) {
         @rina.send(Server.rice.unmark_collected(@season_id, Seen.of(row)))
       }
     }
+    :advance(who, kg) => {
+      history = @rina.send(Server.advances.history(@season_id, @fishers[Int(who)]))
+      @rina.send(Server.advances.give(Seen.of(history.tally), "{kg}"))
+    }
+    :undo_advance(who) => {
+      history = @rina.send(Server.advances.history(@season_id, @fishers[Int(who)]))
+      oldest = history.given.first() else return
+      @rina.send(Server.advances.undo(Seen.of(history.tally), oldest.number))
+    }
+    :set_stock(stock_kg) => {
+      was = sheet.figures.season.details
+      _ = @rina.send(Server.seasons.update(@season_id, Edit.of(was, SeasonDetails {
+        ..was,
+        stock_kg,
+      })))
+    }
     :restart => {
       kill()
       start([])
@@ -230,12 +289,18 @@ fn Office.expect_to_match(self, model: Model) {
       )
     )
 
+  expect rows.map(row => (row.advanced_kg, row.balance_kg, row.may_have_kg)) == model.roll.map(
+    who => (model.advances_to(who).sum(), model.due(who).balance, model.may_have(who))
+  )
+
   own = @ann.send(Server.statements.mine())
   if not model.roll.has(:ann) {
     expect own.is_empty()
     return
   }
 
+  expect own.map(it => (it.advances.map(advance => advance.kg), it.balance_kg))
+    == [(model.advances_to(:ann), model.due(:ann).balance)]
   expect own.map(
     it => (it.lost_days.map(day => Int(day.day)), it.kg, it.is_final, it.collected_on is not none)
   )
@@ -286,4 +351,24 @@ test "the server agrees with the model through every kind of step" {
   ]
 
   run_on_both(first_steps() + later)
+}
+
+// Ann then has all of her share, so most changes to the days or the stock leave her over it.
+fn first_advances() -> List<Step> { [:advance(:ann, 4), :advance(:ann, 2), :advance(:karim, 1)] }
+
+test "the server agrees with the model after advances have been given" (steps: Steps) {
+  set_time_limit(5m)
+  run_on_both(first_steps() + first_advances() + steps)
+}
+
+test "the server agrees with the model through every step that an advance bears on" {
+  later: List<Step> = [
+    :advance(:ann, 1), :advance(:mala, 1), :issue(:mala, all_week(:titas)), :set_stock(6),
+    :set_stock(9), :advance(:mala, 1), :withdraw_permit(:mala), :remove(:mala), :restart,
+    :make_final, :advance(:karim, 1), :undo_advance(:ann), :collect(:ann), :collect(:karim),
+    :reopen, :undo(:karim), :reopen, :undo_advance(:mala), :remove(:mala), :undo_advance(:ann),
+    :withdraw_closure, :make_final, :collect(:ann),
+  ]
+
+  run_on_both(first_steps() + first_advances() + later)
 }

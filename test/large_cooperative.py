@@ -1,6 +1,6 @@
 #!/usr/bin/env python3
-"""Fills the built server with a large cooperative, and checks a year's shares against a count
-that's made here, in exact fractions."""
+"""Fills the built server with a large cooperative, and checks a year's shares and balances
+against a count that's made here, in exact fractions."""
 import random
 import time
 from datetime import date, timedelta
@@ -8,7 +8,7 @@ from fractions import Fraction
 
 from built_server import as_admin
 
-STRETCHES, FISHERS, CLOSURES, STOCK_KG = 60, 2000, 120, 250_001
+STRETCHES, FISHERS, CLOSURES, STOCK_KG, ADVANCES = 60, 2000, 120, 250_001, 100
 SEASON = [date(2024, 1, 1) + timedelta(n) for n in range(366)]
 rng = random.Random(1)
 
@@ -58,21 +58,44 @@ def add_fisher(admin, courses, closed):
     return sum(all((day, s) in closed for s in stretches) for day, stretches in waters.items())
 
 
-def fair_shares(days_lost):
-    exact = [Fraction(STOCK_KG * days, sum(days_lost)) for days in days_lost]
+def fair_shares(days_lost, stock_kg):
+    exact = [Fraction(stock_kg * days, sum(days_lost)) for days in days_lost]
     shares = [int(share) for share in exact]
     by_remainder = sorted(range(len(exact)), key=lambda i: shares[i] - exact[i])
-    for i in by_remainder[: STOCK_KG - sum(shares)]:
+    for i in by_remainder[: stock_kg - sum(shares)]:
         shares[i] += 1
     return shares
 
 
-def checked_sheet(admin, season, days_lost):
+def fair_balances(days_lost, advanced, stock_kg):
+    others = list(range(len(days_lost)))
+    while True:
+        parts = dict(zip(others, fair_shares([days_lost[i] for i in others], stock_kg)))
+        over = {i for i in others if advanced[i] > parts[i]}
+        if not over:
+            return [parts[i] - kg if i in parts else 0 for i, kg in enumerate(advanced)]
+        stock_kg -= sum(advanced[i] for i in over)
+        others = [i for i in others if i not in over]
+
+
+def give_advances(admin, season, rows):
+    """Returns what each fisher has had. Each call works out every share, so only some have any."""
+    advanced, began = [0] * len(rows), time.monotonic()
+    for i in rng.sample([i for i, row in enumerate(rows) if row["may_have_kg"]], ADVANCES):
+        advanced[i] = rng.randint(1, rows[i]["may_have_kg"])
+        seen = {"season_id": season, "fisher_id": rows[i]["fisher_id"], "changes": 0}
+        admin.call("advances/give", seen=seen, typed_kg=str(advanced[i]))
+    print(f"An advance took {(time.monotonic() - began) / ADVANCES:.3f} s.")
+    return advanced
+
+
+def checked_sheet(admin, season, days_lost, advanced, stock_kg):
     began = time.monotonic()
     sheet = admin.call("rice/sheet", season_id=season)
     print(f"A sheet of {FISHERS} shares took {time.monotonic() - began:.3f} s.")
     assert [row["days_lost"] for row in sheet["rows"]] == days_lost
-    assert [row["kg"] for row in sheet["rows"]] == fair_shares(days_lost)
+    assert [row["kg"] for row in sheet["rows"]] == fair_shares(days_lost, stock_kg)
+    assert [row["balance_kg"] for row in sheet["rows"]] == fair_balances(days_lost, advanced, stock_kg)
     return sheet
 
 
@@ -80,7 +103,15 @@ with as_admin() as admin:
     courses = add_river(admin)
     closed = add_closures(admin, courses)
     days_lost = [add_fisher(admin, courses, closed) for _ in range(FISHERS)]
-    details = {"name": "2024", "days": period(SEASON), "stock_kg": STOCK_KG}
+    details = {"name": "2024", "days": period(SEASON), "stock_kg": STOCK_KG, "advance_rate": 100}
     season = admin.call("seasons/add", details=details)
-    admin.call("rice/make_final", seen=checked_sheet(admin, season, days_lost)["figures"])
-    assert checked_sheet(admin, season, days_lost)["figures"]["season"]["is_final"]
+    sheet = checked_sheet(admin, season, days_lost, [0] * FISHERS, STOCK_KG)
+    advanced = give_advances(admin, season, sheet["rows"])
+
+    # With half the stock, about half of them have had more than their share.
+    halved = details | {"stock_kg": STOCK_KG // 2}
+    admin.call("seasons/update", id=season, change={"was": details, "now": halved})
+    sheet = checked_sheet(admin, season, days_lost, advanced, STOCK_KG // 2)
+    admin.call("rice/make_final", seen=sheet["figures"])
+    sheet = checked_sheet(admin, season, days_lost, advanced, STOCK_KG // 2)
+    assert sheet["figures"]["season"]["is_final"]
