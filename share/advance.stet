@@ -10,6 +10,11 @@ pub type AdvanceRate = Tenths
 // No two of a fisher's advances in a season have the same number, even if one has been undone.
 pub data Advance { key number: Int, day: Date, kg: Int } where kg >= 1
 
+// In tenths of a kilogram.
+pub spec fn earned_tenths(rate: AdvanceRate, lost_days: [Date], today: Date) -> Int {
+  rate.units * lost_days.count(day => day <= today)
+}
+
 // What a fisher may be advanced today, if the shares aren't final.
 pub fn may_have_now(
   rate: AdvanceRate,
@@ -18,6 +23,14 @@ pub fn may_have_now(
   advanced_kg: Int,
   balance_kg: Int,
 ) -> Int {
+  spec earned = earned_tenths(rate, lost_days, today)
+  claim 0 <= result <= max(0, balance_kg)
+
+  // It never takes their advances past what the days so far have earned, and a kilogram more would,
+  // or would be more than their balance.
+  claim result == 0 or (advanced_kg + result) * 10 <= earned
+  claim result >= balance_kg or (advanced_kg + result + 1) * 10 > earned
+
   earned_kg = rate.units * lost_days.count(day => day <= today) / 10
   max(0, min(earned_kg - advanced_kg, balance_kg))
 }

@@ -38,6 +38,8 @@ pub fn permit(db: State, staff: Staff, fisher_id: Str, id: Str) -> Permit? {
 }
 
 pub fn advances_of(db: State, staff: Staff, season_id: Str, fisher_id: Str) -> SavedAdvances {
+  claim result.given == entitlement.saved_advances(db, season_id, fisher_id)
+
   stored = db.advances.get((season_id, fisher_id)) else return SavedAdvances {}
   open_for_officer(staff, stored)
 }
@@ -128,7 +130,9 @@ fn shares_in(db: State, season_id: Str) -> List<Share> {
 pub fn estimate(db: State, season_id: Str) -> List<Share>? {
   claim (result is none) == (db.seasons.row(season_id) is none)
   claim if result is some(shares) {
-    db.seasons.row(season_id) is some(season) and are_due(db, season, shares)
+    db.seasons.row(season_id) is some(season)
+      and are_due(db, season, shares)
+      and entitlement.count_the_advances(db, season_id, shares)
   }
 
   season = try db.seasons.get(season_id)

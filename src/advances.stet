@@ -2,9 +2,10 @@
 import calls { Seen }
 import server/backend { Staff, Tx }
 import server/private_rows { Private }
-import ../share/advance { Advance, may_have_now }
+import ../share/advance { Advance, earned_tenths, may_have_now }
 import ../share/calendar { day_in_bangladesh }
 import ./access
+import ./entitlement
 import ./record
 import ./relief { Share }
 import ./seasons
@@ -24,6 +25,20 @@ export query history(staff: Staff, db: State, season_id: Text, fisher_id: Text) 
 
 // The kilograms come as they were typed, so that the refusal of "2.5" can also say what's allowed.
 export mutation give(staff: Staff, edit db: State, edit tx: Tx, seen: Seen<Tally>, typed_kg: Text) {
+  // It adds what was typed to that fisher's advances, and that's within their balance and within
+  // what their days so far have earned.
+  claim if succeeds {
+    Tally { season_id, fisher_id, .. } = seen.value
+    access.share_of(old db, staff, season_id, fisher_id) is some(share)
+      and (old db).seasons.row(season_id) is some(season)
+      and typed_kg.trim().to_int() is some(kg)
+      and entitlement.advanced_kg(db, season_id, fisher_id)
+        == entitlement.advanced_kg(old db, season_id, fisher_id) + kg
+      and 1 <= kg <= share.balance_kg
+      and (share.advanced_kg + kg) * 10
+        <= earned_tenths(season.advance_rate, share.lost_days, day_in_bangladesh(old tx.now))
+  }
+
   Tally { season_id, fisher_id, .. } = seen.value
   (season, fisher) = (season_until_final(db, season_id), access.fisher(db, staff, fisher_id))
   var saved = unchanged_advances(db, staff, seen, fisher.name)
@@ -35,12 +50,17 @@ export mutation give(staff: Staff, edit db: State, edit tx: Tx, seen: Seen<Tally
   if most_kg == 0 { fail calls.invalid("{fisher.name} may have 0 kg now.") }
   kg = typed_kg.trim().to_int() else fail wrong_amount(fisher.name, most_kg)
   if kg < 1 or kg > most_kg { fail wrong_amount(fisher.name, most_kg) }
+  prove (advanced_kg + kg) * 10 <= earned_tenths(season.details.advance_rate, lost_days, today)
 
   saved.changes += 1
   saved.given.push(Advance { number: saved.changes, day: today, kg })
+  prove saved.given.sum(advance => advance.kg)
+    == entitlement.advanced_kg(db, season_id, fisher_id) + kg
+  spec given = saved.given
   db.advances.put((season_id, fisher_id), Private(fisher_id, saved))
   what = "Advanced {kg} kg to {record.fisher_text(fisher.name, fisher.number)}"
   record.write(edit db, edit tx, what, is_now: season.text())
+  prove entitlement.saved_advances(db, season_id, fisher_id) == given
 }
 
 // For an advance that was entered by mistake.

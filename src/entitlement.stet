@@ -5,7 +5,9 @@ import ../share/advance { Advance }
 import ../share/calendar { is_ascending }
 import ../share/closing { is_closed }
 import ../share/waters { Permit, is_permitted }
-import ./relief { Claimant, Share, are_in_proportion, are_rounded_in_turn }
+import ./relief {
+  Claimant, Share, are_balanced, are_in_proportion, are_rounded_in_turn, keep_to_the_shares,
+}
 import ./state { SavedSeason, State, office }
 
 pub spec fn is_linked(db: State, account_id: Text, fisher_id: Text) -> Bool {
@@ -74,6 +76,18 @@ pub spec fn are_due(db: State, season: SavedSeason, shares: [Share]) -> Bool {
     and (every share in shares { has_right_days(db, season, share) })
     and are_in_proportion(shares, season.stock_kg)
     and are_rounded_in_turn(shares, season.stock_kg)
+    and are_balanced(shares, season.stock_kg)
+    and keep_to_the_shares(shares)
+}
+
+pub spec fn advanced_kg(db: State, season_id: Text, fisher_id: Text) -> Int {
+  saved_advances(db, season_id, fisher_id).sum(advance => advance.kg)
+}
+
+pub spec fn count_the_advances(db: State, season_id: Text, shares: [Share]) -> Bool {
+  every share in shares {
+    share.advanced_kg == advanced_kg(db, season_id, share.fisher_id)
+  }
 }
 
 // A season's shares are the saved ones once they're final, and until then those that are due.
@@ -83,7 +97,7 @@ pub spec fn are_shares_of(db: State, season_id: Text, shares: [Share]) -> Bool {
   }
 
   season = db.seasons.row(season_id) else return shares.is_empty()
-  are_due(db, season, shares)
+  are_due(db, season, shares) and count_the_advances(db, season_id, shares)
 }
 
 // It's this fisher's share of the season, or none if they have no share in it.

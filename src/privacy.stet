@@ -15,7 +15,7 @@ import ./entitlement { is_linked }
 import ./relief { Share }
 import ./state { State }
 import ./statements
-import ./statements { statement }
+import ./statements { own_statement }
 import ./stretches
 
 // A refusal could give a secret away too, so those are compared as well.
@@ -85,7 +85,7 @@ pub fn statements_hide_the_rest(
   seen = seasons_seen(one, user, fisher_id)
   if seen != seasons_seen(other, user, fisher_id) { return proof_only(true) }
 
-  spec ids = one.season_ids()
+  ids = one.season_ids()
   prove identical(ids, other.season_ids())
 
   prove every i, id in ids {
@@ -94,11 +94,17 @@ pub fn statements_hide_the_rest(
   }
 
   prove every i, id in ids {
-    identical(
-      statement(one, id, fisher_id, seen[i].share, seen[i].advances),
-      statement(other, id, fisher_id, seen[i].share, seen[i].advances),
-    )
+    identical(seen[i].advances, access.own_advances(one, user, id))
+      and identical(seen[i].advances, access.own_advances(other, user, id))
   }
+
+  prove every id in ids {
+    identical(own_statement(one, user, id, fisher_id), own_statement(other, user, id, fisher_id))
+  }
+
+  ones = ids.map(id => own_statement(one, user, id, fisher_id))
+  others = ids.map(id => own_statement(other, user, id, fisher_id))
+  prove identical(ones, others)
 
   replies = (outcome(() => statements.mine(user, one)), outcome(() => statements.mine(user, other)))
   proof_only(identical(replies.0, replies.1))

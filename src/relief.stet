@@ -68,6 +68,31 @@ pub spec fn are_in_proportion(shares: [Share], stock_kg: Int) -> Bool {
   is_whole_stock and are_near and are_earned and are_in_order
 }
 
+pub spec fn are_balanced(shares: [Share], stock_kg: Int) -> Bool {
+  // Nobody owes rice, and someone who lost no day has none to come.
+  are_earned = every share in shares {
+    share.advanced_kg >= 0
+      and share.balance_kg >= 0
+      and if share.lost_days.is_empty() { share.balance_kg == 0 }
+  }
+
+  // No more is promised than there is, and if anyone lost a day, none is left over.
+  total = shares.sum(share => share.advanced_kg) + shares.sum(share => share.balance_kg)
+  are_earned
+    and total <= stock_kg
+    and if shares.sum(share => share.lost_days.size) > 0 { total == stock_kg }
+}
+
+// Whoever has had more than their share gets no more. If nobody has, nobody is short.
+pub spec fn keep_to_the_shares(shares: [Share]) -> Bool {
+  (every share in shares {
+    if share.advanced_kg > share.kg { share.balance_kg == 0 }
+  })
+    and if shares.all(share => share.advanced_kg <= share.kg) {
+      shares.all(share => share.advanced_kg + share.balance_kg == share.kg)
+    }
+}
+
 // A spare kilogram goes to whoever lost most by the rounding, or in a tie to the earlier.
 pub spec fn are_rounded_in_turn(shares: [Share], stock_kg: Int) -> Bool {
   all_lost = shares.sum(share => share.lost_days.size)
@@ -104,6 +129,8 @@ pub fn divide(
   claim every share in result { is_ascending(share.lost_days) }
 
   claim are_in_proportion(result, stock_kg), are_rounded_in_turn(result, stock_kg)
+  claim every i, share in result { share.advanced_kg == claimants[i].advanced_kg }
+  claim are_balanced(result, stock_kg), keep_to_the_shares(result)
 
   // What's closed is worked out once for each day, and not again for each fisher.
   days = season.days()

@@ -48,7 +48,8 @@ pub data Figures { season: Season, digest: Text }
 pub data Sheet { figures: Figures, rows: List<SheetRow> }
 
 export query sheet(staff: Staff, db: State, now: Now, season_id: Text) -> Sheet {
-  // Each row has the days, the rice and the collection of the fisher that it names.
+  // Each row has the days, the rice, the advances, the balance and the collection of the fisher
+  // that it names.
   claim if succeeds
       and access.all_shares(db, staff, season_id) returns shares
       and shares.all_distinct(share => share.fisher_id) {
@@ -80,11 +81,14 @@ spec fn is_row_of(db: State, season_id: Text, shares: [Share], row: SheetRow) ->
     and row.collected_on == db.collections.row((season_id, row.fisher_id))?.day
     and (every share in shares {
       if share.fisher_id == row.fisher_id {
-        row.kg == share.kg and row.days_lost == share.lost_days.size
+        row.kg == share.kg
+          and row.days_lost == share.lost_days.size
+          and row.advanced_kg == share.advanced_kg
+          and row.balance_kg == share.balance_kg
       }
     })
     and if shares.all(share => share.fisher_id != row.fisher_id) {
-      row.kg == 0 and row.days_lost == 0
+      row.kg == 0 and row.days_lost == 0 and row.advanced_kg == 0 and row.balance_kg == 0
     }
 }
 

@@ -188,8 +188,10 @@ pub fn State.all_closures(self) -> List<Closure> {
 
 // It opens a private row, so main.stet's claim limits who may call it.
 pub fn State.advanced_kg(self, season_id: Str, fisher_id: Str) -> Int {
-  reader = private_rows.read_as(fisher_id)
-  @advances.read((season_id, fisher_id), stored => stored.read(reader)?.total_kg() else 0) else 0
+  @advances.read((season_id, fisher_id), stored => {
+    stored.read(private_rows.read_as(fisher_id))?.total_kg()
+      else panic("an invariant checks its owner")
+  }) else 0
 }
 
 // The latest season comes first.

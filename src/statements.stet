@@ -26,11 +26,9 @@ pub data Statement {
 
 // Every part of it is about this fisher, or is the season's name, days, rate and whether it's
 // final.
-spec fn is_statement_of(db: State, fisher_id: Text, statement: Statement) -> Bool {
-  any share: Share? {
-    is_share_of(db, statement.season_id, fisher_id, share)
-      and tells_of(db, fisher_id, share, statement)
-  }
+spec fn is_statement_of(db: State, fisher_id: Text, share: Share?, statement: Statement) -> Bool {
+  is_share_of(db, statement.season_id, fisher_id, share)
+    and tells_of(db, fisher_id, share, statement)
 }
 
 spec fn tells_of(db: State, fisher_id: Text, share: Share?, statement: Statement) -> Bool {
@@ -61,9 +59,8 @@ spec fn tells_of(db: State, fisher_id: Text, share: Share?, statement: Statement
     }
 }
 
-// They're all this fisher's, and leave out no season.
-spec fn are_statements_of(db: State, fisher_id: Text, statements: [Statement]) -> Bool {
-  (every statement in statements { is_statement_of(db, fisher_id, statement) }) and every id: Text {
+spec fn has_every_season(db: State, statements: [Statement]) -> Bool {
+  every id: Text {
     if db.seasons.row(id) is not none {
       any statement in statements { statement.season_id == id }
     }
@@ -74,20 +71,16 @@ spec fn are_statements_of(db: State, fisher_id: Text, statements: [Statement]) -
 export query mine(user: User, db: State) -> List<Statement> {
   claim succeeds and (result.is_empty() or any id: Text { is_linked(db, user.id, id) })
   claim every id: Text {
-    if is_linked(db, user.id, id) { succeeds and are_statements_of(db, id, result) }
+    if is_linked(db, user.id, id) {
+      succeeds and has_every_season(db, result) and every it in result {
+        is_statement_of(db, id, access.own_share(db, user, it.season_id), it)
+      }
+    }
   }
 
   fisher_id = access.own_fisher_id(db, user) else return []
   season_ids = db.season_ids()
-  found = season_ids.map(
-    id => statement(
-      db,
-      id,
-      fisher_id,
-      access.own_share(db, user, id),
-      access.own_advances(db, user, id),
-    )
-  )
+  found = season_ids.map(id => own_statement(db, user, id, fisher_id))
   prove is_linked(db, user.id, fisher_id)
   prove every id in season_ids {
     is_share_of(db, id, fisher_id, access.own_share(db, user, id))
@@ -98,23 +91,28 @@ export query mine(user: User, db: State) -> List<Statement> {
       and tells_of(db, fisher_id, access.own_share(db, user, season_ids[i]), it)
   }
 
-  prove every it in found { is_statement_of(db, fisher_id, it) }
   found
 }
 
+// This is public only for the proof in privacy.stet.
+pub fn own_statement(db: State, user: User, season_id: Text, fisher_id: Text) -> Statement {
+  proved require is_linked(db, user.id, fisher_id)
+
+  advances = access.own_advances(db, user, season_id)
+  statement(db, season_id, fisher_id, access.own_share(db, user, season_id), advances)
+}
+
 export query of_fisher(staff: Staff, db: State, fisher_id: Text) -> List<Statement> {
-  claim succeeds and are_statements_of(db, fisher_id, result)
+  claim succeeds and has_every_season(db, result) and every it in result {
+    is_statement_of(db, fisher_id, access.share_of(db, staff, it.season_id, fisher_id), it)
+  }
 
   season_ids = db.season_ids()
-  found = season_ids.map(
-    id => statement(
-      db,
-      id,
-      fisher_id,
-      access.share_of(db, staff, id, fisher_id),
-      access.advances_of(db, staff, id, fisher_id).given,
-    )
-  )
+  found = season_ids.map(id => {
+    advances = access.advances_of(db, staff, id, fisher_id).given
+    statement(db, id, fisher_id, access.share_of(db, staff, id, fisher_id), advances)
+  })
+
   prove every id in season_ids {
     is_share_of(db, id, fisher_id, access.share_of(db, staff, id, fisher_id))
   }
@@ -124,13 +122,11 @@ export query of_fisher(staff: Staff, db: State, fisher_id: Text) -> List<Stateme
       and tells_of(db, fisher_id, access.share_of(db, staff, season_ids[i], fisher_id), it)
   }
 
-  prove every it in found { is_statement_of(db, fisher_id, it) }
   found
 }
 
-// A fisher who was enrolled after the shares were final has none. This is public only for the proof
-// in privacy.stet.
-pub fn statement(
+// A fisher who was enrolled after the shares were final has no share.
+fn statement(
   db: State,
   season_id: Str,
   fisher_id: Str,
