@@ -63,7 +63,8 @@ There are none.
 - A fisher is shown every season. If they were put on the roll after its shares were final, it has no days and no rice for them.
 - A final season can't be edited or deleted until it's reopened.
 - A season's advance rate is the kilograms for each day lost, from 0 to 100, with one decimal at most. It's set and recorded with the season's details. It's 0, meaning no advances, by default and in seasons from before there were advances. The sample's Breeding season has 2.
-- An advance of any other amount than is allowed is refused, saying how much the fisher may have.
+- A fisher is sent the rate, since their page works out what they may have now.
+- Any other advance than is allowed is refused, saying how much the fisher may have.
 - An officer can undo a collection that was marked by mistake, or any one advance. That's recorded.
 - A handover or an undo is refused if that fisher's advances have changed since the officer saw them, and Make final if anyone's have. An advance that was given and then undone counts as a change.
 - Undo and Reopen are refused if the handover or the shares that the officer was looking at have since been replaced by others.

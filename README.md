@@ -1,15 +1,15 @@
 # River Permits
 
-A permit board for a Bangladeshi fishing cooperative. Officers draw the river, keep a roll of fishers, issue permits and declare closures. Each fisher sees a diagram of where they may fish on any day, and their own share of the relief rice, which is divided by the days on which they had nowhere left. When a season is over, officers make the shares final and mark them as they're handed out.
+A permit board for a Bangladeshi fishing cooperative. Officers draw the river, keep a roll of fishers, issue permits and declare closures. Each fisher sees a diagram of where they may fish on any day, and their own share of the relief rice, which is divided by the days on which they had nowhere left. While a ban is on, officers can hand out some of it in advance, at the season's rate. When the season is over, they make the shares final and hand over each fisher's balance.
 
-[NOTES.md](NOTES.md) has the rules, and the questions that the brief left open.
+[NOTES.md](NOTES.md) has the rules.
 
 ## Starting it
 It's written in Stet, and needs Node 22.15 or later.
 
     ADMIN_EMAIL=you@example.com ADMIN_PASSWORD=… stet run --watch
 
-Open http://127.0.0.1:8081 and sign in. Draw your river, or load the sample cooperative to look around. The admin makes officers under Fishers, Accounts. A fisher joins with a code that's mailed to them, which `stet run` prints, and an officer then links their account to their name on the roll. Any admin can demote or disable another.
+Open http://127.0.0.1:8081 and sign in. Draw your river, or load the sample cooperative to look around. The admin makes officers under Fishers, Accounts. A fisher joins with a code that's mailed to them, which `stet run` prints, and an officer then links their account to their name on the roll. To have officers invite everyone instead, set `anyone_may_join` to false in share/joining.stet. Any admin can demote or disable another.
 
 The fishers' screens are also in Bangla. No native speaker has checked that, and it was tested as text but never seen in a Bangla font. The officers' screens, the mail and some rarer messages are only in English.
 
@@ -17,38 +17,45 @@ The fishers' screens are also in Bangla. No native speaker has checked that, and
 `stet prove` shows these for every input. The proofs are about calls that return, and take the store's word for what its tables hold.
 - **Where one may fish.** A stretch is open to a fisher just when they have a permit for it that day and no closure covers it. An upstream closure covers its stretch and all those whose water reaches it, and no other stretch. A day is called all open, partly closed, lost or without a permit just when the fisher's stretches say so, and "Next day to fish" is the first day with an open one, of those that are searched. A member is sent the whole river and every closure.
 - **Lost days.** Going by the saved river, closures and permits, a fisher's lost days are just those of the season on which they had a permit and all their stretches were closed, each counted once. Everyone on the roll has one share in an estimate, and nobody else has any.
-- **Shares.** They're whole kilograms, each less than 1 kg from its exact proportion, and they add up to the stock whenever anyone lost a day. Someone who lost no day gets nothing, and someone who lost more days never gets less. A spare kilogram goes to whoever lost most by the rounding, and in a tie to the lower roll number. The officers' sheet has everyone on the roll once, each with their own days, rice and collection.
-- **Changes,** whichever call makes them. Only officers change closures, the river, the roll, permits, seasons or rice. Each such change adds to the record, and no entry is edited or removed. A closure is only saved for a stretch that exists.
-- **Final shares,** whichever call saves them. They're that moment's estimate, of the season's own stock, and aren't saved before midnight in Bangladesh after its last day. They aren't edited, or reopened while any is marked as collected. A share is marked only if it's final and isn't marked already, and its fisher is on the roll and has rice in that season.
-- **A fisher's own.** The permits and statements that a member is sent are all of those of the fisher whose account it is, and nobody else's. There's a statement for every season. Someone who isn't on the roll is sent none.
-- **What's hidden.** A fisher's statements tell them nothing of the stock, the roll, or another's permits, rice or collection, beyond what their own share does. That share depends on the stock and the total, so it moves when others lose days, and can give both away (question 4 in NOTES.md). The river, the closures and a member's own name tell them nothing of those things at all. That covers refusals, but only of the queries that are listed in src/privacy.stet, and not how long a reply takes.
+- **Shares.** They're whole kilograms, each less than 1 kg from its exact proportion, and they add up to the stock whenever anyone lost a day. Someone who lost no day gets nothing, and someone who lost more days never gets less. A spare kilogram goes to whoever lost most by the rounding, and in a tie to the lower roll number. The officers' sheet has everyone on the roll once, each with their own days, share, advances, balance and collection.
+- **Balances.** Going by the saved advances of those on the roll, advances and balances never come to more than the stock, and add up to it exactly whenever anyone lost a day. No balance is negative. It's 0 for someone who lost no day, or whose advances exceed their share. If nobody's do, each balance is the share less the advances. How a shortfall is divided among the others is only tested.
+- **An advance** that's accepted adds just the kilograms that were entered to that fisher's advances. That's at least 1 and at most their balance, and doesn't take their advances past the rate times their lost days up to today in Bangladesh. The formula for "may have now" gives the most that those limits allow.
+- **Changes,** whichever call makes them. Only officers change closures, the river, the roll, permits, seasons, advances or rice. Each such change adds to the record, and no entry is edited or removed. A closure is only saved for a stretch that exists.
+- **Final shares,** whichever call saves them. They're that moment's estimate, balances included, of the season's own stock, and aren't saved before midnight in Bangladesh after its last day. They aren't edited, or reopened while any is marked as collected. No advance is given or undone while they're final. A balance is marked as collected only if it's final, is above 0 and isn't marked already, and its fisher is on the roll.
+- **A fisher's own.** The permits and statements that a member is sent are all of those of the fisher whose account it is, and nobody else's. There's a statement for every season, with their own advances and balance. Someone who isn't on the roll is sent none.
+- **What's hidden.** A fisher's statements tell them nothing of the stock, the roll, or another's permits, rice, advances or collection, beyond what their own share and balance do. That share depends on the stock and the total, so it moves when others lose days, and can give both away. A balance that falls short shows that others have had more than their shares. The river, the closures and a member's own name tell them nothing of those things at all. That covers refusals, but only of the queries that are listed in src/privacy.stet, and not how long a reply takes.
 
-The compiler also checks that only the functions listed in src/main.stet can open a saved permit, final share or entry of the record. The stock, the roll and the collections aren't wrapped like that, so for a query that's added later, only the tests below guard them.
+The compiler also checks that only the functions listed in src/main.stet can open a saved permit, advance, final share or entry of the record. The stock, the roll and the collections aren't wrapped like that, so for a query that's added later, only the tests below guard them.
 
 ## What's checked on every change
 A change that would break one of these isn't saved.
 - The river has no circle, no permit names a stretch or a fisher that's missing, and seasons don't overlap.
 - A stretch that a closure or a permit names isn't removed, and nor is a fisher who has a permit or lost days in a final season.
+- A season's advances and collected balances come to no more than its stock.
+- Every advance's season and fisher exist, and neither is removed while it stands.
 - No account belongs to two fishers.
 - An entry of the record says which officer made the change, and when.
 
-A new release also tests the rows that earlier ones saved, for the first of those and for sound final shares and collections, and doesn't start if any fails.
+A new release also tests the rows that earlier ones saved, for the first of those, for the two about advances, and for sound final shares and collections, and doesn't start if any fails.
 
 ## What's only tested
 - That the screens show the server's answers, and give the proved functions the right rows. Nothing about the page is proved, including that its links work.
 - That an officer's valid change is accepted and saves what they asked for, and that every proper river is accepted. Generated work is run on the server and on a plain model, which have to agree after each step.
+- That balances follow the four steps in NOTES.md when someone has had more than their share. They're compared with a plain model.
+- That the sheet gives the formula for "may have now" the right figures, its totals and marks, what a fisher is told they're short, and that Undo removes the advance that was chosen.
+- That data from before there were advances still opens, on the built server.
 - Signing in, who counts as an officer, and that a member can't call what's only for officers.
-- That no route at all tells a fisher, a member who isn't on the roll or a visitor of another's permits, rice or collection, or of the stock or the roll. Each scene is played with and without the secret.
+- That no route at all tells a fisher, a member who isn't on the roll or a visitor of another's permits, rice, advances or collection, or of the stock or the roll. Each scene is played with and without the secret.
 - That roll numbers are never given twice, who is listed as having nowhere to fish, and that the record's entries say the right things and tell namesakes apart.
 - That officers are shown an account's confirmed address before its name. The proofs take it on trust that the right account was linked.
-- Screens that are out of date, officers who act at once, lost replies and restarts. That includes Undo and Reopen taking back only what the officer saw.
-- A cooperative of 2,000 fishers, on the built server. Working out a year's shares for it takes about 60 ms, and is done afresh for each screen that shows an estimate, after every save. In one trial, 200 such calls at once took 1.6 s in all.
+- Screens that are out of date, officers who act at once, lost replies and restarts. That includes Undo and Reopen taking back only what the officer saw, and refusing a handover or Make final from a screen that has missed an advance.
+- A cooperative of 2,000 fishers, on the built server. Working out a year's shares for it takes about 60 ms, and is done afresh for each advance, and for each screen that shows an estimate, after every save. An officer's open sheet is also worked out every 2 seconds, since it depends on the day. In one trial, 200 such calls at once took 1.6 s in all.
 
 To run them all, use `stet prove --thorough` and `stet test --thorough --scripts`. The scripts need Python 3 and Chromium.
 
 ## Finding your way
-- share/ has the rules that both sides use: the river, closures, and a fisher's waters.
-- src/ is the server. Begin with relief.stet, which divides the rice, and then state.stet, rules.stet and access.stet. entitlement.stet and privacy.stet are only for proofs.
+- share/ has the rules that both sides use: the river, closures, a fisher's waters, and what they may have in advance.
+- src/ is the server. Begin with relief.stet, which divides the rice, and balances.stet, which allows for advances. Then read state.stet, rules.stet and access.stet. entitlement.stet and privacy.stet are only for proofs.
 - site/ is the page. It uses Stet's data table, tree view, combobox, dialogs and toasts. The diagram is only put in extra/zoomable once it's too wide to read on a phone. A permit's stretches are ticked beside the diagram, and not chosen in a MultiSelect, so that they can all be seen at once.
 - After a change to the saved types, run `stet accept`. `stet release` writes a release to out/.
 
@@ -58,6 +65,6 @@ Stet's pages are experimental, and `stet doc KNOWN.pages` lists their known bugs
 For a hosting service, run `stet release --verify --target x86_64-linux-gnu` and then `stet deploy docker`, which adds a Dockerfile and out/backup. Ship everything in out/, and give it these settings. `stet doc DEPLOY BACKUPS` has the rest.
 - HOST=0.0.0.0 serves other machines, and PORT is 8080 by default. HOSTS lists the names that people call it by, separated by commas, such as notes.example.com or a router's nas.lan or nas.fritz.box. The server refuses any other, apart from an address or a local name such as localhost.
 - STET_BEHIND_PROXY=https says that a proxy in front of it handles TLS. With no proxy, as on a local network, set it to `none`. Passwords and cookies then travel unencrypted.
-- DATA is the folder that it saves in, which has to be on a disk that lasts. After the first start, set DATA_THERE=1, so that it won't start empty if that disk is missing. Back it up with `out/backup --from FOLDER --to NEW_FOLDER`, and never with cp.
+- DATA is the folder that it saves in, which has to be on a disk that lasts. After the first start, set DATA_THERE=1, so that it won't start empty if that disk is missing. Back it up with `out/backup --from FOLDER --to NEW_FOLDER`, and never with cp. Take a backup before the first release that has advances, since an earlier one can't open the data after it.
 - ADMIN_EMAIL and ADMIN_PASSWORD add an admin. Use an address that's yours, since its mail can reset the password. If no admin can sign in, a new address adds another.
 - SMTP is the mail relay's HOST:PORT, and SMTP_LOGIN is user:password@HOST if it needs a login. MAIL_FROM is the sender's address, and SITE_URL is where a mail's links lead.

@@ -1,5 +1,5 @@
 // Each season's shares of rice. They follow the closures and permits until an officer makes them
-// final, and are then handed out.
+// final, and the balances are then handed out.
 import calls { Seen }
 import codec
 import fields
@@ -241,7 +241,7 @@ fn final_row(db: State, staff: Staff, now: Moment, season_id: Str, fisher_id: St
   }
 
   if not db.settlements.has(season_id) {
-    fail calls.invalid("Rice can't be handed out until the shares are final.")
+    fail calls.invalid("Balances can't be handed out until the shares are final.")
   }
 
   (season, share) = (seasons.find(db, season_id), access.share_of(db, staff, season_id, fisher_id))
