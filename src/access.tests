@@ -7,7 +7,7 @@ import server/two_worlds
 import ../share/calendar { Period }
 import ../share/closing { Closure }
 import ./account { joined, signed_in }
-import ./advances
+import ./advances { Tally }
 import ./fishers { add_fisher }
 import ./main { play }
 import ./people { id_of, invited }
@@ -41,7 +41,38 @@ test "no call is left without a proper refusal" (seed: FewSeeds) with scenarios 
 fn set_up_callers(name: Str) -> Customer {
   (user, admin) = (joined(name), signed_in("admin"))
   give_waters_and_rice(admin, name)
+  leave_a_season_open(admin, name)
   Customer { people: [admin, user] }
+}
+
+// Most calls about rice are refused once the shares are final, so the search needs some that
+// aren't.
+fn leave_a_season_open(admin: TestClient, name: Str) {
+  day = Date.of(2026, 2, if name == access_test.names[0] { 2 } else { 1 })
+    else panic("that's a date")
+  days = Period { first: day, last: day }
+  id = admin.send(Server.seasons.add(SeasonDetails {
+    name: "Open",
+    days,
+    stock_kg: 9,
+    advance_rate: 9,
+  }))
+
+  (stretch_id, fisher_id) =
+    (add_stretch(admin, "Pond of {name}", none), add_fisher(admin, "Neighbour of {name}"))
+  admin.send(Server.permits.issue(fisher_id, Permit { stretch_ids: [stretch_id], days }))
+  admin.send(Server.closures.declare(Closure {
+    stretch_id,
+    reach: :upstream,
+    days,
+    reason: "Floods",
+  }))
+
+  admin.send(Server.advances.give(tally(admin, id, fisher_id), "1"))
+}
+
+fn tally(admin: TestClient, season_id: Str, fisher_id: Str) -> Seen<Tally> {
+  Seen.of(admin.send(Server.advances.history(season_id, fisher_id)).tally)
 }
 
 // The first test lets a `:shared` route send anything. This one plays a scene twice, changing only
@@ -99,7 +130,7 @@ fn give_waters_and_rice(admin: TestClient, name: Str) {
   // An officer's made-up call may have deleted the other user's season by now.
   day = if name == access_test.names[0] { 2 } else { 1 }
   Season { id, details, .. } = admin.send(Server.seasons.list())
-      .first_where(it => it.details.days.first.day == day)
+      .first_where(it => it.details.name == "Winter" and it.details.days.first.day == day)
     else panic("each user has a season")
   days = details.days
   stretch_id = add_stretch(admin, "Stretch of {name}", none)
@@ -113,14 +144,10 @@ fn give_waters_and_rice(admin: TestClient, name: Str) {
   }))
 
   for _ in 0..2 {
-    admin.send(
-      Server.advances.give(Seen.of(admin.send(Server.advances.history(id, fisher_id)).tally), "1")
-    )
+    admin.send(Server.advances.give(tally(admin, id, fisher_id), "1"))
   }
 
-  admin.send(
-    Server.advances.undo(Seen.of(admin.send(Server.advances.history(id, fisher_id)).tally), 1)
-  )
+  admin.send(Server.advances.undo(tally(admin, id, fisher_id), 1))
   finishing = Server.rice.make_final(Seen.of(admin.send(Server.rice.sheet(id)).figures))
   admin.send(finishing)
   admin.send(Server.rice.reopen(Seen.of(admin.send(Server.rice.sheet(id)).figures)))
