@@ -1,7 +1,7 @@
 # Notes
 
 ## Open questions
-There are none.
+- **Should an advance for an earlier day be allowed past what the fisher may have now?** The ticket's sum for that day leaves out their balance, and their advances of later days. Taken alone, it would let an officer get round the rate by working backwards through the days, and hand out others' rice or more than the stock. So the older rule stands, and such an advance is refused. The cost is that if Ann signs for 7 kg on the boat on 5 March, and takes all her 15 kg at the desk on 12 March before that's entered, the 7 kg can't be entered until she may have that much again.
 
 ## Rules that must always hold
 
@@ -44,7 +44,10 @@ There are none.
   2. Set aside everyone whose advances exceed their part. Their balance is 0.
   3. Take those fishers' advances off the stock, and divide what remains among the others in the same way. Repeat until nobody more is set aside.
   4. Each other fisher's balance is their last part less their advances.
-- Until the shares are final, a fisher may have now the season's rate times their lost days up to and including today, rounded down, less their advances. That's never below 0 or above their balance. An advance is whole kilograms, from 1 up to that.
+- Until the shares are final, a fisher may have now the season's rate times their lost days up to and including today, rounded down, less their advances. That's never below 0 or above their balance. An advance is whole kilograms, from 1 up to that, whatever its day.
+- An advance for an earlier day is also at most the rate times their lost days up to and including that day, rounded down, less their advances dated on or before it.
+- No advance is dated after the day on which it was entered.
+- An advance's day makes no difference to anyone's share or balance.
 - Final shares fix the balances, and no advance can then be given or undone. Advances don't prevent Reopen, and survive it.
 - Hand over gives the whole of a final balance, once, to a fisher on the roll whose balance is above 0, and to nobody else.
 - A season with an advance can't be deleted, and a fisher with one can't be removed.
@@ -64,7 +67,11 @@ There are none.
 - A final season can't be edited or deleted until it's reopened.
 - A season's advance rate is the kilograms for each day lost, from 0 to 100, with one decimal at most. It's set and recorded with the season's details. It's 0, meaning no advances, by default and in seasons from before there were advances. The sample's Breeding season has 2.
 - A fisher is sent the rate, since their page works out what they may have now.
-- Any other advance than is allowed is refused, saying how much the fisher may have.
+- An advance is dated the day of its handover, which the officer may set to an earlier one. A day after today, or no day, is refused. If they leave the Day alone, it's the day on which the advance is saved, even if the screen is from before midnight.
+- Any other amount than is allowed is refused, saying the most for that day.
+- Entering an advance doesn't test those of later days again. So 4 kg can be entered for 3 March after all that 5 March allowed, if the fisher may have 4 kg now.
+- A fisher's advances are listed by day, earliest first, and within a day in the order entered.
+- The record's entry for an advance is timed when it was entered, and also gives the day of the handover if that's earlier.
 - An officer can undo a collection that was marked by mistake, or any one advance. That's recorded.
 - A handover or an undo is refused if that fisher's advances have changed since the officer saw them, and Make final if anyone's have. An advance that was given and then undone counts as a change.
 - Undo and Reopen are refused if the handover or the shares that the officer was looking at have since been replaced by others.
@@ -75,6 +82,7 @@ There are none.
 - Withdrawing a closure or a permit removes it as if it had never been. To end one early, an officer changes its last day.
 - A river may have several mouths. No two stretches have the same name, ignoring case.
 - A stretch can't be removed while another flows into it, or a closure or a permit names it. A fisher can't be removed while they have a permit, or lost days in a final season.
+- On a tablet, an officer can reach every screen and Sign out without scrolling sideways.
 - An officer's first screen shows the whole river, even if they fish. Their own waters and rice are on their page in the roll.
 - Dates are from 2000 to 2099. A season is at most 366 days long, and its stock at most a billion kilograms.
 - Only an admin can load the sample, and only while there are no stretches, fishers or seasons.
