@@ -7,6 +7,7 @@ pub type Tenths = Decimal(1)
 pub type AdvanceRate = Tenths
   where 0 <= it <= 100, "Enter kilograms from 0 to 100, with one decimal at most."
 
+// `day` is when the rice was handed over, which may be before it was entered.
 // No two of a fisher's advances in a season have the same number, even if one has been undone.
 pub data Advance { key number: Int, day: Date, kg: Int } where kg >= 1
 
@@ -33,4 +34,18 @@ pub fn may_have_now(
 
   earned_kg = rate.units * lost_days.count(day => day <= today) / 10
   max(0, min(earned_kg - advanced_kg, balance_kg))
+}
+
+// What may be entered as an advance for `day`, if the fisher may have `now_kg` today.
+pub fn may_have_for(
+  rate: AdvanceRate,
+  lost_days: [Date],
+  day: Date,
+  given: [Advance],
+  now_kg: Int,
+) -> Int {
+  // What they'd earned by then and not yet had may be more than they may have now, since it leaves
+  // out their balance and their later advances.
+  had_kg = given.filter(advance => advance.day <= day).sum(advance => advance.kg)
+  may_have_now(rate, lost_days, day, had_kg, now_kg)
 }

@@ -68,7 +68,7 @@ fn leave_a_season_open(admin: TestClient, name: Str) {
     reason: "Floods",
   }))
 
-  admin.send(Server.advances.give(tally(admin, id, fisher_id), "1"))
+  admin.send(Server.advances.give(tally(admin, id, fisher_id), "1", :today))
 }
 
 fn tally(admin: TestClient, season_id: Str, fisher_id: Str) -> Seen<Tally> {
@@ -144,7 +144,7 @@ fn give_waters_and_rice(admin: TestClient, name: Str) {
   }))
 
   for _ in 0..2 {
-    admin.send(Server.advances.give(tally(admin, id, fisher_id), "1"))
+    admin.send(Server.advances.give(tally(admin, id, fisher_id), "1", :today))
   }
 
   admin.send(Server.advances.undo(tally(admin, id, fisher_id), 1))

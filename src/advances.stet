@@ -1,8 +1,9 @@
 // Giving and undoing advances, which officers may do until a season's shares are final.
 import calls { Seen }
+import time { Date }
 import server/backend { Staff, Tx }
 import server/private_rows { Private }
-import ../share/advance { Advance, earned_tenths, may_have_now }
+import ../share/advance { Advance, earned_tenths, may_have_for, may_have_now }
 import ../share/calendar { day_in_bangladesh }
 import ./access
 import ./entitlement
@@ -18,13 +19,23 @@ pub data Tally { season_id: Text, fisher_id: Text, changes: Int }
 
 pub data History { tally: Tally, given: List<Advance> }
 
+// The server says which day `today` is, since a screen with no signal may still show yesterday.
+pub type HandoverDay = today | chosen(Date)
+
 export query history(staff: Staff, db: State, season_id: Text, fisher_id: Text) -> History {
   SavedAdvances { given, changes } = access.advances_of(db, staff, season_id, fisher_id)
   History { tally: Tally { season_id, fisher_id, changes }, given }
 }
 
 // The kilograms come as they were typed, so that the refusal of "2.5" can also say what's allowed.
-export mutation give(staff: Staff, edit db: State, edit tx: Tx, seen: Seen<Tally>, typed_kg: Text) {
+export mutation give(
+  staff: Staff,
+  edit db: State,
+  edit tx: Tx,
+  seen: Seen<Tally>,
+  typed_kg: Text,
+  handed_over: HandoverDay,
+) {
   // It adds what was typed to that fisher's advances, and that's within their balance and within
   // what their days so far have earned.
   claim if succeeds {
@@ -46,19 +57,27 @@ export mutation give(staff: Staff, edit db: State, edit tx: Tx, seen: Seen<Tally
     db, staff, season_id, fisher_id,
   ) else panic("an estimate has everyone on the roll")
   today = day_in_bangladesh(tx.now)
-  most_kg = may_have_now(season.details.advance_rate, lost_days, today, advanced_kg, balance_kg)
-  if most_kg == 0 { fail calls.invalid("{fisher.name} may have 0 kg now.") }
-  kg = typed_kg.trim().to_int() else fail wrong_amount(fisher.name, most_kg)
-  if kg < 1 or kg > most_kg { fail wrong_amount(fisher.name, most_kg) }
-  prove (advanced_kg + kg) * 10 <= earned_tenths(season.details.advance_rate, lost_days, today)
+  day = if handed_over is :chosen(chosen) { chosen } else { today }
+  if day > today {
+    fail calls.invalid("The day can't be after today.", field: "day")
+  }
+
+  rate = season.details.advance_rate
+  now_kg = may_have_now(rate, lost_days, today, advanced_kg, balance_kg)
+  most_kg = may_have_for(rate, lost_days, day, saved.given, now_kg)
+  kg = typed_kg.trim().to_int() else fail wrong_amount(fisher.name, most_kg, day, today)
+  if kg < 1 or kg > most_kg { fail wrong_amount(fisher.name, most_kg, day, today) }
+  prove (advanced_kg + kg) * 10 <= earned_tenths(rate, lost_days, today)
 
   saved.changes += 1
-  saved.given.push(Advance { number: saved.changes, day: today, kg })
+  saved.given.push(Advance { number: saved.changes, day, kg })
+  saved.given.sort_by(advance => advance.day)  // Ties stay in the order entered.
   prove saved.given.sum(advance => advance.kg)
     == entitlement.advanced_kg(db, season_id, fisher_id) + kg
   spec given = saved.given
   db.advances.put((season_id, fisher_id), Private(fisher_id, saved))
-  what = "Advanced {kg} kg to {record.fisher_text(fisher.name, fisher.number)}"
+  var what = "Advanced {kg} kg to {record.fisher_text(fisher.name, fisher.number)}"
+  if day < today { what.add(", handed over on {record.day_text(day)}") }
   record.write(edit db, edit tx, what, is_now: season.text())
   prove entitlement.saved_advances(db, season_id, fisher_id) == given
 }
@@ -97,6 +116,8 @@ fn unchanged_advances(db: State, staff: Staff, seen: Seen<Tally>, name: Str) -> 
   saved
 }
 
-fn wrong_amount(name: Str, most_kg: Int) -> calls.CallError {
-  calls.invalid("{name} may have up to {most_kg} kg now. Enter whole kilograms, at least 1.")
+fn wrong_amount(name: Str, most_kg: Int, day: Date, today: Date) -> calls.CallError {
+  when = if day == today { "now" } else { "for {record.day_text(day)}" }
+  if most_kg == 0 { return calls.invalid("{name} may have 0 kg {when}.") }
+  calls.invalid("{name} may have up to {most_kg} kg {when}. Enter whole kilograms, at least 1.")
 }

@@ -4,7 +4,7 @@ import test_tabs { BrowserTab, css }
 import time { Date }
 import server/scenarios { TestClient, becomes_true, kill, start, wait }
 import ../share/advance { AdvanceRate }
-import ../share/calendar { Period, in_march }
+import ../share/calendar { Period, in_march, march }
 import ../share/closing { closure }
 import ../share/waters { Permit }
 import ./account { signed_in }
@@ -83,8 +83,8 @@ fn Ban.history(self, who: Who) -> History {
   @rina.send(Server.advances.history(@season_id, @fisher_ids[Int(who)]))
 }
 
-pub fn Ban.giving(self, who: Who, typed_kg: Str) -> ExportCall<()> {
-  Server.advances.give(Seen.of(@history(who).tally), typed_kg)
+pub fn Ban.giving(self, who: Who, typed_kg: Str, day: HandoverDay = :today) -> ExportCall<()> {
+  Server.advances.give(Seen.of(@history(who).tally), typed_kg, day)
 }
 
 pub fn Ban.give(self, who: Who, kg: Int) { @rina.send(@giving(who, "{kg}")) }
@@ -303,6 +303,138 @@ test "an advance in one season has no bearing on another" {
   })
 }
 
+// ## Advances that are entered late
+
+// Ann, Bo and Chitra may have 15, 18 and 0 kg.
+pub fn twelfth_of_march() -> Ban {
+  it = ban(1.5)
+  wait_days(7)
+  it
+}
+
+pub fn Ban.enter(self, who: Who, kg: Int, day: Date) {
+  @rina.send(@giving(who, "{kg}", :chosen(day)))
+}
+
+fn Ban.refusal(self, who: Who, typed_kg: Str, day: Date) -> Text {
+  before = @sheet()
+  @rina.send(@giving(who, typed_kg, :chosen(day))) catch refusal {
+    expect refusal.kind is :invalid and @sheet() == before
+    return refusal.message
+  }
+
+  "It was accepted."
+}
+
+// Each advance's kilograms, and its day of the month.
+fn Ban.listed(self, who: Who) -> List<(Int, Int)> {
+  @history(who).given.map(given => (given.kg, Int(given.day.day)))
+}
+
+test "the most for an earlier day is what had been earned by then and not yet had" {
+  play(() => {
+    it = twelfth_of_march()
+    expect it.may_have() == [15, 18, 0]
+    for typed in ["8", "0", "2.5", ""] {
+      expect it.refusal(:ann, typed, march(5))
+        .starts_with("Ann may have up to 7 kg for 5 Mar 2027.")
+    }
+
+    it.enter(:ann, 4, march(3))
+    expect it.refusal(:ann, "4", march(5)).contains("up to 3 kg for 5 Mar 2027")
+    it.enter(:ann, 3, march(5))
+    expect it.refusal(:ann, "1", march(5)) == "Ann may have 0 kg for 5 Mar 2027."
+    expect it.listed(:ann) == [(4, 3), (3, 5)]
+  })
+}
+
+test "an advance can be for any day from the first that was lost until today" {
+  play(() => {
+    it = twelfth_of_march()
+    expect it.refusal(:ann, "1", march(13)) == "The day can't be after today."
+    expect it.refusal(:ann, "1", day_of_2027(2, 28)) == "Ann may have 0 kg for 28 Feb 2027."
+    expect it.refusal(:ann, "2", march(1)).contains("up to 1 kg for 1 Mar 2027")
+    it.enter(:ann, 1, march(1))
+    expect it.refusal(:ann, "15", march(12)).contains("up to 14 kg now")
+    it.enter(:ann, 14, march(12))
+    expect it.last_entries(2) == [
+      "Advanced 1 kg to Ann (roll no. 1), handed over on 1 Mar 2027",
+      "Advanced 14 kg to Ann (roll no. 1)",
+    ]
+  })
+}
+
+test "a slip in the year is refused" {
+  play(() => {
+    it = twelfth_of_march()
+    for year in [1, 27, 2026, 2072, 9999] {
+      day = Date.of(year, 3, 5) else panic("that's a date")
+      expect it.refusal(:ann, "1", day).contains(if year < 2027 { "0 kg" } else { "after today" })
+    }
+  })
+}
+
+test "a day can be chosen from midnight in Bangladesh" {
+  play(() => {
+    it = ban(1.5)
+    wait(8h + 50m)
+    expect it.refusal(:ann, "1", march(6)) == "The day can't be after today."
+    wait(10m)
+    it.enter(:ann, 9, march(6))
+  })
+}
+
+test "after the season, an advance can be entered for one of its days until the shares are final" {
+  play(() => {
+    var it = twelfth_of_march()
+    it.wait_until_april()
+    wait_days(1)
+    expect it.rina.send(Server.closures.today()) == day_of_2027(4, 2)
+    it.enter(:bo, 30, march(20))
+    it.rina.send(it.finishing())
+    expect it.balances() == [33, 37, 0]
+    expect it.refusal(:ann, "1", march(5)).contains("These shares are final")
+  })
+}
+
+test "working backwards through the days doesn't get round the rate" {
+  play(() => {
+    it = twelfth_of_march()
+    it.give(:ann, 10)
+    expect it.refusal(:ann, "7", march(5)).contains("up to 5 kg for 5 Mar 2027")
+    it.enter(:ann, 5, march(5))
+    expect it.refusal(:ann, "1", march(4)) == "Ann may have 0 kg for 4 Mar 2027."
+  })
+}
+
+test "an advance for an earlier day can't take more than the balance" {
+  play(() => {
+    it = ban(10)
+    expect it.refusal(:ann, "40", march(4)).contains("up to 33 kg for 4 Mar 2027")
+    it.enter(:ann, 33, march(4))
+    expect it.balances() == [0, 67, 0]
+  })
+}
+
+test "advances of later days don't count against an earlier one's" {
+  play(() => {
+    it = twelfth_of_march()
+    it.enter(:ann, 7, march(5))
+    it.enter(:ann, 4, march(3))
+    expect it.listed(:ann) == [(4, 3), (7, 5)] and it.may_have() == [4, 18, 0]
+  })
+}
+
+test "an advance's day makes no difference to a share or a balance, even in a shortfall" {
+  play(() => {
+    it = ban(10)
+    it.enter(:ann, 33, march(each(4, 5)))
+    it.enter(:bo, 20, march(each(2, 5)))
+    it.close(:chitra, 2, 31)
+    expect it.shares() == [17, 33, 50] and it.balances() == [0, 7, 40]
+  })
+}
+
 // ## Two desks
 
 fn Ban.expect_stale(self, press: ExportCall<()>) {
@@ -323,6 +455,17 @@ test "a handover from a screen that's behind is refused only if that fisher's ad
 
     it.rina.send(it.undoing(:ann, 0))
     it.expect_stale(to_ann)
+  })
+}
+
+test "a second desk that has missed an advance for one day can't enter one for another" {
+  play(() => {
+    it = twelfth_of_march()
+    unaware = it.giving(:ann, "3", :chosen(march(8)))
+    it.enter(:ann, 3, march(5))
+    expect signed_in("admin").send(unaware) fails e
+      and e.message.starts_with("Ann's advances have changed")
+    expect it.listed(:ann) == [(3, 5)]
   })
 }
 

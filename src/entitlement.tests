@@ -247,7 +247,7 @@ fn Office.apply(self, step: Step) {
     }
     :advance(who, kg) => {
       history = @rina.send(Server.advances.history(@season_id, @fishers[Int(who)]))
-      @rina.send(Server.advances.give(Seen.of(history.tally), "{kg}"))
+      @rina.send(Server.advances.give(Seen.of(history.tally), "{kg}", :today))
     }
     :undo_advance(who) => {
       history = @rina.send(Server.advances.history(@season_id, @fishers[Int(who)]))

@@ -66,8 +66,9 @@ pub data SavedSeason {
   advance_rate: AdvanceRate = 0,
 } where days.fits_in_a_year()
 
-// One fisher's advances in one season, oldest first. `changes` counts each one that was given or
-// undone, so it shows whether a screen is behind. The row stays when its last advance is undone.
+// One fisher's advances in one season, by day and then in the order entered. `changes` counts each
+// one that was given or undone, so it shows whether a screen is behind. The row stays when its last
+// advance is undone.
 pub data SavedAdvances { given: List<Advance> = [], changes: Int = 0 }
 
 pub fn SavedAdvances.total_kg(self) -> Int { @given.sum(advance => advance.kg) }

@@ -244,11 +244,11 @@ test "a fisher can't tell whether another has had an advance" {
     wait_days(4)
     karim_id = copy it.rina.send(Server.fishers.list())[1].id
     (anns, karims) = (no_advances_yet(it, it.ann_id), no_advances_yet(it, karim_id))
-    it.rina.send(Server.advances.give(anns, "1"))
+    it.rina.send(Server.advances.give(anns, "1", :today))
     _ = worlds.secretly(
       owner: it.rina,
       outsiders: [it.ann, bo, anonymous()],
-      () => it.rina.post_call(Server.advances.give(karims, "4")),
+      () => it.rina.post_call(Server.advances.give(karims, "4", :today)),
     )
     guess_at_secrets(it, [it.ann, bo])
   })
@@ -322,7 +322,7 @@ fn guess_at_secrets(it: Spring, outsiders: [TestClient]) {
       outsider.post_call(Server.rice.mark_collected(it.season_id, row)),
       outsider.post_call(Server.rice.unmark_collected(it.season_id, row)),
       outsider.post_call(Server.advances.history(it.season_id, karim.id)),
-      outsider.post_call(Server.advances.give(no_advances_yet(it, karim.id), "1")),
+      outsider.post_call(Server.advances.give(no_advances_yet(it, karim.id), "1", :today)),
       outsider.post_call(Server.advances.undo(no_advances_yet(it, karim.id), 1)),
       outsider.post_call(Server.seasons.update(it.season_id, Edit.of(season, season))),
     ]

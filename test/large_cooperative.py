@@ -84,7 +84,7 @@ def give_advances(admin, season, rows):
     for i in rng.sample([i for i, row in enumerate(rows) if row["may_have_kg"]], ADVANCES):
         advanced[i] = rng.randint(1, rows[i]["may_have_kg"])
         seen = {"season_id": season, "fisher_id": rows[i]["fisher_id"], "changes": 0}
-        admin.call("advances/give", seen=seen, typed_kg=str(advanced[i]))
+        admin.call("advances/give", seen=seen, typed_kg=str(advanced[i]), handed_over="today")
     print(f"An advance took {(time.monotonic() - began) / ADVANCES:.3f} s.")
     return advanced
 

@@ -17,12 +17,14 @@ pub view HandoverDialog(season: Season, row: SheetRow, on.close) {
     changes: row.advance_changes,
   })
 
+  fn give(typed_kg: Text) { await Server.advances.give(@decision.seen, typed_kg, :today) }
+
   <dialog.Dialog aria-label="Give an advance" on.close={on.close()}>
     <form
       class="handover"
       data-never-store=""
       on.submit={
-        await Server.advances.give(@decision.seen, form)
+        await give(form)
         on.close()
       }
     >
