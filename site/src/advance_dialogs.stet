@@ -1,6 +1,7 @@
 // The dialogs on a season's sheet that give a fisher an advance, and list and undo their others.
 import calls
 import locale
+import time { Date }
 import widgets/dialog
 import ../../src/advances { History, Tally }
 import ../../src/rice { SheetRow }
@@ -8,18 +9,26 @@ import ../../src/seasons { Season }
 import ./layout { Field }
 import ./words { say }
 
-pub view HandoverDialog(season: Season, row: SheetRow, on.close) {
+pub view HandoverDialog(season: Season, row: SheetRow, today: Date, on.close) {
   // The field mustn't move by itself while the rice is being weighed.
   var offered_kg = row.may_have_kg
+  var is_day_chosen = false
   live decision = calls.deciding_on(Tally {
     season_id: season.id,
     fisher_id: row.fisher_id,
     changes: row.advance_changes,
   })
 
-  fn give(typed_kg: Text) { await Server.advances.give(@decision.seen, typed_kg, :today) }
+  fn give(typed_kg: Text, day: Date) {
+    await Server.advances.give(
+      @decision.seen,
+      typed_kg,
+      if @is_day_chosen { :chosen(day) } else { :today },
+    )
+  }
 
   <dialog.Dialog aria-label="Give an advance" on.close={on.close()}>
+    // allow(unchecked-edit): it adds an advance, and only suggests the kilograms and today.
     <form
       class="handover"
       data-never-store=""
@@ -40,6 +49,15 @@ pub view HandoverDialog(season: Season, row: SheetRow, on.close) {
         inputmode="numeric"
         autocomplete="off"
         value="{@offered_kg}"
+      />
+      <Field
+        label="Day"
+        name="day"
+        type="date"
+        value={today}
+        max={today}
+        required
+        on.input={@is_day_chosen = true}
       />
       <footer>
         <button type="button" on.click={on.close()}>"Cancel"</button>

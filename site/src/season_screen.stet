@@ -35,7 +35,7 @@ view SeasonScreen(id: Text) at "/rice/{id}" in Shell {
     <EstimateNotice figures={@sheet.figures} today={@today}/>
   }
   <Totals sheet={@sheet}/>
-  <ShareTable sheet={@sheet}/>
+  <ShareTable sheet={@sheet} today={@today}/>
   <p class="muted">
     "Each share is rounded down. The spare kilograms go to those who lost most by the rounding, and in a tie to the lower roll number. A balance is the share less the advances. Rice is never asked back, so what anyone has had over their share comes out of the others' balances."
   </p>

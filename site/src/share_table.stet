@@ -3,13 +3,14 @@ import calls
 import csv
 import icons { Icon }
 import locale
+import time { Date }
 import extra/data_table { DataTable }
 import widgets/dialog
 import ../../src/rice { Sheet, SheetRow }
 import ./advance_dialogs { HandoverDialog, HistoryDialog }
 import ./words { say }
 
-pub view ShareTable(sheet: Sheet) {
+pub view ShareTable(sheet: Sheet, today: Date) {
   var shows_only_waiting = false
 
   // The fishers whose dialogs are open. A dialog stays if a change takes its row out of the table.
@@ -81,7 +82,13 @@ pub view ShareTable(sheet: Sheet) {
     }
   </DataTable>
   if sheet.rows.first_where(it => it.fisher_id == @advancing_id) is some(row) {
-    <HandoverDialog key={row.fisher_id} season={@season} row={row} on.close={@advancing_id = none}/>
+    <HandoverDialog
+      key={row.fisher_id}
+      season={@season}
+      row={row}
+      today={today}
+      on.close={@advancing_id = none}
+    />
   }
   if sheet.rows.first_where(it => it.fisher_id == @reviewing_id) is some(row) {
     <HistoryDialog key={row.fisher_id} season={@season} row={row} on.close={@reviewing_id = none}/>
