@@ -54,6 +54,12 @@ dialog.roomy { width: min(58rem, 100%); max-width: calc(100vw - 2rem) }
   .shares th { height: 3.25rem }
 }
 
+/* On a tablet, an officer's six links only fit in the top bar with each icon above its word. */
+@media (48rem < width < 64rem) {
+  .shell > header > .crowded a { flex-direction: column; justify-content: center; gap: 0.125rem }
+  .shell > header > .crowded a { height: auto; padding: 0.25rem 0.5rem; font-size: 0.8rem; line-height: 1.25 }
+}
+
 .stats { margin-block-end: 1rem }
 .outline { max-height: 24rem }
 

@@ -38,7 +38,7 @@ pub view Shell(children: view()) in Layout {
   <div class="shell">
     <header>
       <a class="brand" href="/"><Icon name={icons.fish_symbol}/>{say(:app_name)}</a>
-      <nav>
+      <nav class.crowded={@is_officer}>
         <NavLink to="/"><Icon name={icons.waves}/>{say(:river)}</NavLink>
         <NavLink to="/closures"><Icon name={icons.ban}/>{say(:closures)}</NavLink>
         if @is_officer {
