@@ -4,7 +4,7 @@ import server/access_test { Customer }
 import server/request_search
 import server/scenarios { TestClient, anonymous }
 import server/two_worlds
-import ../share/calendar { Period }
+import ../share/calendar { Period, in_march }
 import ../share/closing { Closure }
 import ./account { joined, signed_in }
 import ./advances { Tally }
@@ -30,7 +30,7 @@ test "each route keeps users apart" with scenarios {
 }
 
 // Each seed takes about 20 seconds. To search further, use request_search.Seed, which has 128.
-type FewSeeds = u8 where it < 8
+type FewSeeds = u8 where it < 24
 
 // This sends thousands of made-up calls, and fails if one panics or gets as far as breaking a rule.
 test "no call is left without a proper refusal" (seed: FewSeeds) with scenarios {
@@ -38,16 +38,24 @@ test "no call is left without a proper refusal" (seed: FewSeeds) with scenarios 
   request_search.run(play_with_seasons, seed, set_up_callers, requests: 250)
 }
 
+// The search replays these calls on a server that has already had them, so they have to work a
+// second time. If the season were left final, it would refuse them from the first advance on.
 fn set_up_callers(name: Str) -> Customer {
   (user, admin) = (joined(name), signed_in("admin"))
-  give_waters_and_rice(admin, name)
-  leave_a_season_open(admin, name)
+  season_id = give_waters_and_rice(admin, name)
+  admin.send(Server.rice.reopen(Seen.of(admin.send(Server.rice.sheet(season_id)).figures)))
+  give_and_undo_an_advance(admin, name)
+
+  // The other seasons can't be added again, since they'd overlap themselves.
+  details = SeasonDetails { name: "Mistake", days: in_march(1, 2), stock_kg: 1 }
+  id = admin.send(Server.seasons.add(details))
+  admin.send(Server.seasons.delete(Seen.of(Season { id, details, is_final: false })))
   Customer { people: [admin, user] }
 }
 
-// Most calls about rice are refused once the shares are final, so the search needs some that
-// aren't.
-fn leave_a_season_open(admin: TestClient, name: Str) {
+// A replay repeats the figures that were seen. So it needs a fisher with no account, whom it can
+// add again with no advances, and another season, so that this doesn't move the user's share.
+fn give_and_undo_an_advance(admin: TestClient, name: Str) {
   day = Date.of(2026, 2, if name == access_test.names[0] { 2 } else { 1 })
     else panic("that's a date")
   days = Period { first: day, last: day }
@@ -68,7 +76,8 @@ fn leave_a_season_open(admin: TestClient, name: Str) {
     reason: "Floods",
   }))
 
-  admin.send(Server.advances.give(tally(admin, id, fisher_id), "1", :today))
+  admin.send(Server.advances.give(tally(admin, id, fisher_id), "1", :chosen(day)))
+  admin.send(Server.advances.undo(tally(admin, id, fisher_id), 1))
 }
 
 fn tally(admin: TestClient, season_id: Str, fisher_id: Str) -> Seen<Tally> {
@@ -111,7 +120,7 @@ fn set_up_users(name: Str) -> Customer {
   ((clerk, _), (leaver, leaver_id)) =
     (invited("clerk-{name}", :officer), invited("left-{name}", :officer))
 
-  give_waters_and_rice(admin, name)
+  _ = give_waters_and_rice(admin, name)
   Customer {
     people: [user],
     staff: [copy admin, copy clerk],  // They may see every user's data.
@@ -126,7 +135,8 @@ fn set_up_users(name: Str) -> Customer {
 }
 
 // Takes the user through a season that's over, so that every step of one has been seen to work.
-fn give_waters_and_rice(admin: TestClient, name: Str) {
+// Returns its id.
+fn give_waters_and_rice(admin: TestClient, name: Str) -> Text {
   // An officer's made-up call may have deleted the other user's season by now.
   day = if name == access_test.names[0] { 2 } else { 1 }
   Season { id, details, .. } = admin.send(Server.seasons.list())
@@ -154,6 +164,7 @@ fn give_waters_and_rice(admin: TestClient, name: Str) {
   admin.send(finishing)
   admin.send(Server.rice.mark_collected(id, Seen.of(last_row(admin, id))))
   admin.send(Server.rice.unmark_collected(id, Seen.of(last_row(admin, id))))
+  id
 }
 
 fn last_row(admin: TestClient, season_id: Str) -> SheetRow {
