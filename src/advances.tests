@@ -2,7 +2,7 @@ import calls { Edit, ExportCall }
 import tasks
 import test_tabs { BrowserTab, css }
 import time { Date }
-import server/scenarios { TestClient, becomes_true, kill, start, wait }
+import server/scenarios { TestClient, becomes_true, kill, move_clock, start, wait }
 import ../share/advance { AdvanceRate }
 import ../share/calendar { Period, in_march, march }
 import ../share/closing { closure }
@@ -381,6 +381,19 @@ test "a day can be chosen from midnight in Bangladesh" {
     expect it.refusal(:ann, "1", march(6)) == "The day can't be after today."
     wait(10m)
     it.enter(:ann, 9, march(6))
+  })
+}
+
+test "if the server's clock is put back, advances keep their days and more can be given" {
+  play(() => {
+    it = twelfth_of_march()
+    it.give(:ann, 3)
+    move_clock(-168h)
+    expect it.may_have() == [4, 7, 0] and it.give(:ann, 5) fails _
+    it.give(:ann, 4)
+    expect it.listed(:ann) == [(4, 5), (3, 12)]
+    it.rina.send(it.undoing(:ann, 0))
+    expect it.listed(:ann) == [(3, 12)]
   })
 }
 

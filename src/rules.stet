@@ -83,6 +83,17 @@ pub State is saved_state.Stored {
       tx.keeps_rule("advances don't change once the shares are final", only_until_final)
     proved require kept_until_final
 
+    // One that was already there keeps its day, even if the clock has been put back since.
+    none_postdated = advances.all_changes(before.advances, (_, old_row, new_row) => {
+      earlier = advances_in(old_row)
+      advances_in(new_row)
+        .all(advance => advance.day <= day_in_bangladesh(tx.now) or earlier.has(advance))
+    })
+
+    kept_none_postdated =
+      tx.keeps_rule("no advance is dated after the day that it's entered", none_postdated)
+    proved require kept_none_postdated
+
     only_empty_rows_go = advances.all_changes(
       before.advances,
       ((season_id, fisher_id), _, new_row) => {
@@ -210,6 +221,11 @@ pub State is saved_state.Stored {
 
     checks.guard_rule("no more rice is handed out than the stock", within_stock)
   }
+}
+
+fn advances_in(row: Private<SavedAdvances>?) -> List<Advance> {
+  stored = row else return []
+  stored.read(private_rows.read_as(stored.owner))?.given else panic("that's its owner's reader")
 }
 
 // The season's advances and collected balances.

@@ -57,8 +57,8 @@ fn season(first: Int, last: Int) -> SavedSeason {
   SavedSeason { name: "Spring", days: in_march(first, last), stock_kg: 10 }
 }
 
-fn advance(edit db: State, season_id: Str, fisher_id: Str, kg: Int) {
-  saved = SavedAdvances { given: [Advance { number: 1, day: march(7), kg }], changes: 1 }
+fn advance(edit db: State, season_id: Str, fisher_id: Str, kg: Int, day: Int = 7) {
+  saved = SavedAdvances { given: [Advance { number: 1, day: march(day), kg }], changes: 1 }
   db.advances.put((season_id, fisher_id), Private(fisher_id, saved))
 }
 
@@ -240,6 +240,14 @@ test "only officers give or undo advances" {
 test "advances don't change once the shares are final" {
   expect broken_rule(:officer, db => advance(edit db, "final", "mala", 1))
     == "advances don't change once the shares are final"
+}
+
+test "no advance is dated after the day that it's entered" {
+  rule = "no advance is dated after the day that it's entered"
+  for fisher_id in ["karim", "nuru"] {
+    expect broken_rule(:officer, db => advance(edit db, "under way", fisher_id, 4, day: 11)) == ""
+    expect broken_rule(:officer, db => advance(edit db, "under way", fisher_id, 4, day: 12)) == rule
+  }
 }
 
 test "an advance's season and fisher exist" {
