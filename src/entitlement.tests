@@ -2,7 +2,7 @@
 // each step. The proofs would allow a server that refused everything, and this doesn't.
 import calls { Edit, Seen }
 import server/scenarios { TestClient, kill, start, wait }
-import ../share/calendar { in_march }
+import ../share/calendar { in_march, march }
 import ../share/closing { closure }
 import ../share/waters { permit }
 import ./advances
@@ -21,6 +21,7 @@ with scenarios
 type Water = meghna | titas | gomti | khal
 type Who = ann | karim | mala
 type Day = Int where 1 <= it <= 7
+type AnyDay = Int where 1 <= it <= 12
 type Handful = Int where 0 <= it <= 4
 type Stock = Int where 0 <= it <= 12
 
@@ -42,6 +43,7 @@ type Step =
   | collect(Who)
   | undo(Who)
   | advance(Who, Handful)
+  | advance_for(Who, Handful, AnyDay)
   | undo_advance(Who)
   | set_stock(Stock)
   | restart
@@ -50,6 +52,9 @@ type Steps = List<Step> where it.size <= 20
 
 // The season is from March 2 to 6, and has a rate of 1.5.
 const first_stock = 10
+const today = 11
+
+data Given { who: Who, kg: Int, day: Int }
 
 data Due { who: Who, days: List<Int>, kg: Int, balance: Int = 0 }
 
@@ -61,12 +66,20 @@ data Model {
   settled: List<Due>? = none,
   collected: List<Who> = [],
   stock: Int = first_stock,
-  advances: List<(Who, Int)> = [],
+  advances: List<Given> = [],  // in the order entered
 }
 
-fn Model.advances_to(self, who: Who) -> List<Int> {
-  @advances.filter(advance => advance.0 == who).map(advance => advance.1)
+// Goes through the calendar, a day at a time.
+fn Model.listed(self, who: Who) -> List<Given> {
+  var found = List<Given>()
+  for day in 1..=today {
+    found.extend(@advances.filter(it => it.who == who and it.day == day))
+  }
+
+  found
 }
+
+fn Model.advances_to(self, who: Who) -> List<Int> { @listed(who).map(it => it.kg) }
 
 fn Model.is_shut(self, water: Water, day: Int) -> Bool {
   downstream = [Water.meghna, if water is :khal { @khal_joins } else { water }]
@@ -145,14 +158,20 @@ fn Model.apply(edit self, step: Step) -> Bool {
     }
     :advance(who, kg) => {
       if kg < 1 or kg > @may_have(who) { return false }
-      @advances.push((who, kg))
+      @advances.push(Given { who, kg, day: today })
     }
-    :undo_advance(who) => if @advances.find_where(advance => advance.0 == who) is some(at) {
+    :advance_for(who, kg, day) => {
+      earned = @due(who).days.count(lost => lost <= day) * 3 / 2
+      had = @listed(who).sum(it => if it.day <= day { it.kg } else { 0 })
+      if day > today or kg < 1 or kg > earned - had or kg > @may_have(who) { return false }
+      @advances.push(Given { who, kg, day })
+    }
+    :undo_advance(who) => if @listed(who).first() is some(first) {
       if @settled is not none { return false }
-      @advances.remove(at)
+      @advances.remove(@advances.find(first) else panic("it was listed"))
     }
     :set_stock(kg) => {
-      if @settled is not none or kg < @advances.sum(advance => advance.1) { return false }
+      if @settled is not none or kg < @advances.sum(it => it.kg) { return false }
       @stock = kg
     }
     :restart => {}
@@ -249,6 +268,10 @@ fn Office.apply(self, step: Step) {
       history = @rina.send(Server.advances.history(@season_id, @fishers[Int(who)]))
       @rina.send(Server.advances.give(Seen.of(history.tally), "{kg}", :today))
     }
+    :advance_for(who, kg, day) => {
+      history = @rina.send(Server.advances.history(@season_id, @fishers[Int(who)]))
+      @rina.send(Server.advances.give(Seen.of(history.tally), "{kg}", :chosen(march(day))))
+    }
     :undo_advance(who) => {
       history = @rina.send(Server.advances.history(@season_id, @fishers[Int(who)]))
       oldest = history.given.first() else return
@@ -299,8 +322,9 @@ fn Office.expect_to_match(self, model: Model) {
     return
   }
 
-  expect own.map(it => (it.advances.map(advance => advance.kg), it.balance_kg))
-    == [(model.advances_to(:ann), model.due(:ann).balance)]
+  expect own.map(
+    it => (it.advances.map(advance => (advance.kg, Int(advance.day.day))), it.balance_kg)
+  ) == [(model.listed(:ann).map(it => (it.kg, it.day)), model.due(:ann).balance)]
   expect own.map(
     it => (it.lost_days.map(day => Int(day.day)), it.kg, it.is_final, it.collected_on is not none)
   )
@@ -371,4 +395,18 @@ test "the server agrees with the model through every step that an advance bears 
   ]
 
   run_on_both(first_steps() + first_advances() + later)
+}
+
+type LateEntries = List<(Handful, AnyDay)> where it.size <= 8
+
+// Ann earns 6 kg at the rate. Her share of 12 kg is 7, and of 7 kg only 4.
+test "the server agrees with the model on advances for any days, in any order" (
+  entries: LateEntries,
+  has_plenty: Bool,
+) {
+  set_time_limit(5m)
+  more_rice: List<Step> = if has_plenty { [:set_stock(12)] } else { [:set_stock(7)] }
+  run_on_both(
+    first_steps() + more_rice + entries.map(((kg, day)) => Step.advance_for(:ann, kg, day))
+  )
 }

@@ -8,7 +8,7 @@ from fractions import Fraction
 
 from built_server import as_admin
 
-STRETCHES, FISHERS, CLOSURES, STOCK_KG, ADVANCES = 60, 2000, 120, 250_001, 100
+STRETCHES, FISHERS, CLOSURES, STOCK_KG, ADVANCES, RATE = 60, 2000, 120, 250_001, 100, 100
 SEASON = [date(2024, 1, 1) + timedelta(n) for n in range(366)]
 rng = random.Random(1)
 
@@ -46,7 +46,7 @@ def add_closures(admin, courses):
 
 
 def add_fisher(admin, courses, closed):
-    """Returns how many days they lose."""
+    """Returns the days that they lose."""
     details = {"name": "Fisher", "village": "", "account_id": None}
     fisher, waters = admin.call("fishers/add", details=details), {}
     for days in [SEASON[rng.randrange(90) :], some_days(90)]:
@@ -55,7 +55,7 @@ def add_fisher(admin, courses, closed):
         admin.call("permits/issue", fisher_id=fisher, permit=permit)
         for day in days:
             waters.setdefault(day, []).extend(stretches)
-    return sum(all((day, s) in closed for s in stretches) for day, stretches in waters.items())
+    return [day for day, stretches in waters.items() if all((day, s) in closed for s in stretches)]
 
 
 def fair_shares(days_lost, stock_kg):
@@ -78,13 +78,15 @@ def fair_balances(days_lost, advanced, stock_kg):
         others = [i for i in others if i not in over]
 
 
-def give_advances(admin, season, rows):
+def give_advances(admin, season, rows, losses):
     """Returns what each fisher has had. Each call works out every share, so only some have any."""
     advanced, began = [0] * len(rows), time.monotonic()
     for i in rng.sample([i for i, row in enumerate(rows) if row["may_have_kg"]], ADVANCES):
-        advanced[i] = rng.randint(1, rows[i]["may_have_kg"])
+        day = rng.choice(losses[i])
+        earned_kg = RATE * sum(lost <= day for lost in losses[i])
+        advanced[i] = rng.randint(1, min(earned_kg, rows[i]["may_have_kg"]))
         seen = {"season_id": season, "fisher_id": rows[i]["fisher_id"], "changes": 0}
-        admin.call("advances/give", seen=seen, typed_kg=str(advanced[i]), handed_over="today")
+        admin.call("advances/give", seen=seen, typed_kg=str(advanced[i]), handed_over={"chosen": str(day)})
     print(f"An advance took {(time.monotonic() - began) / ADVANCES:.3f} s.")
     return advanced
 
@@ -102,11 +104,12 @@ def checked_sheet(admin, season, days_lost, advanced, stock_kg):
 with as_admin() as admin:
     courses = add_river(admin)
     closed = add_closures(admin, courses)
-    days_lost = [add_fisher(admin, courses, closed) for _ in range(FISHERS)]
-    details = {"name": "2024", "days": period(SEASON), "stock_kg": STOCK_KG, "advance_rate": 100}
+    losses = [add_fisher(admin, courses, closed) for _ in range(FISHERS)]
+    days_lost = [len(days) for days in losses]
+    details = {"name": "2024", "days": period(SEASON), "stock_kg": STOCK_KG, "advance_rate": RATE}
     season = admin.call("seasons/add", details=details)
     sheet = checked_sheet(admin, season, days_lost, [0] * FISHERS, STOCK_KG)
-    advanced = give_advances(admin, season, sheet["rows"])
+    advanced = give_advances(admin, season, sheet["rows"], losses)
 
     # With half the stock, about half of them have had more than their share.
     halved = details | {"stock_kg": STOCK_KG // 2}
