@@ -36,6 +36,10 @@ pub fn may_have_now(
   max(0, min(earned_kg - advanced_kg, balance_kg))
 }
 
+pub spec fn had_by(given: [Advance], day: Date) -> Int {
+  given.sum(advance => if advance.day <= day { advance.kg } else { 0 })
+}
+
 // What may be entered as an advance for `day`, if the fisher may have `now_kg` today.
 pub fn may_have_for(
   rate: AdvanceRate,
@@ -44,6 +48,12 @@ pub fn may_have_for(
   given: [Advance],
   now_kg: Int,
 ) -> Int {
+  spec earned = earned_tenths(rate, lost_days, day)
+  spec had = had_by(given, day)
+  claim 0 <= result <= max(0, now_kg)
+  claim result == 0 or (had + result) * 10 <= earned
+  claim result >= now_kg or (had + result + 1) * 10 > earned
+
   // What they'd earned by then and not yet had may be more than they may have now, since it leaves
   // out their balance and their later advances.
   had_kg = given.filter(advance => advance.day <= day).sum(advance => advance.kg)

@@ -137,11 +137,7 @@ pub fn estimate(db: State, season_id: Str) -> List<Share>? {
 
   season = try db.seasons.get(season_id)
   in_roll_order = db.fishers.all().to_list().sorted_by(((_, fisher)) => fisher.number)
-  claimants = in_roll_order.map(((fisher_id, _)) => Claimant {
-    fisher_id,
-    permits: read_permits(db, fisher_id),
-    advanced_kg: db.advanced_kg(season_id, fisher_id),
-  })
+  claimants = in_roll_order.map(((fisher_id, _)) => claimant_of(db, season_id, fisher_id))
 
   shares = relief.divide(db.river(), db.all_closures(), season.days, season.stock_kg, claimants)
 
@@ -162,6 +158,34 @@ pub fn estimate(db: State, season_id: Str) -> List<Share>? {
 
   prove every share in shares { entitlement.has_right_days(db, season, share) }
   shares
+}
+
+// However each fisher's advances are dated, everyone has the same share and the same balance.
+pub proof fn days_move_no_rice(one: State, other: State, season_id: Text) {
+  require identical(one.stretches, other.stretches), identical(one.closures, other.closures)
+  require identical(one.fishers, other.fishers), identical(one.permits, other.permits)
+  require identical(one.seasons, other.seasons)
+  require every id: Text {
+    entitlement.advanced_kg(one, season_id, id) == entitlement.advanced_kg(other, season_id, id)
+  }
+
+  claim if estimate(one, season_id) returns ones and estimate(other, season_id) returns others {
+    ones == others
+  }
+
+  prove every id: Text {
+    if claimant_of(one, season_id, id) returns a and claimant_of(other, season_id, id) returns b {
+      identical(a, b)
+    }
+  }
+}
+
+fn claimant_of(db: State, season_id: Str, fisher_id: Str) -> Claimant {
+  Claimant {
+    fisher_id,
+    permits: read_permits(db, fisher_id),
+    advanced_kg: db.advanced_kg(season_id, fisher_id),
+  }
 }
 
 fn read_permits(db: State, fisher_id: Str) -> List<Permit> {

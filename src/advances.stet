@@ -3,7 +3,7 @@ import calls { Seen }
 import time { Date }
 import server/backend { Staff, Tx }
 import server/private_rows { Private }
-import ../share/advance { Advance, earned_tenths, may_have_for, may_have_now }
+import ../share/advance { Advance, earned_tenths, had_by, may_have_for, may_have_now }
 import ../share/calendar { day_in_bangladesh }
 import ./access
 import ./entitlement
@@ -48,6 +48,25 @@ export mutation give(
       and 1 <= kg <= share.balance_kg
       and (share.advanced_kg + kg) * 10
         <= earned_tenths(season.advance_rate, share.lost_days, day_in_bangladesh(old tx.now))
+  }
+
+  // It's saved with the day that was asked for, and is within what they'd earned by then and not
+  // yet had. Their other advances stay as they were.
+  claim if succeeds {
+    Tally { season_id, fisher_id, .. } = seen.value
+    day = if handed_over is :chosen(chosen) { chosen } else { day_in_bangladesh(old tx.now) }
+    earlier = entitlement.saved_advances(old db, season_id, fisher_id)
+    given = entitlement.saved_advances(db, season_id, fisher_id)
+    access.share_of(old db, staff, season_id, fisher_id) is some(share)
+      and (old db).seasons.row(season_id) is some(season)
+      and typed_kg.trim().to_int() is some(kg)
+      and kg >= 1
+      and (had_by(earlier, day) + kg) * 10
+        <= earned_tenths(season.advance_rate, share.lost_days, day)
+      and given.size == earlier.size + 1
+      and given.any(advance => advance.day == day and advance.kg == kg)
+      and earlier.all(advance => given.has(advance))
+      and every i in 1..given.size { given[i - 1].day <= given[i].day }
   }
 
   Tally { season_id, fisher_id, .. } = seen.value
