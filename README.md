@@ -1,6 +1,6 @@
 # River Permits
 
-A permit board for a Bangladeshi fishing cooperative. Officers draw the river, keep a roll of fishers, issue permits and declare closures. Each fisher sees a diagram of where they may fish on any day, and their own share of the relief rice, which is divided by the days on which they had nowhere left. While a ban is on, officers can hand out some of it in advance, at the season's rate. When the season is over, they make the shares final and hand over each fisher's balance.
+A permit board for a Bangladeshi fishing cooperative. Officers draw the river, keep a roll of fishers, issue permits and declare closures. Each fisher sees a diagram of where they may fish on any day, and their own share of the relief rice, which is divided by the days on which they had nowhere left. While a ban is on, officers can hand out some of it in advance, at the season's rate, and enter it later for the day that it was handed over. When the season is over, they make the shares final and hand over each fisher's balance.
 
 [NOTES.md](NOTES.md) has the rules.
 
@@ -20,6 +20,7 @@ The fishers' screens are also in Bangla. No native speaker has checked that, and
 - **Shares.** They're whole kilograms, each less than 1 kg from its exact proportion, and they add up to the stock whenever anyone lost a day. Someone who lost no day gets nothing, and someone who lost more days never gets less. A spare kilogram goes to whoever lost most by the rounding, and in a tie to the lower roll number. The officers' sheet has everyone on the roll once, each with their own days, share, advances, balance and collection.
 - **Balances.** Going by the saved advances of those on the roll, advances and balances never come to more than the stock, and add up to it exactly whenever anyone lost a day. No balance is negative. It's 0 for someone who lost no day, or whose advances exceed their share. If nobody's do, each balance is the share less the advances. How a shortfall is divided among the others is only tested.
 - **An advance** that's accepted adds just the kilograms that were entered to that fisher's advances. That's at least 1 and at most their balance, and doesn't take their advances past the rate times their lost days up to today in Bangladesh. The formula for "may have now" gives the most that those limits allow.
+- **An advance's day.** It's saved with the day that was chosen, or else today's, and the fisher's advances are then in order of day. With those dated on or before that day, it comes to no more than the rate times their lost days up to it. The formula for an earlier day gives the most that this and "may have now" allow. No call saves an advance that's dated after the day in Bangladesh. If each fisher's advances come to the same, the estimated shares and balances are the same, however they're dated.
 - **Changes,** whichever call makes them. Only officers change closures, the river, the roll, permits, seasons, advances or rice. Each such change adds to the record, and no entry is edited or removed. A closure is only saved for a stretch that exists.
 - **Final shares,** whichever call saves them. They're that moment's estimate, balances included, of the season's own stock, and aren't saved before midnight in Bangladesh after its last day. They aren't edited, or reopened while any is marked as collected. No advance is given or undone while they're final. A balance is marked as collected only if it's final, is above 0 and isn't marked already, and its fisher is on the roll.
 - **A fisher's own.** The permits and statements that a member is sent are all of those of the fisher whose account it is, and nobody else's. There's a statement for every season, with their own advances and balance. Someone who isn't on the roll is sent none.
@@ -43,6 +44,8 @@ A new release also tests the rows that earlier ones saved, for the first of thos
 - That an officer's valid change is accepted and saves what they asked for, and that every proper river is accepted. Generated work is run on the server and on a plain model, which have to agree after each step.
 - That balances follow the four steps in NOTES.md when someone has had more than their share. They're compared with a plain model.
 - That the sheet gives the formula for "may have now" the right figures, its totals and marks, what a fisher is told they're short, and that Undo removes the advance that was chosen.
+- That the dialog sends the right day, that a refusal says the most for that day, and that one day's advances stay in the order entered.
+- That an officer's bar and screens fit a tablet, at six widths from 700 to 1,024 pixels.
 - That data from before there were advances still opens, on the built server.
 - Signing in, who counts as an officer, and that a member can't call what's only for officers.
 - That no route at all tells a fisher, a member who isn't on the roll or a visitor of another's permits, rice, advances or collection, or of the stock or the roll. Each scene is played with and without the secret.
