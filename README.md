@@ -14,19 +14,22 @@ Open http://127.0.0.1:8081 and sign in. Draw your river, or load the sample coop
 The fishers' screens are also in Bangla. No native speaker has checked that, and it was tested as text but never seen in a Bangla font. The officers' screens, the mail and some rarer messages are only in English.
 
 ## What's proved
-`stet prove` shows these for every input. The proofs are about calls that return, and take the store's word for what its tables hold.
-- **Where one may fish.** A stretch is open to a fisher just when they have a permit for it that day and no closure covers it. An upstream closure covers its stretch and all those whose water reaches it, and no other stretch. A day is called all open, partly closed, lost or without a permit just when the fisher's stretches say so, and "Next day to fish" is the first day with an open one, of those that are searched. A member is sent the whole river and every closure.
-- **Lost days.** Going by the saved river, closures and permits, a fisher's lost days are just those of the season on which they had a permit and all their stretches were closed, each counted once. Everyone on the roll has one share in an estimate, and nobody else has any.
+`stet prove` shows these for every input. The proofs are about the server's calls that return, and the rules that the page shares with it. They take the store's word for what its tables hold. That a valid change is accepted, and that the screens show the right thing, are only tested.
+- **Where one may fish.** A stretch is open to a fisher just when they have a permit for it that day and no closure covers it. An upstream closure covers its stretch and all those whose water reaches it, and no other stretch. A day is called all open, partly closed, lost or without a permit just when the fisher's stretches say so. "Next day to fish" is the first with an open stretch, in the year that's searched. A member is sent the whole river and every closure.
+- **Lost days.** Until the shares are final, a fisher's lost days are just those of the season on which they had a permit and all their stretches were closed, each counted once. Everyone on the roll then has one share, and nobody else has any.
 - **Shares.** They're whole kilograms, each less than 1 kg from its exact proportion, and they add up to the stock whenever anyone lost a day. Someone who lost no day gets nothing, and someone who lost more days never gets less. A spare kilogram goes to whoever lost most by the rounding, and in a tie to the lower roll number. The officers' sheet has everyone on the roll once, each with their own days, share, advances, balance and collection.
-- **Balances.** Going by the saved advances of those on the roll, advances and balances never come to more than the stock, and add up to it exactly whenever anyone lost a day. No balance is negative. It's 0 for someone who lost no day, or whose advances exceed their share. If nobody's do, each balance is the share less the advances. How a shortfall is divided among the others is only tested.
-- **An advance** that's accepted adds just the kilograms that were entered to that fisher's advances. That's at least 1 and at most their balance, and doesn't take their advances past the rate times their lost days up to today in Bangladesh. The formula for "may have now" gives the most that those limits allow.
-- **An advance's day.** It's saved with the day that was chosen, or else today's, and the fisher's advances are then in order of day. With those dated on or before that day, it comes to no more than the rate times their lost days up to it. The formula for an earlier day gives the most that this and "may have now" allow. No call saves an advance that's dated after the day in Bangladesh. If each fisher's advances come to the same, the estimated shares and balances are the same, however they're dated.
+- **Balances.** Advances and balances together never come to more than the stock, and add up to it exactly whenever anyone lost a day. That relies on the advances alone fitting in the stock, and on their fishers staying on the roll, which are checked on every change and not proved. No balance is negative. It's 0 for someone who lost no day, or whose advances exceed their share. If nobody's do, each balance is the share less the advances. How a shortfall is divided among the others is only tested.
+- **Giving an advance** adds the kilograms that were entered to that fisher's advances. That's at least 1, and within the three limits below. The formula for the most that they may have, now or for an earlier day, gives the most that those allow. The limits are only proved for the moment that it's entered. A withdrawn closure, a lower rate or another entry for an earlier day can leave a fisher past them.
+  - It's no more than their balance.
+  - All their advances come to no more than the rate times their lost days up to today.
+  - Those dated up to its day come to no more than the rate times their lost days up to that day.
+- **An advance's day.** It's saved with the day that was chosen, or else today's, and the fisher's advances are then in order of day. No advance is dated after the day on which it's entered, in Bangladesh. How advances are dated makes no difference to anyone's estimated share or balance.
 - **Changes,** whichever call makes them. Only officers change closures, the river, the roll, permits, seasons, advances or rice. Each such change adds to the record, and no entry is edited or removed. A closure is only saved for a stretch that exists.
-- **Final shares,** whichever call saves them. They're that moment's estimate, balances included, of the season's own stock, and aren't saved before midnight in Bangladesh after its last day. They aren't edited, or reopened while any is marked as collected. No advance is given or undone while they're final. A balance is marked as collected only if it's final, is above 0 and isn't marked already, and its fisher is on the roll.
-- **A fisher's own.** The permits and statements that a member is sent are all of those of the fisher whose account it is, and nobody else's. There's a statement for every season, with their own advances and balance. Someone who isn't on the roll is sent none.
-- **What's hidden.** A fisher's statements tell them nothing of the stock, the roll, or another's permits, rice, advances or collection, beyond what their own share and balance do. That share depends on the stock and the total, so it moves when others lose days, and can give both away. A balance that falls short shows that others have had more than their shares. The river, the closures and a member's own name tell them nothing of those things at all. That covers refusals, but only of the queries that are listed in src/privacy.stet, and not how long a reply takes.
+- **Final shares,** whichever call saves them. They and their balances are the estimate at the moment that they're made final, which can't be before the season's last day has ended in Bangladesh. They're never edited, and can't be reopened while any is marked as collected. No advance is given or undone while they're final. A balance is marked as collected only if it's final, is above 0 and isn't marked already, and its fisher is on the roll.
+- **A fisher's own.** A member is sent all the permits of the fisher whose account it is, and a statement for every season, with that fisher's lost days, share, advances and balance. They're sent nobody else's, and someone who isn't on the roll is sent none.
+- **What's hidden.** A fisher's statements tell them nothing of the stock, the roll, or another's permits, rice, advances or collection, beyond what their own share and balance do. But a share moves when others lose days, and can give away the stock and the total of lost days. A balance that falls short shows that others have had more than their shares. The river, the closures and a member's own name tell them nothing of those things at all. This is proved of the replies and refusals of just those queries, which src/privacy.stet lists, and not of how long a reply takes.
 
-The compiler also checks that only the functions listed in src/main.stet can open a saved permit, advance, final share or entry of the record. The stock, the roll and the collections aren't wrapped like that, so for a query that's added later, only the tests below guard them.
+The compiler also checks that only the functions listed in src/main.stet can open a saved permit, advance, final share or entry of the record. The stock, the roll and the collections have no such check, so if a query is added later, only the tests below guard them.
 
 ## What's checked on every change
 A change that would break one of these isn't saved.
@@ -43,7 +46,8 @@ A new release also tests the rows that earlier ones saved, for the first of thos
 - That the screens show the server's answers, and give the proved functions the right rows. Nothing about the page is proved, including that its links work.
 - That an officer's valid change is accepted and saves what they asked for, and that every proper river is accepted. Generated work is run on the server and on a plain model, which have to agree after each step.
 - That balances follow the four steps in NOTES.md when someone has had more than their share. They're compared with a plain model.
-- That the sheet gives the formula for "may have now" the right figures, its totals and marks, what a fisher is told they're short, and that Undo removes the advance that was chosen.
+- That the sheet gives the formula for "may have now" the right figures, its totals and marks, and what a fisher is told they're short.
+- That Undo removes just the advance that was chosen, and that no other change alters anyone's advances.
 - That the dialog sends the right day, that a refusal says the most for that day, and that one day's advances stay in the order entered.
 - That an officer's bar and screens fit a tablet, at six widths from 700 to 1,024 pixels.
 - That data from before there were advances still opens, on the built server.
