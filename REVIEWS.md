@@ -26,3 +26,37 @@ Most of it was on the built server, with the page in Chromium. The cases that ne
 - **Odd input:** years from 0 to 9999, a cleared or half-typed Day, numbers with commas, Bangla and blank-looking names, formulas in the download, and browsers in far time zones.
 - **Screens:** 11 of the officers', at 12 widths from 320 to 1,040 pixels, in both languages. The top bar always fits. At 1,024 and 1,040, a long name and village push the sheet's buttons past the right edge. At 320, the screens with a day picker are 8 pixels too wide.
 - **Size:** with 3,000 fishers, 300 stretches and 500 closures, a year's sheet took 0.7 s and the Closures screen 18 s. With 60 stretches and 120 closures, that screen took 1.3 s.
+
+## 9 January 2027, a second review, of commit 57a8fb8
+This one looked where the first didn't. It found three small bugs, all in what the page shows. No rice was lost or miscounted, and nobody saw or changed what isn't theirs. The code is the same as for the first review, so that one's bug still stands.
+
+### Bugs
+1. **A search for a fisher's own Bangla name can say "No results".**
+   - Input: add a fisher called করিম মিয়া, with য় as the one character U+09DF. On Fishers, or on a season's sheet, search for মিয়া with য় as the two characters U+09AF U+09BC. Unicode counts those as the same letter, and keyboards differ in which they send.
+   - Right answer: that fisher is found, since it's the same name, and nobody can see a difference. The app itself refuses a second stretch whose name differs only in that way.
+   - What it did: both screens said "No results", as if the fisher weren't on the roll. On the sheet it also failed the other way round. The letter is in common names, such as Mia.
+2. **The Village filter splits one village in two, and so leaves out fishers who are owed rice.**
+   - Input: add Ann of "Harina", and Bo of "Harina " with a space at the end, as a phone's keyboard leaves after a suggested word. Give each 10 lost days, and make the shares final. On the sheet, choose Harina under Village, tick "Still to collect", and hand over Ann's rice.
+   - Right answer: there's one Harina, and Bo is still listed. The space can't be seen, and the app ignores it when it compares stretches' names.
+   - What it did: the filter offered "Harina" twice, each with one fisher. With the first chosen, the sheet said "No results" while Bo had 20 kg to collect. নড়িয়া splits in the same way, by how its ড় and য় were typed.
+3. **On a phone, long names cover each other on the diagram.**
+   - Input: "Arial Khan from Madaripur to Shibchar" flows into "Padma from Mawa ghat to the confluence", which flows into "Meghna from Shatnal to Char Alexander". Each is within the 40 characters allowed. Give a fisher a permit for all three, close the Padma, and open their first screen at 360 or 390 pixels wide.
+   - Right answer: each name can be read, since SPEC.md has fishers see on the diagram where they may fish.
+   - What it did: each label hid the top of the one below, so the words "Padma" and "Meghna" couldn't be seen, and nor could nearly all of the water. A river this narrow has no zoom. The sentences above the diagram were right, and nothing overlapped at 800 or 1,280 pixels.
+
+### For the owner to decide
+NOTES.md allows each of these, but it could hurt someone. The numbers go on from the first review's.
+
+7. **A season that's split after an advance pays the same days twice.** A season of March and April has 200 kg and a rate of 2. Ann loses 1 to 10 April, and Bo loses those days and 1 to 10 March. Ann is advanced 20 kg on 10 April. The season is then cut back to March, and April is added as another, with 100 kg each. Her advance stays in March, where she lost no day, and takes Bo's balance there from 100 kg to 80. April gives her a whole share of 50 kg, and a second advance of 20 kg for 10 April was accepted.
+8. **Rice from the boat can't be entered once anyone has collected a balance.** In the ticket's season, Ann signs for 7 kg on 5 March. Before that's entered, the shares are made final and Bo collects. Her advance and Reopen are then both refused, and her balance stays at 33 kg, where 26 is left. Bo's handover has to be undone first, though he has the rice.
+9. **Moving a stretch changes who lost days in the past.** Bo's stretch and all upstream were closed for 10 days last June, and he and Chitra, who fishes upstream, had 50 kg each. Making her stretch flow into another took her to 0 days and 0 kg, and Bo to 100 kg. That suits a mistake in the drawing, but not a river that has changed its course. The form for a permit warns that a change reaches past days, and the form for a stretch doesn't.
+10. **The record doesn't show who was given power, or who was shut out.** Inviting an officer, making them an admin, and an officer's disabling a member each added nothing to it.
+
+### What was tried
+It was all on the built server, with the page in Chromium. No case needed days to pass. Bangla was read as text only.
+- **Editing:** two officers in one closure or season, with dates that cross and with the same field changed. Also a closure that's withdrawn while it's being edited, Cancel and open again, a stretch changed and changed back, a permit's stretches chosen by both diagram and boxes, unlinking an account, and Back with a dialog open. Nothing wrong was saved. If a ticked stretch is removed while a permit's dialog is open, Issue is refused and there's no box left to untick.
+- **Accounts:** joining with a code that has spaces or capitals, Back after Sign out, Sign out with no signal, and an officer who is demoted or disabled with a sheet open. Also a fisher who then signs in on that screen, two admins who demote each other at once, and a restart with ADMIN_EMAIL naming a disabled admin or a member. Nobody got more than their role allows.
+- **The sheet and the roll:** search and pages with 1,100 fishers, roll numbers in Bangla digits, villages with commas and colons, and downloading a season called "2025/26".
+- **A weak signal:** pressing Add again and again on a slow line added one fisher, and one season. With no signal, a fisher's waters and the download are out of date, and the screen says that it couldn't be brought up to date.
+- **The diagram and the day picker:** 60 stretches on a phone, choosing a stretch while zoomed in, and typing dates a key at a time.
+- **The store:** 480 fishers who were added by 16 callers at once got roll numbers and entries in order. The server wouldn't start on a journal that was cut short or emptied, or on a folder that another server was using.
