@@ -1,7 +1,7 @@
 // What the saved rows entitle each fisher to, for claims to refer to. None of this ever runs.
 import time { Date }
 import server/private_rows
-import ../share/advance { Advance }
+import ../share/advance { Advance, AdvanceRate }
 import ../share/calendar { is_ascending }
 import ../share/closing { is_closed }
 import ../share/waters { Permit, is_permitted }
@@ -87,6 +87,17 @@ pub spec fn advanced_kg(db: State, season_id: Text, fisher_id: Text) -> Int {
 pub spec fn count_the_advances(db: State, season_id: Text, shares: [Share]) -> Bool {
   every share in shares {
     share.advanced_kg == advanced_kg(db, season_id, share.fisher_id)
+  }
+}
+
+// Whoever has fewer lost days than earlier still has enough to have earned their advances.
+pub spec fn keep_needed_days(earlier: [Share], shares: [Share], rate: AdvanceRate) -> Bool {
+  every was in earlier {
+    every share in shares {
+      if share.fisher_id == was.fisher_id and share.lost_days.size < was.lost_days.size {
+        share.advanced_kg * 10 <= rate.units * share.lost_days.size
+      }
+    }
   }
 }
 

@@ -2,6 +2,7 @@
 // each step. The proofs would allow a server that refused everything, and this doesn't.
 import calls { Edit, Seen }
 import server/scenarios { TestClient, kill, start, wait }
+import ../share/advance { Tenths }
 import ../share/calendar { in_march, march }
 import ../share/closing { closure }
 import ../share/waters { permit }
@@ -24,12 +25,19 @@ type Day = Int where 1 <= it <= 7
 type AnyDay = Int where 1 <= it <= 12
 type Handful = Int where 0 <= it <= 4
 type Stock = Int where 0 <= it <= 12
+type RateInTenths = Int where 0 <= it <= 30
 
 data Span { water: Water, one_end: Day, other_end: Day }
 
 fn Span.first(self) -> Int { min(@one_end, @other_end) }
 fn Span.last(self) -> Int { max(@one_end, @other_end) }
 fn Span.has(self, day: Int) -> Bool { @first() <= day <= @last() }
+
+// A season's days and its rate.
+data Terms { one_end: Day, other_end: Day, tenths: RateInTenths = 15 }
+
+fn Terms.first(self) -> Int { min(@one_end, @other_end) }
+fn Terms.last(self) -> Int { max(@one_end, @other_end) }
 
 type Step =
   | issue(Who, Span)
@@ -46,11 +54,12 @@ type Step =
   | advance_for(Who, Handful, AnyDay)
   | undo_advance(Who)
   | set_stock(Stock)
+  | set_terms(Terms)
   | restart
 
 type Steps = List<Step> where it.size <= 20
 
-// The season is from March 2 to 6, and has a rate of 1.5.
+// At first, the season is from March 2 to 6, and has a rate of 1.5.
 const first_stock = 10
 const today = 11
 
@@ -66,6 +75,7 @@ data Model {
   settled: List<Due>? = none,
   collected: List<Who> = [],
   stock: Int = first_stock,
+  terms: Terms = Terms { one_end: 2, other_end: 6 },
   advances: List<Given> = [],  // in the order entered
 }
 
@@ -90,7 +100,8 @@ fn Model.is_shut(self, water: Water, day: Int) -> Bool {
 }
 
 fn Model.lost_by(self, who: Who) -> List<Int> {
-  [2, 3, 4, 5, 6].filter(day => {
+  [1, 2, 3, 4, 5, 6, 7].filter(day => {
+    if day < @terms.first() or day > @terms.last() { return false }
     held = @grants.filter(((holder, span)) => holder == who and span.has(day))
     not held.is_empty() and held.all(((_, span)) => @is_shut(span.water, day))
   })
@@ -119,7 +130,7 @@ fn Model.due(self, who: Who) -> Due {
 // The season is over, so all of their days count.
 fn Model.may_have(self, who: Who) -> Int {
   if @settled is not none { return 0 }
-  (@due(who).days.size * 3 / 2 - @advances_to(who).sum()).clamp(0, @due(who).balance)
+  (@due(who).days.size * @terms.tenths / 10 - @advances_to(who).sum()).clamp(0, @due(who).balance)
 }
 
 // Returns whether the server should accept the step.
@@ -161,7 +172,7 @@ fn Model.apply(edit self, step: Step) -> Bool {
       @advances.push(Given { who, kg, day: today })
     }
     :advance_for(who, kg, day) => {
-      earned = @due(who).days.count(lost => lost <= day) * 3 / 2
+      earned = @due(who).days.count(lost => lost <= day) * @terms.tenths / 10
       had = @listed(who).sum(it => if it.day <= day { it.kg } else { 0 })
       if day > today or kg < 1 or kg > earned - had or kg > @may_have(who) { return false }
       @advances.push(Given { who, kg, day })
@@ -173,6 +184,18 @@ fn Model.apply(edit self, step: Step) -> Bool {
     :set_stock(kg) => {
       if @settled is not none or kg < @advances.sum(it => it.kg) { return false }
       @stock = kg
+    }
+    :set_terms(terms) => {
+      if @settled is not none { return false }
+      changed = Model { ..self, terms }
+      for who in @roll {
+        left = Int(changed.lost_by(who).size)
+        if left < @lost_by(who).size and @advances_to(who).sum() > left * terms.tenths / 10 {
+          return false
+        }
+      }
+
+      @terms = terms
     }
     :restart => {}
   }
@@ -282,6 +305,14 @@ fn Office.apply(self, step: Step) {
       _ = @rina.send(Server.seasons.update(@season_id, Edit.of(was, SeasonDetails {
         ..was,
         stock_kg,
+      })))
+    }
+    :set_terms(terms) => {
+      was = sheet.figures.season.details
+      _ = @rina.send(Server.seasons.update(@season_id, Edit.of(was, SeasonDetails {
+        ..was,
+        days: in_march(terms.first(), terms.last()),
+        advance_rate: Tenths.units(terms.tenths),
       })))
     }
     :restart => {
@@ -409,4 +440,13 @@ test "the server agrees with the model on advances for any days, in any order" (
   run_on_both(
     first_steps() + more_rice + entries.map(((kg, day)) => Step.advance_for(:ann, kg, day))
   )
+}
+
+type TermChanges = List<Terms> where it.size <= 8
+
+test "the server agrees with the model on any change of dates and rate after advances" (
+  changes: TermChanges,
+) {
+  set_time_limit(5m)
+  run_on_both(first_steps() + first_advances() + changes.map(terms => Step.set_terms(terms)))
 }

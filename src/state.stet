@@ -13,6 +13,7 @@ import ../share/closing { Closure }
 import ../share/river { River, Stretch }
 import ../share/waters { Permit }
 import ./access
+import ./entitlement
 import ./relief
 import ./relief { Kilograms, Share }
 import ./roles { Role }
