@@ -46,6 +46,7 @@
   4. Each other fisher's balance is their last part less their advances.
 - Until the shares are final, a fisher may have now the season's rate times their lost days up to and including today, rounded down, less their advances. That's never below 0 or above their balance. An advance is whole kilograms, from 1 up to that, whatever its day.
 - An advance for an earlier day is also at most the rate times their lost days up to and including that day, rounded down, less their advances dated on or before it.
+- A change of a season's dates never takes away lost days that a fisher's advances need at its rate. It's refused if it would lower anyone's days lost there, and leave their advances above the new rate times the days that remain.
 - No advance is dated after the day on which it was entered.
 - An advance's day makes no difference to anyone's share or balance.
 - Final shares fix the balances, and no advance can then be given or undone. Advances don't prevent Reopen, and survive it.
@@ -66,6 +67,7 @@
 - A fisher is shown every season. If they were put on the roll after its shares were final, it has no days and no rice for them.
 - A final season can't be edited or deleted until it's reopened.
 - A season's advance rate is the kilograms for each day lost, from 0 to 100, with one decimal at most. It's set and recorded with the season's details. It's 0, meaning no advances, by default and in seasons from before there were advances. The sample's Breeding season has 2.
+- When a season's dates change, the lost days that remain include those still to come. A refusal names the fisher with the lowest roll number, of those whose advances prevent it.
 - A fisher is sent the rate, since their page works out what they may have now.
 - An advance is dated the day of its handover, which the officer may set to an earlier one. A day after today, or no day, is refused. If they leave the Day alone, it's the day on which the advance is saved, even if the screen is from before midnight.
 - Any other amount than is allowed is refused, saying the most for that day.

@@ -16,6 +16,8 @@ pub spec fn earned_tenths(rate: AdvanceRate, lost_days: [Date], today: Date) -> 
   rate.units * lost_days.count(day => day <= today)
 }
 
+pub fn earned_kg(rate: AdvanceRate, days_lost: Int) -> Int { rate.units * days_lost / 10 }
+
 // What a fisher may be advanced today, if the shares aren't final.
 pub fn may_have_now(
   rate: AdvanceRate,
@@ -32,8 +34,8 @@ pub fn may_have_now(
   claim result == 0 or (advanced_kg + result) * 10 <= earned
   claim result >= balance_kg or (advanced_kg + result + 1) * 10 > earned
 
-  earned_kg = rate.units * lost_days.count(day => day <= today) / 10
-  max(0, min(earned_kg - advanced_kg, balance_kg))
+  so_far_kg = earned_kg(rate, lost_days.count(day => day <= today))
+  max(0, min(so_far_kg - advanced_kg, balance_kg))
 }
 
 pub spec fn had_by(given: [Advance], day: Date) -> Int {

@@ -66,20 +66,6 @@ pub State is saved_state.Stored {
       }
     }
 
-    // Days that are cut from a season can go in another, which would pay for them again. So a change
-    // of dates never takes away days that a fisher's advances need. That's only proved too.
-    if not tx.skips_proof {
-      proved require every id: Text {
-        if before.seasons.row(id) is some(was)
-            and seasons.row(id) is some(season)
-            and season.days != was.days {
-          access.estimate(before, id) is some(earlier)
-            and access.estimate(after, id) is some(shares)
-            and entitlement.keep_needed_days(earlier, shares, season.advance_rate)
-        }
-      }
-    }
-
     collected_once = collections.all_changes(
       before.collections,
       ((season_id, _), old_row, new_row) => {
@@ -116,6 +102,20 @@ pub State is saved_state.Stored {
     )
 
     tx.guard_rule("advances aren't removed along with their season", only_empty_rows_go)
+
+    // Days that are cut from a season can go in another, which would pay for them again. So a change
+    // of dates never takes away days that a fisher's advances need. That's only proved too.
+    if not tx.skips_proof {
+      proved require every id: Text {
+        if before.seasons.row(id) is some(was)
+            and seasons.row(id) is some(season)
+            and season.days != was.days {
+          access.estimate(before, id) is some(earlier)
+            and access.estimate(after, id) is some(shares)
+            and entitlement.keep_needed_days(earlier, shares, season.advance_rate)
+        }
+      }
+    }
   }
 
   // These are tested after every change too, and on all the rows when a new release starts.

@@ -1,10 +1,11 @@
 // The seasons for which there's relief rice.
 import calls { Edit, Seen }
 import server/backend { Staff, Tx }
-import ../share/advance { AdvanceRate }
+import ../share/advance { AdvanceRate, earned_kg }
 import ../share/calendar { Period }
 import ./access
-import ./relief { Kilograms }
+import ./entitlement
+import ./relief { Kilograms, Share }
 import ./record
 import ./state { SavedSeason, SeasonName, State }
 
@@ -32,6 +33,7 @@ export query list(_: Staff, db: State) -> List<Season> { db.season_ids().map(id 
 
 export mutation add(_: Staff, edit db: State, edit tx: Tx, details: SeasonDetails) -> Text {
   id = tx.new_id()
+  if db.seasons.has(id) { panic("a new id isn't in use") }
   save(edit db, id, details)
   record.write(edit db, edit tx, "Added a season", is_now: describe(details))
   id
@@ -53,8 +55,10 @@ export mutation update(
     )
   }
 
+  earlier = if details.days == was.days { none } else { some(access.all_shares(db, staff, id)) }
   save(edit db, id, details)
   record.write(edit db, edit tx, "Changed a season", describe(was), describe(details))
+  if earlier is some(shares) { check_needed_days_stay(db, staff, id, shares, details.advance_rate) }
   details
 }
 
@@ -81,6 +85,31 @@ fn save(edit db: State, id: Str, details: SeasonDetails) {
   }
 
   db.seasons.put(id, SavedSeason { name, days, stock_kg, advance_rate })
+}
+
+// `earlier` has the shares from before the season's dates were changed. A refusal undoes that change.
+fn check_needed_days_stay(db: State, staff: Staff, id: Str, earlier: [Share], rate: AdvanceRate) {
+  share = first_left_unearned(earlier, access.all_shares(db, staff, id), rate) else return
+  fisher = access.fisher(db, staff, share.fisher_id)
+  who = record.fisher_text(fisher.name, fisher.number)
+  left_kg = earned_kg(rate, share.lost_days.size)
+  fail calls.invalid(
+    "{who} has been advanced {share.advanced_kg} kg, but with those dates their lost days would earn only {left_kg} kg."
+  )
+}
+
+fn first_left_unearned(earlier: [Share], shares: [Share], rate: AdvanceRate) -> Share? {
+  claim if earlier.all_distinct(share => share.fisher_id) {
+    (result is none) == entitlement.keep_needed_days(earlier, shares, rate)
+  }
+
+  days_before = Map.of(earlier, share => (share.fisher_id, share.lost_days.size))
+  shares.first_where(share => {
+    days_left = share.lost_days.size
+    days_before.get(share.fisher_id) is some(days)
+      and days_left < days
+      and share.advanced_kg > earned_kg(rate, days_left)
+  })
 }
 
 fn check_not_final(db: State, id: Str) {
