@@ -1,0 +1,95 @@
+// Finding fishers on the roll and on a season's sheet.
+import calls { Seen }
+import test_tabs { BrowserTab, css }
+import server/scenarios { TestClient, wait }
+import ../share/closing { closure }
+import ../share/waters { permit }
+import ./closures
+import ./fishers { FisherDetails }
+import ./main { play }
+import ./permits
+import ./rice { column }
+import ./seasons { add_season }
+import ./stretches { add_stretch, officer }
+
+with scenarios
+
+fn add_villager(rina: TestClient, village: Str) -> Text {
+  rina.send(Server.fishers.add(FisherDetails { name: "Fisher", village, account_id: none }))
+}
+
+fn roll_numbers(tab: BrowserTab) -> List<Int> { column(tab, 2).filter_map(cell => cell.to_int()) }
+
+const village_choice = "[popover] label"
+
+// Ticks each village that the filter offers in turn, and returns who is then listed.
+fn listed_by_village(tab: BrowserTab) -> List<List<Int>> {
+  var lists = List<List<Int>>()
+  tab.click("Filter by Village")
+  for label in tab.texts(css(village_choice)) {
+    tab.click(css(village_choice, text: label))
+    lists.push(roll_numbers(tab))
+    tab.click(css(village_choice, text: label))
+  }
+
+  tab.press("escape")
+  lists
+}
+
+const villages: List<Text> = [
+  "Harina",
+  "Harina ",
+  "harina",
+  "Horina",
+  "ন\u{9dc}ি\u{9df}া",
+  "ন\u{9a1}\u{9bc}ি\u{9af}\u{9bc}া",
+]
+
+// A fisher of each of those villages has a final share of 10 kg. Returns the sheet's address.
+fn settle_for_villagers(rina: TestClient) -> Text {
+  for i, village in villages {
+    stretch_id = add_stretch(rina, "Stretch {i}", none)
+    rina.send(Server.permits.issue(add_villager(rina, village), permit([stretch_id], 1, 31)))
+    rina.send(Server.closures.declare(closure(stretch_id, :one_stretch, 1, 10)))
+  }
+
+  id = add_season(rina, 1, 10, 60)
+  wait(240h)
+  rina.send(Server.rice.make_final(Seen.of(rina.send(Server.rice.sheet(id)).figures)))
+  "/rice/{id}"
+}
+
+test "the Village filter offers a village once, with all of its fishers" with test_tabs {
+  play(() => {
+    rina = officer()
+    sheet = settle_for_villagers(rina)
+    tab = rina.open_tab(each("/fishers", sheet))
+    tab.click("Filter by Village")
+    expect tab.texts(css(village_choice)) == ["Harina 3", "Horina 1", "{villages[4]} 2"]
+    tab.press("escape")
+    expect listed_by_village(tab) == [[1, 2, 3], [4], [5, 6]]
+  })
+}
+
+test "a village's list keeps those who are still to collect" with test_tabs {
+  play(() => {
+    rina = officer()
+    tab = rina.open_tab(settle_for_villagers(rina))
+    tab.click("Still to collect")
+    tab.click("Filter by Village")
+    tab.click(css("{village_choice}:first-of-type"))
+    tab.press("escape")
+    for waiting in [[1, 2, 3].list(), [2, 3], [3]] {
+      expect roll_numbers(tab) == waiting
+      tab.click(css("tbody tr:first-child .collect"))
+      wait(1s)
+    }
+
+    expect roll_numbers(tab) == [] and tab.is_visible("30 kg")
+
+    // A village with nobody left to list is offered only while it's ticked.
+    tab.click(css("button[popovertarget]", showing: "Village"))
+    tab.click(css(village_choice, text: "Harina 0"))
+    expect tab.texts(css(village_choice)) == ["Horina 1", "{villages[4]} 2"]
+  })
+}
