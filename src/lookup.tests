@@ -5,7 +5,7 @@ import server/scenarios { TestClient, wait }
 import ../share/closing { closure }
 import ../share/waters { permit }
 import ./closures
-import ./fishers { FisherDetails }
+import ./fishers { FisherDetails, remove_fisher }
 import ./main { play }
 import ./permits
 import ./rice { column }
@@ -91,5 +91,73 @@ test "a village's list keeps those who are still to collect" with test_tabs {
     tab.click(css("button[popovertarget]", showing: "Village"))
     tab.click(css(village_choice, text: "Harina 0"))
     expect tab.texts(css(village_choice)) == ["Horina 1", "{villages[4]} 2"]
+  })
+}
+
+// Names of people or places. A bar ends each part, and a slash divides the ways of typing it.
+table Name | parts: Str {
+  harina   | "H/h|arina/ARINA"
+  horina   | "H/h|orina"
+  char     | "Char| /  /\u{a0}|B/b|hairabi"
+  sao      | "S|\u{e3}/a\u{303}/\u{c3}|o"
+  naria    | "ন|\u{9dc}/\u{9a1}\u{9bc}|ি|\u{9df}/\u{9af}\u{9bc}|া"
+  noakhali | "ন|\u{9cb}/\u{9c7}\u{9be}|\u{9df}/\u{9af}\u{9bc}|াখালী"
+  gaurhi   | "গ|\u{9cc}/\u{9c7}\u{9d7}|\u{9dd}/\u{9a2}\u{9bc}|ী"
+}
+
+const stray_space = "/ /\u{a0}"
+
+data Typing { name: Name, choices: u16 }
+
+fn Typing.text(self) -> Text {
+  var typed = "", left = Int(@choices)
+  for part in "{@name.parts}|{stray_space}".split('|') {
+    ways = part.split('/').list()
+    typed.add(ways[left % ways.size])
+    left /= ways.size
+  }
+
+  if left % 2 == 0 { typed } else { " {typed}" }
+}
+
+type Choices = List<u16> where 1 <= it.size <= 3
+
+// Every name is typed in each of these ways. They all fit on one page of a table.
+fn typings(ways: Choices) -> List<Typing> {
+  ways.flat_map(choices => Name.all.map(name => Typing { name, choices }))
+}
+
+fn numbers_of(name: Name, roll: [Typing]) -> List<Int> {
+  List.filled_by(roll.size, i => i + 1).filter(number => roll[number - 1].name == name)
+}
+
+fn roll_and_sheet(rina: TestClient) -> List<Text> {
+  ["/fishers", "/rice/{add_season(rina, 1, 10, 60)}"]
+}
+
+test "however their village was typed, a fisher is listed with just their neighbours" (
+  ways: Choices,
+) with test_tabs {
+  set_time_limit(5m)
+  play(() => {
+    (rina, roll) = (officer(), typings(ways))
+    for village in roll.map(it => it.text()) + ["", " "] { _ = add_villager(rina, village) }
+    for screen in roll_and_sheet(rina) {
+      expect listed_by_village(rina.open_tab(screen)).sorted()
+        == Name.all.map(name => numbers_of(name, roll))
+    }
+  })
+}
+
+test "a village stays chosen when the spelling that stood for it leaves the roll" with test_tabs {
+  play(() => {
+    rina = officer()
+    ids = villages.map(village => add_villager(rina, village))
+    tab = rina.open_tab("/fishers")
+    tab.click("Filter by Village")
+    tab.click(css(village_choice, text: "Harina 3"))
+    for id in ids[..2] { remove_fisher(rina, id) }
+    wait(5s)
+    expect roll_numbers(tab) == [3]
   })
 }
