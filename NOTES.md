@@ -54,11 +54,15 @@
 - A season with an advance can't be deleted, and a fisher with one can't be removed.
 - Each advance and each undo is recorded, with the fisher, the season and the kilograms.
 
+### The screens
+- How a letter or a space was typed never hides a fisher from their village's list.
+
 ## Other rules
 - Days and times are Bangladesh's (UTC+6), wherever the reader is. Dates from one day to another include both.
 - A fisher needs no account to be on the roll or to get rice.
 - Names aren't checked, so officers are shown an account's confirmed address first, and its name after that.
 - Fishers, seasons and officers may have the same name as another. So the record also gives a fisher's roll number, a season's dates and an officer's address.
+- Villages are the same if they differ only in capitals, in spaces at either end, in the kind or number of spaces between words, or in forms that Unicode counts as the same letter. The Village filter offers each once, under one of its spellings. A fisher's own row and the download have it as it was typed.
 - Roll numbers count up from 1, and are never given twice.
 - An officer may enter a closure or a permit for days that have passed.
 - One officer, acting alone, may change their own rice, or undo a handover. The record shows it.

@@ -5,8 +5,9 @@ import extra/data_table { DataTable }
 import ../../src/fishers { Fisher }
 import ./fisher_forms { NewFisherDialog }
 import ./layout { Shell }
+import ./lookup { key_of, village_column }
 
-data RollRow { id: Text, number: Int, name: Text, village: Text, has_account: Bool }
+data RollRow { id: Text, number: Int, name: Text, village: Text, village_key: Text, has_account: Bool }
 
 RollRow is fields.Fields
 
@@ -16,6 +17,7 @@ fn RollRow.new(fisher: Fisher) -> RollRow {
     number: fisher.number,
     name: fisher.details.name,
     village: fisher.details.village,
+    village_key: key_of(fisher.details.village),
     has_account: fisher.details.account_id is not none,
   }
 }
@@ -29,7 +31,7 @@ view RollScreen() at "/fishers" in Shell {
   live columns = [
     data_table.column("name", "Name"),
     data_table.column("number", "Roll no."),
-    data_table.column("village", "Village", filter: true),
+    village_column(@rows.map(row => row.village)),
     data_table.column("has_account", "Account"),
   ]
   live table = data_table.table(@rows, row => row.id, @columns, default_sort: "number")
@@ -53,6 +55,7 @@ view RollScreen() at "/fishers" in Shell {
     view cell(row, field) {
       match field {
         "name" => <a class="row-link" href="/fishers/{row.id}">{row.name}</a>
+        "village_key" => "{row.village}"
         "has_account" => if row.has_account { "Linked" } else { <span class="muted">"None"</span> }
         else => "{@table.cell_text(row, field)}"
       }

@@ -1,25 +1,47 @@
 // The table of every fisher's share in a season, where officers mark the rice that they hand out.
 import calls
 import csv
+import fields
 import icons { Icon }
 import locale
 import time { Date }
-import extra/data_table { DataTable }
+import extra/data_table { DataTable, Query }
 import widgets/dialog
 import ../../src/rice { Sheet, SheetRow }
 import ./advance_dialogs { HandoverDialog, HistoryDialog }
+import ./lookup { key_of, village_column }
 import ./words { say }
+
+// The row stays as the server sent it, since a handover sends it back to be compared.
+data Line { row: SheetRow, village_key: Text }
+
+Line is fields.Fields
+
+fn Line.new(row: SheetRow) -> Line { Line { row, village_key: key_of(row.village) } }
 
 pub view ShareTable(sheet: Sheet, today: Date) {
   var shows_only_waiting = false
+  var query = Query {}
 
   // The fishers whose dialogs are open. A dialog stays if a change takes its row out of the table.
   var advancing_id: Text? = none
   var reviewing_id: Text? = none
   live season = sheet.figures.season
-  live rows = sheet.rows.filter(row => not @shows_only_waiting or is_waiting(row, @season.is_final))
-  live columns = columns_for(@season.is_final)
-  live table = data_table.table(@rows, row => row.fisher_id, @columns, default_sort: "number")
+  live all_lines = sheet.rows.map(row => Line(row))
+
+  fn is_shown(line: Line) -> Bool {
+    not @shows_only_waiting or is_waiting(line.row, @season.is_final)
+  }
+
+  live lines = @all_lines.filter(line => is_shown(line))
+
+  // A village that's ticked keeps its spelling once all of its fishers have collected.
+  live ticked = @query.filter_values("village_key")
+  live villages = @all_lines
+    .filter(line => is_shown(line) or @ticked.has(line.village_key))
+    .map(line => line.row.village)
+  live columns = columns_for(@season.is_final, @villages)
+  live table = data_table.table(@lines, line => line.row.fisher_id, @columns, @query, default_sort: "row.number", on.query: @query = value)
 
   <DataTable
     table={@table}
@@ -41,30 +63,32 @@ pub view ShareTable(sheet: Sheet, today: Date) {
     view buttons() {
       <button on.click={download(sheet)}><Icon name={icons.download}/>"Download"</button>
     }
-    view cell(row, field) {
+    view cell(line, field) {
+      row = line.row
       match field {
-        "name" => <a href="/fishers/{row.fisher_id}">{row.name}</a>
-        "kg" => {
+        "row.name" => <a href="/fishers/{row.fisher_id}">{row.name}</a>
+        "village_key" => "{row.village}"
+        "row.kg" => {
           over_kg = handed_out_kg(row) - row.kg
           if over_kg > 0 {
             <span class="badge warning over">"{say(:kg(over_kg))} over"</span>
           }
-          "{@table.cell_text(row, field)}"
+          "{@table.cell_text(line, field)}"
         }
-        "advanced_kg" => {
+        "row.advanced_kg" => {
           if row.advanced_kg > 0 {
             <button
               class="link"
               aria-label="{row.name}'s advances, {say(:kg(row.advanced_kg))}"
               on.click={@reviewing_id = row.fisher_id}
             >
-              {@table.cell_text(row, field)}
+              {@table.cell_text(line, field)}
             </button>
           } else {
-            "{@table.cell_text(row, field)}"
+            "{@table.cell_text(line, field)}"
           }
         }
-        "may_have_kg" => if row.may_have_kg > 0 {
+        "row.may_have_kg" => if row.may_have_kg > 0 {
           <button
             class="small advance"
             aria-label="Advance {say(:kg(row.may_have_kg))} to {row.name}"
@@ -73,11 +97,11 @@ pub view ShareTable(sheet: Sheet, today: Date) {
             "Advance {say(:kg(row.may_have_kg))}"
           </button>
         } else {
-          "{@table.cell_text(row, field)}"
+          "{@table.cell_text(line, field)}"
         }
-        "balance_kg" => <strong>{@table.cell_text(row, field)}</strong>
-        "collected_on" => <CollectionCell key={row.fisher_id} season_id={@season.id} row={row}/>
-        else => "{@table.cell_text(row, field)}"
+        "row.balance_kg" => <strong>{@table.cell_text(line, field)}</strong>
+        "row.collected_on" => <CollectionCell key={row.fisher_id} season_id={@season.id} row={row}/>
+        else => "{@table.cell_text(line, field)}"
       }
     }
   </DataTable>
@@ -105,17 +129,17 @@ pub fn collected_kg(row: SheetRow) -> Int {
 
 pub fn handed_out_kg(row: SheetRow) -> Int { row.advanced_kg + collected_kg(row) }
 
-fn columns_for(is_final: Bool) -> List<data_table.Column> {
+fn columns_for(is_final: Bool, villages: [Text]) -> List<data_table.Column> {
   [
-    data_table.column("name", "Name"),
-    data_table.column("number", "Roll no."),
-    data_table.column("village", "Village", filter: true),
-    data_table.column("days_lost", "Days lost", searchable: false),
-    data_table.column("kg", "Rice (kg)", searchable: false),
-    data_table.column("advanced_kg", "Advances (kg)", searchable: false),
-    data_table.column("balance_kg", "Balance (kg)", searchable: false),
+    data_table.column("row.name", "Name"),
+    data_table.column("row.number", "Roll no."),
+    village_column(villages),
+    data_table.column("row.days_lost", "Days lost", searchable: false),
+    data_table.column("row.kg", "Rice (kg)", searchable: false),
+    data_table.column("row.advanced_kg", "Advances (kg)", searchable: false),
+    data_table.column("row.balance_kg", "Balance (kg)", searchable: false),
     data_table.column(
-      if is_final { "collected_on" } else { "may_have_kg" },
+      if is_final { "row.collected_on" } else { "row.may_have_kg" },
       last_heading(is_final),
       searchable: false,
     ),
