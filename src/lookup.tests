@@ -5,8 +5,9 @@ import server/scenarios { TestClient, wait }
 import ../share/closing { closure }
 import ../share/waters { permit }
 import ./closures
-import ./fishers { FisherDetails, remove_fisher }
+import ./fishers { FisherDetails, add_fisher, remove_fisher }
 import ./main { play }
+import ./people
 import ./permits
 import ./rice { column }
 import ./seasons { add_season }
@@ -159,5 +160,43 @@ test "a village stays chosen when the spelling that stood for it leaves the roll
     for id in ids[..2] { remove_fisher(rina, id) }
     wait(5s)
     expect roll_numbers(tab) == [3]
+  })
+}
+
+const mia: List<Text> = ["মি\u{9df}া", "মি\u{9af}\u{9bc}া"]
+
+test "a search finds a Bangla name, whichever form of a letter was saved or typed" with test_tabs {
+  play(() => {
+    rina = officer()
+    for name in ["করিম {mia[0]}", "রহিম {mia[1]}", "Ann"] { _ = add_fisher(rina, name) }
+    for screen in roll_and_sheet(rina) {
+      tab = rina.open_tab(screen)
+      for typed in mia {
+        tab.type("Search", typed)
+        expect roll_numbers(tab) == [1, 2]
+
+        // Rewriting the field would move the caret, and upset a phone's keyboard in mid-word.
+        expect tab.value("Search") == typed
+        tab.type("Search", "bhairabi {typed} ২")
+        expect roll_numbers(tab) == [2]
+      }
+
+      tab.click("Reset")
+      expect roll_numbers(tab) == [1, 2, 3] and tab.value("Search") == ""
+    }
+  })
+}
+
+test "a search for an account to link finds a Bangla name in either form" with test_tabs {
+  play(() => {
+    rina = officer()
+    for i, name in mia {
+      rina.send(Server.people.invite(name, "{i}@example.com", :member))
+    }
+
+    tab = rina.open_tab("/fishers")
+    tab.click("Add a fisher")
+    tab.type("Account", mia[each(0, 1)])
+    expect tab.texts(css("[role=option]")).size == 2
   })
 }
