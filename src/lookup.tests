@@ -99,7 +99,7 @@ test "a village's list keeps those who are still to collect" with test_tabs {
 table Name | parts: Str {
   harina   | "H/h|arina/ARINA"
   horina   | "H/h|orina"
-  char     | "Char| /  /\u{a0}|B/b|hairabi"
+  char     | "Char| /  /\u{a0}|A/a|lexander"
   sao      | "S|\u{e3}/a\u{303}/\u{c3}|o"
   naria    | "ন|\u{9dc}/\u{9a1}\u{9bc}|ি|\u{9df}/\u{9af}\u{9bc}|া"
   noakhali | "ন|\u{9cb}/\u{9c7}\u{9be}|\u{9df}/\u{9af}\u{9bc}|াখালী"
@@ -198,5 +198,27 @@ test "a search for an account to link finds a Bangla name in either form" with t
     tab.click("Add a fisher")
     tab.type("Account", mia[each(0, 1)])
     expect tab.texts(css("[role=option]")).size == 2
+  })
+}
+
+test "however a name or a village was saved, and however it's typed, a search finds just its fishers" (
+  ways: Choices,
+  choices: u16,
+  is_village: Bool,
+) with test_tabs {
+  set_time_limit(5m)
+  play(() => {
+    (rina, roll) = (officer(), typings(ways))
+    for saved in roll {
+      _ = if is_village { add_villager(rina, saved.text()) } else { add_fisher(rina, saved.text()) }
+    }
+
+    for screen in roll_and_sheet(rina) {
+      tab = rina.open_tab(screen)
+      for name in Name.all {
+        tab.type("Search", Typing { name, choices }.text())
+        expect roll_numbers(tab) == numbers_of(name, roll)
+      }
+    }
   })
 }
