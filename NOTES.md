@@ -55,7 +55,7 @@
 - Each advance and each undo is recorded, with the fisher, the season and the kilograms.
 
 ### The screens
-- How a letter or a space was typed never hides a fisher from their village's list.
+- How a letter or a space was typed never hides a fisher from their village's list, or from a search for their name.
 
 ## Other rules
 - Days and times are Bangladesh's (UTC+6), wherever the reader is. Dates from one day to another include both.

@@ -1,11 +1,11 @@
 // The dialogs that put a fisher on the roll, and change their details.
 import editing { Draft }
 import router
-import text_search
 import widgets/combobox
 import widgets/dialog
 import ../../src/fishers { Account, Fisher, FisherDetails }
 import ./layout { Field, FormButtons }
+import ./lookup { matches_search }
 
 pub view NewFisherDialog(accounts: List<Account>, on.close) {
   var draft = Draft<FisherDetails>.blank()
@@ -52,7 +52,7 @@ view FisherFields(edit draft: Draft<FisherDetails>, accounts: List<Account>, fis
   live own = accounts.first_where(it => it.fisher_id is not none and it.fisher_id == fisher_id)
   live matches = accounts
     .filter(it => it.fisher_id is none or it.fisher_id == fisher_id)
-    .filter(it => text_search.contains(it.label, @search))
+    .filter(it => matches_search(it.label, @search))
 
   <Field label="Name" value={edit @draft.name} required autocomplete="off"/>
   <Field label="Village" value={edit @draft.village}/>

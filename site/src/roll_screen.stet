@@ -1,24 +1,24 @@
 // The officers' list of fishers.
 import fields
 import icons { Icon }
-import extra/data_table { DataTable }
+import extra/data_table { DataTable, Query }
 import ../../src/fishers { Fisher }
 import ./fisher_forms { NewFisherDialog }
 import ./layout { Shell }
-import ./lookup { key_of, village_column }
+import ./lookup { Keys, name_column, unusual_words, village_column }
 
-data RollRow { id: Text, number: Int, name: Text, village: Text, village_key: Text, has_account: Bool }
+data RollRow { id: Text, number: Int, name: Text, village: Text, has_account: Bool, keys: Keys }
 
 RollRow is fields.Fields
 
-fn RollRow.new(fisher: Fisher) -> RollRow {
+fn RollRow.new(fisher: Fisher, unusual: [Text]) -> RollRow {
   RollRow {
     id: fisher.id,
     number: fisher.number,
     name: fisher.details.name,
     village: fisher.details.village,
-    village_key: key_of(fisher.details.village),
     has_account: fisher.details.account_id is not none,
+    keys: Keys(fisher.details.name, fisher.details.village, unusual),
   }
 }
 
@@ -26,15 +26,19 @@ view RollScreen() at "/fishers" in Shell {
   live roll = await Server.fishers.list()
   live accounts = await Server.fishers.accounts()
   var is_adding = false
+  var query = Query {}
   live waiting = @accounts.count(it => it.fisher_id is none and not it.is_officer)
-  live rows = @roll.map(fisher => RollRow(fisher))
+  live unusual = unusual_words(@query.search)
+  live rows = @roll.map(fisher => RollRow(fisher, @unusual))
   live columns = [
-    data_table.column("name", "Name"),
+    name_column("name"),
     data_table.column("number", "Roll no."),
     village_column(@rows.map(row => row.village)),
     data_table.column("has_account", "Account"),
   ]
-  live table = data_table.table(@rows, row => row.id, @columns, default_sort: "number")
+  live table = data_table.table(
+    @rows, row => row.id, @columns, @query, default_sort: "number", on.query: @query = value,
+  )
 
   <title>"Fishers"</title>
   <header>
@@ -55,7 +59,7 @@ view RollScreen() at "/fishers" in Shell {
     view cell(row, field) {
       match field {
         "name" => <a class="row-link" href="/fishers/{row.id}">{row.name}</a>
-        "village_key" => "{row.village}"
+        "keys.village" => "{row.village}"
         "has_account" => if row.has_account { "Linked" } else { <span class="muted">"None"</span> }
         else => "{@table.cell_text(row, field)}"
       }

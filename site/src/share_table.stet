@@ -9,15 +9,13 @@ import extra/data_table { DataTable, Query }
 import widgets/dialog
 import ../../src/rice { Sheet, SheetRow }
 import ./advance_dialogs { HandoverDialog, HistoryDialog }
-import ./lookup { key_of, village_column }
+import ./lookup { Keys, name_column, unusual_words, village_column }
 import ./words { say }
 
 // The row stays as the server sent it, since a handover sends it back to be compared.
-data Line { row: SheetRow, village_key: Text }
+data Line { row: SheetRow, keys: Keys }
 
 Line is fields.Fields
-
-fn Line.new(row: SheetRow) -> Line { Line { row, village_key: key_of(row.village) } }
 
 pub view ShareTable(sheet: Sheet, today: Date) {
   var shows_only_waiting = false
@@ -27,7 +25,8 @@ pub view ShareTable(sheet: Sheet, today: Date) {
   var advancing_id: Text? = none
   var reviewing_id: Text? = none
   live season = sheet.figures.season
-  live all_lines = sheet.rows.map(row => Line(row))
+  live unusual = unusual_words(@query.search)
+  live all_lines = sheet.rows.map(row => Line { row, keys: Keys(row.name, row.village, @unusual) })
 
   fn is_shown(line: Line) -> Bool {
     not @shows_only_waiting or is_waiting(line.row, @season.is_final)
@@ -36,12 +35,19 @@ pub view ShareTable(sheet: Sheet, today: Date) {
   live lines = @all_lines.filter(line => is_shown(line))
 
   // A village that's ticked keeps its spelling once all of its fishers have collected.
-  live ticked = @query.filter_values("village_key")
+  live ticked = @query.filter_values("keys.village")
   live villages = @all_lines
-    .filter(line => is_shown(line) or @ticked.has(line.village_key))
+    .filter(line => is_shown(line) or @ticked.has(line.keys.village))
     .map(line => line.row.village)
   live columns = columns_for(@season.is_final, @villages)
-  live table = data_table.table(@lines, line => line.row.fisher_id, @columns, @query, default_sort: "row.number", on.query: @query = value)
+  live table = data_table.table(
+    @lines,
+    line => line.row.fisher_id,
+    @columns,
+    @query,
+    default_sort: "row.number",
+    on.query: @query = value,
+  )
 
   <DataTable
     table={@table}
@@ -67,7 +73,7 @@ pub view ShareTable(sheet: Sheet, today: Date) {
       row = line.row
       match field {
         "row.name" => <a href="/fishers/{row.fisher_id}">{row.name}</a>
-        "village_key" => "{row.village}"
+        "keys.village" => "{row.village}"
         "row.kg" => {
           over_kg = handed_out_kg(row) - row.kg
           if over_kg > 0 {
@@ -131,7 +137,7 @@ pub fn handed_out_kg(row: SheetRow) -> Int { row.advanced_kg + collected_kg(row)
 
 fn columns_for(is_final: Bool, villages: [Text]) -> List<data_table.Column> {
   [
-    data_table.column("row.name", "Name"),
+    name_column("row.name"),
     data_table.column("row.number", "Roll no."),
     village_column(villages),
     data_table.column("row.days_lost", "Days lost", searchable: false),
