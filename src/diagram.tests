@@ -2,6 +2,7 @@
 import test_tabs { BoundingBox, BrowserTab, css }
 import server/scenarios
 import ../share/closing { closure }
+import ../share/river { drawn_river }
 import ../share/waters { permit }
 import ./closures
 import ./fishers { enrolled }
@@ -71,4 +72,49 @@ test "on a phone, long names hide neither each other nor the water" with test_ta
     tab.reload()
     expect_legible(tab, 6)
   })
+}
+
+table Lettering | sample: Str {
+  words         | "Padma from Mawa ghat to the confluence "
+  unbroken      | "W"
+  wide_words    | "MMMM "
+  bangla        | "মেঘনা নদীর মোহনা "
+}
+
+type Length = Int where 2 <= it <= 40
+
+data Drawn { joins: u8, lettering: Lettering, length: Length }
+
+type Drawing = List<Drawn> where 1 <= it.size <= 10
+
+// On the first screen, each name has an icon. On the other, it's a button.
+fn expect_legible_drawing(drawing: Drawing) {
+  play(() => {
+    rina = officer()
+    var ids = Map<Text, Text>()
+    for i, stretch in drawn_river(drawing.map(it => it.joins)).stretches {
+      var name = "{i}"
+      for letter in drawing[i].lettering.sample.repeat(40).chars {
+        if name.char_count() < drawing[i].length { name.push_char(letter) }
+      }
+
+      ids[stretch.id] = add_stretch(rina, name, ids.get(stretch.flows_into else ""))
+    }
+
+    for screen in ["/", "/stretches"] { expect_legible(rina.open_tab(screen), drawing.size) }
+  })
+}
+
+test "whatever the river and its names, each name shows whole, and some of its water" (
+  drawing: Drawing,
+) with test_tabs {
+  set_time_limit(5m)
+  expect_legible_drawing(drawing)
+}
+
+test "the tallest names fit on a river of each width" with test_tabs {
+  set_time_limit(5m)
+  for count in [2, 6, 10] {
+    expect_legible_drawing(List.filled(count, Drawn { joins: 0, lettering: :unbroken, length: 40 }))
+  }
 }
