@@ -56,6 +56,7 @@
 
 ### The screens
 - How a letter or a space was typed never hides a fisher from their village's list, or from a search for their name.
+- No name on the diagram covers another.
 
 ## Other rules
 - Days and times are Bangladesh's (UTC+6), wherever the reader is. Dates from one day to another include both.
@@ -88,6 +89,7 @@
 - Withdrawing a closure or a permit removes it as if it had never been. To end one early, an officer changes its last day.
 - A river may have several mouths. No two stretches have the same name, ignoring case.
 - A stretch can't be removed while another flows into it, or a closure or a permit names it. A fisher can't be removed while they have a permit, or lost days in a final season.
+- From 320 pixels up, the diagram shows every name whole, and some of each stretch's water. It grows taller for long names. A wide river may need zooming.
 - On a tablet, an officer can reach every screen and Sign out without scrolling sideways.
 - An officer's first screen shows the whole river, even if they fish. Their own waters and rice are on their page in the roll.
 - Dates are from 2000 to 2099. A season is at most 366 days long, and its stock at most a billion kilograms.

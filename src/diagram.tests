@@ -42,6 +42,11 @@ fn expect_legible(tab: BrowserTab, stretch_count: Int) {
       expect is_inside(name, frame) and name.x + name.width <= F64(width)
     }
 
+    if tab.is_visible("Zoom in") {
+      buttons = tab.bounding_boxes(css(".map-frame button:not(.name)"))
+      expect names.all(name => buttons.all(button => not button.overlaps(name)))
+    }
+
     expect not tab.overflows_horizontally(css(".map .name"))
     expect waters.all(water => is_showing(water, names))
   }

@@ -3,7 +3,21 @@
 .sketch svg { max-height: var(--sketch-height, 6rem) }
 .map { position: relative; width: calc(var(--columns) * 9rem); max-width: 100%; margin-inline: auto; container-type: inline-size }
 svg { display: block; width: 100% }
-ul { margin: 0; padding: 0; list-style: none }
+.map > svg { position: absolute; height: 100% }
+
+/* The zoom buttons go here, clear of the names. */
+.map.wide { border-block-end: 3rem solid transparent }
+
+/* A name has 60 hundredths of its row, and the rest shows water. If one needs more, every row grows,
+   and the water is stretched to match. The 40 at the ends are the margins in Canvas. */
+ul {
+  display: grid;
+  grid-template: 28fr repeat(var(--rows), [name] 60fr 40fr) 12fr / 100%;
+  align-items: center;
+  margin: 0;
+  padding: 0;
+  list-style: none;
+}
 
 [data-tone] { --water: var(--river); --ink: var(--foreground) }
 [data-tone=open] { --ink: var(--primary-text) }
@@ -23,19 +37,19 @@ path { fill: none; stroke: var(--water); stroke-linecap: round; transition: stro
 @keyframes flow { to { stroke-dashoffset: -16 } }
 
 li {
-  position: absolute;
+  position: relative;
+  grid-area: name var(--row) / 1;
   display: flex;
   justify-content: center;
-  width: calc(96cqw / var(--columns));
-  translate: -50% -50%;
+  width: calc(96cqw * var(--room) / var(--columns));
+  translate: -50%;
   font-size: min(0.8125rem, 13.5cqw / var(--columns));
 }
 
 .name {
-  display: inline-flex;
-  align-items: center;
-  gap: 0.3em;
+  display: block;
   width: auto;
+  height: auto;
   max-width: 100%;
   min-height: 0;
   padding: 0.3em 0.55em;
@@ -52,6 +66,6 @@ li {
   overflow-wrap: anywhere;
 }
 
-.name :global(svg) { display: block; flex: none; width: 1.1em; height: 1.1em }
+.name :global(svg) { display: inline-block; width: 1.1em; height: 1.1em; margin-inline-end: 0.3em; vertical-align: top }
 [data-tone=faint] .name { background: var(--land); font-weight: 400 }
 button.name:hover { background: var(--selected) }

@@ -18,6 +18,8 @@ const least_columns = 4.0
 // With more than this many, the names are too small to read on a phone, so it can be zoomed.
 const most_legible_columns = 5.0
 
+const most_name_columns = 2.0
+
 // A layout, measured in the SVG's units.
 data Canvas { layout: MapLayout, columns: F64, width: F64, height: F64 }
 
@@ -40,20 +42,40 @@ fn Canvas.top_of(self, place: Place) -> F64 {
   (F64(@layout.rows - 1 - place.row) + 0.2) * cell_height
 }
 
+// How many columns wide its name may be. It stops halfway to its neighbors, and at the edge.
+fn Canvas.room_for(self, place: Place) -> F64 {
+  x = @x_of(place.column)
+  var room = min(most_name_columns, 2.0 * min(x, @width - x) / cell_width)
+  for other in @layout.places {
+    if other.row == place.row and other.id != place.id {
+      room = min(room, (other.column - place.column).abs())
+    }
+  }
+
+  room
+}
+
 // A stretch that isn't in `tones` is drawn plain.
 pub view RiverMap(river: River, tones: Map<Text, Tone>, is_pickable: Bool = false, on.pick: Text) {
   live canvas = Canvas(river)
+  live is_wide = @canvas.columns > most_legible_columns
 
-  <Frame is_wide={@canvas.columns > most_legible_columns}>
-    <div class="map" style.--columns={@canvas.columns}>
-      <Water canvas={@canvas} tones={tones}/>
-      <ul>
+  <Frame is_wide={@is_wide}>
+    <div
+      class="map"
+      class.wide={@is_wide}
+      style.--columns={@canvas.columns}
+      style.--rows={@canvas.layout.rows}
+    >
+      <Water canvas={@canvas} tones={tones} preserveAspectRatio="none"/>
+      <ul style.min-height="{@canvas.height / @canvas.width * 100.0}cqw">
         for place in @canvas.layout.places {
           tone = tones.get(place.id) else :plain
           <li
             data-tone={tone.name}
             style.left="{@canvas.x_of(place.column) / @canvas.width * 100.0}%"
-            style.top="{(@canvas.top_of(place) + cell_height * 0.38) / @canvas.height * 100.0}%"
+            style.--row={@canvas.layout.rows - place.row}
+            style.--room={@canvas.room_for(place)}
           >
             if is_pickable {
               <button type="button" class="plain name" on.click={on.pick(place.id)}>
@@ -75,8 +97,8 @@ pub view RiverSketch(river: River, tones: Map<Text, Tone>) {
   <div class="sketch"><Water canvas={Canvas(river)} tones={tones}/></div>
 }
 
-view Water(canvas: Canvas, tones: Map<Text, Tone>) {
-  <svg viewBox="0 0 {canvas.width} {canvas.height}" aria-hidden="true">
+view Water(canvas: Canvas, tones: Map<Text, Tone>, ...svg) {
+  <svg viewBox="0 0 {canvas.width} {canvas.height}" aria-hidden="true" ...>
     // The narrowest come first, so that a wider stretch covers their ends.
     for place in canvas.layout.places.sorted_by(it => it.upstream_count) {
       (x, end_x, top) =
