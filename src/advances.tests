@@ -987,3 +987,21 @@ test "a second desk is stopped by an advance for another day" with test_tabs {
     expect it.listed(:ann) == [(3, 5)] and tab.has_text(css("dialog form"), "changed")
   })
 }
+
+test "an advance can be typed in Bangla digits, in either language" with test_tabs {
+  play(() => {
+    it = twelfth_of_march()
+    tab = it.open_sheet()
+    if each(false, true) { tab.click("বাংলা (Bangla)") }
+    tab.click(css("tbody tr:first-child .advance"))
+    for typed in ["১৬", "০", "২.৫"] {
+      tab.type("Kilograms", typed)
+      tab.click("Hand over")
+      expect tab.has_text(css("dialog form"), "up to 15 kg now") and it.advanced() == [0, 0, 0]
+    }
+
+    tab.type("Kilograms", "৭")
+    tab.click("Hand over")
+    expect it.advanced() == [7, 0, 0] and it.balances() == [26, 67, 0]
+  })
+}
