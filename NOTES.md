@@ -75,6 +75,7 @@
 - When a season's dates change, the lost days that remain include those still to come. A refusal names the fisher with the lowest roll number, of those whose advances prevent it.
 - A fisher is sent the rate, since their page works out what they may have now.
 - An advance is dated the day of its handover, which the officer may set to an earlier one. A day after today, or no day, is refused. If they leave the Day alone, it's the day on which the advance is saved, even if the screen is from before midnight.
+- Bangla digits count as 0 to 9 do in an advance's kilograms, in either language.
 - Any other amount than is allowed is refused, saying the most for that day.
 - Entering an advance doesn't test those of later days again. So 4 kg can be entered for 3 March after all that 5 March allowed, if the fisher may have 4 kg now.
 - A fisher's advances are listed by day, earliest first, and within a day in the order entered.

@@ -42,7 +42,7 @@ export mutation give(
     Tally { season_id, fisher_id, .. } = seen.value
     access.share_of(old db, staff, season_id, fisher_id) is some(share)
       and (old db).seasons.row(season_id) is some(season)
-      and typed_kg.trim().to_int() is some(kg)
+      and whole_number(typed_kg) is some(kg)
       and entitlement.advanced_kg(db, season_id, fisher_id)
         == entitlement.advanced_kg(old db, season_id, fisher_id) + kg
       and 1 <= kg <= share.balance_kg
@@ -59,7 +59,7 @@ export mutation give(
     given = entitlement.saved_advances(db, season_id, fisher_id)
     access.share_of(old db, staff, season_id, fisher_id) is some(share)
       and (old db).seasons.row(season_id) is some(season)
-      and typed_kg.trim().to_int() is some(kg)
+      and whole_number(typed_kg) is some(kg)
       and kg >= 1
       and (had_by(earlier, day) + kg) * 10
         <= earned_tenths(season.advance_rate, share.lost_days, day)
@@ -84,15 +84,17 @@ export mutation give(
   rate = season.details.advance_rate
   now_kg = may_have_now(rate, lost_days, today, advanced_kg, balance_kg)
   most_kg = may_have_for(rate, lost_days, day, saved.given, now_kg)
-  kg = typed_kg.trim().to_int() else fail wrong_amount(fisher.name, most_kg, day, today)
+  kg = whole_number(typed_kg) else fail wrong_amount(fisher.name, most_kg, day, today)
   if kg < 1 or kg > most_kg { fail wrong_amount(fisher.name, most_kg, day, today) }
   prove (advanced_kg + kg) * 10 <= earned_tenths(rate, lost_days, today)
 
+  spec given_before = saved.given
   saved.changes += 1
   saved.given.push(Advance { number: saved.changes, day, kg })
   saved.given.sort_by(advance => advance.day)  // Ties stay in the order entered.
   prove saved.given.sum(advance => advance.kg)
     == entitlement.advanced_kg(db, season_id, fisher_id) + kg
+  prove saved.given.all(advance => advance.day <= today or given_before.has(advance))
   spec given = saved.given
   db.advances.put((season_id, fisher_id), Private(fisher_id, saved))
   var what = "Advanced {kg} kg to {record.fisher_text(fisher.name, fisher.number)}"
@@ -115,6 +117,13 @@ export mutation undo(staff: Staff, edit db: State, edit tx: Tx, seen: Seen<Tally
   whose = record.fisher_text(fisher.name, fisher.number)
   what = "Undid the advance of {kg} kg to {whose} on {record.day_text(day)}"
   record.write(edit db, edit tx, what, is_now: season.text())
+}
+
+// Bangla digits count as 0 to 9 do.
+fn whole_number(typed: Str) -> Int? {
+  var plain = Text(typed.trim())
+  for value, digit in "০১২৩৪৫৬৭৮৯".chars.list() { plain = plain.replace("{digit}", "{value}") }
+  plain.to_int()
 }
 
 fn season_until_final(db: State, id: Str) -> Season {
