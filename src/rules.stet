@@ -103,8 +103,8 @@ pub State is saved_state.Stored {
 
     tx.guard_rule("advances aren't removed along with their season", only_empty_rows_go)
 
-    // Days that are cut from a season can go in another, which would pay for them again. So a change
-    // of dates never takes away days that a fisher's advances need. That's only proved too.
+    // Days that are cut from a season can go in another, which would pay for them again. So a
+    // change of dates never takes away days that a fisher's advances need. That's only proved too.
     if not tx.skips_proof {
       proved require every id: Text {
         if before.seasons.row(id) is some(was)

@@ -10,8 +10,8 @@ pub fn matches_search(text: Str, search: Str) -> Bool {
   text_search.contains(key_of(text), key_of(search))
 }
 
-// Two names have the same key if they differ only in capitals, in how their spaces were typed, or in
-// forms that Unicode counts as the same letter.
+// Two names have the same key if they differ only in capitals, in how their spaces were typed, or
+// in forms that Unicode counts as the same letter.
 fn key_of(typed: Str) -> Text { unicode.words(unicode.name_key(typed)).join(" ") }
 
 // What a table finds a fisher by. The columns below look for it in a row's field `keys`.

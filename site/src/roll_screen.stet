@@ -37,7 +37,12 @@ view RollScreen() at "/fishers" in Shell {
     data_table.column("has_account", "Account"),
   ]
   live table = data_table.table(
-    @rows, row => row.id, @columns, @query, default_sort: "number", on.query: @query = value,
+    @rows,
+    row => row.id,
+    @columns,
+    @query,
+    default_sort: "number",
+    on.query: @query = value,
   )
 
   <title>"Fishers"</title>
