@@ -1,21 +1,21 @@
-import calls { Seen }
+import calls { Edit, Seen }
 import time { Date }
 import server/access_test { Customer }
 import server/request_search
 import server/scenarios { TestClient, anonymous }
 import server/two_worlds
-import ../share/calendar { Period, in_march }
+import ../share/calendar { Period, in_march, march }
 import ../share/closing { Closure }
 import ./account { joined, signed_in }
 import ./advances { Tally }
-import ./fishers { add_fisher }
+import ./fishers { FisherDetails, add_fisher, remove_fisher }
 import ./main { play }
 import ./people { id_of, invited }
 import ./permits
 import ./rice { SheetRow }
 import ./seasons { Season, SeasonDetails }
-import ./stretches { add_stretch }
-import ./closures
+import ./stretches { StretchDetails, add_stretch, remove_stretch }
+import ./closures { Notice }
 
 // This fails if a user can see or change what's another's, or use what's only for officers. It
 // finds each export by itself. What every member is meant to see is listed as shared.
@@ -45,11 +45,8 @@ fn set_up_callers(name: Str) -> Customer {
   season_id = give_waters_and_rice(admin, name)
   admin.send(Server.rice.reopen(Seen.of(admin.send(Server.rice.sheet(season_id)).figures)))
   give_and_undo_an_advance(admin, name)
-
-  // The other seasons can't be added again, since they'd overlap themselves.
-  details = SeasonDetails { name: "Mistake", days: in_march(1, 2), stock_kg: 1 }
-  id = admin.send(Server.seasons.add(details))
-  admin.send(Server.seasons.delete(Seen.of(Season { id, details, is_final: false })))
+  correct_and_remove_a_season(admin)
+  correct_and_remove_the_rest(admin, name)
   Customer { people: [admin, user] }
 }
 
@@ -78,6 +75,48 @@ fn give_and_undo_an_advance(admin: TestClient, name: Str) {
 
   admin.send(Server.advances.give(tally(admin, id, fisher_id), "1", :chosen(day)))
   admin.send(Server.advances.undo(tally(admin, id, fisher_id), 1))
+}
+
+// The other seasons can't be added again, since they'd overlap themselves.
+fn correct_and_remove_a_season(admin: TestClient) {
+  was = SeasonDetails { name: "Mistake", days: in_march(1, 2), stock_kg: 1 }
+  id = admin.send(Server.seasons.add(was))
+  details = SeasonDetails { ..was, days: in_march(1, 1) }
+  _ = admin.send(Server.seasons.update(id, Edit.of(was, details)))
+  admin.send(Server.seasons.delete(Seen.of(Season { id, details, is_final: false })))
+}
+
+// A made-up call to change or remove a row seldom matches what's saved, so each needs an example.
+fn correct_and_remove_the_rest(admin: TestClient, name: Str) {
+  // A replay finds the closure by its place in the list, so it has to begin before any other.
+  first = Date.of(2000, 1, 1) else panic("that's a date")
+  (days, fewer_days) = (Period { first, last: march(2) }, Period { first, last: march(1) })
+  stretch = StretchDetails { name: "Creek of {name}", flows_into: none }
+  stretch_id = admin.send(Server.stretches.add(stretch))
+  renamed = StretchDetails { ..stretch, name: "Canal of {name}" }
+  _ = admin.send(Server.stretches.update(stretch_id, Edit.of(stretch, renamed)))
+
+  closure = Closure { stretch_id, reach: :upstream, days, reason: "Floods" }
+  admin.send(Server.closures.declare(closure))
+  notice = admin.send(Server.closures.list()).first() else panic("one has been declared")
+  lifted = Closure { ..closure, days: fewer_days }
+  _ = admin.send(Server.closures.update(notice.id, Edit.of(closure, lifted)))
+  admin.send(Server.closures.withdraw(Seen.of(Notice { ..notice, closure: lifted })))
+
+  fisher = FisherDetails { name: "Guest of {name}", village: "", account_id: none }
+  fisher_id = admin.send(Server.fishers.add(fisher))
+  moved = FisherDetails { ..fisher, village: "Harina" }
+  _ = admin.send(Server.fishers.update(fisher_id, Edit.of(fisher, moved)))
+
+  permit = Permit { stretch_ids: [stretch_id], days }
+  admin.send(Server.permits.issue(fisher_id, permit))
+  issued = copy admin.send(Server.permits.of_fisher(fisher_id))[0]
+  ended = Permit { ..permit, days: fewer_days }
+  _ = admin.send(Server.permits.update(fisher_id, issued.id, Edit.of(permit, ended)))
+  admin.send(Server.permits.withdraw(Seen.of(admin.send(Server.permits.of_fisher(fisher_id))[0])))
+
+  remove_fisher(admin, fisher_id)
+  remove_stretch(admin, stretch_id)
 }
 
 fn tally(admin: TestClient, season_id: Str, fisher_id: Str) -> Seen<Tally> {

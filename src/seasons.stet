@@ -58,7 +58,10 @@ export mutation update(
   earlier = if details.days == was.days { none } else { some(access.all_shares(db, staff, id)) }
   save(edit db, id, details)
   record.write(edit db, edit tx, "Changed a season", describe(was), describe(details))
-  if earlier is some(shares) { check_needed_days_stay(db, staff, id, shares, details.advance_rate) }
+  if earlier is some(shares) {
+    check_needed_days_stay(db, staff, id, shares, details.advance_rate)
+  }
+
   details
 }
 
@@ -87,7 +90,8 @@ fn save(edit db: State, id: Str, details: SeasonDetails) {
   db.seasons.put(id, SavedSeason { name, days, stock_kg, advance_rate })
 }
 
-// `earlier` has the shares from before the season's dates were changed. A refusal undoes that change.
+// `earlier` has the shares from before the season's dates were changed. A refusal undoes that
+// change.
 fn check_needed_days_stay(db: State, staff: Staff, id: Str, earlier: [Share], rate: AdvanceRate) {
   share = first_left_unearned(earlier, access.all_shares(db, staff, id), rate) else return
   fisher = access.fisher(db, staff, share.fisher_id)
