@@ -1,7 +1,7 @@
 # Notes
 
 ## Open questions
-- **Should an advance for an earlier day be allowed past what the fisher may have now?** The ticket's sum for that day leaves out their balance, and their advances of later days. Taken alone, it would let an officer get round the rate by working backwards through the days, and hand out others' rice or more than the stock. So the older rule stands, and such an advance is refused. The cost is that if Ann signs for 7 kg on the boat on 5 March, and takes all her 15 kg at the desk on 12 March before that's entered, the 7 kg can't be entered until she may have that much again.
+- **Should other changes be refused too, if they take away days that advances need?** Only a change of dates is, and it goes by the rate that's saved with it. So an officer who raises the rate or withdraws a closure, cuts the season, and then puts that back can still have the same days paid in two seasons. The record shows each step.
 
 ## Rules that must always hold
 

@@ -13,6 +13,18 @@ Open http://127.0.0.1:8081 and sign in. Draw your river, or load the sample coop
 
 The fishers' screens are also in Bangla. No native speaker has checked that, and it was tested as text but never seen in a Bangla font. The officers' screens, the mail and some rarer messages are only in English.
 
+## For officers: the limits on advances
+**An advance for an earlier day is also held to what the fisher may have now,** as well as to what they'd earned by that day. And none can be entered while the shares are final. So enter a boat's list before you hand out more, or make the shares final.
+
+**If a list comes in late and is refused,** put the books right like this. Each step is recorded.
+1. Edit the season, and raise its rate until the fisher's lost days so far cover all that they've had.
+2. Enter the advance, for the day that it was handed over.
+3. Put the rate back at once, since everyone is offered more while it's raised.
+
+Say that Ann has lost 10 days at a rate of 1.5, and has had her 15 kg, when a list shows 7 kg more on 5 March. Raise the rate to 2.2, enter the 7 kg, and go back to 1.5. No rate lets an advance be more than the fisher's balance.
+
+**A season's dates can't be changed so as to take away days that advances need.** The change is refused if it would lower a fisher's days lost there, and leave their advances above the rate times the days that remain. That goes by the rate after the change, and the refusal names the fisher.
+
 ## What's proved
 `stet prove` shows these for every input. The proofs are about the server's calls that return, and the rules that the page shares with it. They take the store's word for what its tables hold. That a valid change is accepted, and that the screens show the right thing, are only tested.
 - **Where one may fish.** A stretch is open to a fisher just when they have a permit for it that day and no closure covers it. An upstream closure covers its stretch and all those whose water reaches it, and no other stretch. A day is called all open, partly closed, lost or without a permit just when the fisher's stretches say so. "Next day to fish" is the first with an open stretch, in the year that's searched. A member is sent the whole river and every closure.

@@ -422,6 +422,23 @@ test "working backwards through the days doesn't get round the rate" {
   })
 }
 
+test "a boat's list that comes in late can be entered while the rate is raised" {
+  play(() => {
+    it = twelfth_of_march()
+    it.give(:ann, 15)
+    expect it.refusal(:ann, "7", march(5)) == "Ann may have 0 kg for 5 Mar 2027."
+    _ = it.rina.send(it.changing(2.2))
+    it.enter(:ann, 7, march(5))
+    _ = it.rina.send(it.changing(1.5))
+    expect it.balances() == [11, 67, 0]
+      and it.last_entries(3) == [
+        "Changed a season",
+        "Advanced 7 kg to Ann (roll no. 1), handed over on 5 Mar 2027",
+        "Changed a season",
+      ]
+  })
+}
+
 test "an advance for an earlier day can't take more than the balance" {
   play(() => {
     it = ban(10)
