@@ -14,11 +14,11 @@ class Client:
         self.connection = http.client.HTTPConnection("127.0.0.1", os.environ["PORT"], timeout=30)
         self.headers = {"content-type": "application/json", "origin": os.environ["URL"]}
 
-    def call(self, name, **arguments):
+    def call(self, name, status=200, **arguments):
         self.connection.request("POST", f"/_calls/{name}", json.dumps(arguments), self.headers)
         reply = self.connection.getresponse()
         body = reply.read()
-        assert reply.status == 200, (name, reply.status, body)
+        assert reply.status == status, (name, reply.status, body)
         if cookies := reply.headers.get_all("set-cookie"):
             self.headers["cookie"] = "; ".join(cookie.split(";")[0] for cookie in cookies)
         return json.loads(body)

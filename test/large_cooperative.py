@@ -1,6 +1,7 @@
 #!/usr/bin/env python3
 """Fills the built server with a large cooperative, and checks a year's shares and balances
 against a count that's made here, in exact fractions."""
+import bisect
 import random
 import time
 from datetime import date, timedelta
@@ -101,6 +102,23 @@ def checked_sheet(admin, season, days_lost, advanced, stock_kg):
     return sheet
 
 
+def cut_season(admin, season, details, losses, advanced):
+    """Cuts off as many days as the advances allow, sees that one more is refused, and undoes it."""
+
+    def left_unearned(last):
+        left = [sum(day <= last for day in days) for days in losses]
+        return [i for i, n in enumerate(left) if n < len(losses[i]) and advanced[i] > RATE * n]
+
+    fewest = bisect.bisect_left(SEASON, True, key=lambda last: not left_unearned(last)) + 1
+    too_short, shortest = (details | {"days": period(SEASON[:n])} for n in [fewest - 1, fewest])
+    refusal = admin.call("seasons/update", 400, id=season, change={"was": details, "now": too_short})
+    assert f"(roll no. {left_unearned(SEASON[fewest - 2])[0] + 1})" in str(refusal), refusal
+    began = time.monotonic()
+    admin.call("seasons/update", id=season, change={"was": details, "now": shortest})
+    print(f"A change of dates took {time.monotonic() - began:.3f} s.")
+    admin.call("seasons/update", id=season, change={"was": shortest, "now": details})
+
+
 with as_admin() as admin:
     courses = add_river(admin)
     closed = add_closures(admin, courses)
@@ -110,6 +128,7 @@ with as_admin() as admin:
     season = admin.call("seasons/add", details=details)
     sheet = checked_sheet(admin, season, days_lost, [0] * FISHERS, STOCK_KG)
     advanced = give_advances(admin, season, sheet["rows"], losses)
+    cut_season(admin, season, details, losses, advanced)
 
     # With half the stock, about half of them have had more than their share.
     halved = details | {"stock_kg": STOCK_KG // 2}
