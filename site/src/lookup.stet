@@ -35,7 +35,10 @@ pub fn unusual_words(search: Str) -> List<Text> {
 // A table searches for just what's in its box, which mustn't be rewritten while someone is typing.
 // So it's given the text in the usual form, and each unusual word that's a spelling of part of it.
 fn forms_of(text: Str, unusual: [Text]) -> Text {
-  "{unicode.nfc(text)} {unusual.filter(word => matches_search(text, word)).join(" ")}"
+  usual = unicode.nfc(text)
+  var forms = unusual.filter(word => text_search.contains(usual, unicode.nfc(word)))
+  if usual != text { forms.push(usual) }
+  forms.join(" ")
 }
 
 pub fn name_column(field: Str) -> data_table.Column {
