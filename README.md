@@ -31,11 +31,12 @@ Say that Ann has lost 10 days at a rate of 1.5, and has had her 15 kg, when a li
 - **Lost days.** Until the shares are final, a fisher's lost days are just those of the season on which they had a permit and all their stretches were closed, each counted once. Everyone on the roll then has one share, and nobody else has any.
 - **Shares.** They're whole kilograms, each less than 1 kg from its exact proportion, and they add up to the stock whenever anyone lost a day. Someone who lost no day gets nothing, and someone who lost more days never gets less. A spare kilogram goes to whoever lost most by the rounding, and in a tie to the lower roll number. The officers' sheet has everyone on the roll once, each with their own days, share, advances, balance and collection.
 - **Balances.** Advances and balances together never come to more than the stock, and add up to it exactly whenever anyone lost a day. That relies on the advances alone fitting in the stock, and on their fishers staying on the roll, which are checked on every change and not proved. No balance is negative. It's 0 for someone who lost no day, or whose advances exceed their share. If nobody's do, each balance is the share less the advances. How a shortfall is divided among the others is only tested.
-- **Giving an advance** adds the kilograms that were entered to that fisher's advances. That's at least 1, and within the three limits below. The formula for the most that they may have, now or for an earlier day, gives the most that those allow. The limits are only proved for the moment that it's entered. A withdrawn closure, a lower rate or another entry for an earlier day can leave a fisher past them.
+- **Giving an advance** adds the kilograms that were entered to that fisher's advances. Reading the typed digits as a number is only tested. The amount is at least 1, and within the three limits below. The formula for the most that they may have, now or for an earlier day, gives the most that those allow. The limits are only proved for the moment that it's entered. A withdrawn closure, a lower rate or another entry for an earlier day can leave a fisher past them.
   - It's no more than their balance.
   - All their advances come to no more than the rate times their lost days up to today.
   - Those dated up to its day come to no more than the rate times their lost days up to that day.
 - **An advance's day.** It's saved with the day that was chosen, or else today's, and the fisher's advances are then in order of day. No advance is dated after the day on which it's entered, in Bangladesh. How advances are dated makes no difference to anyone's estimated share or balance.
+- **A season's dates,** whichever call changes them. Anyone who is left with fewer lost days there has advances of no more than the new rate times the days that remain. That a refusal names the right fisher, and that other changes are accepted, are only tested.
 - **Changes,** whichever call makes them. Only officers change closures, the river, the roll, permits, seasons, advances or rice. Each such change adds to the record, and no entry is edited or removed. A closure is only saved for a stretch that exists.
 - **Final shares,** whichever call saves them. They and their balances are the estimate at the moment that they're made final, which can't be before the season's last day has ended in Bangladesh. They're never edited, and can't be reopened while any is marked as collected. No advance is given or undone while they're final. A balance is marked as collected only if it's final, is above 0 and isn't marked already, and its fisher is on the roll.
 - **A fisher's own.** A member is sent all the permits of the fisher whose account it is, and a statement for every season, with that fisher's lost days, share, advances and balance. They're sent nobody else's, and someone who isn't on the roll is sent none.
@@ -61,6 +62,9 @@ A new release also tests the rows that earlier ones saved, for the first of thos
 - That the sheet gives the formula for "may have now" the right figures, its totals and marks, and what a fisher is told they're short.
 - That Undo removes just the advance that was chosen, and that no other change alters anyone's advances.
 - That the dialog sends the right day, that a refusal says the most for that day, and that one day's advances stay in the order entered.
+- That Bangla digits count as 0 to 9 do in an advance.
+- That the Village filter and the search find a fisher however the letters and spaces were typed. Generated spellings are tried on the roll and the sheet.
+- That no name on the diagram is covered or cut off, and that each stretch shows some water. Generated rivers and names are measured in Chromium, at 320, 360, 390 and 900 pixels.
 - That an officer's bar and screens fit a tablet, at six widths from 700 to 1,024 pixels.
 - That data from before there were advances still opens, on the built server.
 - Signing in, who counts as an officer, and that a member can't call what's only for officers.
@@ -68,7 +72,7 @@ A new release also tests the rows that earlier ones saved, for the first of thos
 - That roll numbers are never given twice, who is listed as having nowhere to fish, and that the record's entries say the right things and tell namesakes apart.
 - That officers are shown an account's confirmed address before its name. The proofs take it on trust that the right account was linked.
 - Screens that are out of date, officers who act at once, lost replies and restarts. That includes Undo and Reopen taking back only what the officer saw, and refusing a handover or Make final from a screen that has missed an advance.
-- A cooperative of 2,000 fishers, on the built server. Working out a year's shares for it takes about 60 ms, and is done afresh for each advance, and for each screen that shows an estimate, after every save. An officer's open sheet is also worked out every 2 seconds, since it depends on the day. In one trial, 200 such calls at once took 1.6 s in all.
+- A cooperative of 2,000 fishers, on the built server. Working out a year's shares for it takes about 60 ms, and is done afresh for each advance, twice for a change of a season's dates, and for each screen that shows an estimate, after every save. An officer's open sheet is also worked out every 2 seconds, since it depends on the day. In one trial, 200 such calls at once took 1.6 s in all.
 
 To run them all, use `stet prove --thorough` and `stet test --thorough --scripts`. The scripts need Python 3 and Chromium.
 
