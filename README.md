@@ -9,7 +9,7 @@ It's written in Stet, and needs Node 22.15 or later.
 
     ADMIN_EMAIL=you@example.com ADMIN_PASSWORD=… stet run --watch
 
-Open http://127.0.0.1:8081 and sign in. Draw your river, or load the sample cooperative to look around. The admin makes officers under Fishers, Accounts. A fisher joins with a code that's mailed to them, which `stet run` prints, and an officer then links their account to their name on the roll. To have officers invite everyone instead, set `anyone_may_join` to false in share/joining.stet. Any admin can demote or disable another.
+Open http://127.0.0.1:8081 and sign in. Draw your river, or load the sample cooperative to look around, which only an admin can do, and only while there are no stretches, fishers or seasons. A fisher needs no account to be on the roll or to get rice. The admin makes officers under Fishers, Accounts. A fisher joins with a code that's mailed to them, which `stet run` prints, and an officer then links their account to their name on the roll. To have officers invite everyone instead, set `anyone_may_join` to false in share/joining.stet. Any admin can demote or disable another.
 
 The fishers' screens are also in Bangla. No native speaker has checked that, and it was tested as text but never seen in a Bangla font. The officers' screens, the mail and some rarer messages are only in English.
 
@@ -24,6 +24,8 @@ The fishers' screens are also in Bangla. No native speaker has checked that, and
 Say that Ann has lost 10 days at a rate of 1.5, and has had her 15 kg, when a list shows 7 kg more on 5 March. Raise the rate to 2.2, enter the 7 kg, and go back to 1.5. No rate lets an advance be more than the fisher's balance.
 
 **A season's dates can't be changed so as to take away days that advances need.** The change is refused if it would lower a fisher's days lost there, and leave their advances above the rate times the days that remain. That goes by the rate after the change, and the refusal names the fisher.
+
+**No other change is refused for that reason,** since a mistaken closure has to be withdrawn whatever was advanced. So an officer can withdraw a closure or raise the rate, cut those days from the season, and then put the closure or the rate back. If the days then go in another season, they're paid for twice. The record shows each step.
 
 ## What's proved
 `stet prove` shows these for every input. The proofs are about the server's calls that return, and the rules that the page shares with it. They take the store's word for what its tables hold. That a valid change is accepted, and that the screens show the right thing, are only tested.
