@@ -1,5 +1,10 @@
 // Scenes begin on March 1, 2027.
-pub fn march(day: Int) -> Date { Date.of(2027, 3, day) else panic("March has no such day") }
+pub fn day_of_2027(month: Int, day: Int) -> Date {
+  Date.of(2027, month, day) else panic("2027 has no such day")
+}
+
+pub fn march(day: Int) -> Date { day_of_2027(3, day) }
+pub fn april(day: Int) -> Date { day_of_2027(4, day) }
 
 pub fn in_march(first: Int, last: Int) -> Period {
   Period { first: march(first), last: march(last) }

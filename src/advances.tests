@@ -3,123 +3,20 @@ import tasks
 import test_tabs { BrowserTab, css }
 import time { Date }
 import server/scenarios { TestClient, becomes_true, kill, move_clock, start, wait }
-import ../share/advance { AdvanceRate }
-import ../share/calendar { Period, in_march, march }
+import ../share/calendar { Period, april, day_of_2027, in_march, march }
 import ../share/closing { Closure, closure }
-import ../share/waters { Permit }
 import ./account { signed_in }
 import ./closures
+import ./cooperative {
+  Ban, Who, ban, before_any_closure, favoured_by_rounding, late_closure, twelfth_of_march,
+  wait_days,
+}
 import ./fishers { add_fisher, enrolled, remove_fisher }
 import ./main { play }
-import ./permits
-import ./relief { Kilograms }
 import ./rice { Sheet, column }
 import ./seasons { SeasonDetails }
-import ./stretches { add_stretch, officer }
 
 with scenarios
-
-pub type Who = ann | bo | chitra | dipa
-
-// The lists are in roll order.
-pub data Ban {
-  rina: TestClient,
-  ann: TestClient,
-  fisher_ids: List<Text>,
-  stretch_ids: List<Text>,
-  season_id: Text,
-}
-
-// Each fisher has a stretch to themselves. The season is all of March, and today is March 5.
-pub fn before_any_closure(rate: AdvanceRate, stock_kg: Kilograms, others: [Text]) -> Ban {
-  rina = officer()
-  (ann, ann_id) = enrolled(rina, "Ann")
-  fisher_ids = [ann_id] + others.map(name => add_fisher(rina, name))
-  stretch_ids = List.filled_by(fisher_ids.size, i => add_stretch(rina, "Stretch {i + 1}", none))
-  year = Period { first: day_of_2027(1, 1), last: day_of_2027(12, 31) }
-  for i, id in fisher_ids {
-    rina.send(Server.permits.issue(id, Permit { stretch_ids: [stretch_ids[i]], days: year }))
-  }
-
-  season = SeasonDetails { name: "March", days: in_march(1, 31), stock_kg, advance_rate: rate }
-  season_id = rina.send(Server.seasons.add(season))
-  wait_days(4)
-  Ban { rina, ann, fisher_ids, stretch_ids, season_id }
-}
-
-// Ann loses March 1 to 10, Bo 1 to 20, and Chitra nothing. So 100 kg divide as 33, 67 and 0.
-pub fn ban(rate: AdvanceRate) -> Ban {
-  it = before_any_closure(rate, 100, ["Bo", "Chitra"])
-  it.close(:ann, 1, 10)
-  it.close(:bo, 1, 20)
-  it
-}
-
-fn day_of_2027(month: Int, day: Int) -> Date {
-  Date.of(2027, month, day) else panic("that's a date")
-}
-
-pub fn wait_days(days: Int) { wait(24h * days) }
-
-// A session lasts 30 days, and so has ended by April.
-pub fn Ban.wait_until_april(edit self) {
-  while @rina.send(Server.closures.today()).day < 28 { wait_days(1) }
-  (@rina, @ann) = (signed_in("rina"), signed_in("Ann"))
-  wait_days(4)
-}
-
-pub fn Ban.close(self, who: Who, first: Int, last: Int) {
-  @rina.send(Server.closures.declare(closure(@stretch_ids[Int(who)], :one_stretch, first, last)))
-}
-
-pub fn Ban.sheet(self) -> Sheet { @rina.send(Server.rice.sheet(@season_id)) }
-
-fn Ban.shares(self) -> List<Int> { @sheet().rows.map(row => row.kg) }
-pub fn Ban.advanced(self) -> List<Int> { @sheet().rows.map(row => row.advanced_kg) }
-fn Ban.balances(self) -> List<Int> { @sheet().rows.map(row => row.balance_kg) }
-fn Ban.may_have(self) -> List<Int> { @sheet().rows.map(row => row.may_have_kg) }
-
-fn Ban.history(self, who: Who) -> History {
-  @rina.send(Server.advances.history(@season_id, @fisher_ids[Int(who)]))
-}
-
-pub fn Ban.giving(self, who: Who, typed_kg: Str, day: HandoverDay = :today) -> ExportCall<()> {
-  Server.advances.give(Seen.of(@history(who).tally), typed_kg, day)
-}
-
-pub fn Ban.give(self, who: Who, kg: Int) { @rina.send(@giving(who, "{kg}")) }
-
-pub fn Ban.undoing(self, who: Who, position: Int) -> ExportCall<()> {
-  History { tally, given } = @history(who)
-  Server.advances.undo(Seen.of(tally), given[position].number)
-}
-
-pub fn Ban.finishing(self) -> ExportCall<()> { Server.rice.make_final(Seen.of(@sheet().figures)) }
-fn Ban.reopening(self) -> ExportCall<()> { Server.rice.reopen(Seen.of(@sheet().figures)) }
-
-pub fn Ban.collecting(self, who: Who) -> ExportCall<()> {
-  Server.rice.mark_collected(@season_id, Seen.of(@sheet().rows[Int(who)]))
-}
-
-pub fn Ban.changing(
-  self,
-  rate: AdvanceRate,
-  stock_kg: Kilograms = 100,
-  days: Period? = none,
-) -> ExportCall<SeasonDetails> {
-  was = @sheet().figures.season.details
-  Server.seasons.update(@season_id, Edit.of(was, SeasonDetails {
-    ..was,
-    days: days else was.days,
-    stock_kg,
-    advance_rate: rate,
-  }))
-}
-
-// Oldest first.
-fn Ban.last_entries(self, count: Int) -> List<Text> {
-  @rina.send(Server.record.page(none)).lines[..count].map(line => line.what).reversed()
-}
 
 test "advances through a season, and settling up" {
   play(() => {
@@ -181,16 +78,6 @@ test "a day counts towards an advance from midnight in Bangladesh" {
   })
 }
 
-// Ann has had all of her share when Chitra's closure is entered.
-pub fn late_closure(bo_takes: Int) -> Ban {
-  it = ban(10)
-  expect it.may_have() == [33, 50, 0]
-  it.give(:ann, 33)
-  it.give(:bo, bo_takes)
-  it.close(:chitra, 2, 31)
-  it
-}
-
 test "after a late closure, what one fisher has had over their share comes out of the others'" {
   play(() => {
     var it = late_closure(bo_takes: 20)
@@ -212,15 +99,6 @@ test "after a late closure, what one fisher has had over their share comes out o
 
 test "fishers are set aside in turn" {
   play(() => { expect late_closure(bo_takes: 30).balances() == [0, 0, 37] })
-}
-
-// The shares are 11, 9, 0 and 8, and Dipa has had 11.
-pub fn favoured_by_rounding() -> Ban {
-  it = before_any_closure(10, 28, ["Bo", "Chitra", "Dipa"])
-  it.close(:dipa, 1, 14)
-  it.give(:dipa, 11)
-  for (who, last) in [(Who.ann, 20), (:bo, 16), (:chitra, 1)] { it.close(who, 1, last) }
-  it
 }
 
 test "a fisher whose share is 0 can collect a kilogram that the rounding gives them" {
@@ -277,15 +155,6 @@ test "an advance holds the stock, its season and its fisher in place until it's 
   })
 }
 
-pub fn Ban.withdraw_closures_and_anns_permit(self) {
-  for notice in @rina.send(Server.closures.list()) {
-    @rina.send(Server.closures.withdraw(Seen.of(notice)))
-  }
-
-  issued = copy @rina.send(Server.permits.of_fisher(@fisher_ids[0]))[0]
-  @rina.send(Server.permits.withdraw(Seen.of(issued)))
-}
-
 test "an advance in one season has no bearing on another" {
   play(() => {
     it = ban(10)
@@ -306,32 +175,6 @@ test "an advance in one season has no bearing on another" {
 }
 
 // ## Advances that are entered late
-
-// Ann, Bo and Chitra may have 15, 18 and 0 kg.
-pub fn twelfth_of_march() -> Ban {
-  it = ban(1.5)
-  wait_days(7)
-  it
-}
-
-pub fn Ban.enter(self, who: Who, kg: Int, day: Date) {
-  @rina.send(@giving(who, "{kg}", :chosen(day)))
-}
-
-fn Ban.refusal(self, who: Who, typed_kg: Str, day: Date) -> Text {
-  before = @sheet()
-  @rina.send(@giving(who, typed_kg, :chosen(day))) catch refusal {
-    expect refusal.kind is :invalid and @sheet() == before
-    return refusal.message
-  }
-
-  "It was accepted."
-}
-
-// Each advance's kilograms, and its day of the month.
-fn Ban.listed(self, who: Who) -> List<(Int, Int)> {
-  @history(who).given.map(given => (given.kg, Int(given.day.day)))
-}
 
 test "the most for an earlier day is what had been earned by then and not yet had" {
   play(() => {
@@ -540,19 +383,6 @@ test "Make final, Reopen and Hand over are refused from a screen that has missed
   })
 }
 
-// Rina makes one call as the admin makes the other, and just one of them gets through.
-fn Ban.race<T: Owned>(self, one: ExportCall<()>, other: ExportCall<T>, check: fn(Bool)) {
-  admin = signed_in("admin")
-  simulate(only: [], () => {
-    statuses = tasks.map_index(2, i => {
-      if i == 0 { @rina.post_call(one).status() } else { admin.post_call(other).status() }
-    })
-
-    expect statuses.count(status => status == 200) == 1 and statuses.all(status => status < 500)
-    check(statuses[0] == 200)
-  })
-}
-
 test "of two officers who advance to one fisher at once, just one does" {
   play(() => {
     it = ban(1.5)
@@ -574,8 +404,6 @@ test "if one officer gives an advance as another makes the shares final, just on
 }
 
 // ## Changing a season's dates
-
-fn april(day: Int) -> Date { day_of_2027(4, day) }
 
 fn march_1_to(last: Date) -> Period { Period { first: march(1), last } }
 
@@ -678,8 +506,6 @@ test "if one officer gives an advance as another cuts off its days, just one of 
 }
 
 // ## The officers' sheet
-
-fn Ban.open_sheet(self) -> BrowserTab { @rina.open_tab("/rice/{@season_id}") }
 
 // The rice that's been handed out, and the rice that's still in store.
 fn totals(tab: BrowserTab) -> List<Text> { tab.texts(css(".stats dd"))[1..3].list() }

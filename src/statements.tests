@@ -5,7 +5,8 @@ import server/two_worlds
 import ../share/calendar { in_march }
 import ../share/waters { permit }
 import ./account { joined }
-import ./advances { Ban, Tally, ban, favoured_by_rounding, late_closure, wait_days }
+import ./advances { Tally }
+import ./cooperative { Ban, ban, favoured_by_rounding, late_closure, wait_days }
 import ./fishers { FisherDetails, add_fisher, enrolled }
 import ./main { play }
 import ./permits
