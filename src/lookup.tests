@@ -9,7 +9,8 @@ import ./fishers { FisherDetails, add_fisher, remove_fisher }
 import ./main { play }
 import ./people
 import ./permits
-import ./rice { column }
+import ./reading { column }
+import ./rice
 import ./seasons { add_season }
 import ./stretches { add_stretch, officer }
 

@@ -1,6 +1,6 @@
 import calls { Edit }
 import tasks
-import test_tabs { BrowserTab, css }
+import test_tabs { css }
 import server/scenarios { TestClient, becomes_true, kill, start, wait }
 import ./account { signed_in }
 import ../share/closing { closure }
@@ -8,6 +8,7 @@ import ../share/waters { permit }
 import ./fishers { add_fisher, enrolled, remove_fisher }
 import ./main { play }
 import ./permits
+import ./reading { column }
 import ./record
 import ./seasons { SeasonDetails, add_season }
 import ./stretches { RiverIds, add_river, officer }
@@ -61,10 +62,6 @@ fn Spring.undoing(self, row: Int) -> calls.ExportCall<()> {
 }
 
 fn Spring.reopening(self) -> calls.ExportCall<()> { Server.rice.reopen(Seen.of(@sheet().figures)) }
-
-pub fn column(tab: BrowserTab, number: Int) -> List<Text> {
-  tab.texts(css("tbody td:nth-child({number})"))
-}
 
 test "an officer sees each fisher's days and rice, and they follow a new closure" with test_tabs {
   play(() => {

@@ -1,7 +1,10 @@
 import test_tabs { css }
+import time { Date }
 import server/scenarios { TestClient }
-import ../share/calendar { in_march }
+import ../share/calendar { april, in_march, march }
+import ../share/closing { Closure, closure }
 import ./closures { type_days }
+import ./cooperative { Ban, before_any_closure, wait_days }
 import ./main { play }
 import ./record
 import ./stretches { officer }
@@ -88,5 +91,97 @@ test "the server takes only a rate from 0 to 100, with one decimal at most" {
       details = "\{\"name\":\"Spring\",\"days\":{days},\"stock_kg\":100,\"advance_rate\":{rate}}"
       expect rina.post("/_calls/seasons/add", "\{\"details\":{details}}").status() == status
     }
+  })
+}
+
+// ## Changing a season's dates after advances
+
+fn march_1_to(last: Date) -> Period { Period { first: march(1), last } }
+
+// It has 200 kg and a rate of 2. Ann loses April 1 to 10, and Bo those days and March 1 to 10.
+// Today is April 10.
+fn march_and_april() -> Ban {
+  var it = before_any_closure(2, 200, ["Bo"])
+  _ = it.rina.send(it.changing(2, 200, days: march_1_to(april(30))))
+  it.close(:bo, 1, 10)
+  days = Period { first: april(1), last: april(10) }
+  for id in it.stretch_ids {
+    it.rina.send(Server.closures.declare(Closure { ..closure(id, :one_stretch, 1, 10), days }))
+  }
+
+  it.wait_until_april()
+  wait_days(9)
+  expect it.rina.send(Server.closures.today()) == april(10) and it.shares() == [67, 133]
+  it
+}
+
+test "a season can't be cut back so far that its days no longer earn an advance" {
+  play(() => {
+    it = march_and_april()
+    it.give(:ann, 20)
+    (sheet, entries) = (it.sheet(), it.rina.send(Server.record.page(none)))
+    for cut in [
+      it.changing(2, 100, days: in_march(1, 31)),
+      it.changing(2, 200, days: march_1_to(april(9))),
+    ] {
+      expect it.rina.send(cut) fails e and e.message.starts_with("Ann (roll no. 1) ")
+    }
+
+    expect it.sheet() == sheet and it.rina.send(Server.record.page(none)) == entries
+    expect sheet.figures.season.details.stock_kg == 200 and it.balances() == [47, 133]
+  })
+}
+
+test "a season's dates can change if whoever loses days by it keeps enough" {
+  play(() => {
+    it = march_and_april()
+    it.give(:ann, 20)
+    _ = it.rina.send(it.changing(2, 200, days: Period { first: april(1), last: april(10) }))
+    expect it.balances() == [80, 100]
+
+    // Ann is then past the rate, but not because of the dates.
+    _ = it.rina.send(it.changing(1, 200))
+    _ = it.rina.send(it.changing(1, 200, days: Period { first: april(1), last: april(30) }))
+    expect it.sheet().figures.season.details.days.last == april(30)
+  })
+}
+
+test "a cut may leave just the days that a fisher's advances need" {
+  play(() => {
+    it = march_and_april()
+    cut = it.changing(2, 100, days: in_march(1, 31))
+    it.give(:bo, 20)
+    it.give(:bo, 1)
+    expect it.rina.send(cut) fails e and e.message.starts_with("Bo (roll no. 2) ")
+    it.rina.send(it.undoing(:bo, 1))
+    _ = it.rina.send(cut)
+    expect it.balances() == [0, 80]
+  })
+}
+
+test "a cut is judged by the rate that's saved with it" {
+  play(() => {
+    it = march_and_april()
+    it.give(:ann, 18)
+    expect it.rina.send(it.changing(1.9, 200, days: march_1_to(april(9)))) fails e
+      and e.message.contains("only 17 kg")
+    _ = it.rina.send(it.changing(3.6, 200, days: march_1_to(april(5))))
+  })
+}
+
+test "the form names the first on the roll whose advances a cut would leave unearned"
+    with test_tabs {
+  play(() => {
+    it = march_and_april()
+    it.give(:bo, 40)
+    it.give(:ann, 20)
+    tab = it.open_sheet()
+    tab.click("Edit")
+    tab.type("Last day", "2027-04-09")
+    tab.click("Save")
+    expect tab.has_text(
+      css("dialog form"),
+      "Ann (roll no. 1) has been advanced 20 kg, but with those dates their lost days would earn only 18 kg.",
+    )
   })
 }

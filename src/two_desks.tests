@@ -1,0 +1,110 @@
+// Two officers at work on the same rice, from a screen that's behind or at the same moment.
+import calls { ExportCall }
+import server/scenarios
+import ../share/calendar { in_march, march }
+import ./account { signed_in }
+import ./cooperative { Ban, ban, twelfth_of_march }
+import ./main { play }
+
+with scenarios
+
+fn Ban.expect_stale(self, press: ExportCall<()>) {
+  before = @sheet()
+  expect signed_in("admin").send(press) fails e and e.message.contains("changed")
+  expect @sheet() == before
+}
+
+test "a handover from a screen that's behind is refused only if that fisher's advances changed" {
+  play(() => {
+    it = ban(1.5)
+    (to_ann, to_bo) = (it.giving(:ann, "3"), it.giving(:bo, "7"))
+    it.give(:ann, 3)
+    it.close(:chitra, 30, 31)
+    it.expect_stale(to_ann)
+    signed_in("admin").send(to_bo)
+    expect it.may_have() == [4, 0, 0]
+
+    it.rina.send(it.undoing(:ann, 0))
+    it.expect_stale(to_ann)
+  })
+}
+
+test "a second desk that has missed an advance for one day can't enter one for another" {
+  play(() => {
+    it = twelfth_of_march()
+    unaware = it.giving(:ann, "3", :chosen(march(8)))
+    it.enter(:ann, 3, march(5))
+    expect signed_in("admin").send(unaware) fails e
+      and e.message.starts_with("Ann's advances have changed")
+    expect it.listed(:ann) == [(3, 5)]
+  })
+}
+
+test "a late Undo leaves a newer advance alone" {
+  play(() => {
+    it = ban(1.5)
+    it.give(:ann, 3)
+    undoing = it.undoing(:ann, 0)
+    it.rina.send(undoing)
+    it.give(:ann, 3)
+    it.expect_stale(undoing)
+
+    // The advance that this one means is still there, but another has been given since.
+    unaware = it.undoing(:ann, 0)
+    it.give(:ann, 1)
+    it.expect_stale(unaware)
+  })
+}
+
+test "Make final, Reopen and Hand over are refused from a screen that has missed an advance" {
+  play(() => {
+    var it = ban(1.5)
+    it.give(:ann, 3)
+    it.wait_until_april()
+    finishing = it.finishing()
+    it.give(:bo, 1)
+    it.expect_stale(finishing)
+
+    // Ann's advances come to the same afterwards.
+    it.rina.send(it.finishing())
+    (reopening, collecting) = (it.reopening(), it.collecting(:ann))
+    it.rina.send(reopening)
+    unaware = it.finishing()
+    it.rina.send(it.undoing(:ann, 0))
+    it.give(:ann, 3)
+    it.expect_stale(unaware)
+    it.rina.send(it.finishing())
+    it.expect_stale(reopening)
+    it.expect_stale(collecting)
+  })
+}
+
+test "of two officers who advance to one fisher at once, just one does" {
+  play(() => {
+    it = ban(1.5)
+    it.race(it.giving(:ann, "3"), it.giving(:ann, "4"), rina_won => {
+      expect it.advanced() == [if rina_won { 3 } else { 4 }, 0, 0]
+    })
+  })
+}
+
+test "if one officer gives an advance as another makes the shares final, just one of them succeeds" {
+  play(() => {
+    var it = ban(1.5)
+    it.wait_until_april()
+    it.race(it.giving(:ann, "3"), it.finishing(), rina_won => {
+      expect it.sheet().figures.season.is_final != rina_won
+      expect it.balances() == [if rina_won { 30 } else { 33 }, 67, 0]
+    })
+  })
+}
+
+test "if one officer gives an advance as another cuts off its days, just one of them succeeds" {
+  play(() => {
+    it = ban(1.5)
+    it.race(it.giving(:ann, "7"), it.changing(1.5, days: in_march(11, 31)), rina_won => {
+      ann = copy it.sheet().rows[0]
+      expect (ann.advanced_kg, ann.days_lost) == if rina_won { (7, 10) } else { (0, 0) }
+    })
+  })
+}
