@@ -14,6 +14,7 @@ import ./people { id_of, invited }
 import ./permits
 import ./rice { SheetRow }
 import ./seasons { Season, SeasonDetails }
+import ./sheet_calls { making_final, reopening, sheet_of }
 import ./stretches { StretchDetails, add_stretch, remove_stretch }
 import ./closures { Notice }
 
@@ -43,7 +44,7 @@ test "no call is left without a proper refusal" (seed: FewSeeds) with scenarios 
 fn set_up_callers(name: Str) -> Customer {
   (user, admin) = (joined(name), signed_in("admin"))
   season_id = give_waters_and_rice(admin, name)
-  admin.send(Server.rice.reopen(Seen.of(admin.send(Server.rice.sheet(season_id)).figures)))
+  admin.send(reopening(sheet_of(admin, season_id)))
   give_and_undo_an_advance(admin, name)
   correct_and_remove_a_season(admin)
   correct_and_remove_the_rest(admin, name)
@@ -197,9 +198,9 @@ fn give_waters_and_rice(admin: TestClient, name: Str) -> Text {
   }
 
   admin.send(Server.advances.undo(tally(admin, id, fisher_id), 1))
-  finishing = Server.rice.make_final(Seen.of(admin.send(Server.rice.sheet(id)).figures))
+  finishing = making_final(sheet_of(admin, id))
   admin.send(finishing)
-  admin.send(Server.rice.reopen(Seen.of(admin.send(Server.rice.sheet(id)).figures)))
+  admin.send(reopening(sheet_of(admin, id)))
   admin.send(finishing)
   admin.send(Server.rice.mark_collected(id, Seen.of(last_row(admin, id))))
   admin.send(Server.rice.unmark_collected(id, Seen.of(last_row(admin, id))))
@@ -207,7 +208,7 @@ fn give_waters_and_rice(admin: TestClient, name: Str) -> Text {
 }
 
 fn last_row(admin: TestClient, season_id: Str) -> SheetRow {
-  admin.send(Server.rice.sheet(season_id)).rows.last() else panic("a fisher has been added")
+  sheet_of(admin, season_id).rows.last() else panic("a fisher has been added")
 }
 
 // Every fisher has a statement for every season. So both users' seasons are there from the start,

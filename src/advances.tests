@@ -6,8 +6,8 @@ import ./closures
 import ./cooperative { Who, ban, favoured_by_rounding, late_closure, twelfth_of_march, wait_days }
 import ./fishers { remove_fisher }
 import ./main { play }
-import ./rice
 import ./seasons { SeasonDetails }
+import ./sheet_calls { reopening, sheet_of }
 
 with scenarios
 
@@ -32,7 +32,7 @@ test "advances through a season, and settling up" {
     it.give(:bo, 18)
 
     it.wait_until_april()
-    it.rina.send(it.finishing())
+    it.make_final()
     expect it.shares() == [33, 67, 0]
       and it.balances() == [18, 49, 0]
       and it.may_have() == [0, 0, 0]
@@ -40,18 +40,18 @@ test "advances through a season, and settling up" {
       expect it.rina.send(late) fails e and e.message.contains("These shares are final")
     }
 
-    it.rina.send(it.reopening())
+    it.rina.send(reopening(it.sheet()))
     kill()
     start([])
     expect it.history(:ann).given.map(given => (Int(given.day.day), given.kg))
       == [(5, 4), (5, 3), (12, 8)]
     expect it.advanced() == [15, 18, 0]
-    it.rina.send(it.finishing())
+    it.make_final()
     it.rina.send(it.collecting(:ann))
     it.rina.send(it.collecting(:bo))
     expect it.last_entries(2)
       == ["Handed 18 kg to Ann (roll no. 1)", "Handed 49 kg to Bo (roll no. 2)"]
-    expect it.rina.send(it.reopening()) fails e and e.message.contains("has been collected")
+    expect it.rina.send(reopening(it.sheet())) fails e and e.message.contains("has been collected")
   })
 }
 
@@ -80,7 +80,7 @@ test "after a late closure, what one fisher has had over their share comes out o
     expect it.balances() == [0, 7, 0]
 
     it.wait_until_april()
-    it.rina.send(it.finishing())
+    it.make_final()
     for who in [Who.ann, :chitra] {
       expect it.rina.send(it.collecting(who)) fails e and e.message.ends_with("no rice to collect.")
     }
@@ -99,7 +99,7 @@ test "a fisher whose share is 0 can collect a kilogram that the rounding gives t
     var it = favoured_by_rounding()
     expect it.shares() == [11, 9, 0, 8] and it.balances() == [9, 7, 1, 0]
     it.wait_until_april()
-    it.rina.send(it.finishing())
+    it.make_final()
     it.rina.send(it.collecting(:chitra))
     expect it.last_entries(1) == ["Handed 1 kg to Chitra (roll no. 3)"]
   })
@@ -160,7 +160,7 @@ test "an advance in one season has no bearing on another" {
       stock_kg: 5,
     })))
 
-    sheet = it.rina.send(Server.rice.sheet(id))
+    sheet = sheet_of(it.rina, id)
     expect sheet.rows.all(row => row.advanced_kg == 0)
     it.rina.send(Server.seasons.delete(Seen.of(sheet.figures.season)))
     expect it.advanced() == [33, 0, 0]
@@ -242,7 +242,7 @@ test "after the season, an advance can be entered for one of its days until the 
     wait_days(1)
     expect it.rina.send(Server.closures.today()) == day_of_2027(4, 2)
     it.enter(:bo, 30, march(20))
-    it.rina.send(it.finishing())
+    it.make_final()
     expect it.balances() == [33, 37, 0]
     expect it.refusal(:ann, "1", march(5)).contains("These shares are final")
   })

@@ -17,6 +17,7 @@ import ./record
 import ./relief { Kilograms }
 import ./rice { Sheet }
 import ./seasons { SeasonDetails }
+import ./sheet_calls { making_final, sheet_of }
 import ./stretches { add_stretch, officer }
 
 pub type Who = ann | bo | chitra | dipa
@@ -87,6 +88,9 @@ pub fn favoured_by_rounding() -> Ban {
 
 pub fn wait_days(days: Int) { wait(24h * days) }
 
+// Scenes begin on March 1, so a season that ends by March 10 is over after this.
+pub fn wait_past_march_10() { wait_days(10) }
+
 // A session lasts 30 days, and so has ended by April.
 pub fn Ban.wait_until_april(edit self) {
   while @rina.send(Server.closures.today()).day < 28 { wait_days(1) }
@@ -96,7 +100,7 @@ pub fn Ban.wait_until_april(edit self) {
 
 // ## What Rina sees
 
-pub fn Ban.sheet(self) -> Sheet { @rina.send(Server.rice.sheet(@season_id)) }
+pub fn Ban.sheet(self) -> Sheet { sheet_of(@rina, @season_id) }
 
 pub fn Ban.open_sheet(self) -> BrowserTab { @rina.open_tab("/rice/{@season_id}") }
 
@@ -133,10 +137,6 @@ pub fn Ban.undoing(self, who: Who, position: Int) -> ExportCall<()> {
   Server.advances.undo(Seen.of(tally), given[position].number)
 }
 
-pub fn Ban.finishing(self) -> ExportCall<()> { Server.rice.make_final(Seen.of(@sheet().figures)) }
-
-pub fn Ban.reopening(self) -> ExportCall<()> { Server.rice.reopen(Seen.of(@sheet().figures)) }
-
 pub fn Ban.collecting(self, who: Who) -> ExportCall<()> {
   Server.rice.mark_collected(@season_id, Seen.of(@sheet().rows[Int(who)]))
 }
@@ -172,6 +172,8 @@ pub fn Ban.withdraw_closures_and_anns_permit(self) {
 }
 
 pub fn Ban.give(self, who: Who, kg: Int) { @rina.send(@giving(who, "{kg}")) }
+
+pub fn Ban.make_final(self) { @rina.send(making_final(@sheet())) }
 
 pub fn Ban.enter(self, who: Who, kg: Int, day: Date) {
   @rina.send(@giving(who, "{kg}", :chosen(day)))

@@ -1,7 +1,7 @@
 // Runs generated work on the real server and on a plain model of NOTES.md, and compares them after
 // each step. The proofs would allow a server that refused everything, and this doesn't.
 import calls { Edit, Seen }
-import server/scenarios { TestClient, kill, start, wait }
+import server/scenarios { TestClient, kill, start }
 import ../share/advance { Tenths }
 import ../share/calendar { in_march, march }
 import ../share/closing { closure }
@@ -9,11 +9,13 @@ import ../share/waters { permit }
 import ./advances
 import ./balances { Holder, plain_balances }
 import ./closures
+import ./cooperative { wait_past_march_10 }
 import ./fishers { add_fisher, enrolled }
 import ./main { play }
 import ./permits
 import ./rice
 import ./seasons { SeasonDetails }
+import ./sheet_calls { making_final, reopening, sheet_of }
 import ./statements
 import ./stretches { StretchDetails, add_river, officer }
 
@@ -223,7 +225,7 @@ fn open_office() -> Office {
   }
 
   season_id = rina.send(Server.seasons.add(season))
-  wait(240h)
+  wait_past_march_10()
   Office {
     rina,
     ann,
@@ -235,7 +237,7 @@ fn open_office() -> Office {
 
 // Fails if the server refuses the step. An officer has no button for a row that's gone.
 fn Office.apply(self, step: Step) {
-  sheet = @rina.send(Server.rice.sheet(@season_id))
+  sheet = sheet_of(@rina, @season_id)
   match step {
     :issue(who, span) => {
       given = permit([@waters[Int(span.water)]], span.first(), span.last())
@@ -277,8 +279,8 @@ fn Office.apply(self, step: Step) {
         @rina.send(Server.fishers.list()).first_where(it => it.id == @fishers[Int(who)]) else return
       @rina.send(Server.fishers.remove(Seen.of(fisher)))
     }
-    :make_final => @rina.send(Server.rice.make_final(Seen.of(sheet.figures)))
-    :reopen => @rina.send(Server.rice.reopen(Seen.of(sheet.figures)))
+    :make_final => @rina.send(making_final(sheet))
+    :reopen => @rina.send(reopening(sheet))
     :collect(who) | :undo(who) => {
       row = sheet.rows.first_where(it => it.fisher_id == @fishers[Int(who)]) else return
       if step is :collect(_) {
@@ -332,7 +334,7 @@ fn Office.accepts(self, step: Step) -> Bool {
 }
 
 fn Office.expect_to_match(self, model: Model) {
-  rows = @rina.send(Server.rice.sheet(@season_id)).rows
+  rows = sheet_of(@rina, @season_id).rows
   expect rows.map(row => (row.fisher_id, row.days_lost, row.kg, row.collected_on is not none))
     == model.roll.map(
       who => (

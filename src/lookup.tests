@@ -1,17 +1,17 @@
 // Finding fishers on the roll and on a season's sheet.
-import calls { Seen }
 import test_tabs { BrowserTab, css }
 import server/scenarios { TestClient, wait }
 import ../share/closing { closure }
 import ../share/waters { permit }
 import ./closures
+import ./cooperative { wait_past_march_10 }
 import ./fishers { FisherDetails, add_fisher, remove_fisher }
 import ./main { play }
 import ./people
 import ./permits
 import ./reading { column }
-import ./rice
 import ./seasons { add_season }
+import ./sheet_calls { making_final, sheet_of }
 import ./stretches { add_stretch, officer }
 
 with scenarios
@@ -56,8 +56,8 @@ fn settle_for_villagers(rina: TestClient) -> Text {
   }
 
   id = add_season(rina, 1, 10, 60)
-  wait(240h)
-  rina.send(Server.rice.make_final(Seen.of(rina.send(Server.rice.sheet(id)).figures)))
+  wait_past_march_10()
+  rina.send(making_final(sheet_of(rina, id)))
   "/rice/{id}"
 }
 

@@ -6,12 +6,14 @@ import ../share/closing { Closure, closure }
 import ../share/waters { permit }
 import ./account { join_as_eve, signed_in }
 import ./closures
+import ./cooperative { wait_past_march_10 }
 import ./fishers { FisherDetails, add_fisher, remove_fisher }
 import ./main { play }
 import ./people { id_of }
 import ./permits
 import ./rice { spring }
 import ./seasons { add_season }
+import ./sheet_calls { making_final, reopening, sheet_of }
 import ./stretches { add_river, officer }
 
 with scenarios
@@ -101,17 +103,17 @@ fn look_alikes(reader: TestClient, name: Str) -> List<Text> {
 }
 
 fn settle_and_take_back(rina: TestClient, season_id: Text) {
-  rina.send(Server.rice.make_final(Seen.of(rina.send(Server.rice.sheet(season_id)).figures)))
-  for row in rina.send(Server.rice.sheet(season_id)).rows {
+  rina.send(making_final(sheet_of(rina, season_id)))
+  for row in sheet_of(rina, season_id).rows {
     rina.send(Server.rice.mark_collected(season_id, Seen.of(row)))
   }
 
-  sheet = rina.send(Server.rice.sheet(season_id))
+  sheet = sheet_of(rina, season_id)
   for row in sheet.rows {
     rina.send(Server.rice.unmark_collected(season_id, Seen.of(row)))
   }
 
-  rina.send(Server.rice.reopen(Seen.of(sheet.figures)))
+  rina.send(reopening(sheet))
 }
 
 test "every entry about a fisher says which one" {
@@ -121,7 +123,7 @@ test "every entry about a fisher says which one" {
     (ids, waters) = ([add_fisher(rina, "Karim"), add_fisher(rina, "Karim")], permit([khal], 1, 9))
     for id in ids { rina.send(Server.permits.issue(id, waters)) }
     rina.send(Server.closures.declare(closure(khal, :one_stretch, 1, 9)))
-    wait(240h)
+    wait_past_march_10()
     settle_and_take_back(rina, add_season(rina, 1, 2, 100))
     for id in ids {
       issued = copy rina.send(Server.permits.of_fisher(id))[0]
@@ -145,7 +147,7 @@ test "every entry about a season says which one" {
     khal = copy add_river(rina).khal
     rina.send(Server.permits.issue(add_fisher(rina, "Karim"), permit([khal], 1, 9)))
     rina.send(Server.closures.declare(closure(khal, :one_stretch, 1, 9)))
-    wait(240h)
+    wait_past_march_10()
     for day in [1, 2] {
       id = add_season(rina, day, day, 100)
       settle_and_take_back(rina, id)

@@ -5,12 +5,14 @@ import server/scenarios { TestClient, becomes_true, kill, start, wait }
 import ./account { signed_in }
 import ../share/closing { closure }
 import ../share/waters { permit }
+import ./cooperative { wait_past_march_10 }
 import ./fishers { add_fisher, enrolled, remove_fisher }
 import ./main { play }
 import ./permits
 import ./reading { column }
 import ./record
 import ./seasons { SeasonDetails, add_season }
+import ./sheet_calls { making_final, reopening, sheet_of }
 import ./stretches { RiverIds, add_river, officer }
 import ./closures
 
@@ -43,14 +45,14 @@ pub fn spring() -> Spring {
   Spring { season_id: add_season(rina, 1, 10, 100), rina, ann, ann_id, river }
 }
 
-fn Spring.sheet(self) -> Sheet { @rina.send(Server.rice.sheet(@season_id)) }
+pub fn Spring.sheet(self) -> Sheet { sheet_of(@rina, @season_id) }
 
 fn Spring.kilograms(self) -> List<Int> { @sheet().rows.map(row => row.kg) }
 
 // Waits until the season is over, and makes its shares final.
 pub fn Spring.settle(self) {
-  wait(240h)
-  @rina.send(Server.rice.make_final(Seen.of(@sheet().figures)))
+  wait_past_march_10()
+  @rina.send(making_final(@sheet()))
 }
 
 pub fn Spring.collecting(self, row: Int) -> calls.ExportCall<()> {
@@ -60,8 +62,6 @@ pub fn Spring.collecting(self, row: Int) -> calls.ExportCall<()> {
 fn Spring.undoing(self, row: Int) -> calls.ExportCall<()> {
   Server.rice.unmark_collected(@season_id, Seen.of(@sheet().rows[row]))
 }
-
-fn Spring.reopening(self) -> calls.ExportCall<()> { Server.rice.reopen(Seen.of(@sheet().figures)) }
 
 test "an officer sees each fisher's days and rice, and they follow a new closure" with test_tabs {
   play(() => {
@@ -81,7 +81,7 @@ test "an officer sees each fisher's days and rice, and they follow a new closure
 test "shares can be made final from midnight after the season's last day, and not collected before" {
   play(() => {
     it = spring()
-    finishing = Server.rice.make_final(Seen.of(it.sheet().figures))
+    finishing = making_final(it.sheet())
     wait(224h + 50m)  // That's 23:50 on March 10 in Bangladesh.
     expect it.rina.send(finishing) fails e and e.message.contains("isn't over yet")
     expect it.rina.send(it.collecting(0)) fails e
@@ -96,11 +96,10 @@ test "shares can be made final from midnight after the season's last day, and no
 test "shares that have changed since the officer saw them aren't made final" {
   play(() => {
     it = spring()
-    wait(240h)
-    stale = it.sheet().figures
+    wait_past_march_10()
+    stale = making_final(it.sheet())
     signed_in("admin").send(Server.closures.declare(closure(it.river.khal, :one_stretch, 9, 9)))
-    expect it.rina.send(Server.rice.make_final(Seen.of(stale))) fails e
-      and e.message.contains("The shares have changed")
+    expect it.rina.send(stale) fails e and e.message.contains("The shares have changed")
   })
 }
 
@@ -123,12 +122,12 @@ test "final shares outlast a restart, and ignore later changes until they're reo
       and e.message.contains("Reopen them first")
     expect remove_fisher(it.rina, it.ann_id) fails e and e.message.contains("has a final share")
 
-    reopening = it.reopening()
-    it.rina.send(reopening)
+    taking_back = reopening(it.sheet())
+    it.rina.send(taking_back)
     expect it.kilograms() == [0, 34, 33, 33]
 
     // A second officer who also meant to reopen them has nothing left to do.
-    signed_in("admin").send(reopening)
+    signed_in("admin").send(taking_back)
     expect it.rina.send(Server.record.page(none)).lines[0].officer == "rina"
   })
 }
@@ -151,13 +150,13 @@ test "if one officer reopens the shares as another hands one over, just one of t
     it = spring()
     it.settle()
     (admin, handing_over) = (signed_in("admin"), it.collecting(1))
-    reopening = it.reopening()
+    taking_back = reopening(it.sheet())
     simulate(only: [], () => {
       statuses = tasks.map_index(2, i => {
         if i == 0 {
           it.rina.post_call(handing_over).status()
         } else {
-          admin.post_call(reopening).status()
+          admin.post_call(taking_back).status()
         }
       })
 
@@ -175,10 +174,10 @@ test "shares can't be reopened once any is collected, and an empty one can't be 
     it.settle()
     expect it.rina.send(it.collecting(3)) fails e and e.message == "Nuru has no rice to collect."
     expect it.ann.send(it.collecting(0)) fails e and e.kind is :forbidden
-    expect it.ann.send(it.reopening()) fails e and e.kind is :forbidden
+    expect it.ann.send(reopening(it.sheet())) fails e and e.kind is :forbidden
     it.rina.send(it.collecting(0))
     expect it.ann.send(it.undoing(0)) fails e and e.kind is :forbidden
-    expect it.rina.send(it.reopening()) fails e and e.message.contains("has been collected")
+    expect it.rina.send(reopening(it.sheet())) fails e and e.message.contains("has been collected")
   })
 }
 
@@ -188,7 +187,7 @@ test "an officer makes the shares final, hands them out, and downloads the list"
     early = it.rina.open_tab("/rice/{it.season_id}")
     expect not early.is_visible("Make final")
     early.close()
-    wait(240h)
+    wait_past_march_10()
     tab = it.rina.open_tab("/rice")
     expect tab.is_visible("To be made final")
     tab.click("Spring")
@@ -259,7 +258,7 @@ fn Spring.correct(self, correction: Correction, day: Int) -> List<calls.ExportCa
   collected = [0, 1, 2].filter(row => @sheet().rows[row].collected_on is not none)
   taking_back = match correction {
     :hand_over_again(row) => collected.filter(it => it == row).map(it => @undoing(it))
-    :add_a_late_closure => collected.map(row => @undoing(row)) + [@reopening()]
+    :add_a_late_closure => collected.map(row => @undoing(row)) + [reopening(@sheet())]
   }
 
   for call in taking_back { @rina.send(call) }
@@ -267,7 +266,7 @@ fn Spring.correct(self, correction: Correction, day: Int) -> List<calls.ExportCa
     :hand_over_again(row) => @rina.send(@collecting(row))
     :add_a_late_closure => {
       @rina.send(Server.closures.declare(closure(@river.meghna, :upstream, day, day)))
-      @rina.send(Server.rice.make_final(Seen.of(@sheet().figures)))
+      @rina.send(making_final(@sheet()))
     }
   }
 

@@ -61,7 +61,7 @@ test "the sheet offers a kilogram that the rounding gives, and then marks it as 
   play(() => {
     var it = favoured_by_rounding()
     it.wait_until_april()
-    it.rina.send(it.finishing())
+    it.make_final()
     tab = it.open_sheet()
     tab.click("Still to collect")
     expect column(tab, 1) == ["Ann", "Bo", "Chitra"]

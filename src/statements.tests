@@ -6,12 +6,13 @@ import ../share/calendar { in_march }
 import ../share/waters { permit }
 import ./account { joined }
 import ./advances { Tally }
-import ./cooperative { Ban, ban, favoured_by_rounding, late_closure, wait_days }
+import ./cooperative { Ban, ban, favoured_by_rounding, late_closure, wait_days, wait_past_march_10 }
 import ./fishers { FisherDetails, add_fisher, enrolled }
 import ./main { play }
 import ./permits
 import ./rice { SheetRow, Spring, spring }
 import ./seasons { SeasonDetails, add_season }
+import ./sheet_calls { making_final }
 
 with scenarios
 
@@ -143,7 +144,7 @@ test "what a fisher may have grows each day, and their balance is shown until it
     early.close()
 
     it.wait_until_april()
-    it.rina.send(it.finishing())
+    it.make_final()
     tab = it.ann.open_tab("/my-rice", browser: "phone")
     had: List<Text> = ["33 kg", "Advance on Mar 5, 2027", "4 kg", "Advance on Mar 12, 2027", "8 kg"]
     expect amounts(tab) == had + ["Balance", "21 kg"] and tab.is_visible("Ready to collect")
@@ -170,7 +171,7 @@ test "a final balance is ready to collect just when it's above 0, whatever the s
   play(() => {
     var it = favoured_by_rounding()
     it.wait_until_april()
-    it.rina.send(it.finishing())
+    it.make_final()
     expect page_of(it, 2).is_visible("Ready to collect")
       and not page_of(it, 3).is_visible("Ready to collect")
 
@@ -280,18 +281,18 @@ test "someone who isn't on the roll can't tell that anyone has a permit or rice"
   work = each(OfficeWork.issuing_a_permit, :adding_a_season, :making_shares_final)
   two_worlds.run(play, worlds => {
     (it, bo) = (spring(), joined("bo"))
-    wait(240h)
+    wait_past_march_10()
 
     // If the secret were the first change after that wait, the two worlds would go on to draw
     // different random session tokens.
     _ = add_fisher(it.rina, "Jamal")
-    figures = it.rina.send(Server.rice.sheet(it.season_id)).figures
+    sheet = it.sheet()
     summer = SeasonDetails { name: "Summer", days: in_march(11, 20), stock_kg: 50 }
     _ = worlds.secretly(owner: it.rina, outsiders: [bo, anonymous()], () => match work {
       :issuing_a_permit =>
         it.rina.post_call(Server.permits.issue(it.ann_id, permit([it.river.meghna], 1, 31)))
       :adding_a_season => it.rina.post_call(Server.seasons.add(summer))
-      :making_shares_final => it.rina.post_call(Server.rice.make_final(Seen.of(figures)))
+      :making_shares_final => it.rina.post_call(making_final(sheet))
     })
 
     guess_at_secrets(it, [bo])

@@ -5,6 +5,7 @@ import ../share/calendar { in_march, march }
 import ./account { signed_in }
 import ./cooperative { Ban, ban, twelfth_of_march }
 import ./main { play }
+import ./sheet_calls { making_final, reopening }
 
 with scenarios
 
@@ -61,20 +62,20 @@ test "Make final, Reopen and Hand over are refused from a screen that has missed
     var it = ban(1.5)
     it.give(:ann, 3)
     it.wait_until_april()
-    finishing = it.finishing()
+    finishing = making_final(it.sheet())
     it.give(:bo, 1)
     it.expect_stale(finishing)
 
     // Ann's advances come to the same afterwards.
-    it.rina.send(it.finishing())
-    (reopening, collecting) = (it.reopening(), it.collecting(:ann))
-    it.rina.send(reopening)
-    unaware = it.finishing()
+    it.make_final()
+    (taking_back, collecting) = (reopening(it.sheet()), it.collecting(:ann))
+    it.rina.send(taking_back)
+    unaware = making_final(it.sheet())
     it.rina.send(it.undoing(:ann, 0))
     it.give(:ann, 3)
     it.expect_stale(unaware)
-    it.rina.send(it.finishing())
-    it.expect_stale(reopening)
+    it.make_final()
+    it.expect_stale(taking_back)
     it.expect_stale(collecting)
   })
 }
@@ -92,7 +93,7 @@ test "if one officer gives an advance as another makes the shares final, just on
   play(() => {
     var it = ban(1.5)
     it.wait_until_april()
-    it.race(it.giving(:ann, "3"), it.finishing(), rina_won => {
+    it.race(it.giving(:ann, "3"), making_final(it.sheet()), rina_won => {
       expect it.sheet().figures.season.is_final != rina_won
       expect it.balances() == [if rina_won { 30 } else { 33 }, 67, 0]
     })
