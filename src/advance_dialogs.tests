@@ -91,7 +91,7 @@ test "an Undo that's confirmed late leaves a newer advance alone" with test_tabs
     tab = signed_in("admin").open_tab("/rice/{it.season_id}")
     tab.click("Ann's advances, 3 kg")
     tab.click("Undo 3 kg on Mar 5, 2027")
-    it.rina.send(it.undoing(:ann, 0))
+    it.rina.send(it.undoing_advance(:ann, 0))
     it.give(:ann, 3)
     if each(true, false) {
       tab.click("Undo it")
@@ -209,7 +209,7 @@ test "advances are listed by day, and within a day in the order entered" with te
     hand_over(tab, 4, "2027-03-06")
     tab.click("Advance 9 kg to Bo")
     hand_over(tab, 2, "2027-03-06")
-    expect amounts(it.rina.open_tab("/fishers/{it.fisher_ids[1]}")) == [
+    expect amounts(it.open_page_of(:bo)) == [
       "Advance on Mar 6, 2027", "4 kg", "Advance on Mar 6, 2027", "2 kg",
       "Advance on Mar 12, 2027", "5 kg", "Balance", "56 kg", "May have now", "7 kg",
     ]

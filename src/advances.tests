@@ -36,7 +36,7 @@ test "advances through a season, and settling up" {
     expect it.shares() == [33, 67, 0]
       and it.balances() == [18, 49, 0]
       and it.may_have() == [0, 0, 0]
-    for late in [it.giving(:bo, "1"), it.undoing(:bo, 0)] {
+    for late in [it.giving(:bo, "1"), it.undoing_advance(:bo, 0)] {
       expect it.rina.send(late) fails e and e.message.contains("These shares are final")
     }
 
@@ -110,7 +110,7 @@ test "any one advance can be undone, and the record has each" {
     it = ban(1.5)
     for kg in [1, 2, 3] { it.give(:ann, kg) }
     wait_days(1)
-    it.rina.send(it.undoing(:ann, 1))
+    it.rina.send(it.undoing_advance(:ann, 1))
     expect it.history(:ann).given.map(given => given.kg) == [1, 3] and it.may_have() == [5, 9, 0]
     expect it.last_entries(2) == [
       "Advanced 3 kg to Ann (roll no. 1)",
@@ -138,11 +138,11 @@ test "an advance holds the stock, its season and its fisher in place until it's 
     expect it.shares() == [0, 0, 0] and it.balances() == [0, 0, 0] and it.advanced() == [33, 0, 0]
     deleting = Server.seasons.delete(Seen.of(it.sheet().figures.season))
     expect it.rina.send(deleting) fails e and e.message.contains("has been advanced")
-    expect remove_fisher(it.rina, it.fisher_ids[0]) fails e
+    expect remove_fisher(it.rina, it.id_of(:ann)) fails e
       and e.message.contains("has had an advance")
 
-    it.rina.send(it.undoing(:ann, 0))
-    if each(true, false) { remove_fisher(it.rina, it.fisher_ids[0]) }
+    it.rina.send(it.undoing_advance(:ann, 0))
+    if each(true, false) { remove_fisher(it.rina, it.id_of(:ann)) }
     it.rina.send(deleting)
     expect it.rina.send(Server.seasons.list()).is_empty()
   })
@@ -230,7 +230,7 @@ test "if the server's clock is put back, advances keep their days and more can b
     expect it.may_have() == [4, 7, 0] and it.give(:ann, 5) fails _
     it.give(:ann, 4)
     expect it.listed(:ann) == [(4, 5), (3, 12)]
-    it.rina.send(it.undoing(:ann, 0))
+    it.rina.send(it.undoing_advance(:ann, 0))
     expect it.listed(:ann) == [(3, 12)]
   })
 }

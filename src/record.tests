@@ -6,12 +6,12 @@ import ../share/closing { Closure, closure }
 import ../share/waters { permit }
 import ./account { join_as_eve, signed_in }
 import ./closures
-import ./cooperative { wait_past_march_10 }
+import ./cooperative { spring, wait_past_march_10 }
 import ./fishers { FisherDetails, add_fisher, remove_fisher }
 import ./main { play }
 import ./people { id_of }
 import ./permits
-import ./rice { spring }
+import ./rice
 import ./seasons { add_season }
 import ./sheet_calls { making_final, reopening, sheet_of }
 import ./stretches { add_river, officer }
@@ -25,10 +25,10 @@ test "the record says who changed what, and from what, and only officers read it
     shorter = Edit.of(notice.closure, Closure { ..notice.closure, days: in_march(1, 5) })
     _ = signed_in("admin").send(Server.closures.update(notice.id, shorter))
     it.rina.send(
-      Server.permits.withdraw(Seen.of(it.rina.send(Server.permits.of_fisher(it.ann_id))[0]))
+      Server.permits.withdraw(Seen.of(it.rina.send(Server.permits.of_fisher(it.id_of(:ann)))[0]))
     )
     it.settle()
-    it.rina.send(it.collecting(1))
+    it.rina.send(it.collecting(:karim))
 
     tab = it.rina.open_tab("/record")
     expect tab.texts(css(".record li:nth-child(-n+4) .lines > :not(small)")) == [
@@ -58,8 +58,8 @@ test "the record and the sheet give a handover the same day, wherever the reader
     it = spring()
     it.settle()
     wait(10h)
-    it.rina.send(it.collecting(1))
-    tab = it.rina.open_tab("/rice/{it.season_id}")
+    it.rina.send(it.collecting(:karim))
+    tab = it.open_sheet()
     expect tab.texts(css("tbody .status")) == ["Mar 12, 2027"]
     tab.click("Record")
     expect tab.has_text(css(".record li:first-child small"), "Mar 12, 2027, 1:00")
@@ -80,11 +80,11 @@ test "the second page starts where the first one ends" {
 test "the record tells a handover to one Karim from a handover to another" {
   play(() => {
     it = spring()
-    same_waters = permit([it.river.titas, it.river.gomti], 1, 31)
+    same_waters = permit([it.stretch_id("Titas"), it.stretch_id("Gomti")], 1, 31)
     it.rina.send(Server.permits.issue(add_fisher(it.rina, "Karim"), same_waters))
     it.settle()
-    it.rina.send(it.collecting(1))
-    it.rina.send(it.collecting(4))
+    it.rina.send(it.collecting(:karim))
+    it.rina.send(Server.rice.mark_collected(it.season_id, Seen.of(it.sheet().rows[4])))
     lines = it.rina.send(Server.record.page(none)).lines
     expect (lines[0].what, lines[0].is_now) != (lines[1].what, lines[1].is_now)
   })

@@ -3,8 +3,8 @@ import test_tabs { BrowserTab, css }
 import server/scenarios { TestClient, anonymous }
 import ./account { joined }
 import ./closures
+import ./cooperative { Cooperative, spring }
 import ./main { play }
-import ./rice { Spring, spring }
 
 with scenarios
 
@@ -36,11 +36,18 @@ fn expect_working_links(reader: TestClient, screens: [Text]) {
 
 const for_members: List<Text> = ["/", "/closures", "/my-rice", "/account"]
 
-fn for_officers(it: Spring) -> List<Text> {
+fn for_officers(it: Cooperative) -> List<Text> {
   closure_id = copy it.rina.send(Server.closures.list())[0].id
   for_members + [
-    "/closures/new", "/closures/{closure_id}/edit", "/fishers", "/fishers/{it.ann_id}", "/people",
-    "/rice", "/rice/{it.season_id}", "/stretches", "/record",
+    "/closures/new",
+    "/closures/{closure_id}/edit",
+    "/fishers",
+    "/fishers/{it.id_of(:ann)}",
+    "/people",
+    "/rice",
+    "/rice/{it.season_id}",
+    "/stretches",
+    "/record",
   ]
 }
 

@@ -4,7 +4,7 @@ import server/scenarios { TestClient }
 import ../share/calendar { april, in_march, march }
 import ../share/closing { Closure, closure }
 import ./closures { type_days }
-import ./cooperative { Ban, before_any_closure, wait_days }
+import ./cooperative { Cooperative, before_any_closure, wait_days }
 import ./main { play }
 import ./record
 import ./stretches { officer }
@@ -100,12 +100,12 @@ fn march_1_to(last: Date) -> Period { Period { first: march(1), last } }
 
 // It has 200 kg and a rate of 2. Ann loses April 1 to 10, and Bo those days and March 1 to 10.
 // Today is April 10.
-fn march_and_april() -> Ban {
-  var it = before_any_closure(2, 200, ["Bo"])
+fn march_and_april() -> Cooperative {
+  var it = before_any_closure(2, 200, [:bo])
   _ = it.rina.send(it.changing(2, 200, days: march_1_to(april(30))))
   it.close(:bo, 1, 10)
   days = Period { first: april(1), last: april(10) }
-  for id in it.stretch_ids {
+  for _, id in it.stretch_ids {
     it.rina.send(Server.closures.declare(Closure { ..closure(id, :one_stretch, 1, 10), days }))
   }
 
@@ -153,7 +153,7 @@ test "a cut may leave just the days that a fisher's advances need" {
     it.give(:bo, 20)
     it.give(:bo, 1)
     expect it.rina.send(cut) fails e and e.message.starts_with("Bo (roll no. 2) ")
-    it.rina.send(it.undoing(:bo, 1))
+    it.rina.send(it.undoing_advance(:bo, 1))
     _ = it.rina.send(cut)
     expect it.balances() == [0, 80]
   })

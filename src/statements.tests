@@ -6,11 +6,13 @@ import ../share/calendar { in_march }
 import ../share/waters { permit }
 import ./account { joined }
 import ./advances { Tally }
-import ./cooperative { Ban, ban, favoured_by_rounding, late_closure, wait_days, wait_past_march_10 }
+import ./cooperative {
+  Cooperative, Who, ban, favoured_by_rounding, late_closure, spring, wait_days, wait_past_march_10,
+}
 import ./fishers { FisherDetails, add_fisher, enrolled }
 import ./main { play }
 import ./permits
-import ./rice { SheetRow, Spring, spring }
+import ./rice { SheetRow }
 import ./seasons { SeasonDetails, add_season }
 import ./sheet_calls { making_final }
 
@@ -36,7 +38,7 @@ test "a fisher sees their estimate, the days behind it, and when to collect" wit
     later = it.ann.open_tab("/my-rice")
     expect later.is_visible("Ready to collect")
       and later.texts(css(".days-lost")) == ["6 days lost"]
-    it.rina.send(it.collecting(0))
+    it.rina.send(it.collecting(:ann))
     expect becomes_true(5s, () => later.is_visible("Collected on Mar 13, 2027"))
   })
 }
@@ -45,12 +47,12 @@ test "an officer sees a fisher's seasons, latest first, and a newcomer sees none
   play(() => {
     it = spring()
     _ = add_season(it.rina, 11, 20, 50)
-    mala = copy it.rina.send(Server.fishers.list())[2].id
-    tab = it.rina.open_tab("/fishers/{mala}")
+    tab = it.open_page_of(:mala)
     expect tab.texts(css(".statement .figure")) == ["0 kg", "36 kg"]
     expect tab.texts(css("mark")) == ["4", "5", "6", "7", "8"]
 
-    expect it.ann.send(Server.statements.of_fisher(mala)) fails e and e.kind is :forbidden
+    expect it.ann.send(Server.statements.of_fisher(it.id_of(:mala))) fails e
+      and e.kind is :forbidden
     expect it.ann.send(Server.rice.sheet(it.season_id)) fails e and e.kind is :forbidden
     expect joined("bo").send(Server.statements.mine()).is_empty()
   })
@@ -74,7 +76,7 @@ test "each fisher is given their own share, wherever they are on the roll" {
   play(() => {
     it = spring()
     (bo, bo_id) = enrolled(it.rina, "bo")
-    it.rina.send(Server.permits.issue(bo_id, permit([it.river.khal], 5, 31)))
+    it.rina.send(Server.permits.issue(bo_id, permit([it.stretch_id("Khal")], 5, 31)))
 
     // Bo's two days make 16 in all, so the exact shares are 37.5 kg for Ann and 12.5 for Bo.
     expect it.ann.send(Server.statements.mine())[0].kg == 38
@@ -85,11 +87,10 @@ test "each fisher is given their own share, wherever they are on the roll" {
 test "an account that's unlinked no longer sees the fisher's rice or permits" {
   play(() => {
     it = spring()
-    was = it.rina.send(Server.fishers.one(it.ann_id)).details
-    _ = it.rina.send(Server.fishers.update(it.ann_id, Edit.of(was, FisherDetails {
-      ..was,
-      account_id: none,
-    })))
+    was = it.rina.send(Server.fishers.one(it.id_of(:ann))).details
+    _ = it.rina.send(
+      Server.fishers.update(it.id_of(:ann), Edit.of(was, FisherDetails { ..was, account_id: none }))
+    )
 
     expect it.ann.send(Server.statements.mine()).is_empty()
       and it.ann.send(Server.permits.mine()) is none
@@ -98,10 +99,6 @@ test "an account that's unlinked no longer sees the fisher's rice or permits" {
 
 fn amounts(tab: BrowserTab) -> List<Text> {
   tab.texts(css(".statement .figure, .amounts dt, .amounts dd"))
-}
-
-fn page_of(it: Ban, position: Int) -> BrowserTab {
-  it.rina.open_tab("/fishers/{it.fisher_ids[position]}")
 }
 
 test "a fisher sees their own advances, balance and what they may have now, in both languages"
@@ -116,18 +113,18 @@ test "a fisher sees their own advances, balance and what they may have now, in b
     tab = it.ann.open_tab("/my-rice")
     expect amounts(tab)
       == ["33 kg", "Advance on Mar 5, 2027", "4 kg", "Balance", "29 kg", "May have now", "3 kg"]
-    expect amounts(page_of(it, 0)) == amounts(tab) and tab.count(css(".short")) == 0
+    expect amounts(it.open_page_of(:ann)) == amounts(tab) and tab.count(css(".short")) == 0
     tab.click("বাংলা (Bangla)")
     expect tab.texts(css(".amounts dd")) == ["৪ কেজি", "২৯ কেজি", "৩ কেজি"]
     expect tab.has_text(css(".amounts"), "তারিখের অগ্রিম")
     expect tab.texts(css(".due dt")) == ["বাকি পাওনা", "এখন নিতে পারেন"]
 
-    for call in [it.giving(:ann, "1"), it.undoing(:ann, 0)] {
+    for call in [it.giving(:ann, "1"), it.undoing_advance(:ann, 0)] {
       expect it.ann.send(call) fails e and e.kind is :forbidden
     }
 
     expect it.ann.send(it.changing(10)) fails e and e.kind is :forbidden
-    expect it.ann.send(Server.advances.history(it.season_id, it.fisher_ids[1])) fails e
+    expect it.ann.send(Server.advances.history(it.season_id, it.id_of(:bo))) fails e
       and e.kind is :forbidden
   })
 }
@@ -154,12 +151,12 @@ test "what a fisher may have grows each day, and their balance is shown until it
 }
 
 test "a fisher who is short is told by how much and why" with test_tabs {
-  (bo_takes, short) = each((20, [6, 10]), (30, [3, 13]))
+  (bo_takes, bo_short, chitra_short) = each((20, 6, 10), (30, 3, 13))
   play(() => {
     it = late_closure(bo_takes)
-    expect page_of(it, 0).count(css(".short")) == 0
-    for i, kg in short {
-      expect page_of(it, i + 1).texts(css(".short")) == [
+    expect it.open_page_of(:ann).count(css(".short")) == 0
+    for (who, kg) in [(Who.bo, bo_short), (Who.chitra, chitra_short)] {
+      expect it.open_page_of(who).texts(css(".short")) == [
         "The advances and balance come to {kg} kg less than the share. Others were advanced more than their shares turned out to be, and rice is never asked back.",
       ]
     }
@@ -172,8 +169,8 @@ test "a final balance is ready to collect just when it's above 0, whatever the s
     var it = favoured_by_rounding()
     it.wait_until_april()
     it.make_final()
-    expect page_of(it, 2).is_visible("Ready to collect")
-      and not page_of(it, 3).is_visible("Ready to collect")
+    expect it.open_page_of(:chitra).is_visible("Ready to collect")
+      and not it.open_page_of(:dipa).is_visible("Ready to collect")
 
     // Ann is still told once she has collected.
     it.rina.send(it.collecting(:ann))
@@ -194,8 +191,8 @@ test "a fisher can't tell which of the others lost the days and gets the rice" {
     _ = worlds.secretly_either(
       owner: it.rina,
       outsiders: [it.ann, bo, anonymous()],
-      () => it.rina.post_call(Server.permits.issue(one, permit([it.river.gomti], 1, 31))),
-      () => it.rina.post_call(Server.permits.issue(other, permit([it.river.gomti], 1, 31))),
+      () => it.rina.post_call(Server.permits.issue(one, permit([it.stretch_id("Gomti")], 1, 31))),
+      () => it.rina.post_call(Server.permits.issue(other, permit([it.stretch_id("Gomti")], 1, 31))),
     )
     guess_at_secrets(it, [it.ann, bo])
   })
@@ -213,7 +210,7 @@ test "a fisher can't tell the stock, or another's final share" {
     })
 
     it.settle()
-    it.rina.send(it.collecting(1))
+    it.rina.send(it.collecting(:karim))
     guess_at_secrets(it, [it.ann, bo])
   })
 }
@@ -223,7 +220,7 @@ test "a fisher can't tell whether another has collected their rice" {
   two_worlds.run(play, worlds => {
     (it, bo) = (spring(), joined("bo"))
     it.settle()
-    handing_over = it.collecting(1)
+    handing_over = it.collecting(:karim)
     _ = worlds.secretly(
       owner: it.rina,
       outsiders: [it.ann, bo, anonymous()],
@@ -237,15 +234,9 @@ test "a fisher can't tell whether another has had an advance" {
   set_time_limit(5m)
   two_worlds.run(play, worlds => {
     (it, bo) = (spring(), joined("bo"))
-    was = copy it.rina.send(Server.seasons.list())[0].details
-    _ = it.rina.send(Server.seasons.update(it.season_id, Edit.of(was, SeasonDetails {
-      ..was,
-      advance_rate: 2,
-    })))
-
+    _ = it.rina.send(it.changing(2))
     wait_days(4)
-    karim_id = copy it.rina.send(Server.fishers.list())[1].id
-    (anns, karims) = (no_advances_yet(it, it.ann_id), no_advances_yet(it, karim_id))
+    (anns, karims) = (no_advances_yet(it, it.id_of(:ann)), no_advances_yet(it, it.id_of(:karim)))
     it.rina.send(Server.advances.give(anns, "1", :today))
     _ = worlds.secretly(
       owner: it.rina,
@@ -256,7 +247,7 @@ test "a fisher can't tell whether another has had an advance" {
   })
 }
 
-fn no_advances_yet(it: Spring, fisher_id: Str) -> Seen<Tally> {
+fn no_advances_yet(it: Cooperative, fisher_id: Str) -> Seen<Tally> {
   Seen.of(Tally { season_id: it.season_id, fisher_id, changes: 0 })
 }
 
@@ -289,8 +280,9 @@ test "someone who isn't on the roll can't tell that anyone has a permit or rice"
     sheet = it.sheet()
     summer = SeasonDetails { name: "Summer", days: in_march(11, 20), stock_kg: 50 }
     _ = worlds.secretly(owner: it.rina, outsiders: [bo, anonymous()], () => match work {
-      :issuing_a_permit =>
-        it.rina.post_call(Server.permits.issue(it.ann_id, permit([it.river.meghna], 1, 31)))
+      :issuing_a_permit => it.rina.post_call(
+        Server.permits.issue(it.id_of(:ann), permit([it.stretch_id("Meghna")], 1, 31))
+      )
       :adding_a_season => it.rina.post_call(Server.seasons.add(summer))
       :making_shares_final => it.rina.post_call(making_final(sheet))
     })
@@ -301,7 +293,7 @@ test "someone who isn't on the roll can't tell that anyone has a permit or rice"
 
 // two_worlds can't make up these calls, which have to quote what's saved. Each is a right guess at
 // Karim's share or at the stock, so a refusal that confirmed a guess would show.
-fn guess_at_secrets(it: Spring, outsiders: [TestClient]) {
+fn guess_at_secrets(it: Cooperative, outsiders: [TestClient]) {
   karim = it.rina.send(Server.fishers.list())[1]
   row = Seen.of(SheetRow {
     fisher_id: karim.id,

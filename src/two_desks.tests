@@ -1,15 +1,18 @@
 // Two officers at work on the same rice, from a screen that's behind or at the same moment.
 import calls { ExportCall }
-import server/scenarios
+import tasks
+import server/scenarios { Reply }
 import ../share/calendar { in_march, march }
 import ./account { signed_in }
-import ./cooperative { Ban, ban, twelfth_of_march }
+import ./cooperative { Cooperative, ban, spring, twelfth_of_march }
 import ./main { play }
 import ./sheet_calls { making_final, reopening }
 
 with scenarios
 
-fn Ban.expect_stale(self, press: ExportCall<()>) {
+// ## A screen that's behind
+
+fn Cooperative.expect_stale(self, press: ExportCall<()>) {
   before = @sheet()
   expect signed_in("admin").send(press) fails e and e.message.contains("changed")
   expect @sheet() == before
@@ -25,7 +28,7 @@ test "a handover from a screen that's behind is refused only if that fisher's ad
     signed_in("admin").send(to_bo)
     expect it.may_have() == [4, 0, 0]
 
-    it.rina.send(it.undoing(:ann, 0))
+    it.rina.send(it.undoing_advance(:ann, 0))
     it.expect_stale(to_ann)
   })
 }
@@ -45,13 +48,13 @@ test "a late Undo leaves a newer advance alone" {
   play(() => {
     it = ban(1.5)
     it.give(:ann, 3)
-    undoing = it.undoing(:ann, 0)
+    undoing = it.undoing_advance(:ann, 0)
     it.rina.send(undoing)
     it.give(:ann, 3)
     it.expect_stale(undoing)
 
     // The advance that this one means is still there, but another has been given since.
-    unaware = it.undoing(:ann, 0)
+    unaware = it.undoing_advance(:ann, 0)
     it.give(:ann, 1)
     it.expect_stale(unaware)
   })
@@ -71,7 +74,7 @@ test "Make final, Reopen and Hand over are refused from a screen that has missed
     (taking_back, collecting) = (reopening(it.sheet()), it.collecting(:ann))
     it.rina.send(taking_back)
     unaware = making_final(it.sheet())
-    it.rina.send(it.undoing(:ann, 0))
+    it.rina.send(it.undoing_advance(:ann, 0))
     it.give(:ann, 3)
     it.expect_stale(unaware)
     it.make_final()
@@ -80,10 +83,33 @@ test "Make final, Reopen and Hand over are refused from a screen that has missed
   })
 }
 
+// ## At the same moment
+
+// Rina makes one call as the admin makes the other, and just one of them gets through. `check` is
+// given whether that was Rina's, and the reply to the other.
+fn Cooperative.race<T: Owned>(
+  self,
+  one: ExportCall<()>,
+  other: ExportCall<T>,
+  check: fn(Bool, Reply),
+) {
+  admin = signed_in("admin")
+  simulate(only: [], () => {
+    replies = tasks.map_index(2, i => {
+      if i == 0 { @rina.post_call(one) } else { admin.post_call(other) }
+    })
+
+    statuses = replies.map(reply => reply.status())
+    expect statuses.count(status => status == 200) == 1 and statuses.all(status => status < 500)
+    rina_won = statuses[0] == 200
+    check(rina_won, replies[if rina_won { 1 } else { 0 }])
+  })
+}
+
 test "of two officers who advance to one fisher at once, just one does" {
   play(() => {
     it = ban(1.5)
-    it.race(it.giving(:ann, "3"), it.giving(:ann, "4"), rina_won => {
+    it.race(it.giving(:ann, "3"), it.giving(:ann, "4"), (rina_won, _) => {
       expect it.advanced() == [if rina_won { 3 } else { 4 }, 0, 0]
     })
   })
@@ -93,7 +119,7 @@ test "if one officer gives an advance as another makes the shares final, just on
   play(() => {
     var it = ban(1.5)
     it.wait_until_april()
-    it.race(it.giving(:ann, "3"), making_final(it.sheet()), rina_won => {
+    it.race(it.giving(:ann, "3"), making_final(it.sheet()), (rina_won, _) => {
       expect it.sheet().figures.season.is_final != rina_won
       expect it.balances() == [if rina_won { 30 } else { 33 }, 67, 0]
     })
@@ -103,9 +129,32 @@ test "if one officer gives an advance as another makes the shares final, just on
 test "if one officer gives an advance as another cuts off its days, just one of them succeeds" {
   play(() => {
     it = ban(1.5)
-    it.race(it.giving(:ann, "7"), it.changing(1.5, days: in_march(11, 31)), rina_won => {
-      ann = copy it.sheet().rows[0]
+    it.race(it.giving(:ann, "7"), it.changing(1.5, days: in_march(11, 31)), (rina_won, _) => {
+      ann = it.row(:ann)
       expect (ann.advanced_kg, ann.days_lost) == if rina_won { (7, 10) } else { (0, 0) }
+    })
+  })
+}
+
+test "of two officers who hand over the same share at once, the second is told" {
+  play(() => {
+    it = spring()
+    it.settle()
+    handing_over = it.collecting(:karim)
+    it.race(handing_over, handing_over, (_, refusal) => {
+      expect refusal.contains("Karim has already collected this rice")
+    })
+  })
+}
+
+test "if one officer reopens the shares as another hands one over, just one of them succeeds" {
+  play(() => {
+    it = spring()
+    it.settle()
+    it.race(it.collecting(:karim), reopening(it.sheet()), (rina_won, refusal) => {
+      expect refusal.status() == 400
+      expect it.sheet().figures.season.is_final == rina_won
+      expect (it.row(:karim).collected_on is not none) == rina_won
     })
   })
 }
