@@ -5,7 +5,7 @@ import ../share/calendar { march }
 import ./account { signed_in }
 import ./cooperative { ban, twelfth_of_march }
 import ./main { play }
-import ./reading { column, totals }
+import ./reading { amounts, column, totals }
 
 with scenarios
 
@@ -15,14 +15,12 @@ fn hand_over(tab: BrowserTab, kg: Int, day: Str) {
   tab.click("Hand over")
 }
 
-fn amounts(tab: BrowserTab) -> List<Text> { tab.texts(css(".amounts dt, .amounts dd")) }
-
 test "an officer hands over fewer kilograms and then the rest, and undoes a mistake"
     with test_tabs {
   play(() => {
     it = ban(1.5)
     tab = it.open_sheet()
-    expect column(tab, 8) == ["Advance 7 kg", "Advance 7 kg", "0"]
+    expect column(tab, "May have now (kg)") == ["Advance 7 kg", "Advance 7 kg", "0"]
     tab.click("Advance 7 kg to Ann")
     expect tab.is_visible("Roll no. 1 · Char Bhairabi")
     for typed in ["8", "0", "2.5"] {
@@ -35,7 +33,8 @@ test "an officer hands over fewer kilograms and then the rest, and undoes a mist
     tab.click("Hand over")
     tab.click("Advance 3 kg to Ann")
     tab.click("Hand over")
-    expect column(tab, 8) == ["0", "Advance 7 kg", "0"] and totals(tab) == ["7 kg", "93 kg"]
+    expect column(tab, "May have now (kg)") == ["0", "Advance 7 kg", "0"]
+      and totals(tab) == ["7 kg", "93 kg"]
 
     tab.click("Ann's advances, 7 kg")
     expect tab.texts(css("dialog li > div")) == ["4 kg on Mar 5, 2027", "3 kg on Mar 5, 2027"]
@@ -116,7 +115,8 @@ test "an open sheet moves on at midnight, but the amount in an open dialog doesn
     expect tab.has_text(css("dialog form"), "May have 9 kg now") and tab.value("Kilograms") == "7"
     expect tab.value("Day") == "2027-03-06"
     tab.click("Hand over")
-    expect column(tab, 8) == ["Advance 2 kg", "Advance 9 kg", "0"] and it.listed(:ann) == [(7, 6)]
+    expect column(tab, "May have now (kg)") == ["Advance 2 kg", "Advance 9 kg", "0"]
+      and it.listed(:ann) == [(7, 6)]
   })
 }
 
@@ -170,7 +170,7 @@ test "an advance that's entered late has its own day, and the record has both da
 
     expect totals(tab) == ["7 kg", "93 kg"]
     expect amounts(it.ann.open_tab("/my-rice"))
-      == ["Advance on Mar 5, 2027", "7 kg", "Balance", "26 kg", "May have now", "8 kg"]
+      == ["33 kg", "Advance on Mar 5, 2027", "7 kg", "Balance", "26 kg", "May have now", "8 kg"]
     tab.click("Record")
     expect tab.texts(css(".record strong"))[0]
       == "Advanced 7 kg to Ann (roll no. 1), handed over on 5 Mar 2027"
@@ -210,7 +210,7 @@ test "advances are listed by day, and within a day in the order entered" with te
     tab.click("Advance 9 kg to Bo")
     hand_over(tab, 2, "2027-03-06")
     expect amounts(it.open_page_of(:bo)) == [
-      "Advance on Mar 6, 2027", "4 kg", "Advance on Mar 6, 2027", "2 kg",
+      "67 kg", "Advance on Mar 6, 2027", "4 kg", "Advance on Mar 6, 2027", "2 kg",
       "Advance on Mar 12, 2027", "5 kg", "Balance", "56 kg", "May have now", "7 kg",
     ]
 

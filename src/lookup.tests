@@ -20,7 +20,9 @@ fn add_villager(rina: TestClient, village: Str) -> Text {
   rina.send(Server.fishers.add(FisherDetails { name: "Fisher", village, account_id: none }))
 }
 
-fn roll_numbers(tab: BrowserTab) -> List<Int> { column(tab, 2).filter_map(cell => cell.to_int()) }
+fn roll_numbers(tab: BrowserTab) -> List<Int> {
+  column(tab, "Roll no.").filter_map(cell => cell.to_int())
+}
 
 const village_choice = "[popover] label"
 

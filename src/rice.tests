@@ -20,13 +20,14 @@ test "an officer sees each fisher's days and rice, and they follow a new closure
     it = spring()
     tab = it.open_sheet()
     expect tab.texts(css(".stats dd")) == ["100 kg", "0 kg", "100 kg", "3 of 4", "14", "7.14 kg"]
-    expect column(tab, 1) == ["ann", "Karim", "Mala", "Nuru"]
-    expect column(tab, 4) == ["6", "3", "5", "0"] and column(tab, 5) == ["43", "21", "36", "0"]
+    expect column(tab, "Name") == ["ann", "Karim", "Mala", "Nuru"]
+    expect column(tab, "Days lost") == ["6", "3", "5", "0"]
+      and column(tab, "Rice (kg)") == ["43", "21", "36", "0"]
 
     // Only March 10 is in the season, so that makes 18 days.
     it.rina.send(Server.closures.declare(closure(it.stretch_id("Meghna"), :upstream, 10, 20)))
-    expect becomes_true(5s, () => column(tab, 4) == ["7", "4", "6", "1"])
-    expect column(tab, 5) == ["39", "22", "33", "6"]
+    expect becomes_true(5s, () => column(tab, "Days lost") == ["7", "4", "6", "1"])
+    expect column(tab, "Rice (kg)") == ["39", "22", "33", "6"]
   })
 }
 
@@ -122,7 +123,7 @@ test "an officer makes the shares final, hands them out, and downloads the list"
     tab.click("Undo Mala's collection")
     tab.click("Not collected")
     tab.click("Still to collect")
-    expect column(tab, 1) == ["ann", "Mala"]
+    expect column(tab, "Name") == ["ann", "Mala"]
 
     tab.click("Download")
     file = copy tab.downloads()[0]

@@ -15,9 +15,10 @@ test "the sheet shows advances and balances, and who may have some now" with tes
     tab = it.open_sheet()
     expect tab.has_text(css("hgroup"), "Advances of 1.5 kg for each day lost")
     expect totals(tab) == ["9 kg", "91 kg"] and tab.count(css(".over")) == 0
-    expect column(tab, 6) == ["7", "2", "0"] and column(tab, 7) == ["26", "65", "0"]
+    expect column(tab, "Advances (kg)") == ["7", "2", "0"]
+      and column(tab, "Balance (kg)") == ["26", "65", "0"]
     tab.click("Still to collect")
-    expect column(tab, 1) == ["Bo"]
+    expect column(tab, "Name") == ["Bo"]
     expect downloaded(tab) == [
       "Roll no.,Name,Village,Days lost,Rice (kg),Advances (kg),Balance (kg),May have now (kg)",
       "1,Ann,Char Bhairabi,10,33,7,26,0",
@@ -45,7 +46,7 @@ test "the sheet marks who is over their share, and hands over only the balances"
     expect totals(tab) == ["93 kg", "7 kg"]
       and tab.count(css("tbody button", text: "Hand over")) == 1
     tab.click("Still to collect")
-    expect column(tab, 1) == ["Bo"]
+    expect column(tab, "Name") == ["Bo"]
     tab.click("Hand over 7 kg to Bo")
     expect totals(tab) == ["100 kg", "0 kg"] and not tab.is_visible("Reopen")
     expect downloaded(tab)[..3] == [
@@ -64,7 +65,7 @@ test "the sheet offers a kilogram that the rounding gives, and then marks it as 
     it.make_final()
     tab = it.open_sheet()
     tab.click("Still to collect")
-    expect column(tab, 1) == ["Ann", "Bo", "Chitra"]
+    expect column(tab, "Name") == ["Ann", "Bo", "Chitra"]
     tab.click("Still to collect")
     expect tab.texts(css(".over")) == ["3 kg over"]
     tab.click("Hand over 1 kg to Chitra")

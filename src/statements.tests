@@ -1,5 +1,5 @@
 import calls { Edit, Seen }
-import test_tabs { BrowserTab, css }
+import test_tabs { css }
 import server/scenarios { TestClient, anonymous, becomes_true, wait }
 import server/two_worlds
 import ../share/calendar { in_march }
@@ -12,6 +12,7 @@ import ./cooperative {
 import ./fishers { FisherDetails, add_fisher, enrolled }
 import ./main { play }
 import ./permits
+import ./reading { amounts }
 import ./rice { SheetRow }
 import ./seasons { SeasonDetails, add_season }
 import ./sheet_calls { making_final }
@@ -95,10 +96,6 @@ test "an account that's unlinked no longer sees the fisher's rice or permits" {
     expect it.ann.send(Server.statements.mine()).is_empty()
       and it.ann.send(Server.permits.mine()) is none
   })
-}
-
-fn amounts(tab: BrowserTab) -> List<Text> {
-  tab.texts(css(".statement .figure, .amounts dt, .amounts dd"))
 }
 
 test "a fisher sees their own advances, balance and what they may have now, in both languages"
