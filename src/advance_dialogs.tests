@@ -1,6 +1,6 @@
 // The dialogs on a season's sheet that give an advance, and list and undo the others.
 import test_tabs { BrowserTab, css }
-import server/scenarios { kill, start, wait }
+import server/scenarios { becomes_true, kill, start, wait }
 import ../share/calendar { march }
 import ./account { signed_in }
 import ./cooperative { ban, twelfth_of_march }
@@ -66,6 +66,21 @@ test "a second desk is stopped by an advance that comes while its dialog is open
     tab.click("Advance 7 kg to Bo")
     tab.click("Hand over")
     expect it.advanced() == [3, 7, 0]
+  })
+}
+
+test "a dialog stays when another desk's advance takes its row off the list" with test_tabs {
+  play(() => {
+    it = ban(1.5)
+    tab = signed_in("admin").open_tab("/rice/{it.season_id}")
+    tab.click("Still to collect")
+    tab.click("Advance 7 kg to Ann")
+    it.give(:ann, 7)
+    expect becomes_true(5s, () => column(tab, "Name") == ["Bo"])
+    expect tab.has_text(css("dialog form"), "May have 0 kg now, and has had 7 kg.")
+    expect tab.value("Kilograms") == "7"
+    tab.click("Hand over")
+    expect tab.has_text(css("dialog form"), "changed") and it.advanced() == [7, 0, 0]
   })
 }
 

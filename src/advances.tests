@@ -202,6 +202,19 @@ test "an advance can be for any day from the first that was lost until today" {
   })
 }
 
+test "an advance is refused for a screen that's behind first, then for its day, and then for its amount" {
+  play(() => {
+    it = ban(1.5)
+    unaware = it.giving(:ann, "99", :chosen(march(6)))
+    it.give(:ann, 3)
+    expect it.rina.send(unaware) fails e and e.message.starts_with("Ann's advances have changed")
+    expect it.refusal(:ann, "99", march(6)) == "The day can't be after today."
+    expect it.refusal(:ann, "99", march(5)).starts_with("Ann may have up to 4 kg now.")
+    it.rina.send(it.giving(:ann, " ৪ ", :chosen(march(5))))
+    expect it.listed(:ann) == [(3, 5), (4, 5)]
+  })
+}
+
 test "a slip in the year is refused" {
   play(() => {
     it = twelfth_of_march()

@@ -1,15 +1,16 @@
 // Finding fishers on the roll and on a season's sheet.
+import calls { Edit }
 import test_tabs { BrowserTab, css }
 import server/scenarios { TestClient, wait }
 import ../share/closing { closure }
 import ../share/waters { permit }
 import ./closures
-import ./cooperative { wait_past_march_10 }
+import ./cooperative { Cooperative, Who, ban, wait_past_march_10 }
 import ./fishers { FisherDetails, add_fisher, remove_fisher }
 import ./main { play }
 import ./people
 import ./permits
-import ./reading { column }
+import ./reading { column, downloaded }
 import ./seasons { add_season }
 import ./sheet_calls { making_final, sheet_of }
 import ./stretches { add_stretch, officer }
@@ -95,6 +96,36 @@ test "a village's list keeps those who are still to collect" with test_tabs {
     tab.click(css("button[popovertarget]", showing: "Village"))
     tab.click(css(village_choice, text: "Harina 0"))
     expect tab.texts(css(village_choice)) == ["Horina 1", "{villages[4]} 2"]
+  })
+}
+
+fn Cooperative.set_village(self, who: Who, village: Str) {
+  was = @rina.send(Server.fishers.one(@id_of(who))).details
+  _ = @rina.send(Server.fishers.update(@id_of(who), Edit.of(was, FisherDetails { ..was, village })))
+}
+
+test "the sheet's filters add up, and the download ignores them" with test_tabs {
+  play(() => {
+    it = ban(1.5)
+    it.set_village(:ann, "Harina")
+    it.set_village(:bo, "harina ")
+    it.set_village(:chitra, "")
+    it.give(:ann, 7)
+    tab = it.open_sheet()
+    tab.click("Filter by Village")
+    expect tab.texts(css(village_choice)) == ["Harina 2"]
+    tab.click(css(village_choice))
+    tab.press("escape")
+    expect roll_numbers(tab) == [1, 2]
+    tab.click("Still to collect")
+    expect roll_numbers(tab) == [2]
+    tab.type("Search", "Ann")
+    expect roll_numbers(tab) == []
+
+    expect downloaded(tab)[1..]
+      == ["1,Ann,Harina,10,33,7,26,0", "2,Bo,harina ,20,67,0,67,7", "3,Chitra,,0,0,0,0,0"]
+    file = copy tab.downloads()[0]
+    expect file.name == "March (estimate).csv" and file.text().starts_with("\u{feff}")
   })
 }
 

@@ -4,7 +4,7 @@ import server/scenarios { TestClient }
 import ../share/calendar { april, in_march, march }
 import ../share/closing { Closure, closure }
 import ./closures { type_days }
-import ./cooperative { Cooperative, before_any_closure, wait_days }
+import ./cooperative { Cooperative, ban, before_any_closure, wait_days }
 import ./main { play }
 import ./record
 import ./stretches { officer }
@@ -183,5 +183,49 @@ test "the form names the first on the roll whose advances a cut would leave unea
       css("dialog form"),
       "Ann (roll no. 1) has been advanced 20 kg, but with those dates their lost days would earn only 18 kg.",
     )
+  })
+}
+
+test "lost days that are still to come count when the dates change" {
+  play(() => {
+    it = ban(1.5)
+    it.give(:ann, 7)
+    expect it.rina.send(it.changing(1.5, days: in_march(7, 31))) fails e
+      and e.message.ends_with("their lost days would earn only 6 kg.")
+    _ = it.rina.send(it.changing(1.5, days: in_march(6, 31)))
+    expect it.shares() == [25, 75, 0] and it.balances() == [18, 75, 0]
+    expect it.may_have() == [0, 0, 0]
+  })
+}
+
+test "a change is refused for its stock first, then for an overlap, and then for a fisher's days" {
+  play(() => {
+    it = ban(1.5)
+    it.give(:ann, 7)
+    days = Period { first: april(1), last: april(30) }
+    _ = it.rina.send(Server.seasons.add(SeasonDetails { name: "April", days, stock_kg: 100 }))
+    into_april = Period { first: march(7), last: april(1) }
+    expect it.rina.send(it.changing(1.5, 6, days: into_april)) fails e
+      and e.message.starts_with("7 kg have been advanced")
+    expect it.rina.send(it.changing(1.5, 100, days: into_april)) fails e
+      and e.message.starts_with("Some of those days are in April.")
+    expect it.rina.send(it.changing(1.5, 100, days: in_march(7, 31))) fails e
+      and e.message.starts_with("Ann (roll no. 1) has been advanced 7 kg")
+  })
+}
+
+// README.md gives officers this limit.
+test "a closure that's withdrawn frees the dates, and the record shows each step" {
+  play(() => {
+    it = ban(1.5)
+    it.give(:ann, 7)
+    anns = it.rina.send(Server.closures.list())
+        .first_where(notice => notice.closure.stretch_id == it.stretch_id("Ann"))
+      else panic("her stretch is closed")
+    it.rina.send(Server.closures.withdraw(Seen.of(anns)))
+    _ = it.rina.send(it.changing(1.5, days: in_march(11, 31)))
+    it.close(:ann, 1, 10)
+    expect it.last_entries(3) == ["Withdrew a closure", "Changed a season", "Declared a closure"]
+    expect it.shares() == [0, 100, 0] and it.balances() == [0, 93, 0]
   })
 }
