@@ -42,7 +42,7 @@ dialog.roomy { width: min(58rem, 100%); max-width: calc(100vw - 2rem) }
 
 /* Rice is handed over from a phone, with one thumb. */
 @media (width < 48rem) {
-  .advance, .collect, .handover :is(button, input) { min-height: 44px; font-size: 1.0667rem }
+  .advance, .collect, .advance-form :is(button, input) { min-height: 44px; font-size: 1.0667rem }
   .advance, .collect { width: 100% }
   td > button.link { min-width: 44px; justify-content: start }
 }

@@ -125,8 +125,8 @@ fn tally(admin: TestClient, season_id: Str, fisher_id: Str) -> Seen<Tally> {
 }
 
 // The first test lets a `:shared` route send anything. This one plays a scene twice, changing only
-// a secret, and fails if any route then sends an outsider something different. Copy it for each
-// thing that your app hides, such as a private title or a bid.
+// a secret, and fails if any route then sends an outsider something different. statements.tests
+// does the same for fishers' permits and rice, the stock and the roll.
 test "only officers can tell what a member's email address is" with scenarios {
   set_time_limit(5m)
   two_worlds.run(play, worlds => {

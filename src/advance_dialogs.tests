@@ -94,7 +94,7 @@ test "an advance whose reply is lost counts once, and isn't reported as refused"
     tab.click("Hand over")
     wait(45s)
     expect it.advanced() == [3, 0, 0] and totals(tab) == ["3 kg", "97 kg"]
-    expect tab.count(css(".handover")) == 0 and not tab.has_text(css("body"), "changed")
+    expect tab.count(css(".advance-form")) == 0 and not tab.has_text(css("body"), "changed")
   })
 }
 
@@ -209,7 +209,7 @@ test "the dialog refuses a day after today, no day, and too much for a day" with
     }
 
     hand_over(tab, 1, "2027-03-01")
-    expect it.listed(:ann) == [(1, 1)] and tab.count(css(".handover")) == 0
+    expect it.listed(:ann) == [(1, 1)] and tab.count(css(".advance-form")) == 0
   })
 }
 

@@ -20,7 +20,7 @@ pub data Tally { season_id: Text, fisher_id: Text, changes: Int }
 pub data History { tally: Tally, given: List<Advance> }
 
 // The server says which day `today` is, since a screen with no signal may still show yesterday.
-pub type HandoverDay = today | chosen(Date)
+pub type AdvanceDay = today | chosen(Date)
 
 export query history(staff: Staff, db: State, season_id: Text, fisher_id: Text) -> History {
   SavedAdvances { given, changes } = access.advances_of(db, staff, season_id, fisher_id)
@@ -34,7 +34,7 @@ export mutation give(
   edit tx: Tx,
   seen: Seen<Tally>,
   typed_kg: Text,
-  handed_over: HandoverDay,
+  handed_over: AdvanceDay,
 ) {
   // It adds what was typed to that fisher's advances, and that's within their balance and within
   // what their days so far have earned.

@@ -8,7 +8,7 @@ import ../share/calendar { Period, day_of_2027, in_march }
 import ../share/closing { closure }
 import ../share/waters { Permit, permit }
 import ./account { signed_in }
-import ./advances { HandoverDay, History }
+import ./advances { AdvanceDay, History }
 import ./closures
 import ./fishers { add_fisher, enrolled }
 import ./permits
@@ -199,7 +199,7 @@ pub fn Cooperative.giving(
   self,
   who: Who,
   typed_kg: Str,
-  day: HandoverDay = :today,
+  day: AdvanceDay = :today,
 ) -> ExportCall<()> {
   Server.advances.give(Seen.of(@history(who).tally), typed_kg, day)
 }

@@ -31,10 +31,10 @@ pub data SheetRow {
   may_have_kg: Int,  // as an advance, so it's 0 once the shares are final
   collected_on: Date?,
 
-  // So that an Undo on a screen that's behind can't wipe out a later handover on the same day.
+  // So that an Undo on a screen that's behind can't wipe out a later collection on the same day.
   collection_id: Text?,
 
-  // So that no rice is handed over from a screen that has missed an advance, or an undo of one.
+  // So that no balance is handed over from a screen that has missed an advance, or an undo of one.
   advance_changes: Int,
 }
 
@@ -215,7 +215,7 @@ export mutation mark_collected(
   record.write(edit db, edit tx, "Handed {row.balance_kg} kg to {fisher}", is_now: season.text())
 }
 
-// For a share that was marked by mistake.
+// For a balance that was marked as collected by mistake.
 export mutation unmark_collected(
   staff: Staff,
   edit db: State,

@@ -31,7 +31,7 @@ test "an officer sees each fisher's days and rice, and they follow a new closure
   })
 }
 
-test "shares can be made final from midnight after the season's last day, and not collected before" {
+test "shares can be made final from midnight after the season's last day, and nothing is collected before" {
   play(() => {
     it = spring()
     finishing = making_final(it.sheet())
@@ -87,7 +87,7 @@ test "final shares outlast a restart, and ignore later changes until they're reo
   })
 }
 
-test "shares can't be reopened once any is collected, and an empty one can't be collected" {
+test "shares can't be reopened once a balance is collected, and one of 0 can't be collected" {
   play(() => {
     it = spring()
     it.settle()
@@ -101,7 +101,8 @@ test "shares can't be reopened once any is collected, and an empty one can't be 
   })
 }
 
-test "an officer makes the shares final, hands them out, and downloads the list" with test_tabs {
+test "an officer makes the shares final, hands out the balances, and downloads the list"
+    with test_tabs {
   play(() => {
     it = spring()
     early = it.open_sheet()

@@ -50,8 +50,10 @@ pub State is saved_state.Stored {
       old_row is none or (new_row is none and before.collections.count_under(id) == 0)
     }) and seasons.all_changes(before.seasons, (id, _, _) => not before.settlements.has(id))
 
-    kept_final =
-      tx.keeps_rule("final shares don't change, and stay final once any is collected", stays_final)
+    kept_final = tx.keeps_rule(
+      "final shares don't change, and stay final once a balance is collected",
+      stays_final,
+    )
     proved require kept_final
 
     // The shares that are made final are that moment's estimate. That's only proved, since testing
@@ -72,7 +74,8 @@ pub State is saved_state.Stored {
         new_row is none or (old_row is none and settlements.has(season_id))
       },
     )
-    kept_once = tx.keeps_rule("a share is collected once, and only when it's final", collected_once)
+    kept_once =
+      tx.keeps_rule("a balance is collected once, and only when it's final", collected_once)
     proved require kept_once
 
     only_until_final = advances.all_changes(before.advances, ((season_id, _), _, _) => {

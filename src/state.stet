@@ -124,7 +124,8 @@ fn are_days_of(season: Period, days: [Date]) -> Bool {
 // The owner of the private rows that belong to no one fisher.
 pub const office = "office"
 
-// `id` tells one handover of a share from the next. It's "" in rows from before it was added.
+// A fisher's final balance has been handed over. If that's undone and done again, `id` tells the
+// two apart. It's "" in rows from before it was added.
 pub data Collection { day: Date, officer_id: Text, id: Text = "" }
 
 pub data Entry { at: Moment, officer_id: Text, what: Text, was: Text, is_now: Text }
@@ -157,7 +158,7 @@ pub const store_options: saved_state.Options = saved_state.Options {
     token_transport: :cookie,
     names: :confirmed_emails,
     // So that an admin who leaves can be removed by another. Any admin can then demote or disable
-    // the rest, so say that in your README.
+    // the rest.
     top_role: Role.admin.rank(),
   },
 }

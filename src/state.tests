@@ -150,7 +150,7 @@ test "only officers change seasons, and no day is in two" {
     == "no day is in two seasons"
 }
 
-test "only officers make shares final, reopen them or hand them out" {
+test "only officers make shares final, reopen them or hand out the balances" {
   expect_only_officers(db => db.settlements.put("spring", all_to("karim", 10)))
   expect_only_officers(db => db.settlements.remove("final"))
   expect_only_officers(db => db.collections.put(("final", "mala"), collected_on(6)))
@@ -198,7 +198,7 @@ test "final shares have to be in proportion to days of the season, for fishers o
 }
 
 test "final shares don't change, and nor do their season and their fishers" {
-  rule = "final shares don't change, and stay final once any is collected"
+  rule = "final shares don't change, and stay final once a balance is collected"
   expect broken_rule(:officer, db => db.settlements.put("final", all_to("karim", 10))) == rule
   expect broken_rule(:officer, db => db.settlements.remove("handed out")) == rule
   expect broken_rule(:officer, db => db.seasons.put("final", season(1, 1))) == rule
@@ -207,10 +207,10 @@ test "final shares don't change, and nor do their season and their fishers" {
     .contains("a final share isn't removed")
 }
 
-test "a share is collected once, and only when it's final" {
+test "a balance is collected once, and only when it's final" {
   key = (Text(each("handed out", "spring")), Text("mala"))
   expect broken_rule(:officer, db => db.collections.put(key, collected_on(6)))
-    == "a share is collected once, and only when it's final"
+    == "a balance is collected once, and only when it's final"
 }
 
 test "only a fisher on the roll who has rice in that season collects any" {

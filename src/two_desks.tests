@@ -18,7 +18,7 @@ fn Cooperative.expect_stale(self, press: ExportCall<()>) {
   expect @sheet() == before
 }
 
-test "a handover from a screen that's behind is refused only if that fisher's advances changed" {
+test "an advance from a screen that's behind is refused only if that fisher's advances changed" {
   play(() => {
     it = ban(1.5)
     (to_ann, to_bo) = (it.giving(:ann, "3"), it.giving(:bo, "7"))
@@ -136,7 +136,7 @@ test "if one officer gives an advance as another cuts off its days, just one of 
   })
 }
 
-test "of two officers who hand over the same share at once, the second is told" {
+test "of two officers who hand over the same balance at once, the second is told" {
   play(() => {
     it = spring()
     it.settle()
@@ -147,7 +147,7 @@ test "of two officers who hand over the same share at once, the second is told" 
   })
 }
 
-test "if one officer reopens the shares as another hands one over, just one of them succeeds" {
+test "if one officer reopens the shares as another hands over a balance, just one of them succeeds" {
   play(() => {
     it = spring()
     it.settle()

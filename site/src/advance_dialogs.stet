@@ -9,7 +9,7 @@ import ../../src/seasons { Season }
 import ./layout { Field }
 import ./words { say }
 
-pub view HandoverDialog(season: Season, row: SheetRow, today: Date, on.close) {
+pub view AdvanceDialog(season: Season, row: SheetRow, today: Date, on.close) {
   // The field mustn't move by itself while the rice is being weighed.
   var offered_kg = row.may_have_kg
   var is_day_chosen = false
@@ -30,7 +30,7 @@ pub view HandoverDialog(season: Season, row: SheetRow, today: Date, on.close) {
   <dialog.Dialog aria-label="Give an advance" on.close={on.close()}>
     // allow(unchecked-edit): it adds an advance, and only suggests the kilograms and today.
     <form
-      class="handover"
+      class="advance-form"
       data-never-store=""
       on.submit={
         await give(form)

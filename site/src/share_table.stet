@@ -8,7 +8,7 @@ import time { Date }
 import extra/data_table { DataTable, Query }
 import widgets/dialog
 import ../../src/rice { Sheet, SheetRow }
-import ./advance_dialogs { HandoverDialog, HistoryDialog }
+import ./advance_dialogs { AdvanceDialog, HistoryDialog }
 import ./lookup { Keys, name_column, unusual_words, village_column }
 import ./words { say }
 
@@ -112,7 +112,7 @@ pub view ShareTable(sheet: Sheet, today: Date) {
     }
   </DataTable>
   if sheet.rows.first_where(it => it.fisher_id == @advancing_id) is some(row) {
-    <HandoverDialog
+    <AdvanceDialog
       key={row.fisher_id}
       season={@season}
       row={row}
