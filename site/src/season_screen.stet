@@ -9,7 +9,8 @@ import ../../src/rice { Figures, Sheet }
 import ../../src/seasons { Season }
 import ./layout { Shell }
 import ./seasons_screen { EditSeasonDialog }
-import ./share_table { ShareTable, collected_kg, handed_out_kg }
+import ./share_table { ShareTable }
+import ./sheet_figures { collected_kg, handed_out_kg }
 import ./words { period_text, say }
 
 view SeasonScreen(id: Text) at "/rice/{id}" in Shell {

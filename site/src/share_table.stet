@@ -1,6 +1,5 @@
 // The table of every fisher's share in a season, where officers mark the rice that they hand out.
 import calls
-import csv
 import fields
 import icons { Icon }
 import locale
@@ -10,6 +9,8 @@ import widgets/dialog
 import ../../src/rice { Sheet, SheetRow }
 import ./advance_dialogs { AdvanceDialog, HistoryDialog }
 import ./lookup { Keys, name_column, unusual_words, village_column }
+import ./sheet_download { download }
+import ./sheet_figures { figures_shown, handed_out_kg }
 import ./words { say }
 
 // The row stays as the server sent it, since a handover sends it back to be compared.
@@ -129,31 +130,10 @@ fn is_waiting(row: SheetRow, is_final: Bool) -> Bool {
   if is_final { row.balance_kg > 0 and row.collected_on is none } else { row.may_have_kg > 0 }
 }
 
-pub fn collected_kg(row: SheetRow) -> Int {
-  if row.collected_on is none { 0 } else { row.balance_kg }
-}
-
-pub fn handed_out_kg(row: SheetRow) -> Int { row.advanced_kg + collected_kg(row) }
-
 fn columns_for(is_final: Bool, villages: [Text]) -> List<data_table.Column> {
-  [
-    name_column("row.name"),
-    data_table.column("row.number", "Roll no."),
-    village_column(villages),
-    data_table.column("row.days_lost", "Days lost", searchable: false),
-    data_table.column("row.kg", "Rice (kg)", searchable: false),
-    data_table.column("row.advanced_kg", "Advances (kg)", searchable: false),
-    data_table.column("row.balance_kg", "Balance (kg)", searchable: false),
-    data_table.column(
-      if is_final { "row.collected_on" } else { "row.may_have_kg" },
-      last_heading(is_final),
-      searchable: false,
-    ),
-  ]
-}
-
-fn last_heading(is_final: Bool) -> Text {
-  if is_final { "Collected" } else { "May have now (kg)" }
+  [name_column("row.name"), data_table.column("row.number", "Roll no."), village_column(villages)]
+    + figures_shown(is_final)
+      .map(figure => data_table.column("row.{figure.name}", figure.heading, searchable: false))
 }
 
 view CollectionCell(season_id: Text, row: SheetRow) {
@@ -184,36 +164,4 @@ view CollectionCell(season_id: Text, row: SheetRow) {
       "Hand over"
     </button>
   }
-}
-
-fn download(sheet: Sheet) {
-  season = sheet.figures.season
-  var writer = csv.Writer.for_people(',', [:general, :words, :words])
-  writer.write_row([
-    "Roll no.",
-    "Name",
-    "Village",
-    "Days lost",
-    "Rice (kg)",
-    "Advances (kg)",
-    "Balance (kg)",
-    last_heading(season.is_final),
-  ])
-  for row in sheet.rows {
-    collected = if row.collected_on is some(day) { "{day}" } else { "" }
-    writer.write_row([
-      "{row.number}",
-      row.name,
-      row.village,
-      "{row.days_lost}",
-      "{row.kg}",
-      "{row.advanced_kg}",
-      "{row.balance_kg}",
-      if season.is_final { collected } else { "{row.may_have_kg}" },
-    ])
-  }
-
-  // Without the byte-order mark, Excel garbles names that are in Bangla.
-  name = "{season.details.name} ({if season.is_final { "final" } else { "estimate" }}).csv"
-  Files.download(Files.from_bytes(name, "text/csv", "\u{feff}{writer.take_text()}"))
 }
