@@ -4,12 +4,37 @@ import locale
 import time { Date }
 import widgets/dialog
 import ../../src/advances { History, Tally }
-import ../../src/rice { SheetRow }
+import ../../src/rice { Sheet, SheetRow }
 import ../../src/seasons { Season }
 import ./layout { Field }
 import ./words { say }
 
-pub view AdvanceDialog(season: Season, row: SheetRow, today: Date, on.close) {
+// Each case has the fisher's id.
+pub type OpenDialog = advance_to(Text) | history_of(Text)
+
+pub view SheetDialog(opened: OpenDialog, sheet: Sheet, today: Date, on.close) {
+  :advance_to(fisher_id) | :history_of(fisher_id) = opened
+  row = sheet.rows.first_where(it => it.fisher_id == fisher_id) else return
+  season = sheet.figures.season
+
+  match opened {
+    :advance_to(_) => <AdvanceDialog
+      key={fisher_id}
+      season={season}
+      row={row}
+      today={today}
+      on.close={on.close()}
+    />
+    :history_of(_) => <HistoryDialog
+      key={fisher_id}
+      season={season}
+      row={row}
+      on.close={on.close()}
+    />
+  }
+}
+
+view AdvanceDialog(season: Season, row: SheetRow, today: Date, on.close) {
   // The field mustn't move by itself while the rice is being weighed.
   var offered_kg = row.may_have_kg
   var is_day_chosen = false
@@ -68,7 +93,7 @@ pub view AdvanceDialog(season: Season, row: SheetRow, today: Date, on.close) {
   </dialog.Dialog>
 }
 
-pub view HistoryDialog(season: Season, row: SheetRow, on.close) {
+view HistoryDialog(season: Season, row: SheetRow, on.close) {
   live found = Server.advances.history(season.id, row.fisher_id)
 
   <dialog.Dialog aria-label="Advances" on.close={on.close()}>

@@ -1,14 +1,15 @@
 // A season's sheet as a file for a spreadsheet. It has everyone, whatever the screen is showing.
 import csv
 import ../../src/rice { Sheet, SheetRow }
+import ./fisher_table { name_heading, number_heading, village_heading }
 import ./sheet_figures { Figure, figures_shown }
 
 pub fn download(sheet: Sheet) {
   season = sheet.figures.season
   shown = figures_shown(season.is_final)
   var writer = csv.Writer.for_people(',', [:general, :words, :words])
-  who: List<Text> = ["Roll no.", "Name", "Village"]
-  writer.write_row(who + shown.map(figure => Text(figure.heading)))
+  first_headings: List<Text> = [number_heading, name_heading, village_heading]
+  writer.write_row(first_headings + shown.map(figure => Text(figure.heading)))
   for row in sheet.rows {
     fisher: List<Text> = ["{row.number}", row.name, row.village]
     writer.write_row(fisher + shown.map(figure => text_of(row, figure)))
