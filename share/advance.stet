@@ -11,12 +11,16 @@ pub type AdvanceRate = Tenths
 // No two of a fisher's advances in a season have the same number, even if one has been undone.
 pub data Advance { key number: Int, day: Date, kg: Int } where kg >= 1
 
-// In tenths of a kilogram.
-pub spec fn earned_tenths(rate: AdvanceRate, lost_days: [Date], today: Date) -> Int {
-  rate.units * lost_days.count(day => day <= today)
+// What the days lost up to and including `day` have earned, in tenths of a kilogram.
+pub spec fn earned_tenths(rate: AdvanceRate, lost_days: [Date], day: Date) -> Int {
+  rate.units * lost_days.count(lost => lost <= day)
 }
 
 pub fn earned_kg(rate: AdvanceRate, days_lost: Int) -> Int { rate.units * days_lost / 10 }
+
+fn earned_by(rate: AdvanceRate, lost_days: [Date], day: Date) -> Int {
+  earned_kg(rate, lost_days.count(lost => lost <= day))
+}
 
 // What a fisher may be advanced today, if the shares aren't final.
 pub fn may_have_now(
@@ -34,8 +38,7 @@ pub fn may_have_now(
   claim result == 0 or (advanced_kg + result) * 10 <= earned
   claim result >= balance_kg or (advanced_kg + result + 1) * 10 > earned
 
-  so_far_kg = earned_kg(rate, lost_days.count(day => day <= today))
-  max(0, min(so_far_kg - advanced_kg, balance_kg))
+  max(0, min(earned_by(rate, lost_days, today) - advanced_kg, balance_kg))
 }
 
 pub spec fn had_by(given: [Advance], day: Date) -> Int {
@@ -59,5 +62,5 @@ pub fn may_have_for(
   // What they'd earned by then and not yet had may be more than they may have now, since it leaves
   // out their balance and their later advances.
   had_kg = given.filter(advance => advance.day <= day).sum(advance => advance.kg)
-  may_have_now(rate, lost_days, day, had_kg, now_kg)
+  max(0, min(earned_by(rate, lost_days, day) - had_kg, now_kg))
 }

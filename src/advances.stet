@@ -3,7 +3,7 @@ import calls { Seen }
 import time { Date }
 import server/backend { Staff, Tx }
 import server/private_rows { Private }
-import ../share/advance { Advance, earned_tenths, had_by, may_have_for, may_have_now }
+import ../share/advance { Advance, AdvanceRate, may_have_for, may_have_now }
 import ../share/calendar { day_in_bangladesh }
 import ./access
 import ./entitlement
@@ -11,7 +11,7 @@ import ./record
 import ./relief { Share }
 import ./seasons
 import ./seasons { Season }
-import ./state { SavedAdvances, State }
+import ./state { SavedAdvances, SavedFisher, State }
 
 // What an officer decides on when they give or undo an advance. It stands for all of one fisher's
 // advances in a season, and leaves out their share, which others' closures may move at any time.
@@ -36,70 +36,37 @@ export mutation give(
   typed_kg: Text,
   handed_over: AdvanceDay,
 ) {
-  // It adds what was typed to that fisher's advances, and that's within their balance and within
-  // what their days so far have earned.
+  // It adds what was typed to that fisher's advances, with the day that was asked for, and only if
+  // that's within the limits.
   claim if succeeds {
     Tally { season_id, fisher_id, .. } = seen.value
-    access.share_of(old db, staff, season_id, fisher_id) is some(share)
-      and (old db).seasons.row(season_id) is some(season)
-      and whole_number(typed_kg) is some(kg)
-      and entitlement.advanced_kg(db, season_id, fisher_id)
-        == entitlement.advanced_kg(old db, season_id, fisher_id) + kg
-      and 1 <= kg <= share.balance_kg
-      and (share.advanced_kg + kg) * 10
-        <= earned_tenths(season.advance_rate, share.lost_days, day_in_bangladesh(old tx.now))
-  }
-
-  // It's saved with the day that was asked for, and is within what they'd earned by then and not
-  // yet had. Their other advances stay as they were.
-  claim if succeeds {
-    Tally { season_id, fisher_id, .. } = seen.value
-    day = if handed_over is :chosen(chosen) { chosen } else { day_in_bangladesh(old tx.now) }
+    today = day_in_bangladesh(old tx.now)
+    day = if handed_over is :chosen(chosen) { chosen } else { today }
     earlier = entitlement.saved_advances(old db, season_id, fisher_id)
     given = entitlement.saved_advances(db, season_id, fisher_id)
     access.share_of(old db, staff, season_id, fisher_id) is some(share)
       and (old db).seasons.row(season_id) is some(season)
       and whole_number(typed_kg) is some(kg)
-      and kg >= 1
-      and (had_by(earlier, day) + kg) * 10
-        <= earned_tenths(season.advance_rate, share.lost_days, day)
-      and given.size == earlier.size + 1
-      and given.any(advance => advance.day == day and advance.kg == kg)
-      and earlier.all(advance => given.has(advance))
-      and every i in 1..given.size { given[i - 1].day <= given[i].day }
+      and entitlement.may_be_advanced(season.advance_rate, share, earlier, kg, day, today)
+      and entitlement.has_one_more(earlier, given, kg, day)
   }
 
   Tally { season_id, fisher_id, .. } = seen.value
   (season, fisher) = (season_until_final(db, season_id), access.fisher(db, staff, fisher_id))
-  var saved = unchanged_advances(db, staff, seen, fisher.name)
-  Share { lost_days, advanced_kg, balance_kg, .. } = access.share_of(
-    db, staff, season_id, fisher_id,
-  ) else panic("an estimate has everyone on the roll")
+  saved = unchanged_advances(db, staff, seen, fisher.name)
   today = day_in_bangladesh(tx.now)
-  day = if handed_over is :chosen(chosen) { chosen } else { today }
-  if day > today {
-    fail calls.invalid("The day can't be after today.", field: "day")
-  }
+  day = allowed_day(handed_over, today)
+  share = access.share_of(db, staff, season_id, fisher_id)
+    else panic("an estimate has everyone on the roll")
+  most_kg = most_for(season.details.advance_rate, share, saved.given, day, today)
+  kg = allowed_kg(typed_kg, most_kg) else fail wrong_amount(fisher.name, most_kg, day, today)
 
-  rate = season.details.advance_rate
-  now_kg = may_have_now(rate, lost_days, today, advanced_kg, balance_kg)
-  most_kg = may_have_for(rate, lost_days, day, saved.given, now_kg)
-  kg = whole_number(typed_kg) else fail wrong_amount(fisher.name, most_kg, day, today)
-  if kg < 1 or kg > most_kg { fail wrong_amount(fisher.name, most_kg, day, today) }
-  prove (advanced_kg + kg) * 10 <= earned_tenths(rate, lost_days, today)
+  updated = with_advance(saved, kg, day)
+  spec given = updated.given
+  db.advances.put((season_id, fisher_id), Private(fisher_id, updated))
+  record.write(edit db, edit tx, describe_advance(fisher, kg, day, today), is_now: season.text())
 
-  spec given_before = saved.given
-  saved.changes += 1
-  saved.given.push(Advance { number: saved.changes, day, kg })
-  saved.given.sort_by(advance => advance.day)  // Ties stay in the order entered.
-  prove saved.given.sum(advance => advance.kg)
-    == entitlement.advanced_kg(db, season_id, fisher_id) + kg
-  prove saved.given.all(advance => advance.day <= today or given_before.has(advance))
-  spec given = saved.given
-  db.advances.put((season_id, fisher_id), Private(fisher_id, saved))
-  var what = "Advanced {kg} kg to {record.fisher_text(fisher.name, fisher.number)}"
-  if day < today { what.add(", handed over on {record.day_text(day)}") }
-  record.write(edit db, edit tx, what, is_now: season.text())
+  // Without this step, the claim is only proved by a long search.
   prove entitlement.saved_advances(db, season_id, fisher_id) == given
 }
 
@@ -117,6 +84,32 @@ export mutation undo(staff: Staff, edit db: State, edit tx: Tx, seen: Seen<Tally
   whose = record.fisher_text(fisher.name, fisher.number)
   what = "Undid the advance of {kg} kg to {whose} on {record.day_text(day)}"
   record.write(edit db, edit tx, what, is_now: season.text())
+}
+
+fn allowed_day(handed_over: AdvanceDay, today: Date) -> Date {
+  :chosen(day) = handed_over else return today
+  if day > today {
+    fail calls.invalid("The day can't be after today.", field: "day")
+  }
+
+  day
+}
+
+// The most that may be entered today as an advance for `day`.
+fn most_for(rate: AdvanceRate, share: Share, earlier: [Advance], day: Date, today: Date) -> Int {
+  claim every kg: Int {
+    if 1 <= kg <= result {
+      entitlement.may_be_advanced(rate, share, earlier, kg, day, today)
+    }
+  }
+
+  now_kg = may_have_now(rate, share.lost_days, today, share.advanced_kg, share.balance_kg)
+  may_have_for(rate, share.lost_days, day, earlier, now_kg)
+}
+
+fn allowed_kg(typed: Str, most_kg: Int) -> Int? {
+  kg = try whole_number(typed)
+  if 1 <= kg <= most_kg { kg } else { none }
 }
 
 // Bangla digits count as 0 to 9 do.
@@ -142,6 +135,25 @@ fn unchanged_advances(db: State, staff: Staff, seen: Seen<Tally>, name: Str) -> 
     message: "{name}'s advances have changed since you saw them. Check them, and press again.",
   )
   saved
+}
+
+fn with_advance(saved: SavedAdvances, kg: Int, day: Date) -> SavedAdvances {
+  require kg >= 1
+  claim entitlement.has_one_more(saved.given, result.given, kg, day)
+
+  // The rule that no advance is dated after today is proved from this.
+  claim result.given.all(advance => advance.day == day or saved.given.has(advance))
+
+  changes = saved.changes + 1
+  var given = saved.given
+  given.push(Advance { number: changes, day, kg })
+  given.sort_by(advance => advance.day)  // Ties stay in the order entered.
+  SavedAdvances { given, changes }
+}
+
+fn describe_advance(fisher: SavedFisher, kg: Int, day: Date, today: Date) -> Text {
+  what = "Advanced {kg} kg to {record.fisher_text(fisher.name, fisher.number)}"
+  if day < today { "{what}, handed over on {record.day_text(day)}" } else { what }
 }
 
 fn wrong_amount(name: Str, most_kg: Int, day: Date, today: Date) -> calls.CallError {

@@ -1,7 +1,7 @@
 // What the saved rows entitle each fisher to, for claims to refer to. None of this ever runs.
 import time { Date }
 import server/private_rows
-import ../share/advance { Advance, AdvanceRate }
+import ../share/advance { Advance, AdvanceRate, earned_tenths, had_by }
 import ../share/calendar { is_ascending }
 import ../share/closing { is_closed }
 import ../share/waters { Permit, is_permitted }
@@ -88,6 +88,30 @@ pub spec fn count_the_advances(db: State, season_id: Text, shares: [Share]) -> B
   every share in shares {
     share.advanced_kg == advanced_kg(db, season_id, share.fisher_id)
   }
+}
+
+// An advance of `kg` for `day` is within the fisher's balance, within what their days so far have
+// earned, and within what they'd earned by that day and not yet had.
+pub spec fn may_be_advanced(
+  rate: AdvanceRate,
+  share: Share,
+  earlier: [Advance],
+  kg: Int,
+  day: Date,
+  today: Date,
+) -> Bool {
+  1 <= kg <= share.balance_kg
+    and (share.advanced_kg + kg) * 10 <= earned_tenths(rate, share.lost_days, today)
+    and (had_by(earlier, day) + kg) * 10 <= earned_tenths(rate, share.lost_days, day)
+}
+
+// `given` has the earlier advances as they were, and one more of `kg` for `day`, in order of day.
+pub spec fn has_one_more(earlier: [Advance], given: [Advance], kg: Int, day: Date) -> Bool {
+  given.sum(advance => advance.kg) == earlier.sum(advance => advance.kg) + kg
+    and given.size == earlier.size + 1
+    and given.any(advance => advance.day == day and advance.kg == kg)
+    and earlier.all(advance => given.has(advance))
+    and every i in 1..given.size { given[i - 1].day <= given[i].day }
 }
 
 // Whoever has fewer lost days than earlier still has enough to have earned their advances.
