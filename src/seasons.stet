@@ -33,6 +33,9 @@ export query list(_: Staff, db: State) -> List<Season> { db.season_ids().map(id 
 
 export mutation add(_: Staff, edit db: State, edit tx: Tx, details: SeasonDetails) -> Text {
   id = tx.new_id()
+
+  // The prover doesn't know that the id is new. Without this, it takes it that `save` may change
+  // another season's dates, and can't prove the rule about that in rules.stet.
   if db.seasons.has(id) { panic("a new id isn't in use") }
   save(edit db, id, details)
   record.write(edit db, edit tx, "Added a season", is_now: describe(details))
@@ -48,20 +51,14 @@ export mutation update(
 ) -> SeasonDetails {
   was = find(db, id).details
   details = change.over(was)
-  advanced_kg = access.advanced_in(db, staff, id)
-  if details.stock_kg < advanced_kg {
-    fail calls.invalid(
-      "{advanced_kg.with_commas()} kg have been advanced, so the stock can't be less than that."
-    )
+  check_stock_covers_advances(db, staff, id, details.stock_kg)
+  if details.days == was.days {
+    save(edit db, id, details)
+  } else {
+    save_with_new_dates(edit db, staff, id, details)
   }
 
-  earlier = if details.days == was.days { none } else { some(access.all_shares(db, staff, id)) }
-  save(edit db, id, details)
   record.write(edit db, edit tx, "Changed a season", describe(was), describe(details))
-  if earlier is some(shares) {
-    check_needed_days_stay(db, staff, id, shares, details.advance_rate)
-  }
-
   details
 }
 
@@ -90,9 +87,12 @@ fn save(edit db: State, id: Str, details: SeasonDetails) {
   db.seasons.put(id, SavedSeason { name, days, stock_kg, advance_rate })
 }
 
-// `earlier` has the shares from before the season's dates were changed. A refusal undoes that
-// change.
-fn check_needed_days_stay(db: State, staff: Staff, id: Str, earlier: [Share], rate: AdvanceRate) {
+// The lost days that remain are worked out from the saved season, so this saves it before it checks
+// them. A refusal undoes that.
+fn save_with_new_dates(edit db: State, staff: Staff, id: Str, details: SeasonDetails) {
+  earlier = access.all_shares(db, staff, id)
+  save(edit db, id, details)
+  rate = details.advance_rate
   share = first_left_unearned(earlier, access.all_shares(db, staff, id), rate) else return
   fisher = access.fisher(db, staff, share.fisher_id)
   who = record.fisher_text(fisher.name, fisher.number)
@@ -114,6 +114,15 @@ fn first_left_unearned(earlier: [Share], shares: [Share], rate: AdvanceRate) -> 
       and days_left < days
       and share.advanced_kg > earned_kg(rate, days_left)
   })
+}
+
+fn check_stock_covers_advances(db: State, staff: Staff, id: Str, stock_kg: Kilograms) {
+  advanced_kg = access.advanced_in(db, staff, id)
+  if stock_kg < advanced_kg {
+    fail calls.invalid(
+      "{advanced_kg.with_commas()} kg have been advanced, so the stock can't be less than that."
+    )
+  }
 }
 
 fn check_not_final(db: State, id: Str) {
