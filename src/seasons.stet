@@ -72,7 +72,17 @@ export mutation delete(staff: Staff, edit db: State, edit tx: Tx, seen: Seen<Sea
   }
 
   // These are left by advances that were undone.
-  for key in db.advances.all().under(id).keys() { db.advances.remove(key) }
+  spec earlier = db.advances
+  for key in db.advances.all().under(id).keys() {
+    // This only removes rows, and only this season's. The rules on advances are proved from that.
+    invariant every other: (Text, Text) {
+      row = db.advances.row(other)
+      identical(row, earlier.row(other)) or (row is none and other.0 == id)
+    }
+
+    db.advances.remove(key)
+  }
+
   db.seasons.remove(id)
   record.write(edit db, edit tx, "Deleted a season", was: describe(seen.value.details))
 }
