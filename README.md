@@ -1,15 +1,23 @@
 # River Permits
 
-A permit board for a Bangladeshi fishing cooperative. Officers draw the river, keep a roll of fishers, issue permits and declare closures. Each fisher sees a diagram of where they may fish on any day, and their own share of the relief rice, which is divided by the days on which they had nowhere left. While a ban is on, officers can hand out some of it in advance, at the season's rate, and enter it later for the day that it was handed over. When the season is over, they make the shares final and hand over each fisher's balance.
+This is a web app for a Bangladeshi fishing cooperative. When parts of the river are closed, some fishers have nowhere left to fish, and the cooperative makes up for those days with relief rice. The app counts each fisher's lost days, and divides a season's rice in proportion.
 
-[NOTES.md](NOTES.md) has the rules.
+Officers draw the river, keep a roll of fishers, issue permits and declare closures. While a ban is on, they can hand out some rice as an *advance*. When the season is over, they make the shares final and hand over each fisher's *balance*, which is what's left for them after the advances. A fisher who signs in sees where they may fish on any day, and their own rice. [NOTES.md](NOTES.md) has the rules.
 
-## Starting it
-It's written in Stet, and needs Node 22.15 or later.
+## Trying it
+It's written in Stet, and needs Node 22.15 or later. Run this from the project's folder:
 
-    ADMIN_EMAIL=you@example.com ADMIN_PASSWORD=… stet run --watch
+    ADMIN_EMAIL=admin@example.com ADMIN_PASSWORD=a-long-password stet run --watch
 
-Open http://127.0.0.1:8081 and sign in. Draw your river, or load the sample cooperative to look around, which only an admin can do, and only while there are no stretches, fishers or seasons. A fisher needs no account to be on the roll or to get rice. The admin makes officers under Fishers, Accounts. A fisher joins with a code that's mailed to them, which `stet run` prints, and an officer then links their account to their name on the roll. To have officers invite everyone instead, set `anyone_may_join` to false in share/joining.stet. Any admin can demote or disable another.
+1. Open http://127.0.0.1:8081, and sign in with that address and password.
+2. Press **Load a sample cooperative**, and then **Load it**. You now see a river of ten stretches, with today's closures. Only an admin can load the sample, and only while there are no stretches, fishers or seasons.
+3. Press **Rice**, and then **Hilsa season**, which is over and has 300 kg. Jamal Bepari lost 36 days and the other eleven lost 22 each, so 278 in all. His share is 39 kg. Eight of the others have 24 kg, and the last three on the roll have 23.
+4. Press **Make final**, and then **Make them final**.
+5. Press **Hand over** in Jamal's row. The sheet now has 39 kg handed out, and 261 kg still in store.
+
+To try an advance, open Breeding season, which is under way and allows 2 kg for each day lost. For a cooperative of your own, start with an empty data folder, and fill in Stretches, Fishers, Closures and Rice in that order. A fisher's permits are on their page in the roll.
+
+The admin makes officers under Fishers, Accounts, and any admin can demote or disable another. A fisher needs no account to be on the roll or to get rice. To see their waters and rice, they join with a code that's mailed to them, which `stet run` prints, and an officer links that account to their name on the roll. To have officers invite everyone instead, set `anyone_may_join` to false in share/joining.stet.
 
 The fishers' screens are also in Bangla. No native speaker has checked that, and it was tested as text but never seen in a Bangla font. The officers' screens, the mail and some rarer messages are only in English.
 
@@ -27,61 +35,44 @@ Say that Ann has lost 10 days at a rate of 1.5, and has had her 15 kg, when a li
 
 **No other change is refused for that reason,** since a mistaken closure has to be withdrawn whatever was advanced. So an officer can withdraw a closure or raise the rate, cut those days from the season, and then put the closure or the rate back. If the days then go in another season, they're paid for twice. The record shows each step.
 
-## What's proved
-`stet prove` shows these for every input. The proofs are about the server's calls that return, and the rules that the page shares with it. They take the store's word for what its tables hold. That a valid change is accepted, and that the screens show the right thing, are only tested.
-- **Where one may fish.** A stretch is open to a fisher just when they have a permit for it that day and no closure covers it. An upstream closure covers its stretch and all those whose water reaches it, and no other stretch. A day is called all open, partly closed, lost or without a permit just when the fisher's stretches say so. "Next day to fish" is the first with an open stretch, in the year that's searched. A member is sent the whole river and every closure.
-- **Lost days.** Until the shares are final, a fisher's lost days are just those of the season on which they had a permit and all their stretches were closed, each counted once. Everyone on the roll then has one share, and nobody else has any.
-- **Shares.** They're whole kilograms, each less than 1 kg from its exact proportion, and they add up to the stock whenever anyone lost a day. Someone who lost no day gets nothing, and someone who lost more days never gets less. A spare kilogram goes to whoever lost most by the rounding, and in a tie to the lower roll number. The officers' sheet has everyone on the roll once, each with their own days, share, advances, balance and collection.
-- **Balances.** Advances and balances together never come to more than the stock, and add up to it exactly whenever anyone lost a day. That relies on the advances alone fitting in the stock, and on their fishers staying on the roll, which are checked on every change and not proved. No balance is negative. It's 0 for someone who lost no day, or whose advances exceed their share. If nobody's do, each balance is the share less the advances. How a shortfall is divided among the others is only tested.
-- **Giving an advance** adds the kilograms that were entered to that fisher's advances. Reading the typed digits as a number is only tested. The amount is at least 1, and within the three limits below. The formula for the most that they may have, now or for an earlier day, gives the most that those allow. The limits are only proved for the moment that it's entered. A withdrawn closure, a lower rate or another entry for an earlier day can leave a fisher past them.
-  - It's no more than their balance.
-  - All their advances come to no more than the rate times their lost days up to today.
-  - Those dated up to its day come to no more than the rate times their lost days up to that day.
-- **An advance's day.** It's saved with the day that was chosen, or else today's, and the fisher's advances are then in order of day. No advance is dated after the day on which it's entered, in Bangladesh. How advances are dated makes no difference to anyone's estimated share or balance.
-- **A season's dates,** whichever call changes them. Anyone who is left with fewer lost days there has advances of no more than the new rate times the days that remain. That a refusal names the right fisher, and that other changes are accepted, are only tested.
-- **Changes,** whichever call makes them. Only officers change closures, the river, the roll, permits, seasons, advances or rice. Each such change adds to the record, and no entry is edited or removed. A closure is only saved for a stretch that exists.
-- **Final shares,** whichever call saves them. They and their balances are the estimate at the moment that they're made final, which can't be before the season's last day has ended in Bangladesh. They're never edited, and can't be reopened while any is marked as collected. No advance is given or undone while they're final. A balance is marked as collected only if it's final, is above 0 and isn't marked already, and its fisher is on the roll.
-- **A fisher's own.** A member is sent all the permits of the fisher whose account it is, and a statement for every season, with that fisher's lost days, share, advances and balance. They're sent nobody else's, and someone who isn't on the roll is sent none.
-- **What's hidden.** A fisher's statements tell them nothing of the stock, the roll, or another's permits, rice, advances or collection, beyond what their own share and balance do. But a share moves when others lose days, and can give away the stock and the total of lost days. A balance that falls short shows that others have had more than their shares. The river, the closures and a member's own name tell them nothing of those things at all. This is proved of the replies and refusals of just those queries, which src/privacy.stet lists, and not of how long a reply takes.
+## What's proved, and what's only tested
+`stet prove --thorough` runs the proofs, and `stet test --thorough --scripts` runs the tests. The scripts need Python 3 and Chromium.
 
-The compiler also checks that only the functions listed in src/main.stet can open a saved permit, advance, final share or entry of the record. The stock, the roll and the collections have no such check, so if a query is added later, only the tests below guard them.
+### Proved for every input
+The proofs cover the server's calls that return, and the rules that it shares with the page. They take the store's word for what its tables hold. They don't show that a valid change is accepted, or that a screen is right.
+- **Waters.** A stretch is open to a fisher just when they have a permit for it and no closure covers it. Whether a day is called open, partly closed or lost follows from that, and so does the next day to fish, within the year that's searched. A member is sent the whole river and every closure.
+- **Shares.** Until the shares are final, everyone on the roll has one, from just the days that they lost. The shares add up to the stock whenever anyone lost a day, and are rounded as NOTES.md says. The officers' sheet lists everyone once, with their own figures.
+- **Balances.** None is negative, and with the advances they add up to the stock whenever anyone lost a day. This relies on two of the checks below: the advances fit in the stock, and their fishers stay on the roll. If nobody has had more than their share, each balance is the share less the advances. How a shortfall is divided is only tested.
+- **Advances.** An advance is saved with the amount and the day that were entered, and is never dated after today. Its day moves no estimated share or balance. It's within the balance, and keeps the fisher's advances within what their lost days had earned, both by today and by its own day. That's only proved for the moment that it's entered, since a withdrawn closure, a lower rate or an entry for an earlier day can leave a fisher past those limits. Reading the typed digits is only tested.
+- **Dates.** No change of a season's dates takes away days that advances need at its new rate. Which fisher a refusal names is only tested.
+- **Final shares.** They're the estimate at a moment after the season has ended, and neither they nor the advances change while they're final. A balance is collected only once, when it's final and above 0, by a fisher on the roll. The shares can't be reopened while any is collected.
+- **Changes.** Only officers change the river, closures, the roll, permits, seasons or rice. Each change adds to the record, which is never edited. A closure is only saved for a stretch that exists.
+- **Privacy.** A fisher is sent all of their own permits and rice and nobody else's, and someone who isn't on the roll is sent none. The queries in src/privacy.stet tell a fisher nothing of the stock, the roll or other fishers, beyond what their own share and balance do. But a share can give away the stock and the total of lost days, and a short balance shows that others have had more than their shares. The proofs don't cover other queries, how long a reply takes, or whether an officer linked the right account.
 
-## What's checked on every change
-A change that would break one of these isn't saved.
-- The river has no circle, no permit names a stretch or a fisher that's missing, and seasons don't overlap.
-- A stretch that a closure or a permit names isn't removed, and nor is a fisher who has a permit or lost days in a final season.
-- A season's advances and collected balances come to no more than its stock.
-- Every advance's season and fisher exist, and neither is removed while it stands.
+The compiler also checks that only the functions listed in src/main.stet can open a saved permit, advance, final share or entry of the record. The stock, the roll and the collections have no such check, so only tests would stop a new query from showing them.
+
+### Checked on every change
+These aren't proved, but a change that breaks one isn't saved.
+- The river has no circle, and seasons don't overlap.
+- A stretch, fisher or season isn't missing while a permit, closure, advance or final lost day needs it.
+- No more rice is handed out than the stock.
 - No account belongs to two fishers.
-- An entry of the record says which officer made the change, and when.
+- Each entry of the record says who made the change, and when.
 
-A new release also tests the rows that earlier ones saved, for the first of those, for the two about advances, and for sound final shares and collections, and doesn't start if any fails.
+A new release doesn't start if the saved rows break any of the first three, or have unsound final shares or collections.
 
-## What's only tested
-- That the screens show the server's answers, and give the proved functions the right rows. Nothing about the page is proved, including that its links work.
-- That an officer's valid change is accepted and saves what they asked for, and that every proper river is accepted. Generated work is run on the server and on a plain model, which have to agree after each step.
-- That balances follow the four steps in NOTES.md when someone has had more than their share. They're compared with a plain model.
-- That the sheet gives the formula for "may have now" the right figures, its totals and marks, and what a fisher is told they're short.
-- That Undo removes just the advance that was chosen, and that no other change alters anyone's advances.
-- That the dialog sends the right day, that a refusal says the most for that day, and that one day's advances stay in the order entered.
-- That Bangla digits count as 0 to 9 do in an advance.
-- That the Village filter and the search find a fisher however the letters and spaces were typed. Generated spellings are tried on the roll and the sheet.
-- That no name on the diagram is covered or cut off, and that each stretch shows some water. Generated rivers and names are measured in Chromium, at 320, 360, 390 and 900 pixels.
-- That an officer's bar and screens fit a tablet, at six widths from 700 to 1,024 pixels.
-- That data from before there were advances still opens, on the built server.
-- Signing in, who counts as an officer, and that a member can't call what's only for officers.
-- That no route at all tells a fisher, a member who isn't on the roll or a visitor of another's permits, rice, advances or collection, or of the stock or the roll. Each scene is played with and without the secret.
-- That roll numbers are never given twice, who is listed as having nowhere to fish, and that the record's entries say the right things and tell namesakes apart.
-- That officers are shown an account's confirmed address before its name. The proofs take it on trust that the right account was linked.
-- Screens that are out of date, officers who act at once, lost replies and restarts. That includes Undo and Reopen taking back only what the officer saw, and refusing a handover or Make final from a screen that has missed an advance.
-- A cooperative of 2,000 fishers, on the built server. Working out a year's shares for it takes about 60 ms, and is done afresh for each advance, twice for a change of a season's dates, and for each screen that shows an estimate, after every save. An officer's open sheet is also worked out every 2 seconds, since it depends on the day. In one trial, 200 such calls at once took 1.6 s in all.
-
-To run them all, use `stet prove --thorough` and `stet test --thorough --scripts`. The scripts need Python 3 and Chromium.
+### Only tested
+- **The server does what it's asked.** Generated work runs on the server and on a plain model, which have to agree after each step. Other tests cover Undo, roll numbers, who has nowhere to fish, and the wording of refusals and the record.
+- **The screens are right.** Tests read back their figures, links, dialogs and download, and try Bangla digits and different spellings. Chromium measures the diagram from 320 pixels up, and the officers' screens on a tablet.
+- **People get only what their role allows.** Tests cover signing in and who counts as an officer. They also play scenes with and without a secret, to see that no route gives it away.
+- **Mishaps do no harm.** Tests cover screens that are out of date, officers who act at once, lost replies, restarts, and data from before there were advances.
+- **A large cooperative works.** With 2,000 fishers, a year's shares take about 60 ms to work out. That's done for each advance, twice for a change of dates, after every save for each screen that shows an estimate, and every 2 seconds for an officer's open sheet.
 
 ## Finding your way
-- share/ has the rules that both sides use: the river, closures, a fisher's waters, and what they may have in advance.
+- share/ has the rules that both sides use, which are about the river, closures, a fisher's waters and what they may have in advance.
 - src/ is the server. Begin with relief.stet, which divides the rice, and balances.stet, which allows for advances. Then read state.stet, rules.stet and access.stet. entitlement.stet and privacy.stet are only for proofs.
 - site/ is the page. It uses Stet's data table, tree view, combobox, dialogs and toasts. The diagram is only put in extra/zoomable once it's too wide to read on a phone. A permit's stretches are ticked beside the diagram, and not chosen in a MultiSelect, so that they can all be seen at once.
+- [AGENTS.md](AGENTS.md) says what to keep in mind when you change any of it, and where the tests' helpers are.
 - After a change to the saved types, run `stet accept`. `stet release` writes a release to out/.
 
 ## Putting it online

@@ -34,8 +34,8 @@ export query list(_: Staff, db: State) -> List<Season> { db.season_ids().map(id 
 export mutation add(_: Staff, edit db: State, edit tx: Tx, details: SeasonDetails) -> Text {
   id = tx.new_id()
 
-  // The prover doesn't know that the id is new. Without this, it takes it that `save` may change
-  // another season's dates, and can't prove the rule about that in rules.stet.
+  // The prover doesn't know that the id is new. Without this, it has to allow for `save` changing
+  // another season's dates, and can't prove rules.stet's `new_dates_keep_needed_days`.
   if db.seasons.has(id) { panic("a new id isn't in use") }
   save(edit db, id, details)
   record.write(edit db, edit tx, "Added a season", is_now: describe(details))
